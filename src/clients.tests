@@ -1,0 +1,18 @@
+// The people and the plan that the scenes share.
+import server/scenarios { TestClient, anonymous, as_user }
+
+pub fn sign_up(name: Str) -> TestClient {
+  as_user(name).with_login(anonymous().post("/join", "name={name}&password={name}+password", :form))
+}
+
+pub fn log_in(name: Str) -> TestClient {
+  as_user(name)
+    .with_login(anonymous().post("/login", "name={name}&password={name}+password", :form))
+}
+
+// It has 57 pairs.
+pub const launch = """
+  \{"name": "Launch",
+   "options": \{"phone": ["Pixel", "Galaxy", "iPhone"], "language": ["en", "de", "ja"],
+     "graphics": ["low", "high"], "network": ["wifi", "3g"], "account": ["guest", "paid"]}}
+  """
