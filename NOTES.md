@@ -12,7 +12,8 @@ SPEC.md is a short brief. Where it's silent on something that matters, this is w
   counts and a pair is covered only by a pass.
 - **Can the lead add a sixth setting?** No. The five are those that the brief names, and the lead
   lists their options. A game that doesn't vary one of them lists a single option for it.
-- **Who is the lead?** Anyone may sign up. Whoever creates a plan leads it, and adds its testers.
+- **Who is the lead?** Anyone may sign up. Whoever creates a plan leads it, and gives its
+  testers a code to join with.
 
 ## What must always hold
 

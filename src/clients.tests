@@ -16,3 +16,20 @@ pub const launch = """
    "options": \{"phone": ["Pixel", "Galaxy", "iPhone"], "language": ["en", "de", "ja"],
      "graphics": ["low", "high"], "network": ["wifi", "3g"], "account": ["guest", "paid"]}}
   """
+
+// A plan, and the client of its lead.
+pub data Studio { lead: TestClient, path: Text }
+
+pub fn open_studio(lead_name: Str, definition: Str) -> Studio {
+  lead = sign_up(lead_name)
+  Studio { lead, path: "/plans/{lead.post("/plans", definition).text_at("id")}" }
+}
+
+// Returns the body that a tester sends to join.
+pub fn Studio.new_code(self) -> Text { @lead.post("{@path}/code", "").body }
+
+// Signs a tester up and has them join. Returns their client and their id.
+pub fn Studio.hire(self, name: Str) -> (TestClient, Text) {
+  tester = sign_up(name)
+  (tester, tester.post("{@path}/testers", @new_code()).text_at("id"))
+}

@@ -2,7 +2,7 @@
 import server/access_test { Customer }
 import server/request_search
 import server/scenarios { anonymous }
-import ./clients { launch, log_in, sign_up }
+import ./clients { launch, open_studio, sign_up }
 
 fn with_server(scenario: fn()) { scenarios.run(main, scenario) }
 
@@ -25,16 +25,65 @@ test "a plan with bad options is refused, and the reply names the field" with sc
   })
 }
 
+test "a tester sees a plan from when they join until they're removed" with scenarios {
+  with_server(() => {
+    studio = open_studio("lea", launch)
+    (tom, tom_id) = studio.hire("tom")
+    expect tom.get(studio.path).text_at("name") == "Launch"
+    expect tom.get("/plans").text_at("plans.0.name") == "Launch"
+    expect tom.get("{studio.path}/testers").int_at("testers.size") == 2
+
+    expect studio.lead.delete("{studio.path}/testers/{tom_id}").status() == 204
+    expect tom.get(studio.path).status() == 404 and tom.get("/plans").int_at("plans.size") == 0
+  })
+}
+
+test "a join code works until it's replaced or someone is removed" with scenarios {
+  with_server(() => {
+    studio = open_studio("lea", launch)
+    (tom, door) = (sign_up("tom"), "{studio.path}/testers")
+    expect tom.post(door, `{"code":""}`).status() == 404
+
+    (replaced, code) = (studio.new_code(), studio.new_code())
+    expect tom.post(door, replaced).status() == 404
+    tom_id = tom.post(door, code).text_at("id")
+    expect tom.post(door, code).status() == 409
+
+    _ = studio.lead.delete("{door}/{tom_id}")
+    expect tom.post(door, code).status() == 404
+  })
+}
+
+test "a tester may leave but can't invite or remove others, and the lead stays" with scenarios {
+  with_server(() => {
+    studio = open_studio("lea", launch)
+    ((tom, tom_id), (_, una_id)) = (studio.hire("tom"), studio.hire("una"))
+    lead_id = tom.get(studio.path).text_at("lead")
+    expect tom.post("{studio.path}/code", "").status() == 403
+    expect tom.delete("{studio.path}/testers/{una_id}").status() == 403
+    expect studio.lead.delete("{studio.path}/testers/{lead_id}").status() == 409
+    expect tom.delete("{studio.path}/testers/{tom_id}").status() == 204
+  })
+}
+
 // The next two tests find each route by themselves, and copy this set-up's requests.
 fn set_up_customer(name: Str) -> Customer {
-  (lead, spare) = (sign_up(name), log_in(name))
-  _ = lead.post("/plans", launch.replace("Launch", "{name} launch"))
-  Customer { people: [lead], leavers: [(spare, spare.new_request("POST", "/logout", ""))] }
+  studio = open_studio(name, launch.replace("Launch", "{name} launch"))
+  (spare, spare_id) = studio.hire("{name}_spare")
+  (tester, _) = studio.hire("{name}_tester")
+  Customer {
+    people: [studio.lead, tester, spare],
+    leavers: [(spare, studio.lead.new_request("DELETE", "{studio.path}/testers/{spare_id}", ""))],
+  }
 }
 
 test "each route keeps studios apart" with scenarios {
   set_time_limit(5m)
-  access_test.run(with_server, set_up_customer)
+
+  // A join code is meant to work for whoever was given it.
+  access_test.run(with_server, set_up_customer, [
+    :shared_input("POST /plans/:plan/testers", "code"),
+  ])
 }
 
 test "no sequence of requests breaks a rule" (seed: request_search.Seed) with scenarios {

@@ -3,20 +3,24 @@ import json { Json }
 import server/http { Created, Reply, Request, Response, SignedIn }
 import server/private_rows { Private }
 import server/verbs { Verbs }
+import ./access
 import ./names
 import ./spaces { Name, OptionNames, Space }
-import ./state { database, Plan }
+import ./state { database, Plan, Tester }
 
 pub fn add_routes(edit router: http.Router<Text>) {
+  router.read("GET /plans", list)
+  router.read("GET /plans/:plan", show)
+
   // There's room for a plan that forbids nearly every pair.
   router.with(http.Options { max_body: 4 << 20 }, group => group.write("POST /plans", create))
 }
 
 data Definition is Json { name: Name, options: OptionNames }
-data PlanView is Json { id: Text, name: Text, options: OptionNames }
+data PlanView is Json { id: Text, name: Text, lead: Text, options: OptionNames }
 
 fn view_of(id: Str, plan: Plan) -> PlanView {
-  PlanView { id, name: plan.name, options: plan.space.names }
+  PlanView { id, name: plan.name, lead: plan.lead, options: plan.space.names }
 }
 
 fn create(caller: SignedIn<Text>, request: Request, definition: Definition) -> Response {
@@ -26,6 +30,29 @@ fn create(caller: SignedIn<Text>, request: Request, definition: Definition) -> R
     id = tx.new_id()
     plan = Plan { name: definition.name, lead: tx.user_id, space }
     state.plans.insert(id, Private(id, plan))
+
+    lead = tx.members.get(tx.user_id) else panic("the caller is a member")
+    state.testers.insert((id, tx.user_id), Private(id, Tester { name: lead.name }))
     Created(view_of(id, plan)).respond()
+  })
+}
+
+fn show(caller: SignedIn<Text>, request: Request, plan: Str) -> PlanView {
+  database.read(request, state => view_of(plan, access.viewer_for(state, caller, plan).plan))
+}
+
+data Wanted is http.Query { from: Text = "" }
+data PlanTitle is Json { id: Text, name: Text }
+data PlansView { plans: List<PlanTitle>, next: Text? }
+PlansView is Json { writes_null = true }
+
+fn list(caller: SignedIn<Text>, request: Request, wanted: Wanted) -> PlansView {
+  database.read(request, state => {
+    rows = state.testers.all_with_key(it => it.member, caller.id)
+    page = rows.page(wanted.from, 50, ((id, _), _) => {
+      some(PlanTitle { id, name: access.viewer_for(state, caller, id).plan.name })
+    })
+
+    PlansView { plans: page.items, next: page.next }
   })
 }

@@ -1,24 +1,88 @@
 // The stored data, and the rules that every change to it follows.
-import server/private_rows { Private }
+import server/private_rows { Private, Reader }
 import server/saved_state { Tx }
 import server/store
 import ./spaces { Name, Space }
 
 pub data Plan { name: Name, lead: Text, space: Space }
 
-// The owner of every row is its plan's id.
-pub type State { pub plans: store.Table<Text, Private<Plan>> = store.Table() }
+// A member's place in a plan. The lead has one too, and may test like anyone else.
+pub data Tester { name: Text }
+
+pub data PlanIndexes { lead: store.Index<Text> }
+
+pub PlanIndexes is store.Indexes<Text, Private<Plan>> {
+  fn add_keys(edit self, _id: Text, stored: Private<Plan>) {
+    @lead.add(stored.read_for_index(@lead).lead)
+  }
+}
+
+pub data TesterIndexes { member: store.Index<Text> }
+
+pub TesterIndexes is store.Indexes<(Text, Text), Private<Tester>> {
+  fn add_keys(edit self, key: (Text, Text), _stored: Private<Tester>) { @member.add(key.1) }
+}
+
+// The owner of every private row is its plan's id.
+pub type State {
+  pub plans: store.Table<Text, Private<Plan>, store.InMemory, PlanIndexes> = store.Table(),
+  // By plan and member.
+  pub testers: store.Table<(Text, Text), Private<Tester>, store.InMemory, TesterIndexes> =
+    store.Table(),
+  // The SHA-256 hash of each plan's join code, if it has one.
+  pub join_codes: store.Table<Text, [u8; 32]> = store.Table(),
+}
+
 pub State is store.Tables
 
 pub const database = saved_state.Database<State>.new()
+
+// Returns none if the plan doesn't exist.
+pub fn State.plan(self, reader: Reader) -> Plan? { (try @plans.get(reader.owner)).read(reader) }
 
 pub State is saved_state.Stored {
   keeps_members = true
 
   fn rules(before: State, after: State, edit tx: Tx) {
-    State { plans } = after  // A new table won't compile until it's listed here.
+    // A new table won't compile until it's listed here.
+    State { plans, testers, join_codes } = after
 
-    is_kept = plans.all_changes(before.plans, (id, _, row) => row?.owner == id)
-    tx.guard_rule("a plan stays under its own id", is_kept)
+    only_lead = plans.all_changes(before.plans, (id, _, row) => {
+      reader = private_rows.read_as(id)
+      lead = after.plan(reader)?.lead
+      row?.owner == id
+        and lead == tx.user_id
+        and (before.plan(reader)?.lead else tx.user_id) == lead
+    })
+
+    tx.guard_rule("only its lead changes a plan", only_lead)
+
+    by_self_or_lead = testers.all_changes(before.testers, ((id, member), was, _) => {
+      is_lead = after.plan(private_rows.read_as(id))?.lead == tx.user_id
+      member == tx.user_id or (is_lead and was is not none)
+    })
+
+    tx.guard_rule("testers join by themselves, and only the lead changes another", by_self_or_lead)
+
+    codes_by_lead = join_codes.all_changes(before.join_codes, (id, _, code) => {
+      code is none or after.plan(private_rows.read_as(id))?.lead == tx.user_id
+    })
+
+    tx.guard_rule("only the lead makes a join code", codes_by_lead)
+
+    few_plans = plans.count_by(it => it.lead, tx.user_id) <= 100
+    tx.guard_rule(
+      "a member leads at most 100 plans",
+      few_plans,
+      message: "You lead too many plans.",
+    )
+
+    few_testers =
+      testers.all_changes(before.testers, ((id, _), _, _) => testers.count_under(id) <= 1_000)
+    tx.guard_rule(
+      "a plan has at most 1,000 testers",
+      few_testers,
+      message: "The plan has too many testers.",
+    )
   }
 }

@@ -1,0 +1,44 @@
+// Who may do what. Handlers look inside rows only through these functions, and don't test the
+// caller themselves.
+import error
+import server/http { SignedIn }
+import server/private_rows { Private, Reader }
+import ./state { Plan, State }
+
+// Someone who is in a plan, and so may see all of it.
+pub check Viewer { reader: Reader, pub readonly member: Text, pub readonly plan: Plan }
+
+// Anyone else gets 404, as if the plan didn't exist.
+pub fn viewer_for(state: State, caller: SignedIn<Text>, plan_id: Str) -> Viewer {
+  claim if succeeds {
+    result.reader.owner == plan_id
+      and result.member == caller.id
+      and state.testers.has((plan_id, caller.id))
+  }
+
+  if not state.testers.has((plan_id, caller.id)) { fail error.not_found() }
+  reader = private_rows.read_as(plan_id)
+  plan = state.plan(reader) else panic("a tester's plan exists")
+  Viewer { reader, member: caller.id, plan }
+}
+
+pub fn Viewer.plan_id(self) -> Str { @reader.owner }
+
+// Looks inside a row that was found under this plan's id.
+pub fn Viewer.open<T: Copy>(self, stored: Private<T>) -> T {
+  stored.read(@reader) else panic("a row belongs to the plan that it's stored under")
+}
+
+pub fn Viewer.require_lead(self) {
+  claim succeeds == (@member == @plan.lead)
+
+  if @member != @plan.lead {
+    fail error.forbidden("only the lead may do that", code: "not_lead")
+  }
+}
+
+pub fn Viewer.require_self_or_lead(self, member: Str) {
+  claim succeeds == (@member == member or @member == @plan.lead)
+
+  if @member != member { @require_lead() }
+}

@@ -1,0 +1,70 @@
+// These tests break each rule in `State.rules` on purpose. The routes never do, so nothing else
+// would notice if a rule were weakened or removed.
+import ./setups
+
+fn plan_led_by(lead: Str) -> Plan {
+  Plan {
+    name: "Launch",
+    lead,
+    space: Space { names: setups.per_setting<List<Name>>(_ => ["a", "b"]) },
+  }
+}
+
+fn State.put_plan(edit self, id: Str, lead: Str) { @plans.put(id, Private(id, plan_led_by(lead))) }
+
+fn State.put_tester(edit self, member: Str) {
+  @testers.put(("p", member), Private("p", Tester { name: member }))
+}
+
+// Lea leads plan "p", and Tom tests it.
+fn small_plan() -> State {
+  var state = State {}
+  state.put_plan("p", "lea")
+  for member in ["lea", "tom"] { state.put_tester(member) }
+  state
+}
+
+fn is_allowed(user_id: Str, make_edit: fn(edit State)) -> Bool {
+  allows(small_plan(), user_id, make_edit)
+}
+
+// Returns whether the rules let `user_id` make this edit.
+fn allows(before: State, user_id: Str, make_edit: fn(edit State)) -> Bool {
+  var after = copy before, tx = saved_state.fake_tx(user_id, Moment.epoch())
+  make_edit(edit after)
+  saved_state.run_rules(before, after, edit tx)
+  tx.broken_rule is none
+}
+
+test "only its lead changes a plan" {
+  expect is_allowed("tom", state => state.put_plan("q", "tom"))
+  expect not is_allowed("tom", state => state.put_plan("q", "lea"))
+  expect not is_allowed("tom", state => state.put_plan("p", "tom"))
+  expect not is_allowed("tom", state => state.plans.remove("p"))
+}
+
+test "testers join by themselves, and only the lead changes another" {
+  expect is_allowed("eve", state => state.put_tester("eve"))
+  expect is_allowed("lea", state => state.testers.remove(("p", "tom")))
+  expect not is_allowed("lea", state => state.put_tester("eve"))
+  expect not is_allowed("tom", state => state.testers.remove(("p", "lea")))
+}
+
+test "only the lead makes a join code" {
+  expect is_allowed("lea", state => state.join_codes.put("p", [0; 32]))
+  expect not is_allowed("tom", state => state.join_codes.put("p", [0; 32]))
+}
+
+test "a member leads at most 100 plans" {
+  expect is_allowed("lea", state => for i in 1..100 { state.put_plan("{i}", "lea") })
+  expect not is_allowed("lea", state => for i in 1..101 { state.put_plan("{i}", "lea") })
+}
+
+test "a plan has at most 1,000 testers" {
+  var before = small_plan()
+  for i in 2..999 { before.put_tester("{i}") }
+  expect allows(before, "eve", state => state.put_tester("eve"))
+
+  before.put_tester("una")
+  expect not allows(before, "eve", state => state.put_tester("eve"))
+}

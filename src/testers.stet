@@ -1,0 +1,75 @@
+// The routes for the people in a plan.
+import codec
+import error
+import json { Json }
+import sha256
+import server/http { Reply, Request, Response, SignedIn }
+import server/private_rows { Private }
+import server/verbs { Verbs }
+import ./access
+import ./state { database, Tester }
+
+pub fn add_routes(edit router: http.Router<Text>) {
+  router.read("GET /plans/:plan/testers", list)
+  router.write("POST /plans/:plan/code", make_code)
+  router.write("POST /plans/:plan/testers", join)
+  router.write("DELETE /plans/:plan/testers/:member", remove)
+}
+
+data TesterView is Json { id: Text, name: Text }
+data TestersView is Json { testers: List<TesterView> }
+
+fn view_of(member: Str, tester: Tester) -> TesterView {
+  TesterView { id: member, name: tester.name }
+}
+
+fn list(caller: SignedIn<Text>, request: Request, plan: Str) -> TestersView {
+  database.read(request, state => {
+    viewer = access.viewer_for(state, caller, plan)
+    rows = state.testers.all().under(plan).to_list()
+    TestersView {
+      testers: rows.map((((_, member), stored)) => view_of(member, viewer.open(stored))),
+    }
+  })
+}
+
+data JoinCode is Json { code: Text }
+
+// The new code replaces the last one.
+fn make_code(caller: SignedIn<Text>, request: Request, plan: Str) -> Response {
+  code = codec.hex(Random.bytes(16))
+  database.write(request, caller, (state, tx) => {
+    access.viewer_for(state, caller, plan).require_lead()
+    state.join_codes.put(plan, sha256.sha256(code))
+    tx.mark_response_secret()
+    http.json_of(201, JoinCode { code })
+  })
+}
+
+fn join(caller: SignedIn<Text>, request: Request, plan: Str, given: JoinCode) -> Response {
+  database.write(request, caller, (state, tx) => {
+    if state.join_codes.get(plan) != sha256.sha256(given.code) { fail error.not_found() }
+    if state.testers.has((plan, caller.id)) {
+      fail error.conflict("you're already in the plan", code: "already_joined")
+    }
+
+    member = tx.members.get(caller.id) else panic("the caller is a member")
+    tester = Tester { name: member.name }
+    state.testers.insert((plan, caller.id), Private(plan, tester))
+    http.json_of(201, view_of(caller.id, tester))
+  })
+}
+
+fn remove(caller: SignedIn<Text>, request: Request, plan: Str, member: Str) -> Response {
+  database.write(request, caller, (state, tx) => {
+    viewer = access.viewer_for(state, caller, plan)
+    viewer.require_self_or_lead(member)
+    if not state.testers.has((plan, member)) { fail error.not_found() }
+    if member == viewer.plan.lead { fail error.conflict("the lead can't leave", code: "is_lead") }
+
+    state.testers.remove((plan, member))
+    state.join_codes.remove(plan)  // Otherwise they could use it to get back in.
+    tx.withhold_stored_responses(member)
+    http.empty(204)
+  })
+}
