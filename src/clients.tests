@@ -10,11 +10,12 @@ pub fn log_in(name: Str) -> TestClient {
     .with_login(anonymous().post("/login", "name={name}&password={name}+password", :form))
 }
 
-// It has 57 pairs.
+// It has 57 pairs, and two of them are forbidden.
 pub const launch = """
   \{"name": "Launch",
    "options": \{"phone": ["Pixel", "Galaxy", "iPhone"], "language": ["en", "de", "ja"],
-     "graphics": ["low", "high"], "network": ["wifi", "3g"], "account": ["guest", "paid"]}}
+     "graphics": ["low", "high"], "network": ["wifi", "3g"], "account": ["guest", "paid"]},
+   "forbidden": [\{"phone": "Pixel", "graphics": "high"}, \{"language": "ja", "account": "guest"}]}
   """
 
 // A plan, and the client of its lead.

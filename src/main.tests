@@ -10,6 +10,7 @@ test "a member creates a plan, and a stranger can't" with scenarios {
   with_server(() => {
     created = sign_up("lea").post("/plans", launch)
     expect created.status() == 201 and created.text_at("options.phone.2") == "iPhone"
+    expect created.json_at("forbidden.0") == `{"phone":"Pixel","graphics":"high"}`
     expect anonymous().post("/plans", launch).status() == 401
   })
 }
@@ -21,6 +22,21 @@ test "a plan with bad options is refused, and the reply names the field" with sc
     for levels in ["", `"low", "LOW"`, `" "`, too_many] {
       refused = lea.post("/plans", launch.replace(`["low", "high"]`, "[{levels}]"))
       expect refused.status() == 400 and refused.text_at("field").starts_with("options.graphics")
+    }
+  })
+}
+
+test "a forbidden pair has to name listed options of two settings" with scenarios {
+  with_server(() => {
+    lea = sign_up("lea")
+    for pair in [
+      "",
+      `"phone": "Pixel"`,
+      `"phone": "Nokia", "graphics": "high"`,
+      `"phone": "Pixel", "graphics": "high", "network": "3g"`,
+    ] {
+      refused = lea.post("/plans", launch.replace(`"phone": "Pixel", "graphics": "high"`, pair))
+      expect refused.status() == 400 and refused.text_at("field").starts_with("forbidden[0]")
     }
   })
 }
@@ -68,7 +84,10 @@ test "a tester may leave but can't invite or remove others, and the lead stays" 
 
 // The next two tests find each route by themselves, and copy this set-up's requests.
 fn set_up_customer(name: Str) -> Customer {
-  studio = open_studio(name, launch.replace("Launch", "{name} launch"))
+  definition = launch
+    .replace("Launch", "{name} launch")
+    .replace(`"forbidden": [`, `"forbidden": [{"phone": "iPhone", "network": "3g"}, `)
+  studio = open_studio(name, definition)
   (spare, spare_id) = studio.hire("{name}_spare")
   (tester, _) = studio.hire("{name}_tester")
   Customer {

@@ -1,8 +1,12 @@
-// Reads the names in a request, and refuses those that make no sense.
+// Requests and replies name options, and the rest of the program numbers them. This module
+// translates, and refuses the names that make no sense.
 import error
 import unicode
-import ./setups { Setting }
-import ./spaces { OptionNames }
+import ./setups { Choice, Combination, Pair, PerSetting, Setting }
+import ./spaces { OptionNames, Space }
+
+// A combination, as in {"phone": "Pixel", "network": "3g"}.
+pub type Named = PerSetting<Text?>
 
 fn invalid(field: Str, take reason: error.Sentence) -> error.Error {
   error.with_field(error.bad_request(reason), field)
@@ -10,7 +14,7 @@ fn invalid(field: Str, take reason: error.Sentence) -> error.Error {
 
 // Names that only differ in case or spacing count as the same, since a tester couldn't tell which
 // of them to use.
-pub fn check_options(options: OptionNames) {
+fn check_options(options: OptionNames) {
   for setting in Setting.all {
     names = options.get(setting)
     field = "options.{setting.name}"
@@ -23,3 +27,34 @@ pub fn check_options(options: OptionNames) {
     }
   }
 }
+
+fn read_choice(options: OptionNames, setting: Setting, name: Str, field: Str) -> Choice {
+  position = options.get(setting).find_where(listed => listed == name)
+    else fail invalid(field, "isn't one of the plan's options")
+  Choice { setting, option: u8(position) }
+}
+
+fn read_pair(options: OptionNames, named: Named, field: Str) -> Pair {
+  var choices = List<Choice>()
+  for setting in Setting.all {
+    name = named.get(setting) else continue
+    choices.push(read_choice(options, setting, name, "{field}.{setting.name}"))
+  }
+
+  [first, second] = choices else fail invalid(field, "must name exactly two settings")
+  Pair { first, second }
+}
+
+pub fn read_space(options: OptionNames, forbidden: [Named]) -> Space {
+  check_options(options)
+  var pairs = Set<Pair>()
+  for i, named in forbidden { pairs.add(read_pair(options, named, "forbidden[{i}]")) }
+
+  Space { names: options, forbidden: pairs }
+}
+
+pub fn of_combination(space: Space, combination: Combination) -> Named {
+  setups.per_setting(setting => some(space.names.get(setting)[try combination.get(setting)]))
+}
+
+pub fn of_pair(space: Space, pair: Pair) -> Named { of_combination(space, pair.as_combination()) }

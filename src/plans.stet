@@ -4,7 +4,7 @@ import server/http { Created, Reply, Request, Response, SignedIn }
 import server/private_rows { Private }
 import server/verbs { Verbs }
 import ./access
-import ./names
+import ./names { Named }
 import ./spaces { Name, OptionNames, Space }
 import ./state { database, Plan, Tester }
 
@@ -16,16 +16,28 @@ pub fn add_routes(edit router: http.Router<Text>) {
   router.with(http.Options { max_body: 4 << 20 }, group => group.write("POST /plans", create))
 }
 
-data Definition is Json { name: Name, options: OptionNames }
-data PlanView is Json { id: Text, name: Text, lead: Text, options: OptionNames }
+data Definition is Json { name: Name, options: OptionNames, forbidden: List<Named> = [] }
+
+data PlanView is Json {
+  id: Text,
+  name: Text,
+  lead: Text,
+  options: OptionNames,
+  forbidden: List<Named>,
+}
 
 fn view_of(id: Str, plan: Plan) -> PlanView {
-  PlanView { id, name: plan.name, lead: plan.lead, options: plan.space.names }
+  PlanView {
+    id,
+    name: plan.name,
+    lead: plan.lead,
+    options: plan.space.names,
+    forbidden: plan.space.forbidden.map(pair => names.of_pair(plan.space, pair)),
+  }
 }
 
 fn create(caller: SignedIn<Text>, request: Request, definition: Definition) -> Response {
-  names.check_options(definition.options)
-  space = Space { names: definition.options }
+  space = request.compute(() => names.read_space(definition.options, definition.forbidden))
   database.write(request, caller, (state, tx) => {
     id = tx.new_id()
     plan = Plan { name: definition.name, lead: tx.user_id, space }

@@ -1,4 +1,5 @@
-// The words that the other modules share: settings, and a value for each of them.
+// The words that the other modules share: settings, pairs of options, and setups.
+import arrays
 import json { Json }
 
 // The limits are far above what a studio needs, and bound the work of a search.
@@ -31,4 +32,61 @@ pub fn PerSetting.get(self, setting: Setting) -> read T {
     :network => @network
     :account => @account
   }
+}
+
+// One option of one setting. An option is known by its position in the plan's list.
+pub data Choice { setting: Setting, option: u8 }
+
+// Options of two different settings. They're in the settings' order, so a pair has only one form.
+pub data Pair { first: Choice, second: Choice } where Int(first.setting) < Int(second.setting)
+
+pub fn pair_of(a: Choice, b: Choice) -> Pair {
+  require a.setting != b.setting
+
+  if Int(a.setting) < Int(b.setting) {
+    Pair { first: a, second: b }
+  } else {
+    Pair { first: b, second: a }
+  }
+}
+
+// An option for every setting, which is what a tester runs.
+pub type Setup = PerSetting<u8>
+
+// Options for some of the settings.
+pub type Combination = PerSetting<u8?>
+
+pub fn choice_in(setup: Setup, setting: Setting) -> Choice {
+  Choice { setting, option: setup.get(setting) }
+}
+
+pub spec fn contains(setup: Setup, pair: Pair) -> Bool {
+  setup.get(pair.first.setting) == pair.first.option
+    and setup.get(pair.second.setting) == pair.second.option
+}
+
+pub const setting_pairs: [(Setting, Setting); 10] = [
+  (:phone, :language),
+  (:phone, :graphics),
+  (:phone, :network),
+  (:phone, :account),
+  (:language, :graphics),
+  (:language, :network),
+  (:language, :account),
+  (:graphics, :network),
+  (:graphics, :account),
+  (:network, :account),
+]
+
+pub fn pairs_in(setup: Setup) -> [Pair; 10] {
+  claim every pair: Pair { result.has(pair) == contains(setup, pair) }
+
+  arrays.map(setting_pairs, ((a, b)) => Pair {
+    first: choice_in(setup, a),
+    second: choice_in(setup, b),
+  })
+}
+
+pub fn Pair.as_combination(self) -> Combination {
+  per_setting(setting => [@first, @second].first_where(choice => choice.setting == setting)?.option)
 }

@@ -6,7 +6,7 @@ fn plan_led_by(lead: Str) -> Plan {
   Plan {
     name: "Launch",
     lead,
-    space: Space { names: setups.per_setting<List<Name>>(_ => ["a", "b"]) },
+    space: Space { names: setups.per_setting<List<Name>>(_ => ["a", "b"]), forbidden: Set() },
   }
 }
 
