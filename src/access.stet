@@ -3,7 +3,7 @@
 import error
 import server/http { SignedIn }
 import server/private_rows { Private, Reader }
-import ./state { Plan, State }
+import ./state { Plan, State, Tester }
 
 // Someone who is in a plan, and so may see all of it.
 pub check Viewer { reader: Reader, pub readonly member: Text, pub readonly plan: Plan }
@@ -41,4 +41,8 @@ pub fn Viewer.require_self_or_lead(self, member: Str) {
   claim succeeds == (@member == member or @member == @plan.lead)
 
   if @member != member { @require_lead() }
+}
+
+pub fn Viewer.own_row(self, state: State) -> Tester {
+  @open(state.testers.get((@plan_id(), @member)) else panic("a viewer is in the plan"))
 }

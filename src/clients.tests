@@ -1,5 +1,6 @@
 // The people and the plan that the scenes share.
-import server/scenarios { TestClient, anonymous, as_user }
+import json
+import server/scenarios { Reply, TestClient, anonymous, as_user }
 
 pub fn sign_up(name: Str) -> TestClient {
   as_user(name).with_login(anonymous().post("/join", "name={name}&password={name}+password", :form))
@@ -33,4 +34,8 @@ pub fn Studio.new_code(self) -> Text { @lead.post("{@path}/code", "").body }
 pub fn Studio.hire(self, name: Str) -> (TestClient, Text) {
   tester = sign_up(name)
   (tester, tester.post("{@path}/testers", @new_code()).text_at("id"))
+}
+
+pub fn Studio.register(self, tester: TestClient, phones: [Text]) -> Reply {
+  tester.put("{@path}/phones", json.object().put("phones", phones).finish())
 }

@@ -82,6 +82,18 @@ test "a tester may leave but can't invite or remove others, and the lead stays" 
   })
 }
 
+test "a tester registers phones that the plan lists" with scenarios {
+  with_server(() => {
+    studio = open_studio("lea", launch)
+    (tom, _) = studio.hire("tom")
+    expect studio.register(tom, ["iPhone", "Pixel", "iPhone"]).json_at("phones")
+      == `["Pixel","iPhone"]`
+    expect studio.register(tom, ["Galaxy", "Nokia"]).text_at("field") == "phones[1]"
+    expect studio.lead.get("{studio.path}/testers").json_at("testers.1.phones")
+      == `["Pixel","iPhone"]`
+  })
+}
+
 // The next two tests find each route by themselves, and copy this set-up's requests.
 fn set_up_customer(name: Str) -> Customer {
   definition = launch
@@ -90,6 +102,7 @@ fn set_up_customer(name: Str) -> Customer {
   studio = open_studio(name, definition)
   (spare, spare_id) = studio.hire("{name}_spare")
   (tester, _) = studio.hire("{name}_tester")
+  _ = studio.register(tester, ["Pixel", "Galaxy"])
   Customer {
     people: [studio.lead, tester, spare],
     leavers: [(spare, studio.lead.new_request("DELETE", "{studio.path}/testers/{spare_id}", ""))],

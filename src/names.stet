@@ -58,3 +58,18 @@ pub fn of_combination(space: Space, combination: Combination) -> Named {
 }
 
 pub fn of_pair(space: Space, pair: Pair) -> Named { of_combination(space, pair.as_combination()) }
+
+pub fn read_phone(space: Space, name: Str, field: Str) -> u8 {
+  read_choice(space.names, :phone, name, field).option
+}
+
+// The result is in the plan's order, and has each phone once.
+pub fn read_phones(space: Space, phones: [Text]) -> List<u8> {
+  var found = List<u8>()
+  for i, name in phones { found.push_unique(read_phone(space, name, "phones[{i}]")) }
+  found.sorted()
+}
+
+pub fn of_phones(space: Space, phones: [u8]) -> List<Text> {
+  phones.map(phone => space.names.phone[phone])
+}

@@ -7,7 +7,7 @@ import ./spaces { Name, Space }
 pub data Plan { name: Name, lead: Text, space: Space }
 
 // A member's place in a plan. The lead has one too, and may test like anyone else.
-pub data Tester { name: Text }
+pub data Tester { name: Text, phones: List<u8> = [] }
 
 pub data PlanIndexes { lead: store.Index<Text> }
 

@@ -1,4 +1,4 @@
-// The routes for the people in a plan.
+// The routes for the people in a plan, and their phones.
 import codec
 import error
 import json { Json }
@@ -7,6 +7,8 @@ import server/http { Reply, Request, Response, SignedIn }
 import server/private_rows { Private }
 import server/verbs { Verbs }
 import ./access
+import ./names
+import ./spaces { Space }
 import ./state { database, Tester }
 
 pub fn add_routes(edit router: http.Router<Text>) {
@@ -14,13 +16,14 @@ pub fn add_routes(edit router: http.Router<Text>) {
   router.write("POST /plans/:plan/code", make_code)
   router.write("POST /plans/:plan/testers", join)
   router.write("DELETE /plans/:plan/testers/:member", remove)
+  router.write("PUT /plans/:plan/phones", register_phones)
 }
 
-data TesterView is Json { id: Text, name: Text }
+data TesterView is Json { id: Text, name: Text, phones: List<Text> }
 data TestersView is Json { testers: List<TesterView> }
 
-fn view_of(member: Str, tester: Tester) -> TesterView {
-  TesterView { id: member, name: tester.name }
+fn view_of(space: Space, member: Str, tester: Tester) -> TesterView {
+  TesterView { id: member, name: tester.name, phones: names.of_phones(space, tester.phones) }
 }
 
 fn list(caller: SignedIn<Text>, request: Request, plan: Str) -> TestersView {
@@ -28,7 +31,9 @@ fn list(caller: SignedIn<Text>, request: Request, plan: Str) -> TestersView {
     viewer = access.viewer_for(state, caller, plan)
     rows = state.testers.all().under(plan).to_list()
     TestersView {
-      testers: rows.map((((_, member), stored)) => view_of(member, viewer.open(stored))),
+      testers: rows.map(
+        (((_, member), stored)) => view_of(viewer.plan.space, member, viewer.open(stored))
+      ),
     }
   })
 }
@@ -54,9 +59,8 @@ fn join(caller: SignedIn<Text>, request: Request, plan: Str, given: JoinCode) ->
     }
 
     member = tx.members.get(caller.id) else panic("the caller is a member")
-    tester = Tester { name: member.name }
-    state.testers.insert((plan, caller.id), Private(plan, tester))
-    http.json_of(201, view_of(caller.id, tester))
+    state.testers.insert((plan, caller.id), Private(plan, Tester { name: member.name }))
+    http.json_of(201, TesterView { id: caller.id, name: member.name, phones: [] })
   })
 }
 
@@ -71,5 +75,21 @@ fn remove(caller: SignedIn<Text>, request: Request, plan: Str, member: Str) -> R
     state.join_codes.remove(plan)  // Otherwise they could use it to get back in.
     tx.withhold_stored_responses(member)
     http.empty(204)
+  })
+}
+
+data Phones is Json { phones: List<Text> }
+
+// Replaces the caller's list of phones.
+fn register_phones(caller: SignedIn<Text>, request: Request, plan: Str, owned: Phones) -> Response {
+  database.write(request, caller, (state, _) => {
+    viewer = access.viewer_for(state, caller, plan)
+    tester = Tester {
+      ..viewer.own_row(state),
+      phones: names.read_phones(viewer.plan.space, owned.phones),
+    }
+
+    state.testers.put((plan, caller.id), Private(plan, tester))
+    http.json_of(200, view_of(viewer.plan.space, caller.id, tester))
   })
 }
