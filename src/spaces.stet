@@ -24,3 +24,73 @@ pub fn Space.allows(self, setup: Setup) -> Bool {
   Setting.all.all(setting => setup.get(setting) < @option_count(setting))
     and not setups.pairs_in(setup).any(pair => @forbidden.has(pair))
 }
+
+pub spec fn pair_total(space: Space) -> Int {
+  PerSetting { phone, language, graphics, network, account } = space.names
+  phone.size * (language.size + graphics.size + network.size + account.size)
+    + language.size * (graphics.size + network.size + account.size)
+    + graphics.size * (network.size + account.size)
+    + network.size * account.size
+}
+
+spec fn is_listed(space: Space, choice: Choice) -> Bool {
+  choice.option < space.names.get(choice.setting).size
+}
+
+pub fn Space.choices(self, setting: Setting) -> List<Choice> {
+  claim result.size == @option_count(setting)
+  claim every choice: Choice {
+    result.has(choice) == (choice.setting == setting and is_listed(self, choice))
+  }
+
+  var choices = List<Choice>()
+  for option in 0..@option_count(setting) {
+    invariant every choice: Choice {
+      choices.has(choice) == (choice.setting == setting and choice.option < option)
+    }
+
+    choices.push(Choice { setting, option: u8(option) })
+  }
+
+  choices
+}
+
+// Lists each pair once, including those that are forbidden.
+pub fn Space.pairs(self) -> List<Pair> {
+  claim result.size == pair_total(self)
+  claim every pair: Pair {
+    result.has(pair) == (is_listed(self, pair.first) and is_listed(self, pair.second))
+  }
+
+  var pairs = List<Pair>()
+  for (a, b) in setups.setting_pairs { pairs.append(@pairs_between(a, b)) }
+  pairs
+}
+
+fn Space.pairs_between(self, a: Setting, b: Setting) -> List<Pair> {
+  claim result.size == @option_count(a) * @option_count(b)
+  claim every pair: Pair {
+    result.has(pair)
+      == (pair.first.setting == a
+        and pair.second.setting == b
+        and is_listed(self, pair.first)
+        and is_listed(self, pair.second))
+  }
+
+  var pairs = List<Pair>()
+  for option in 0..@option_count(a) {
+    invariant pairs.size == option * @option_count(b)
+    invariant every pair: Pair {
+      pairs.has(pair)
+        == (pair.first.setting == a
+          and pair.second.setting == b
+          and pair.first.option < option
+          and is_listed(self, pair.second))
+    }
+
+    first = Choice { setting: a, option: u8(option) }
+    pairs.append(@choices(b).map(second => Pair { first, second }))
+  }
+
+  pairs
+}

@@ -1,13 +1,9 @@
 // These tests break each rule in `State.rules` on purpose. The routes never do, so nothing else
 // would notice if a rule were weakened or removed.
-import ./setups
+import ./samples
 
 fn plan_led_by(lead: Str) -> Plan {
-  Plan {
-    name: "Launch",
-    lead,
-    space: Space { names: setups.per_setting<List<Name>>(_ => ["a", "b"]), forbidden: Set() },
-  }
+  Plan { name: "Launch", lead, space: samples.space([2, 2, 2, 2, 2], []) }
 }
 
 fn State.put_plan(edit self, id: Str, lead: Str) { @plans.put(id, Private(id, plan_led_by(lead))) }

@@ -1,0 +1,81 @@
+// Where each pair stands. Nothing here is stored, so it can't disagree with the runs.
+import json { Json }
+import ./runs { Run, Status }
+import ./setups { Pair }
+import ./spaces { Space }
+
+pub type Standing = covered | pending | untried | forbidden
+
+spec fn was_in_run(runs: [Run], status: Status, pair: Pair) -> Bool {
+  any run in runs { run.status == status and setups.contains(run.setup, pair) }
+}
+
+pub spec fn true_standing(space: Space, runs: [Run], pair: Pair) -> Standing {
+  if space.forbidden.has(pair) { return :forbidden }
+  if was_in_run(runs, :passed, pair) { return :covered }
+  if was_in_run(runs, :pending, pair) { :pending } else { :untried }
+}
+
+fn pairs_in_runs(runs: [Run], status: Status) -> Set<Pair> {
+  claim every pair: Pair { result.has(pair) == was_in_run(runs, status, pair) }
+
+  var pairs = Set<Pair>()
+  for done, run in runs {
+    invariant every pair: Pair { pairs.has(pair) == was_in_run(runs[..done], status, pair) }
+
+    if run.status == status { pairs.extend(setups.pairs_in(run.setup)) }
+  }
+
+  pairs
+}
+
+pub data Entry { pair: Pair, standing: Standing }
+
+// Lists every pair of the space, with its standing.
+pub fn standings(space: Space, runs: [Run]) -> List<Entry> {
+  claim result
+    == space.pairs().map(pair => Entry { pair, standing: true_standing(space, runs, pair) })
+
+  passed = pairs_in_runs(runs, :passed)
+  pending = pairs_in_runs(runs, :pending)
+  space.pairs().map(pair => {
+    standing: Standing = if space.forbidden.has(pair) {
+      :forbidden
+    } else if passed.has(pair) {
+      :covered
+    } else if pending.has(pair) {
+      :pending
+    } else {
+      :untried
+    }
+
+    Entry { pair, standing }
+  })
+}
+
+pub data Counts is Json { total: Int, covered: Int, pending: Int, untried: Int, forbidden: Int }
+
+spec fn true_count(space: Space, runs: [Run], standing: Standing) -> Int {
+  space.pairs().count(pair => true_standing(space, runs, pair) == standing)
+}
+
+pub fn count(space: Space, runs: [Run]) -> Counts {
+  claim result.covered + result.pending + result.untried + result.forbidden == result.total
+  claim result.total == spaces.pair_total(space)
+  claim result.covered == true_count(space, runs, :covered)
+  claim result.pending == true_count(space, runs, :pending)
+  claim result.untried == true_count(space, runs, :untried)
+  claim result.forbidden == true_count(space, runs, :forbidden)
+
+  // Whatever else has happened, a lead isn't told that something works before anything has passed.
+  claim if runs.all(run => run.status != :passed) { result.covered == 0 }
+
+  entries = standings(space, runs)
+  Counts {
+    total: entries.size,
+    covered: entries.count(entry => entry.standing == :covered),
+    pending: entries.count(entry => entry.standing == :pending),
+    untried: entries.count(entry => entry.standing == :untried),
+    forbidden: entries.count(entry => entry.standing == :forbidden),
+  }
+}
