@@ -1,4 +1,5 @@
 // Small spaces and setups for the tests of the core.
+import arrays
 import ./setups { Choice, Pair, Setting, Setup }
 import ./spaces { Name, Space }
 
@@ -14,4 +15,43 @@ pub fn space(sizes: [Int; 5], forbidden: [Pair]) -> Space {
 
 pub fn pair(a: Setting, a_option: u8, b: Setting, b_option: u8) -> Pair {
   setups.pair_of(Choice { setting: a, option: a_option }, Choice { setting: b, option: b_option })
+}
+
+type Count = Int where 1 <= it <= 3
+type Pick = u8 where it < 3
+pub data Clash { a: Setting, a_option: Pick, b: Setting, b_option: Pick }
+
+// A generated space. It's small enough to list every setup, and is often full of dead ends.
+pub data Sample { sizes: [Count; 5], clashes: List<Clash> }
+
+pub fn Sample.space(self) -> Space {
+  sizes = arrays.map(@sizes, size => Int(size))
+  forbidden = @clashes.filter(clash => clash.a != clash.b).map(clash => {
+    pair(
+      clash.a,
+      clash.a_option % u8(sizes[Int(clash.a)]),
+      clash.b,
+      clash.b_option % u8(sizes[Int(clash.b)]),
+    )
+  })
+
+  space(sizes, forbidden)
+}
+
+pub fn has_pair(candidate: Setup, wanted: Pair) -> Bool {
+  [wanted.first, wanted.second].all(choice => candidate.get(choice.setting) == choice.option)
+}
+
+// Tries every mix of options, without the code under test.
+pub fn allowed_setups(within: Space) -> List<Setup> {
+  var mixes: List<[u8; 5]> = [[0; 5]]
+  for setting in Setting.all {
+    mixes = mixes.flat_map(mix => List.filled_by(within.names.get(setting).size, option => {
+      var changed = mix
+      changed[Int(setting)] = u8(option)
+      changed
+    }))
+  }
+
+  mixes.map(setup).filter(mix => not within.forbidden.any(forbidden => has_pair(mix, forbidden)))
 }

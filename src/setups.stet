@@ -34,6 +34,10 @@ pub fn PerSetting.get(self, setting: Setting) -> read T {
   }
 }
 
+pub fn PerSetting.with_value<T: Copy>(self, setting: Setting, value: T) -> PerSetting<T> {
+  per_setting(each_setting => if each_setting == setting { value } else { @get(each_setting) })
+}
+
 // One option of one setting. An option is known by its position in the plan's list.
 pub data Choice { setting: Setting, option: u8 }
 
@@ -55,6 +59,8 @@ pub type Setup = PerSetting<u8>
 
 // Options for some of the settings.
 pub type Combination = PerSetting<u8?>
+
+pub const no_options: Combination = per_setting(_ => none)
 
 pub fn choice_in(setup: Setup, setting: Setting) -> Choice {
   Choice { setting, option: setup.get(setting) }

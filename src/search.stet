@@ -1,0 +1,109 @@
+// Finds a setup greedily, a setting at a time. It backs up at a dead end, so it only gives up if
+// there's no such setup at all.
+import ./setups { Choice, Combination, Pair, Setting, Setup }
+import ./spaces { Space }
+
+// What is left to decide. The candidates are the options that still go with all that's chosen.
+data Draft { chosen: Combination, candidates: List<Choice> }
+
+spec fn Draft.is_open(self, setting: Setting) -> Bool { @chosen.get(setting) is none }
+
+spec fn Draft.leads_to(self, space: Space, setup: Setup) -> Bool {
+  (every setting: Setting {
+    match @chosen.get(setting) {
+      some(option) => setup.get(setting) == option
+      none => @candidates.has(setups.choice_in(setup, setting))
+    }
+  })
+    and every pair: Pair {
+      if setups.contains(setup, pair)
+          and @is_open(pair.first.setting)
+          and @is_open(pair.second.setting) {
+        not space.forbidden.has(pair)
+      }
+    }
+}
+
+fn Draft.choose(self, space: Space, choice: Choice) -> Draft {
+  claim if @is_open(choice.setting) and @candidates.has(choice) {
+    every setup: Setup {
+      result.leads_to(space, setup)
+        == (@leads_to(space, setup) and setup.get(choice.setting) == choice.option)
+    }
+  }
+
+  Draft {
+    chosen: @chosen.with_value(choice.setting, choice.option),
+    candidates: @candidates.filter(other => {
+      other.setting != choice.setting and not space.forbidden.has(setups.pair_of(choice, other))
+    }),
+  }
+}
+
+// The setting with the fewest candidates goes first, so that a dead end is met early.
+fn Draft.next_setting(self) -> Setting? {
+  claim match result {
+    some(setting) => @is_open(setting)
+    none => every setting: Setting { not @is_open(setting) }
+  }
+
+  Setting.all
+    .filter(setting => @chosen.get(setting) is none)
+    .min_by(setting => @candidates.count(choice => choice.setting == setting))
+}
+
+fn Draft.complete(self, space: Space, worth: pure fn(Combination, Choice) -> Int) -> Setup? {
+  claim match result {
+    some(setup) => @leads_to(space, setup)
+    none => every setup: Setup { not @leads_to(space, setup) }
+  }
+
+  setting = @next_setting() else return setups.per_setting(
+    setting => @chosen.get(setting) else panic("every setting is chosen")
+  )
+
+  var options = @candidates.filter(choice => choice.setting == setting)
+  options.sort_by_int(choice => -worth(@chosen, choice))
+  for tried, choice in options {
+    invariant every setup: Setup {
+      if @leads_to(space, setup) { not options[..tried].has(setups.choice_in(setup, setting)) }
+    }
+
+    if @choose(space, choice).complete(space, worth) is some(setup) { return setup }
+  }
+
+  none
+}
+
+pub spec fn is_answer(space: Space, phones: [u8], wanted: Pair, setup: Setup) -> Bool {
+  spaces.is_allowed(space, setup) and phones.has(setup.phone) and setups.contains(setup, wanted)
+}
+
+fn candidates_for(space: Space, phones: [u8], wanted: Pair, setting: Setting) -> List<Choice> {
+  space.choices(setting).filter(choice => {
+    (setting != wanted.first.setting or choice == wanted.first)
+      and (setting != wanted.second.setting or choice == wanted.second)
+      and (setting != :phone or phones.has(choice.option))
+  })
+}
+
+// Returns an allowed setup that contains `wanted` and uses one of the phones. At each step it
+// prefers the option that is worth most beside those that it has already chosen.
+pub fn find(
+  space: Space,
+  phones: [u8],
+  wanted: Pair,
+  worth: pure fn(Combination, Choice) -> Int,
+) -> Setup? {
+  claim match result {
+    some(setup) => is_answer(space, phones, wanted, setup)
+    none => every setup: Setup { not is_answer(space, phones, wanted, setup) }
+  }
+
+  candidates = candidates_for(space, phones, wanted, :phone)
+    + candidates_for(space, phones, wanted, :language)
+    + candidates_for(space, phones, wanted, :graphics)
+    + candidates_for(space, phones, wanted, :network)
+    + candidates_for(space, phones, wanted, :account)
+  Draft { chosen: setups.no_options, candidates }.complete(space, worth)
+}

@@ -1,0 +1,28 @@
+import ./samples { Sample, pair, setup }
+
+test "it finds a setup exactly when trying every mix does" (sample: Sample, owns: [Bool; 3]) {
+  space = sample.space()
+  phones = [u8(0), 1, 2].filter(phone => owns[phone])
+  usable = samples.allowed_setups(space).filter(mix => phones.has(mix.phone))
+  for wanted in space.pairs() {
+    answers = usable.filter(mix => samples.has_pair(mix, wanted))
+    match find(space, phones, wanted, (_, choice) => Int(choice.option)) {
+      some(found) => expect answers.has(found)
+      none => expect answers.is_empty()
+    }
+  }
+}
+
+test "it takes the options that are worth most, and backs out of a dead end" {
+  // Graphics 1 looks best, but it needs network 0 and account 0, which don't go together.
+  space = samples.space(
+    [1, 1, 2, 2, 2],
+    [
+      pair(:graphics, 1, :network, 1),
+      pair(:graphics, 1, :account, 1),
+      pair(:network, 0, :account, 0),
+    ],
+  )
+  expect find(space, [0], pair(:phone, 0, :language, 0), (_, choice) => Int(choice.option))
+    == setup([0, 0, 0, 1, 1])
+}
