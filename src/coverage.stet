@@ -11,7 +11,7 @@ spec fn was_in_run(runs: [Run], status: Status, pair: Pair) -> Bool {
 }
 
 pub spec fn true_standing(space: Space, runs: [Run], pair: Pair) -> Standing {
-  if space.forbidden.has(pair) { return :forbidden }
+  if space.forbidden.has(pair) or space.implied.has(pair) { return :forbidden }
   if was_in_run(runs, :passed, pair) { return :covered }
   if was_in_run(runs, :pending, pair) { :pending } else { :untried }
 }
@@ -39,7 +39,7 @@ pub fn standings(space: Space, runs: [Run]) -> List<Entry> {
   passed = pairs_in_runs(runs, :passed)
   pending = pairs_in_runs(runs, :pending)
   space.pairs().map(pair => {
-    standing: Standing = if space.forbidden.has(pair) {
+    standing: Standing = if space.forbidden.has(pair) or space.implied.has(pair) {
       :forbidden
     } else if passed.has(pair) {
       :covered

@@ -32,5 +32,10 @@ test "a forbidden pair isn't covered, even by a run from before it was forbidden
     == counts(9, 0, 30)
 }
 
+test "an implied pair counts as forbidden" {
+  space = Space { ..small_space(), implied: Set.of([pair(:phone, 0, :language, 0)]) }
+  expect count(space, []) == Counts { total: 40, covered: 0, pending: 0, untried: 38, forbidden: 2 }
+}
+
 expect count(samples.space([1, 1, 1, 1, 1], []), []).total == 10
 expect count(samples.space([256, 64, 16, 16, 16], []), []).total == 32_512

@@ -41,6 +41,19 @@ test "a forbidden pair has to name listed options of two settings" with scenario
   })
 }
 
+test "a plan shows the pairs that its forbidden ones rule out, and has to allow some setup"
+    with scenarios {
+  with_server(() => {
+    lea = sign_up("lea")
+    low_on_3g = `"forbidden": [{"graphics": "low", "network": "3g"}, `
+    definition = launch.replace(`"forbidden": [`, low_on_3g)
+    expect lea.post("/plans", definition).json_at("implied") == `[{"phone":"Pixel","network":"3g"}]`
+
+    only_pixel_on_3g = definition.replace(`, "Galaxy", "iPhone"`, "").replace(`"wifi", `, "")
+    expect lea.post("/plans", only_pixel_on_3g).text_at("field") == "forbidden"
+  })
+}
+
 test "a tester sees a plan from when they join until they're removed" with scenarios {
   with_server(() => {
     studio = open_studio("lea", launch)

@@ -2,6 +2,7 @@
 // translates, and refuses the names that make no sense.
 import error
 import unicode
+import ./search
 import ./setups { Choice, Combination, Pair, PerSetting, Setting }
 import ./spaces { OptionNames, Space }
 
@@ -50,7 +51,13 @@ pub fn read_space(options: OptionNames, forbidden: [Named]) -> Space {
   var pairs = Set<Pair>()
   for i, named in forbidden { pairs.add(read_pair(options, named, "forbidden[{i}]")) }
 
-  Space { names: options, forbidden: pairs }
+  var space = Space { names: options, forbidden: pairs }
+  space.implied = search.implied_pairs(space)
+  if space.forbidden.size + space.implied.size == space.pairs().size {
+    fail invalid("forbidden", "leaves no setup to test")
+  }
+
+  space
 }
 
 pub fn of_combination(space: Space, combination: Combination) -> Named {

@@ -24,6 +24,7 @@ data PlanView is Json {
   lead: Text,
   options: OptionNames,
   forbidden: List<Named>,
+  implied: List<Named>,
 }
 
 fn view_of(id: Str, plan: Plan) -> PlanView {
@@ -33,6 +34,7 @@ fn view_of(id: Str, plan: Plan) -> PlanView {
     lead: plan.lead,
     options: plan.space.names,
     forbidden: plan.space.forbidden.map(pair => names.of_pair(plan.space, pair)),
+    implied: plan.space.implied.map(pair => names.of_pair(plan.space, pair)),
   }
 }
 

@@ -52,7 +52,10 @@ fn Draft.next_setting(self) -> Setting? {
     .min_by(setting => @candidates.count(choice => choice.setting == setting))
 }
 
+// allow(deep-input): each level decides one of the five settings.
 fn Draft.complete(self, space: Space, worth: pure fn(Combination, Choice) -> Int) -> Setup? {
+  claim terminates
+  decreases Setting.all.count(setting => @chosen.get(setting) is none)
   claim match result {
     some(setup) => @leads_to(space, setup)
     none => every setup: Setup { not @leads_to(space, setup) }
@@ -106,4 +109,30 @@ pub fn find(
     + candidates_for(space, phones, wanted, :network)
     + candidates_for(space, phones, wanted, :account)
   Draft { chosen: setups.no_options, candidates }.complete(space, worth)
+}
+
+spec fn is_impossible(space: Space, pair: Pair) -> Bool {
+  every setup: Setup {
+    not (spaces.is_allowed(space, setup) and setups.contains(setup, pair))
+  }
+}
+
+// Returns the pairs that the lead didn't forbid, but that no allowed setup contains.
+pub fn implied_pairs(space: Space) -> Set<Pair> {
+  // A pair that could be tested is never written off.
+  claim every pair in result { is_impossible(space, pair) }
+
+  all_phones = space.all_phones()
+  var implied = Set<Pair>(), possible = Set<Pair>()
+  for pair in space.pairs() {
+    invariant every found in implied { is_impossible(space, found) }
+
+    if space.forbidden.has(pair) or possible.has(pair) { continue }
+    match find(space, all_phones, pair, (_, _) => 0) {
+      some(setup) => possible.extend(setups.pairs_in(setup))
+      none => { implied.add(pair) }
+    }
+  }
+
+  implied
 }

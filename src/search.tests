@@ -26,3 +26,10 @@ test "it takes the options that are worth most, and backs out of a dead end" {
   expect find(space, [0], pair(:phone, 0, :language, 0), (_, choice) => Int(choice.option))
     == setup([0, 0, 0, 1, 1])
 }
+
+test "a pair is implied exactly when it isn't forbidden and no mix has it" (sample: Sample) {
+  space = sample.space()
+  allowed = samples.allowed_setups(space)
+  impossible = space.pairs().filter(wanted => not allowed.any(mix => samples.has_pair(mix, wanted)))
+  expect implied_pairs(space) == Set.of(impossible).difference(space.forbidden)
+}

@@ -7,7 +7,8 @@ pub type Name = Text
 
 pub type OptionNames = PerSetting<List<Name>>
 
-pub data Space { names: OptionNames, forbidden: Set<Pair> }
+// `forbidden` is the lead's list. `implied` is the other pairs that no allowed setup contains.
+pub data Space { names: OptionNames, forbidden: Set<Pair>, implied: Set<Pair> = Set() }
 
 pub fn Space.option_count(self, setting: Setting) -> Size { @names.get(setting).size }
 
@@ -53,6 +54,19 @@ pub fn Space.choices(self, setting: Setting) -> List<Choice> {
   }
 
   choices
+}
+
+pub fn Space.all_phones(self) -> List<u8> {
+  claim every phone: u8 { result.has(phone) == (phone < @names.phone.size) }
+
+  var phones = List<u8>()
+  for next in 0..@names.phone.size {
+    invariant every phone: u8 { phones.has(phone) == (phone < next) }
+
+    phones.push(u8(next))
+  }
+
+  phones
 }
 
 // Lists each pair once, including those that are forbidden.
