@@ -53,6 +53,12 @@ pub fn standings(space: Space, runs: [Run]) -> List<Entry> {
   })
 }
 
+pub fn untried_pairs(space: Space, runs: [Run]) -> List<Pair> {
+  claim result == space.pairs().filter(pair => true_standing(space, runs, pair) == :untried)
+
+  standings(space, runs).filter(entry => entry.standing == :untried).map(entry => entry.pair)
+}
+
 pub data Counts is Json { total: Int, covered: Int, pending: Int, untried: Int, forbidden: Int }
 
 spec fn true_count(space: Space, runs: [Run], standing: Standing) -> Int {

@@ -1,0 +1,65 @@
+// Builds a fresh setup that covers many untried pairs.
+import ./coverage
+import ./runs { Run }
+import ./search
+import ./setups { Choice, Combination, Pair, Setting, Setup }
+import ./spaces { Space }
+
+// What a setup can gain. `demand` counts the untried pairs that each option is in.
+data Gains { untried: Set<Pair>, demand: Map<Choice, Int> }
+
+fn gains_from(untried: [Pair]) -> Gains {
+  var demand = Map<Choice, Int>()
+  for pair in untried {
+    demand.increment(pair.first)
+    demand.increment(pair.second)
+  }
+
+  Gains { untried: Set.of(untried), demand }
+}
+
+fn Gains.demand_for(self, choice: Choice) -> Int { @demand.get(choice) else 0 }
+
+// More than any option's demand, so that demand only breaks ties.
+const worth_of_a_pair = 1_000
+
+fn Gains.worth(self, chosen: Combination, choice: Choice) -> Int {
+  var worth = @demand_for(choice)
+  for setting in Setting.all {
+    option = chosen.get(setting) else continue
+    if @untried.has(setups.pair_of(choice, Choice { setting, option })) { worth += worth_of_a_pair }
+  }
+
+  worth
+}
+
+spec fn is_useful(space: Space, runs: [Run], phones: [u8], setup: Setup) -> Bool {
+  any pair in space.pairs() {
+    coverage.true_standing(space, runs, pair) == :untried
+      and search.is_answer(space, phones, pair, setup)
+  }
+}
+
+// Starts from the untried pair whose options have the most left to try, and fills in the rest.
+pub fn fresh_setup(space: Space, runs: [Run], phones: [u8]) -> Setup? {
+  // No run is wasted, and no tester is sent away while they could help.
+  claim match result {
+    some(setup) => is_useful(space, runs, phones, setup)
+    none => every setup: Setup { not is_useful(space, runs, phones, setup) }
+  }
+
+  var seeds = coverage.untried_pairs(space, runs)
+  seeds.retain(pair => pair.first.setting != :phone or phones.has(pair.first.option))
+  gains = gains_from(seeds)
+  seeds.sort_by_int(pair => -(gains.demand_for(pair.first) + gains.demand_for(pair.second)))
+  for tried, seed in seeds {
+    invariant every pair in seeds[..tried] {
+      every setup: Setup { not search.is_answer(space, phones, pair, setup) }
+    }
+
+    found = search.find(space, phones, seed, (chosen, choice) => gains.worth(chosen, choice))
+    if found is some(setup) { return setup }
+  }
+
+  none
+}
