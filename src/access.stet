@@ -3,6 +3,7 @@
 import error
 import server/http { SignedIn }
 import server/private_rows { Private, Reader }
+import ./runs { Run }
 import ./state { Plan, State, Tester }
 
 // Someone who is in a plan, and so may see all of it.
@@ -45,4 +46,11 @@ pub fn Viewer.require_self_or_lead(self, member: Str) {
 
 pub fn Viewer.own_row(self, state: State) -> Tester {
   @open(state.testers.get((@plan_id(), @member)) else panic("a viewer is in the plan"))
+}
+
+// Returns all of the plan's runs, in order, so run n is at n - 1.
+pub fn Viewer.history(self, state: State) -> List<Run> {
+  var history = List<Run>()
+  for row in state.runs.all().under(@plan_id()) { history.push(@open(row.value()).run) }
+  history
 }

@@ -39,3 +39,19 @@ pub fn Studio.hire(self, name: Str) -> (TestClient, Text) {
 pub fn Studio.register(self, tester: TestClient, phones: [Text]) -> Reply {
   tester.put("{@path}/phones", json.object().put("phones", phones).finish())
 }
+
+pub fn Studio.tester(self, name: Str, phones: [Text]) -> TestClient {
+  (tester, _) = @hire(name)
+  expect @register(tester, phones).status() == 200
+  tester
+}
+
+pub fn Studio.claim_run(self, tester: TestClient) -> Reply { tester.post("{@path}/claims", "") }
+
+// Returns how many pairs are covered, pending, untried and forbidden.
+pub fn Studio.counts(self) -> List<Int> {
+  report = @lead.get("{@path}/coverage")
+  counts = ["covered", "pending", "untried", "forbidden"].map(name => report.int_at("pairs.{name}"))
+  expect counts.sum() == report.int_at("pairs.total")
+  counts
+}

@@ -12,7 +12,9 @@ import server/private_rows
 import server/saved_state
 import ./access
 import ./accounts
+import ./claims
 import ./plans
+import ./reports
 import ./state { database }
 import ./testers
 
@@ -23,6 +25,8 @@ fn add_routes(edit router: http.Router<Text>) {
   accounts.add_routes(edit router)
   plans.add_routes(edit router)
   testers.add_routes(edit router)
+  claims.add_routes(edit router)
+  reports.add_routes(edit router)
   router.health("/healthz", () => true)
 }
 

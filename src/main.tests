@@ -111,11 +111,13 @@ test "a tester registers phones that the plan lists" with scenarios {
 fn set_up_customer(name: Str) -> Customer {
   definition = launch
     .replace("Launch", "{name} launch")
+    .replace(`"Galaxy"`, "\"Galaxy\", \"{name} phone\"")
     .replace(`"forbidden": [`, `"forbidden": [{"phone": "iPhone", "network": "3g"}, `)
   studio = open_studio(name, definition)
   (spare, spare_id) = studio.hire("{name}_spare")
   (tester, _) = studio.hire("{name}_tester")
   _ = studio.register(tester, ["Pixel", "Galaxy"])
+  _ = tester.post("{studio.path}/claims?phone=Pixel", "")
   Customer {
     people: [studio.lead, tester, spare],
     leavers: [(spare, studio.lead.new_request("DELETE", "{studio.path}/testers/{spare_id}", ""))],

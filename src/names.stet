@@ -3,7 +3,7 @@
 import error
 import unicode
 import ./search
-import ./setups { Choice, Combination, Pair, PerSetting, Setting }
+import ./setups { Choice, Combination, Pair, PerSetting, Setting, Setup }
 import ./spaces { OptionNames, Space }
 
 // A combination, as in {"phone": "Pixel", "network": "3g"}.
@@ -79,4 +79,8 @@ pub fn read_phones(space: Space, phones: [Text]) -> List<u8> {
 
 pub fn of_phones(space: Space, phones: [u8]) -> List<Text> {
   phones.map(phone => space.names.phone[phone])
+}
+
+pub fn of_setup(space: Space, setup: Setup) -> Named {
+  of_combination(space, setups.per_setting(setting => some(setup.get(setting))))
 }

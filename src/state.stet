@@ -2,12 +2,16 @@
 import server/private_rows { Private, Reader }
 import server/saved_state { Tx }
 import server/store
+import ./runs { Run }
 import ./spaces { Name, Space }
 
 pub data Plan { name: Name, lead: Text, space: Space }
 
 // A member's place in a plan. The lead has one too, and may test like anyone else.
 pub data Tester { name: Text, phones: List<u8> = [] }
+
+// The tester's name is kept here, since they may leave the plan.
+pub data RunRecord { run: Run, tester: Text, tester_name: Text, claimed_at: Moment }
 
 pub data PlanIndexes { lead: store.Index<Text> }
 
@@ -23,11 +27,24 @@ pub TesterIndexes is store.Indexes<(Text, Text), Private<Tester>> {
   fn add_keys(edit self, key: (Text, Text), _stored: Private<Tester>) { @member.add(key.1) }
 }
 
+// Pending runs, by plan, tester and phone. A tester holds at most one on each phone.
+pub data RunIndexes { pending: store.Index<(Text, Text, u8)> }
+
+pub RunIndexes is store.Indexes<(Text, Int), Private<RunRecord>> {
+  fn add_keys(edit self, key: (Text, Int), stored: Private<RunRecord>) {
+    RunRecord { run, tester, .. } = stored.read_for_index(@pending)
+    if run.status == :pending { @pending.add_unique((key.0, tester, run.setup.phone)) }
+  }
+}
+
 // The owner of every private row is its plan's id.
 pub type State {
   pub plans: store.Table<Text, Private<Plan>, store.InMemory, PlanIndexes> = store.Table(),
   // By plan and member.
   pub testers: store.Table<(Text, Text), Private<Tester>, store.InMemory, TesterIndexes> =
+    store.Table(),
+  // By plan and number.
+  pub runs: store.Table<(Text, Int), Private<RunRecord>, store.InMemory, RunIndexes> =
     store.Table(),
   // The SHA-256 hash of each plan's join code, if it has one.
   pub join_codes: store.Table<Text, [u8; 32]> = store.Table(),
@@ -40,12 +57,20 @@ pub const database = saved_state.Database<State>.new()
 // Returns none if the plan doesn't exist.
 pub fn State.plan(self, reader: Reader) -> Plan? { (try @plans.get(reader.owner)).read(reader) }
 
+fn State.can_run(self, reader: Reader, record: RunRecord) -> Bool {
+  setup = record.run.setup
+  tester = @testers.get((reader.owner, record.tester)) else return false
+  tester.read(reader)?.phones.has(setup.phone) == true
+    and @plans.read(reader.owner, stored => stored.read(reader)?.space.allows(setup) == true)
+      == true
+}
+
 pub State is saved_state.Stored {
   keeps_members = true
 
   fn rules(before: State, after: State, edit tx: Tx) {
     // A new table won't compile until it's listed here.
-    State { plans, testers, join_codes } = after
+    State { plans, testers, runs, join_codes } = after
 
     only_lead = plans.all_changes(before.plans, (id, _, row) => {
       reader = private_rows.read_as(id)
@@ -69,6 +94,21 @@ pub State is saved_state.Stored {
     })
 
     tx.guard_rule("only the lead makes a join code", codes_by_lead)
+
+    can_be_run = runs.all_changes(before.runs, ((id, _), _, row) => {
+      reader = private_rows.read_as(id)
+      record = row?.read(reader) else return false
+      record.run.status != :pending or after.can_run(reader, record)
+    })
+
+    tx.guard_rule("a pending run has an allowed setup, on a phone that its tester has", can_be_run)
+
+    few_runs = runs.all_changes(before.runs, ((_, number), _, _) => number <= 100_000)
+    tx.guard_rule(
+      "a plan has at most 100,000 runs",
+      few_runs,
+      message: "The plan has too many runs.",
+    )
 
     few_plans = plans.count_by(it => it.lead, tx.user_id) <= 100
     tx.guard_rule(

@@ -3,14 +3,25 @@
 import ./samples
 
 fn plan_led_by(lead: Str) -> Plan {
-  Plan { name: "Launch", lead, space: samples.space([2, 2, 2, 2, 2], []) }
+  Plan {
+    name: "Launch",
+    lead,
+    space: samples.space([2, 2, 2, 2, 2], [samples.pair(:language, 1, :account, 1)]),
+  }
 }
 
 fn State.put_plan(edit self, id: Str, lead: Str) { @plans.put(id, Private(id, plan_led_by(lead))) }
 
 fn State.put_tester(edit self, member: Str) {
-  @testers.put(("p", member), Private("p", Tester { name: member }))
+  @testers.put(("p", member), Private("p", Tester { name: member, phones: [0] }))
 }
+
+fn State.put_run(edit self, number: Int, tester: Str, run: Run) {
+  record = RunRecord { run, tester, tester_name: tester, claimed_at: Moment.epoch() }
+  @runs.put(("p", number), Private("p", record))
+}
+
+fn pending(options: [u8; 5]) -> Run { Run { setup: samples.setup(options) } }
 
 // Lea leads plan "p", and Tom tests it.
 fn small_plan() -> State {
@@ -63,4 +74,17 @@ test "a plan has at most 1,000 testers" {
 
   before.put_tester("una")
   expect not allows(before, "eve", state => state.put_tester("eve"))
+}
+
+test "a pending run has an allowed setup, on a phone that its tester has" {
+  expect is_allowed("tom", state => state.put_run(1, "tom", pending([0, 1, 0, 0, 0])))
+  expect not is_allowed("tom", state => state.put_run(1, "tom", pending([0, 1, 0, 0, 1])))
+  expect not is_allowed("tom", state => state.put_run(1, "tom", pending([0, 2, 0, 0, 0])))
+  expect not is_allowed("tom", state => state.put_run(1, "tom", pending([1, 0, 0, 0, 0])))
+  expect not is_allowed("eve", state => state.put_run(1, "eve", pending([0, 0, 0, 0, 0])))
+}
+
+test "a plan has at most 100,000 runs" {
+  expect is_allowed("tom", state => state.put_run(100_000, "tom", pending([0; 5])))
+  expect not is_allowed("tom", state => state.put_run(100_001, "tom", pending([0; 5])))
 }

@@ -1,0 +1,58 @@
+// The routes that hand out runs and take their results.
+import error
+import server/http { Reply, Request, Response, SignedIn }
+import server/private_rows { Private }
+import server/verbs { Verbs }
+import ./access
+import ./greedy
+import ./names
+import ./runs { Run }
+import ./state { database, RunRecord }
+import ./views
+
+pub fn add_routes(edit router: http.Router<Text>) {
+  router.with(http.Options { cpu: 1s }, group => group.write("POST /plans/:plan/claims", claim_run))
+}
+
+// A blank `?phone=` is refused, and doesn't mean any phone.
+data OnPhone { phone: Text? }
+OnPhone is http.Query { null_is_none = false }
+
+// The setup is chosen inside the change, so two testers who claim at once get different pairs.
+fn claim_run(caller: SignedIn<Text>, request: Request, plan: Str, wanted: OnPhone) -> Response {
+  database.write(request, caller, (state, tx) => {
+    viewer = access.viewer_for(state, caller, plan)
+    space = viewer.plan.space
+    tester = viewer.own_row(state)
+    var phones = copy tester.phones
+    if wanted.phone is some(name) {
+      only = names.read_phone(space, name, "phone")
+      phones.retain(phone => phone == only)
+    }
+
+    if phones.is_empty() {
+      fail error.conflict("register the phone first", code: "no_phone")
+    }
+
+    // So a tester who lost the reply can simply ask again.
+    for phone in phones {
+      if state.runs.find(it => it.pending, (plan, caller.id, phone))
+          is some(((_, number), stored)) {
+        return http.json_of(200, views.of_run(space, number, viewer.open(stored)))
+      }
+    }
+
+    history = viewer.history(state)
+    setup = greedy.fresh_setup(space, history, phones) else return http.empty(204)
+    number = history.size + 1
+    record = RunRecord {
+      run: Run { setup },
+      tester: caller.id,
+      tester_name: tester.name,
+      claimed_at: tx.now,
+    }
+
+    state.runs.insert((plan, number), Private(plan, record))
+    http.json_of(201, views.of_run(space, number, record))
+  })
+}

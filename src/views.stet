@@ -1,0 +1,24 @@
+// How a run is shown.
+import json { Json }
+import ./names { Named }
+import ./runs { Status }
+import ./spaces { Space }
+import ./state { RunRecord }
+
+pub data RunView is Json {
+  run: Int,
+  setup: Named,
+  status: Status,
+  tester: Text,
+  claimed_at: Moment,
+}
+
+pub fn of_run(space: Space, number: Int, record: RunRecord) -> RunView {
+  RunView {
+    run: number,
+    setup: names.of_setup(space, record.run.setup),
+    status: record.run.status,
+    tester: record.tester_name,
+    claimed_at: record.claimed_at,
+  }
+}
