@@ -4,7 +4,7 @@ import error
 import server/http { SignedIn }
 import server/private_rows { Private, Reader }
 import ./runs { Run }
-import ./state { Plan, State, Tester }
+import ./state { Plan, RunRecord, State, Tester }
 
 // Someone who is in a plan, and so may see all of it.
 pub check Viewer { reader: Reader, pub readonly member: Text, pub readonly plan: Plan }
@@ -53,4 +53,16 @@ pub fn Viewer.history(self, state: State) -> List<Run> {
   var history = List<Run>()
   for row in state.runs.all().under(@plan_id()) { history.push(@open(row.value()).run) }
   history
+}
+
+pub fn Viewer.record(self, state: State, number: Int) -> RunRecord {
+  @open(error.found(state.runs.get((@plan_id(), number))))
+}
+
+pub fn Viewer.require_self(self, member: Str) {
+  claim succeeds == (@member == member)
+
+  if @member != member {
+    fail error.forbidden("that's another tester's run", code: "not_yours")
+  }
 }

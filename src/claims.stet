@@ -1,17 +1,19 @@
 // The routes that hand out runs and take their results.
 import error
+import json { Json }
 import server/http { Reply, Request, Response, SignedIn }
 import server/private_rows { Private }
 import server/verbs { Verbs }
 import ./access
 import ./greedy
 import ./names
-import ./runs { Run }
-import ./state { database, RunRecord }
+import ./runs { Run, Status }
+import ./state { database, Note, RunRecord }
 import ./views
 
 pub fn add_routes(edit router: http.Router<Text>) {
   router.with(http.Options { cpu: 1s }, group => group.write("POST /plans/:plan/claims", claim_run))
+  router.write("PUT /plans/:plan/runs/:number/result", report)
 }
 
 // A blank `?phone=` is refused, and doesn't mean any phone.
@@ -54,5 +56,37 @@ fn claim_run(caller: SignedIn<Text>, request: Request, plan: Str, wanted: OnPhon
 
     state.runs.insert((plan, number), Private(plan, record))
     http.json_of(201, views.of_run(space, number, record))
+  })
+}
+
+type Outcome = passed | failed
+data Report is Json { result: Outcome, note: Note? }
+
+fn report(
+  caller: SignedIn<Text>,
+  request: Request,
+  plan: Str,
+  number: Int,
+  sent: Report,
+) -> Response {
+  status: Status = match sent.result {
+    :passed => :passed
+    :failed => :failed
+  }
+
+  database.write(request, caller, (state, tx) => {
+    viewer = access.viewer_for(state, caller, plan)
+    var record = viewer.record(state, number)
+    viewer.require_self(record.tester)
+    if record.run.status == :pending {
+      record.run.status = status
+      record.ended_at = tx.now
+      record.note = sent.note
+      state.runs.put((plan, number), Private(plan, record))
+    } else if record.run.status != status or record.note != sent.note {
+      fail error.conflict("the run has already ended", code: "run_ended")
+    }
+
+    http.json_of(200, views.of_run(viewer.plan.space, number, record))
   })
 }

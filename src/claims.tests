@@ -56,3 +56,63 @@ test "claims at the same time get different setups, and one each" {
     expect studio.counts() == [0, 20, 35, 2]
   })
 }
+
+test "a pass covers the run's pairs, and a failure leaves them untried" {
+  with_server(() => {
+    studio = open_studio("lea", launch)
+    tom = studio.tester("tom", ["Pixel"])
+    (outcome, counts) = each(("passed", [10, 0, 45, 2]), ("failed", [0, 0, 55, 2]))
+    _ = studio.claim_run(tom)
+    expect studio.report(tom, 1, outcome).text_at("status") == outcome
+    expect studio.counts() == counts
+  })
+}
+
+test "only its tester reports a run, and the result is final" {
+  with_server(() => {
+    studio = open_studio("lea", launch)
+    tom = studio.tester("tom", ["Pixel"])
+    _ = studio.claim_run(tom)
+    expect studio.report(studio.lead, 1, "passed").status() == 403
+    expect studio.report(tom, 2, "passed").status() == 404
+    expect studio.report(tom, 1, "pending").status() == 400
+
+    crash = `{"result": "failed", "note": "Crashes in the shop"}`
+    for _ in 0..2 {
+      expect tom.put("{studio.path}/runs/1/result", crash).status() == 200
+    }
+
+    expect studio.report(tom, 1, each("passed", "failed")).text_at("error") == "run_ended"
+    expect studio.lead.get("{studio.path}/runs/1").text_at("note") == "Crashes in the shop"
+  })
+}
+
+test "runs are listed in pages, and by status" {
+  with_server(() => {
+    studio = open_studio("lea", launch)
+    tom = studio.tester("tom", ["Galaxy"])
+    for outcome in ["passed", "failed", "passed"] {
+      _ = studio.report(tom, studio.claim_run(tom).int_at("run"), outcome)
+    }
+
+    first = tom.get("{studio.path}/runs?status=passed&limit=1")
+    rest = tom.get("{studio.path}/runs?status=passed&from={first.text_at("next")}")
+    expect first.int_at("runs.0.run") == 1 and first.int_at("runs.size") == 1
+    expect rest.int_at("runs.0.run") == 3 and rest.json_at("next") == "null"
+  })
+}
+
+test "whatever fails, a result that was acknowledged is kept, and a retry makes no second run" {
+  with_server(() => {
+    studio = open_studio("lea", launch)
+    (tom, una) = (studio.tester("tom", ["Galaxy"]), studio.tester("una", ["Galaxy"]))
+    _ = studio.claim_run(tom)
+    (reported, _) =
+      simulate(() => tasks.all(() => studio.report(tom, 1, "passed"), () => studio.claim_run(una)))
+    if reported.end is :status(200) { expect studio.counts()[0] == 10 }
+
+    expect studio.report(tom, 1, "passed").status() == 200
+      and studio.claim_run(una).int_at("run") == 2
+    expect studio.counts() == [10, 10, 35, 2]
+  })
+}

@@ -55,3 +55,7 @@ pub fn Studio.counts(self) -> List<Int> {
   expect counts.sum() == report.int_at("pairs.total")
   counts
 }
+
+pub fn Studio.report(self, tester: TestClient, number: Int, outcome: Str) -> Reply {
+  tester.put("{@path}/runs/{number}/result", json.object().put("result", outcome).finish())
+}

@@ -39,7 +39,7 @@ fn main() {
   system.private_file_modes()  // so that this machine's other users can't read what it saves
   host = settings.host("HOST") else "127.0.0.1"
   port = settings.port("PORT") else 8080
-  http_config = http.Config { max_body: 131_072, logged_params: ["plan", "member"] }
+  http_config = http.Config { max_body: 131_072, logged_params: ["plan", "member", "number"] }
 
   // Check the settings first, since opening the data may upgrade it, and that can't be undone.
   http_config.validate(host)

@@ -118,6 +118,11 @@ fn set_up_customer(name: Str) -> Customer {
   (tester, _) = studio.hire("{name}_tester")
   _ = studio.register(tester, ["Pixel", "Galaxy"])
   _ = tester.post("{studio.path}/claims?phone=Pixel", "")
+  _ = tester.put(
+    "{studio.path}/runs/1/result",
+    "\{\"result\": \"failed\", \"note\": \"{name} crash\"}",
+  )
+  _ = studio.claim_run(tester)
   Customer {
     people: [studio.lead, tester, spare],
     leavers: [(spare, studio.lead.new_request("DELETE", "{studio.path}/testers/{spare_id}", ""))],

@@ -10,8 +10,17 @@ pub data Plan { name: Name, lead: Text, space: Space }
 // A member's place in a plan. The lead has one too, and may test like anyone else.
 pub data Tester { name: Text, phones: List<u8> = [] }
 
+pub type Note = Text where it.char_count() <= 2_000
+
 // The tester's name is kept here, since they may leave the plan.
-pub data RunRecord { run: Run, tester: Text, tester_name: Text, claimed_at: Moment }
+pub data RunRecord {
+  run: Run,
+  tester: Text,
+  tester_name: Text,
+  claimed_at: Moment,
+  ended_at: Moment? = none,
+  note: Note? = none,
+}
 
 pub data PlanIndexes { lead: store.Index<Text> }
 
@@ -65,6 +74,15 @@ fn State.can_run(self, reader: Reader, record: RunRecord) -> Bool {
       == true
 }
 
+// `earlier` is none for a new run, and `member` is who makes the change.
+fn is_next_step(earlier: RunRecord?, record: RunRecord, member: Str) -> Bool {
+  was = earlier else return record.run.status == :pending and record.tester == member
+  was.run.status == :pending
+    and record.tester == was.tester
+    and record.run == Run { ..was.run, status: record.run.status }
+    and (record.run.status == :withdrawn or record.tester == member)
+}
+
 pub State is saved_state.Stored {
   keeps_members = true
 
@@ -102,6 +120,14 @@ pub State is saved_state.Stored {
     })
 
     tx.guard_rule("a pending run has an allowed setup, on a phone that its tester has", can_be_run)
+
+    in_order = runs.all_changes(before.runs, ((id, _), was, row) => {
+      reader = private_rows.read_as(id)
+      record = row?.read(reader) else return false
+      is_next_step(was?.read(reader), record, tx.user_id)
+    })
+
+    tx.guard_rule("a run ends once, and only its tester gives it a result", in_order)
 
     few_runs = runs.all_changes(before.runs, ((_, number), _, _) => number <= 100_000)
     tx.guard_rule(

@@ -88,3 +88,20 @@ test "a plan has at most 100,000 runs" {
   expect is_allowed("tom", state => state.put_run(100_000, "tom", pending([0; 5])))
   expect not is_allowed("tom", state => state.put_run(100_001, "tom", pending([0; 5])))
 }
+
+test "a run ends once, and only its tester gives it a result" {
+  run = pending([0; 5])
+  passed = Run { ..run, status: :passed }
+  expect not is_allowed("tom", state => state.put_run(1, "tom", passed))
+  expect not is_allowed("lea", state => state.put_run(1, "tom", run))
+
+  var before = small_plan()
+  before.put_run(1, "tom", run)
+  expect allows(before, "tom", state => state.put_run(1, "tom", passed))
+  expect not allows(before, "lea", state => state.put_run(1, each("tom", "lea"), passed))
+  expect not allows(before, "tom", state => state.put_run(1, "tom", pending([0, 0, 1, 1, 1])))
+  expect not allows(before, "tom", state => state.runs.remove(("p", 1)))
+
+  before.put_run(1, "tom", Run { ..run, status: :failed })
+  expect not allows(before, "tom", state => state.put_run(1, "tom", passed))
+}

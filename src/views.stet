@@ -11,6 +11,8 @@ pub data RunView is Json {
   status: Status,
   tester: Text,
   claimed_at: Moment,
+  ended_at: Moment?,
+  note: Text?,
 }
 
 pub fn of_run(space: Space, number: Int, record: RunRecord) -> RunView {
@@ -20,5 +22,7 @@ pub fn of_run(space: Space, number: Int, record: RunRecord) -> RunView {
     status: record.run.status,
     tester: record.tester_name,
     claimed_at: record.claimed_at,
+    ended_at: record.ended_at,
+    note: record.note,
   }
 }
