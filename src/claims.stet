@@ -10,10 +10,12 @@ import ./names
 import ./runs { Run, Status }
 import ./state { database, Note, RunRecord }
 import ./views
+import ./withdrawals
 
 pub fn add_routes(edit router: http.Router<Text>) {
   router.with(http.Options { cpu: 1s }, group => group.write("POST /plans/:plan/claims", claim_run))
   router.write("PUT /plans/:plan/runs/:number/result", report)
+  router.write("POST /plans/:plan/runs/:number/withdraw", withdraw)
 }
 
 // A blank `?phone=` is refused, and doesn't mean any phone.
@@ -59,6 +61,10 @@ fn claim_run(caller: SignedIn<Text>, request: Request, plan: Str, wanted: OnPhon
   })
 }
 
+fn run_ended() -> error.Error {
+  error.conflict("the run has already ended", code: "run_ended")
+}
+
 type Outcome = passed | failed
 data Report is Json { result: Outcome, note: Note? }
 
@@ -84,9 +90,24 @@ fn report(
       record.note = sent.note
       state.runs.put((plan, number), Private(plan, record))
     } else if record.run.status != status or record.note != sent.note {
-      fail error.conflict("the run has already ended", code: "run_ended")
+      fail run_ended()
     }
 
     http.json_of(200, views.of_run(viewer.plan.space, number, record))
+  })
+}
+
+fn withdraw(caller: SignedIn<Text>, request: Request, plan: Str, number: Int) -> Response {
+  database.write(request, caller, (state, tx) => {
+    viewer = access.viewer_for(state, caller, plan)
+    record = viewer.record(state, number)
+    viewer.require_self_or_lead(record.tester)
+    match record.run.status {
+      :pending => withdrawals.withdraw(edit state, viewer, number, tx.now)
+      :withdrawn => {}
+      :passed | :failed => fail run_ended()
+    }
+
+    http.json_of(200, views.of_run(viewer.plan.space, number, viewer.record(state, number)))
   })
 }

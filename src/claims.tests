@@ -1,11 +1,16 @@
 import tasks
 import server/scenarios
-import ./clients { launch, open_studio }
+import ./clients { Studio, launch, open_studio }
 import ./main
 
 with scenarios
 
 fn with_server(scene: fn()) { scenarios.run(main.main, scene) }
+
+fn statuses(studio: Studio) -> List<Text> {
+  listed = studio.lead.get("{studio.path}/runs")
+  List.filled_by(listed.int_at("runs.size"), i => listed.text_at("runs.{i}.status"))
+}
 
 test "a claim gives a setup on the tester's phone, and its pairs are pending" {
   with_server(() => {
@@ -114,5 +119,53 @@ test "whatever fails, a result that was acknowledged is kept, and a retry makes 
     expect studio.report(tom, 1, "passed").status() == 200
       and studio.claim_run(una).int_at("run") == 2
     expect studio.counts() == [10, 10, 35, 2]
+  })
+}
+
+test "its tester or the lead can withdraw a pending run, which frees its pairs" {
+  with_server(() => {
+    studio = open_studio("lea", launch)
+    (tom, una) = (studio.tester("tom", ["Pixel"]), studio.tester("una", ["Pixel"]))
+    setup = studio.claim_run(tom).json_at("setup")
+    expect una.post("{studio.path}/runs/1/withdraw", "").status() == 403
+    expect each(tom, studio.lead).post("{studio.path}/runs/1/withdraw", "").text_at("status")
+      == "withdrawn"
+    expect studio.report(tom, 1, "passed").status() == 409 and studio.counts() == [0, 0, 55, 2]
+
+    expect studio.claim_run(una).json_at("setup") == setup
+    _ = studio.report(una, 2, "failed")
+    expect studio.lead.post("{studio.path}/runs/2/withdraw", "").status() == 409
+  })
+}
+
+test "a run is withdrawn when its phone or its tester goes" {
+  with_server(() => {
+    studio = open_studio("lea", launch)
+    (tom, tom_id) = studio.hire("tom")
+    _ = studio.register(tom, ["Pixel", "Galaxy"])
+    for phone in ["Pixel", "Galaxy"] { _ = tom.post("{studio.path}/claims?phone={phone}", "") }
+    _ = studio.claim_run(studio.tester("una", ["Pixel"]))
+
+    _ = studio.register(tom, ["Galaxy"])
+    expect statuses(studio) == ["withdrawn", "pending", "pending"]
+    _ = studio.lead.delete("{studio.path}/testers/{tom_id}")
+    expect statuses(studio) == ["withdrawn", "withdrawn", "pending"]
+  })
+}
+
+test "when a pass and a withdrawal race, exactly one of them happens" {
+  with_server(() => {
+    studio = open_studio("lea", launch)
+    tom = studio.tester("tom", ["Pixel"])
+    _ = studio.claim_run(tom)
+    replies = simulate(
+      only: [],
+      () => tasks.all(
+        () => studio.report(tom, 1, "passed").status(),
+        () => studio.lead.post("{studio.path}/runs/1/withdraw", "").status(),
+      ),
+    )
+    expect (replies == (200, 409) and studio.counts()[0] == 10)
+      or (replies == (409, 200) and studio.counts()[0] == 0)
   })
 }

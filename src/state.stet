@@ -119,7 +119,16 @@ pub State is saved_state.Stored {
       record.run.status != :pending or after.can_run(reader, record)
     })
 
-    tx.guard_rule("a pending run has an allowed setup, on a phone that its tester has", can_be_run)
+    still_owned = testers.all_changes(before.testers, ((id, member), _, _) => {
+      reader = private_rows.read_as(id)
+      held = runs.all_by(it => it.pending).under((id, member)).values()
+      held.all(row => row.read(reader) is some(record) and after.can_run(reader, record))
+    })
+
+    tx.guard_rule(
+      "a pending run has an allowed setup, on a phone that its tester has",
+      can_be_run and still_owned,
+    )
 
     in_order = runs.all_changes(before.runs, ((id, _), was, row) => {
       reader = private_rows.read_as(id)

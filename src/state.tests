@@ -105,3 +105,13 @@ test "a run ends once, and only its tester gives it a result" {
   before.put_run(1, "tom", Run { ..run, status: :failed })
   expect not allows(before, "tom", state => state.put_run(1, "tom", passed))
 }
+
+test "a tester can't keep a pending run without its phone" {
+  var before = small_plan()
+  before.put_run(1, "tom", pending([0; 5]))
+  expect not allows(before, "lea", state => state.testers.remove(("p", "tom")))
+  expect not allows(before, "tom", state => state.testers.put(("p", "tom"), Private("p", Tester {
+    name: "tom",
+    phones: [1],
+  })))
+}

@@ -10,6 +10,7 @@ import ./access
 import ./names
 import ./spaces { Space }
 import ./state { database, Tester }
+import ./withdrawals
 
 pub fn add_routes(edit router: http.Router<Text>) {
   router.read("GET /plans/:plan/testers", list)
@@ -71,6 +72,7 @@ fn remove(caller: SignedIn<Text>, request: Request, plan: Str, member: Str) -> R
     if not state.testers.has((plan, member)) { fail error.not_found() }
     if member == viewer.plan.lead { fail error.conflict("the lead can't leave", code: "is_lead") }
 
+    withdrawals.withdraw_where(edit state, viewer, tx.now, record => record.tester == member)
     state.testers.remove((plan, member))
     state.join_codes.remove(plan)  // Otherwise they could use it to get back in.
     tx.withhold_stored_responses(member)
@@ -82,7 +84,7 @@ data Phones is Json { phones: List<Text> }
 
 // Replaces the caller's list of phones.
 fn register_phones(caller: SignedIn<Text>, request: Request, plan: Str, owned: Phones) -> Response {
-  database.write(request, caller, (state, _) => {
+  database.write(request, caller, (state, tx) => {
     viewer = access.viewer_for(state, caller, plan)
     tester = Tester {
       ..viewer.own_row(state),
@@ -90,6 +92,10 @@ fn register_phones(caller: SignedIn<Text>, request: Request, plan: Str, owned: P
     }
 
     state.testers.put((plan, caller.id), Private(plan, tester))
+    withdrawals.withdraw_where(edit state, viewer, tx.now, record => {
+      record.tester == caller.id and not tester.phones.has(record.run.setup.phone)
+    })
+
     http.json_of(200, view_of(viewer.plan.space, caller.id, tester))
   })
 }
