@@ -5,9 +5,9 @@ import server/http { Reply, Request, Response, SignedIn }
 import server/private_rows { Private }
 import server/verbs { Verbs }
 import ./access
-import ./greedy
 import ./names
-import ./runs { Run, Status }
+import ./planner
+import ./runs { Status }
 import ./state { database, Note, RunRecord }
 import ./views
 import ./withdrawals
@@ -47,14 +47,9 @@ fn claim_run(caller: SignedIn<Text>, request: Request, plan: Str, wanted: OnPhon
     }
 
     history = viewer.history(state)
-    setup = greedy.fresh_setup(space, history, phones) else return http.empty(204)
+    run = planner.next_run(space, history, phones) else return http.empty(204)
     number = history.size + 1
-    record = RunRecord {
-      run: Run { setup },
-      tester: caller.id,
-      tester_name: tester.name,
-      claimed_at: tx.now,
-    }
+    record = RunRecord { run, tester: caller.id, tester_name: tester.name, claimed_at: tx.now }
 
     state.runs.insert((plan, number), Private(plan, record))
     http.json_of(201, views.of_run(space, number, record))

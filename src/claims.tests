@@ -169,3 +169,17 @@ test "when a pass and a withdrawal race, exactly one of them happens" {
       or (replies == (409, 200) and studio.counts()[0] == 0)
   })
 }
+
+test "after a failure, follow-ups go to the testers who have the phones for them" {
+  with_server(() => {
+    studio = open_studio("lea", launch)
+    (tom, una) = (studio.tester("tom", ["Galaxy"]), studio.tester("una", ["iPhone"]))
+    failed = studio.claim_run(tom).json_at("setup")
+    _ = studio.report(tom, 1, "failed")
+
+    on_another_phone = studio.claim_run(una)
+    expect on_another_phone.json_at("follows") == `{"failure":1,"setting":"phone"}`
+    expect on_another_phone.json_at("setup") == failed.replace("Galaxy", "iPhone")
+    expect studio.claim_run(tom).json_at("setup") == failed.replace(`"en"`, `"de"`)
+  })
+}

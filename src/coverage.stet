@@ -16,7 +16,7 @@ pub spec fn true_standing(space: Space, runs: [Run], pair: Pair) -> Standing {
   if was_in_run(runs, :pending, pair) { :pending } else { :untried }
 }
 
-fn pairs_in_runs(runs: [Run], status: Status) -> Set<Pair> {
+pub fn pairs_in_runs(runs: [Run], status: Status) -> Set<Pair> {
   claim every pair: Pair { result.has(pair) == was_in_run(runs, status, pair) }
 
   var pairs = Set<Pair>()

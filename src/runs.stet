@@ -1,8 +1,12 @@
 // A run is one setup that was handed to a tester, and what became of it. A plan's runs are numbered
 // from 1, and are never removed. Everything that the service reports is worked out from them.
-import ./setups { Setup }
+import ./setups { Setting, Setup }
 
 // A run is `withdrawn` if it was given back or taken back before it had a result.
 pub type Status = pending | passed | failed | withdrawn
 
-pub data Run { setup: Setup, status: Status = :pending }
+// The number of the run that failed, and the one setting that its follow-up changes.
+pub data FollowUp { failure: Int, setting: Setting }
+
+// A run that follows no failure is called fresh.
+pub data Run { setup: Setup, status: Status = :pending, follows: FollowUp? = none }

@@ -1,7 +1,7 @@
 // How a run is shown.
 import json { Json }
 import ./names { Named }
-import ./runs { Status }
+import ./runs { FollowUp, Status }
 import ./spaces { Space }
 import ./state { RunRecord }
 
@@ -9,6 +9,7 @@ pub data RunView is Json {
   run: Int,
   setup: Named,
   status: Status,
+  follows: FollowUp?,
   tester: Text,
   claimed_at: Moment,
   ended_at: Moment?,
@@ -20,6 +21,7 @@ pub fn of_run(space: Space, number: Int, record: RunRecord) -> RunView {
     run: number,
     setup: names.of_setup(space, record.run.setup),
     status: record.run.status,
+    follows: record.run.follows,
     tester: record.tester_name,
     claimed_at: record.claimed_at,
     ended_at: record.ended_at,
