@@ -7,7 +7,7 @@ import ./setups { Pair, PerSetting, Setup }
 // `follow_ups` has none for a setting that is still waiting for its follow-up.
 pub data Failure { number: Int, setup: Setup, follow_ups: PerSetting<Status?> }
 
-spec fn is_failure(run: Run) -> Bool { run.status == :failed and run.follows is none }
+pub spec fn is_failure(run: Run) -> Bool { run.status == :failed and run.follows is none }
 
 // Returns the oldest first.
 pub fn open_failures(runs: [Run]) -> List<Failure> {

@@ -11,7 +11,7 @@ pub spec fn differs_only_in(setting: Setting, a: Setup, b: Setup) -> Bool {
 }
 
 // Returns the allowed setups on these phones that differ from `failed` in just this setting.
-pub fn variations(space: Space, failed: Setup, setting: Setting, phones: [u8]) -> List<Setup> {
+fn variations(space: Space, failed: Setup, setting: Setting, phones: [u8]) -> List<Setup> {
   claim every setup in result {
     differs_only_in(setting, failed, setup)
       and spaces.is_allowed(space, setup)
@@ -22,6 +22,13 @@ pub fn variations(space: Space, failed: Setup, setting: Setting, phones: [u8]) -
   space.choices(setting)
     .map(choice => failed.with_value(setting, choice.option))
     .filter(setup => setup != failed and phones.has(setup.phone) and space.allows(setup))
+}
+
+// Returns whether a tester who had every phone could change this setting.
+pub fn is_possible(space: Space, failed: Setup, setting: Setting) -> Bool {
+  space.choices(setting).any(choice => {
+    choice.option != failed.get(setting) and space.allows(failed.with_value(setting, choice.option))
+  })
 }
 
 // A follow-up only shows which option is to blame if its new option is sound. So this prefers the

@@ -81,6 +81,4 @@ pub fn of_phones(space: Space, phones: [u8]) -> List<Text> {
   phones.map(phone => space.names.phone[phone])
 }
 
-pub fn of_setup(space: Space, setup: Setup) -> Named {
-  of_combination(space, setups.per_setting(setting => some(setup.get(setting))))
-}
+pub fn of_setup(space: Space, setup: Setup) -> Named { of_combination(space, setups.whole(setup)) }

@@ -4,13 +4,19 @@ import server/http { Request, SignedIn }
 import server/verbs { Verbs }
 import ./access
 import ./coverage { Counts }
-import ./names
+import ./failures { Failure }
+import ./follow_ups
+import ./names { Named }
 import ./runs { Status }
+import ./setups { PerSetting, Setting }
+import ./spaces { Space }
 import ./state { database }
+import ./suspicions
 import ./views { RunView }
 
 pub fn add_routes(edit router: http.Router<Text>) {
   router.read("GET /plans/:plan/coverage", show_coverage)
+  router.read("GET /plans/:plan/suspects", list_suspects)
   router.read("GET /plans/:plan/runs", list_runs)
   router.read("GET /plans/:plan/runs/:number", show_run)
 }
@@ -36,6 +42,50 @@ fn show_coverage(caller: SignedIn<Text>, request: Request, plan: Str) -> Coverag
         space.all_phones().filter(phone => not owned.has(phone)),
       ),
     }
+  })
+}
+
+// A follow-up is `impossible` if the plan allows no other option for that setting.
+type Progress = waiting | impossible | pending | passed | failed
+
+data FailureView is Json { run: Int, setup: Named, follow_ups: PerSetting<Progress> }
+data SuspectView is Json { combination: Named, failures: List<FailureView> }
+data SuspectsView is Json { suspects: List<SuspectView> }
+
+fn progress(space: Space, failure: Failure, setting: Setting) -> Progress {
+  match failure.follow_ups.get(setting) {
+    some(:pending) => :pending
+    some(:passed) => :passed
+    some(:failed) => :failed
+    some(:withdrawn) | none => if follow_ups.is_possible(space, failure.setup, setting) {
+      :waiting
+    } else {
+      :impossible
+    }
+  }
+}
+
+fn failure_view(space: Space, failure: Failure) -> FailureView {
+  FailureView {
+    run: failure.number,
+    setup: names.of_setup(space, failure.setup),
+    follow_ups: setups.per_setting(setting => progress(space, failure, setting)),
+  }
+}
+
+// Lists first the combinations that account for the most failures.
+fn list_suspects(caller: SignedIn<Text>, request: Request, plan: Str) -> SuspectsView {
+  database.read(request, state => {
+    viewer = access.viewer_for(state, caller, plan)
+    space = viewer.plan.space
+    groups =
+      suspicions.open_suspicions(viewer.history(state)).group_by(suspicion => suspicion.combination)
+    suspects = groups.map((combination, group) => SuspectView {
+      combination: names.of_combination(space, combination),
+      failures: group.map(suspicion => failure_view(space, suspicion.failure)),
+    })
+
+    SuspectsView { suspects: suspects.sorted_by(suspect => -suspect.failures.size) }
   })
 }
 

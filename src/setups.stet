@@ -62,6 +62,14 @@ pub type Combination = PerSetting<u8?>
 
 pub const no_options: Combination = per_setting(_ => none)
 
+pub fn whole(setup: Setup) -> Combination { per_setting(setting => some(setup.get(setting))) }
+
+pub spec fn matches(setup: Setup, combination: Combination) -> Bool {
+  every setting: Setting {
+    if combination.get(setting) is some(option) { setup.get(setting) == option }
+  }
+}
+
 pub fn choice_in(setup: Setup, setting: Setting) -> Choice {
   Choice { setting, option: setup.get(setting) }
 }

@@ -1,0 +1,69 @@
+// Works out which of a failed setup's options are under suspicion.
+import ./failures { Failure }
+import ./runs { Run }
+import ./setups { Combination, Setting }
+
+pub data Suspicion { failure: Failure, combination: Combination }
+
+// An option is cleared if the run still failed without it.
+fn not_cleared(failure: Failure) -> Combination {
+  setups.per_setting(setting => {
+    if failure.follow_ups.get(setting) == :failed { none } else { some(failure.setup.get(setting)) }
+  })
+}
+
+// Returns the combinations that some passing run contains. It reads the runs once for each set of
+// settings, of which there are at most 32, and not once for each combination.
+fn seen_to_pass(combinations: [Combination], runs: [Run]) -> Set<Combination> {
+  wanted = Set.of(combinations)
+  shapes = Set.of(
+    combinations.map(
+      combination => setups.per_setting(setting => combination.get(setting) is not none)
+    )
+  )
+  var seen = Set<Combination>()
+  for shape in shapes {
+    for run in runs {
+      if run.status != :passed { continue }
+      part = setups.per_setting(setting => if shape.get(setting) {
+        some(run.setup.get(setting))
+      } else {
+        none
+      })
+
+      if wanted.has(part) { seen.add(part) }
+    }
+  }
+
+  seen
+}
+
+// With two bugs in one setup, or one that comes and goes, the follow-ups can clear too much. If
+// they leave nothing, or something that has passed, the whole setup stays under suspicion.
+fn suspect(failure: Failure, passed: Set<Combination>) -> Combination {
+  claim setups.matches(failure.setup, result) and result != setups.no_options
+  claim every setting: Setting {
+    if result.get(setting) is none { failure.follow_ups.get(setting) == :failed }
+  }
+
+  left = not_cleared(failure)
+  if left == setups.no_options or passed.has(left) { setups.whole(failure.setup) } else { left }
+}
+
+// Returns one for each open failure, the oldest first.
+pub fn open_suspicions(runs: [Run]) -> List<Suspicion> {
+  // No failure is explained away.
+  claim every at, run in runs {
+    if failures.is_failure(run) {
+      result.any(suspicion => {
+        suspicion.failure.number == at + 1
+          and setups.matches(run.setup, suspicion.combination)
+          and suspicion.combination != setups.no_options
+      })
+    }
+  }
+
+  open = failures.open_failures(runs)
+  passed = seen_to_pass(open.map(not_cleared), runs)
+  open.map(failure => Suspicion { failure, combination: suspect(failure, passed) })
+}
