@@ -1,11 +1,10 @@
 // A failure is a fresh run that failed. It gets one follow-up for each setting. A follow-up that
 // fails is evidence about its failure and isn't a new one, or one bug would breed runs without end.
-import ./coverage
-import ./runs { FollowUp, Run, Status }
-import ./setups { Pair, PerSetting, Setup }
+import ./runs { FollowUp, Run }
+import ./setups { PerSetting, Setup }
 
 // `follow_ups` has none for a setting that is still waiting for its follow-up.
-pub data Failure { number: Int, setup: Setup, follow_ups: PerSetting<Status?> }
+pub data Failure { number: Int, setup: Setup, follow_ups: PerSetting<Run?> }
 
 pub spec fn is_failure(run: Run) -> Bool { run.status == :failed and run.follows is none }
 
@@ -19,9 +18,9 @@ pub fn open_failures(runs: [Run]) -> List<Failure> {
     if is_failure(run) { result.any(failure => failure.number == at + 1) }
   }
 
-  var follow_ups = Map<FollowUp, Status>()
+  var follow_ups = Map<FollowUp, Run>()
   for run in runs {
-    if run.follows is some(link) and run.status != :withdrawn { follow_ups[link] = run.status }
+    if run.follows is some(link) and run.status != :withdrawn { follow_ups[link] = run }
   }
 
   var failures = List<Failure>()
@@ -39,9 +38,4 @@ pub fn open_failures(runs: [Run]) -> List<Failure> {
   }
 
   failures
-}
-
-// Returns the pairs that have been in a failed run, and never in one that passed.
-pub fn doubtful_pairs(runs: [Run]) -> Set<Pair> {
-  coverage.pairs_in_runs(runs, :failed).difference(coverage.pairs_in_runs(runs, :passed))
 }

@@ -5,6 +5,7 @@ import ./failures
 import ./runs { FollowUp, Run }
 import ./setups { Setting, Setup }
 import ./spaces { Space }
+import ./suspicions
 
 pub spec fn differs_only_in(setting: Setting, a: Setup, b: Setup) -> Bool {
   every other: Setting { (a.get(other) != b.get(other)) == (other == setting) }
@@ -32,12 +33,12 @@ pub fn is_possible(space: Space, failed: Setup, setting: Setting) -> Bool {
 }
 
 // A follow-up only shows which option is to blame if its new option is sound. So this prefers the
-// fewest pairs that have only ever failed, and then the most that have passed.
+// fewest pairs that are in doubt, and then the most that have passed.
 fn most_telling(candidates: [Setup], runs: [Run]) -> Setup? {
   claim if result is some(setup) { candidates.has(setup) }
 
   if candidates.is_empty() { return none }
-  doubtful = failures.doubtful_pairs(runs)
+  doubtful = suspicions.doubtful_pairs(suspicions.open_suspicions(runs), runs)
   passed = coverage.pairs_in_runs(runs, :passed)
   candidates.min_by(setup => {
     pairs = setups.pairs_in(setup)

@@ -4,18 +4,19 @@ import ./runs { Run }
 import ./search
 import ./setups { Choice, Combination, Pair, Setting, Setup }
 import ./spaces { Space }
+import ./suspicions { Suspicion }
 
 // What a setup can gain. `demand` counts the untried pairs that each option is in.
-data Gains { untried: Set<Pair>, demand: Map<Choice, Int> }
+data Gains { untried: Set<Pair>, doubtful: Set<Pair>, demand: Map<Choice, Int> }
 
-fn gains_from(untried: [Pair]) -> Gains {
+fn gains_from(untried: [Pair], take doubtful: Set<Pair>) -> Gains {
   var demand = Map<Choice, Int>()
   for pair in untried {
     demand.increment(pair.first)
     demand.increment(pair.second)
   }
 
-  Gains { untried: Set.of(untried), demand }
+  Gains { untried: Set.of(untried), doubtful, demand }
 }
 
 fn Gains.demand_for(self, choice: Choice) -> Int { @demand.get(choice) else 0 }
@@ -27,37 +28,58 @@ fn Gains.worth(self, chosen: Combination, choice: Choice) -> Int {
   var worth = @demand_for(choice)
   for setting in Setting.all {
     option = chosen.get(setting) else continue
-    if @untried.has(setups.pair_of(choice, Choice { setting, option })) { worth += worth_of_a_pair }
+    pair = setups.pair_of(choice, Choice { setting, option })
+    if @doubtful.has(pair) {
+      worth -= 4 * worth_of_a_pair  // A failure would cost all four pairs that this option can add.
+    } else if @untried.has(pair) {
+      worth += worth_of_a_pair
+    }
   }
 
   worth
 }
 
-spec fn is_useful(space: Space, runs: [Run], phones: [u8], setup: Setup) -> Bool {
+// The doubtful pairs go last, so that their follow-ups have time to clear or convict them.
+fn Gains.urgency(self, pair: Pair) -> Int {
+  if @doubtful.has(pair) { 0 } else { @demand_for(pair.first) + @demand_for(pair.second) }
+}
+
+spec fn is_useful(
+  space: Space,
+  runs: [Run],
+  phones: [u8],
+  avoided: Set<Combination>,
+  setup: Setup,
+) -> Bool {
   any pair in space.pairs() {
     coverage.true_standing(space, runs, pair) == :untried
-      and search.is_answer(space, phones, pair, setup)
+      and search.is_answer(space, phones, pair, avoided, setup)
   }
 }
 
-// Starts from the untried pair whose options have the most left to try, and fills in the rest.
-pub fn fresh_setup(space: Space, runs: [Run], phones: [u8]) -> Setup? {
+// Starts from the untried pair whose options have the most left to try, and fills in the rest. It
+// keeps clear of the combinations under suspicion, which would only fail again.
+pub fn fresh_setup(space: Space, runs: [Run], phones: [u8], open: [Suspicion]) -> Setup? {
   // No run is wasted, and no tester is sent away while they could help.
   claim match result {
-    some(setup) => is_useful(space, runs, phones, setup)
-    none => every setup: Setup { not is_useful(space, runs, phones, setup) }
+    some(setup) => is_useful(space, runs, phones, suspicions.to_avoid(open), setup)
+    none => every setup: Setup {
+      not is_useful(space, runs, phones, suspicions.to_avoid(open), setup)
+    }
   }
 
+  avoided = suspicions.to_avoid(open)
   var seeds = coverage.untried_pairs(space, runs)
   seeds.retain(pair => pair.first.setting != :phone or phones.has(pair.first.option))
-  gains = gains_from(seeds)
-  seeds.sort_by_int(pair => -(gains.demand_for(pair.first) + gains.demand_for(pair.second)))
+  gains = gains_from(seeds, suspicions.doubtful_pairs(open, runs))
+  seeds.sort_by_int(pair => -gains.urgency(pair))
   for tried, seed in seeds {
     invariant every pair in seeds[..tried] {
-      every setup: Setup { not search.is_answer(space, phones, pair, setup) }
+      every setup: Setup { not search.is_answer(space, phones, pair, avoided, setup) }
     }
 
-    found = search.find(space, phones, seed, (chosen, choice) => gains.worth(chosen, choice))
+    found =
+      search.find(space, phones, seed, avoided, (chosen, choice) => gains.worth(chosen, choice))
     if found is some(setup) { return setup }
   }
 

@@ -3,7 +3,7 @@ import ./samples { Sample, setup }
 // Passes every setup until there are no more.
 fn run_to_the_end(space: Space, phones: [u8]) -> List<Run> {
   var history = List<Run>()
-  while fresh_setup(space, history, phones) is some(next) {
+  while fresh_setup(space, history, phones, []) is some(next) {
     history.push(Run { setup: next, status: :passed })
   }
 
@@ -27,7 +27,7 @@ test "passing each setup covers every pair that the phones can reach" (
 
 test "a second tester isn't given the pairs that are pending" {
   space = samples.space([2, 2, 2, 2, 2], [])
-  expect fresh_setup(space, [Run { setup: setup([0, 0, 0, 0, 0]) }], [0, 1])
+  expect fresh_setup(space, [Run { setup: setup([0, 0, 0, 0, 0]) }], [0, 1], [])
     == setup([1, 1, 1, 1, 1])
 }
 

@@ -4,6 +4,7 @@ import ./greedy
 import ./runs { Run }
 import ./setups
 import ./spaces { Space }
+import ./suspicions
 
 // Follow-ups come first, so that a bug is narrowed down before more runs are spent on it.
 pub fn next_run(space: Space, runs: [Run], phones: [u8]) -> Run? {
@@ -15,5 +16,5 @@ pub fn next_run(space: Space, runs: [Run], phones: [u8]) -> Run? {
   claim if result is some(run) and run.follows is not none { follow_ups.is_follow_up(runs, run) }
 
   if follow_ups.next_follow_up(space, runs, phones) is some(run) { return run }
-  Run { setup: try greedy.fresh_setup(space, runs, phones) }
+  Run { setup: try greedy.fresh_setup(space, runs, phones, suspicions.open_suspicions(runs)) }
 }

@@ -53,7 +53,7 @@ data SuspectView is Json { combination: Named, failures: List<FailureView> }
 data SuspectsView is Json { suspects: List<SuspectView> }
 
 fn progress(space: Space, failure: Failure, setting: Setting) -> Progress {
-  match failure.follow_ups.get(setting) {
+  match failure.follow_ups.get(setting)?.status {
     some(:pending) => :pending
     some(:passed) => :passed
     some(:failed) => :failed

@@ -1,6 +1,6 @@
 // Small spaces and setups for the tests of the core.
 import arrays
-import ./setups { Choice, Pair, Setting, Setup }
+import ./setups { Choice, Combination, Pair, Setting, Setup }
 import ./spaces { Name, Space }
 
 // Both take the settings in their order: phone, language, graphics, network and account.
@@ -54,4 +54,17 @@ pub fn allowed_setups(within: Space) -> List<Setup> {
   }
 
   mixes.map(setup).filter(mix => not within.forbidden.any(forbidden => has_pair(mix, forbidden)))
+}
+
+// A generated combination of options that makes the game fail.
+pub data Bug { options: [Pick?; 5] }
+
+pub fn Bug.combination(self) -> Combination {
+  setups.per_setting(setting => some(u8(try @options[Int(setting)])))
+}
+
+pub fn Bug.is_in(self, candidate: Setup) -> Bool {
+  Setting.all.all(
+    setting => @options[Int(setting)] is none or @options[Int(setting)] == candidate.get(setting)
+  )
 }

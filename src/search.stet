@@ -4,17 +4,62 @@ import ./setups { Choice, Combination, Pair, Setting, Setup }
 import ./spaces { Space }
 
 // What is left to decide. The candidates are the options that still go with all that's chosen.
-data Draft { chosen: Combination, candidates: List<Choice> }
+// `avoided` has what is left to choose of each combination that the setup could still complete.
+type Draft { chosen: Combination, candidates: List<Choice>, avoided: Set<Combination> }
+  claim every combination in @avoided {
+    every setting: Setting {
+      @chosen.get(setting) is none or combination.get(setting) is none
+    }
+  }
+
+pub spec fn avoids(setup: Setup, avoided: Set<Combination>) -> Bool {
+  every combination: Combination {
+    not (avoided.has(combination) and setups.matches(setup, combination))
+  }
+}
+
+fn left_to_avoid(avoided: Set<Combination>, choice: Choice) -> Set<Combination> {
+  claim every rest in result {
+    any whole in avoided { rest == whole.with_value(choice.setting, none) }
+  }
+
+  claim every setup: Setup {
+    if setup.get(choice.setting) == choice.option {
+      avoids(setup, result) == avoids(setup, avoided)
+    }
+  }
+
+  var left = Set<Combination>()
+  for combination in avoided {
+    invariant every setup: Setup {
+      if setup.get(choice.setting) == choice.option {
+        avoids(setup, left)
+          == every done in avoided { _rest.has(done) or not setups.matches(setup, done) }
+      }
+    }
+
+    invariant every rest in left {
+      any whole in avoided { rest == whole.with_value(choice.setting, none) }
+    }
+
+    if (combination.get(choice.setting) else choice.option) == choice.option {
+      left.add(combination.with_value(choice.setting, none))
+    }
+  }
+
+  left
+}
 
 spec fn Draft.is_open(self, setting: Setting) -> Bool { @chosen.get(setting) is none }
 
 spec fn Draft.leads_to(self, space: Space, setup: Setup) -> Bool {
-  (every setting: Setting {
-    match @chosen.get(setting) {
-      some(option) => setup.get(setting) == option
-      none => @candidates.has(setups.choice_in(setup, setting))
-    }
-  })
+  avoids(setup, @avoided)
+    and (every setting: Setting {
+      match @chosen.get(setting) {
+        some(option) => setup.get(setting) == option
+        none => @candidates.has(setups.choice_in(setup, setting))
+      }
+    })
     and every pair: Pair {
       if setups.contains(setup, pair)
           and @is_open(pair.first.setting)
@@ -32,12 +77,14 @@ fn Draft.choose(self, space: Space, choice: Choice) -> Draft {
     }
   }
 
-  Draft {
-    chosen: @chosen.with_value(choice.setting, choice.option),
-    candidates: @candidates.filter(other => {
-      other.setting != choice.setting and not space.forbidden.has(setups.pair_of(choice, other))
-    }),
-  }
+  avoided = left_to_avoid(@avoided, choice)
+  candidates = @candidates.filter(other => {
+    other.setting != choice.setting
+      and not space.forbidden.has(setups.pair_of(choice, other))
+      and not avoided.has(other.as_combination())
+  })
+
+  Draft { chosen: @chosen.with_value(choice.setting, choice.option), candidates, avoided }
 }
 
 // The setting with the fewest candidates goes first, so that a dead end is met early.
@@ -61,6 +108,7 @@ fn Draft.complete(self, space: Space, worth: pure fn(Combination, Choice) -> Int
     none => every setup: Setup { not @leads_to(space, setup) }
   }
 
+  if @avoided.has(setups.no_options) { return none }
   setting = @next_setting() else return setups.per_setting(
     setting => @chosen.get(setting) else panic("every setting is chosen")
   )
@@ -78,8 +126,17 @@ fn Draft.complete(self, space: Space, worth: pure fn(Combination, Choice) -> Int
   none
 }
 
-pub spec fn is_answer(space: Space, phones: [u8], wanted: Pair, setup: Setup) -> Bool {
-  spaces.is_allowed(space, setup) and phones.has(setup.phone) and setups.contains(setup, wanted)
+pub spec fn is_answer(
+  space: Space,
+  phones: [u8],
+  wanted: Pair,
+  avoided: Set<Combination>,
+  setup: Setup,
+) -> Bool {
+  spaces.is_allowed(space, setup)
+    and phones.has(setup.phone)
+    and setups.contains(setup, wanted)
+    and avoids(setup, avoided)
 }
 
 fn candidates_for(space: Space, phones: [u8], wanted: Pair, setting: Setting) -> List<Choice> {
@@ -90,17 +147,19 @@ fn candidates_for(space: Space, phones: [u8], wanted: Pair, setting: Setting) ->
   })
 }
 
-// Returns an allowed setup that contains `wanted` and uses one of the phones. At each step it
-// prefers the option that is worth most beside those that it has already chosen.
+// Returns an allowed setup that contains `wanted`, uses one of the phones, and doesn't contain the
+// whole of any avoided combination. At each step it prefers the option that is worth most beside
+// those that it has already chosen.
 pub fn find(
   space: Space,
   phones: [u8],
   wanted: Pair,
+  avoided: Set<Combination>,
   worth: pure fn(Combination, Choice) -> Int,
 ) -> Setup? {
   claim match result {
-    some(setup) => is_answer(space, phones, wanted, setup)
-    none => every setup: Setup { not is_answer(space, phones, wanted, setup) }
+    some(setup) => is_answer(space, phones, wanted, avoided, setup)
+    none => every setup: Setup { not is_answer(space, phones, wanted, avoided, setup) }
   }
 
   candidates = candidates_for(space, phones, wanted, :phone)
@@ -108,7 +167,7 @@ pub fn find(
     + candidates_for(space, phones, wanted, :graphics)
     + candidates_for(space, phones, wanted, :network)
     + candidates_for(space, phones, wanted, :account)
-  Draft { chosen: setups.no_options, candidates }.complete(space, worth)
+  Draft { chosen: setups.no_options, candidates, avoided }.complete(space, worth)
 }
 
 spec fn is_impossible(space: Space, pair: Pair) -> Bool {
@@ -128,7 +187,7 @@ pub fn implied_pairs(space: Space) -> Set<Pair> {
     invariant every found in implied { is_impossible(space, found) }
 
     if space.forbidden.has(pair) or possible.has(pair) { continue }
-    match find(space, all_phones, pair, (_, _) => 0) {
+    match find(space, all_phones, pair, Set(), (_, _) => 0) {
       some(setup) => possible.extend(setups.pairs_in(setup))
       none => { implied.add(pair) }
     }

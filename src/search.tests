@@ -1,12 +1,18 @@
 import ./samples { Sample, pair, setup }
 
-test "it finds a setup exactly when trying every mix does" (sample: Sample, owns: [Bool; 3]) {
+test "it finds a setup exactly when trying every mix does" (
+  sample: Sample,
+  owns: [Bool; 3],
+  bugs: [samples.Bug],
+) {
   space = sample.space()
   phones = [u8(0), 1, 2].filter(phone => owns[phone])
-  usable = samples.allowed_setups(space).filter(mix => phones.has(mix.phone))
+  usable = samples.allowed_setups(space)
+    .filter(mix => phones.has(mix.phone) and not bugs.any(bug => bug.is_in(mix)))
+  avoided = Set.of(bugs.map(bug => bug.combination()))
   for wanted in space.pairs() {
     answers = usable.filter(mix => samples.has_pair(mix, wanted))
-    match find(space, phones, wanted, (_, choice) => Int(choice.option)) {
+    match find(space, phones, wanted, avoided, (_, choice) => Int(choice.option)) {
       some(found) => expect answers.has(found)
       none => expect answers.is_empty()
     }
@@ -23,7 +29,7 @@ test "it takes the options that are worth most, and backs out of a dead end" {
       pair(:network, 0, :account, 0),
     ],
   )
-  expect find(space, [0], pair(:phone, 0, :language, 0), (_, choice) => Int(choice.option))
+  expect find(space, [0], pair(:phone, 0, :language, 0), Set(), (_, choice) => Int(choice.option))
     == setup([0, 0, 0, 1, 1])
 }
 

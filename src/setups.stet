@@ -101,6 +101,8 @@ pub fn pairs_in(setup: Setup) -> [Pair; 10] {
   })
 }
 
+pub fn Choice.as_combination(self) -> Combination { no_options.with_value(@setting, @option) }
+
 pub fn Pair.as_combination(self) -> Combination {
-  per_setting(setting => [@first, @second].first_where(choice => choice.setting == setting)?.option)
+  @first.as_combination().with_value(@second.setting, @second.option)
 }

@@ -1,14 +1,19 @@
 // Works out which of a failed setup's options are under suspicion.
+import ./coverage
 import ./failures { Failure }
 import ./runs { Run }
-import ./setups { Combination, Setting }
+import ./setups { Combination, Pair, Setting }
 
 pub data Suspicion { failure: Failure, combination: Combination }
 
 // An option is cleared if the run still failed without it.
 fn not_cleared(failure: Failure) -> Combination {
   setups.per_setting(setting => {
-    if failure.follow_ups.get(setting) == :failed { none } else { some(failure.setup.get(setting)) }
+    if failure.follow_ups.get(setting)?.status == :failed {
+      none
+    } else {
+      some(failure.setup.get(setting))
+    }
   })
 }
 
@@ -43,7 +48,7 @@ fn seen_to_pass(combinations: [Combination], runs: [Run]) -> Set<Combination> {
 fn suspect(failure: Failure, passed: Set<Combination>) -> Combination {
   claim setups.matches(failure.setup, result) and result != setups.no_options
   claim every setting: Setting {
-    if result.get(setting) is none { failure.follow_ups.get(setting) == :failed }
+    if result.get(setting) is none { failure.follow_ups.get(setting)?.status == :failed }
   }
 
   left = not_cleared(failure)
@@ -66,4 +71,34 @@ pub fn open_suspicions(runs: [Run]) -> List<Suspicion> {
   open = failures.open_failures(runs)
   passed = seen_to_pass(open.map(not_cleared), runs)
   open.map(failure => Suspicion { failure, combination: suspect(failure, passed) })
+}
+
+// Returns the pairs that are part of a combination under suspicion, and have never passed.
+pub fn doubtful_pairs(open: [Suspicion], runs: [Run]) -> Set<Pair> {
+  if open.is_empty() { return Set() }
+
+  passed = coverage.pairs_in_runs(runs, :passed)
+  Set.of(open.flat_map((Suspicion { failure, combination }) => {
+    setups.pairs_in(failure.setup).filter(pair => {
+      [pair.first, pair.second].all(choice => combination.get(choice.setting) is not none)
+        and not passed.has(pair)
+    })
+  }))
+}
+
+// Returns what would only fail again: each combination, and the failed follow-ups that it doesn't
+// account for.
+pub fn to_avoid(open: [Suspicion]) -> Set<Combination> {
+  var avoided = Set<Combination>()
+  for Suspicion { failure, combination } in open {
+    avoided.add(combination)
+    for setting in Setting.all {
+      run = failure.follow_ups.get(setting) else continue
+      if run.status == :failed and combination.get(setting) is not none {
+        avoided.add(setups.whole(run.setup))
+      }
+    }
+  }
+
+  avoided
 }
