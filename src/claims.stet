@@ -16,6 +16,7 @@ pub fn add_routes(edit router: http.Router<Text>) {
   router.with(http.Options { cpu: 1s }, group => group.write("POST /plans/:plan/claims", claim_run))
   router.write("PUT /plans/:plan/runs/:number/result", report)
   router.write("POST /plans/:plan/runs/:number/withdraw", withdraw)
+  router.write("POST /plans/:plan/runs/:number/resolve", resolve)
 }
 
 // A blank `?phone=` is refused, and doesn't mean any phone.
@@ -104,5 +105,35 @@ fn withdraw(caller: SignedIn<Text>, request: Request, plan: Str, number: Int) ->
     }
 
     http.json_of(200, views.of_run(viewer.plan.space, number, viewer.record(state, number)))
+  })
+}
+
+// The lead says that a failure has been fixed, or wasn't real, so its pairs can be tried again.
+fn resolve(caller: SignedIn<Text>, request: Request, plan: Str, number: Int) -> Response {
+  database.write(request, caller, (state, tx) => {
+    viewer = access.viewer_for(state, caller, plan)
+    viewer.require_lead()
+    var record = viewer.record(state, number)
+    if record.run.status != :failed or record.run.follows is not none {
+      fail error.conflict(
+        "only a failed run that isn't a follow-up can be resolved",
+        code: "not_a_failure",
+      )
+    }
+
+    if not record.run.is_resolved {
+      record.run.is_resolved = true
+      state.runs.put((plan, number), Private(plan, record))
+
+      // If one of these went on to fail, no report would show it.
+      withdrawals.withdraw_where(
+        edit state,
+        viewer,
+        tx.now,
+        other => other.run.follows?.failure == number,
+      )
+    }
+
+    http.json_of(200, views.of_run(viewer.plan.space, number, record))
   })
 }

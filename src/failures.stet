@@ -6,16 +6,20 @@ import ./setups { PerSetting, Setup }
 // `follow_ups` has none for a setting that is still waiting for its follow-up.
 pub data Failure { number: Int, setup: Setup, follow_ups: PerSetting<Run?> }
 
-pub spec fn is_failure(run: Run) -> Bool { run.status == :failed and run.follows is none }
+pub spec fn is_open_failure(run: Run) -> Bool {
+  run.status == :failed and run.follows is none and not run.is_resolved
+}
 
-// Returns the oldest first.
+// Returns those that the lead hasn't resolved, the oldest first.
 pub fn open_failures(runs: [Run]) -> List<Failure> {
   claim every failure in result {
-    runs.get(failure.number - 1) is some(run) and is_failure(run) and run.setup == failure.setup
+    runs.get(failure.number - 1) is some(run)
+      and is_open_failure(run)
+      and run.setup == failure.setup
   }
 
   claim every at, run in runs {
-    if is_failure(run) { result.any(failure => failure.number == at + 1) }
+    if is_open_failure(run) { result.any(failure => failure.number == at + 1) }
   }
 
   var follow_ups = Map<FollowUp, Run>()
@@ -25,7 +29,7 @@ pub fn open_failures(runs: [Run]) -> List<Failure> {
 
   var failures = List<Failure>()
   for at, run in runs {
-    if run.status != :failed or run.follows is not none { continue }
+    if run.status != :failed or run.follows is not none or run.is_resolved { continue }
     number = at + 1
     failures.push(Failure {
       number,

@@ -31,3 +31,44 @@ test "follow-ups narrow a failure down to the pair that causes it" {
       == `{"phone":"Galaxy","language":"en","network":"wifi"}`
   })
 }
+
+test "a suspected pair is held back until the lead resolves its failure" {
+  with_server(() => {
+    studio = open_studio("lea", launch)
+    tom = studio.tester("tom", ["Galaxy", "Pixel", "iPhone"])
+    while studio.claim_run(tom).status() == 201 { play_one(studio, tom) }
+    expect studio.counts() == [54, 0, 1, 2]
+
+    failure = tom.get("{studio.path}/suspects").int_at("suspects.0.failures.0.run")
+    expect tom.post("{studio.path}/runs/{failure}/resolve", "").status() == 403
+    expect studio.lead.post("{studio.path}/runs/{failure}/resolve", "").json_at("resolved")
+      == "true"
+    expect tom.get("{studio.path}/suspects").int_at("suspects.size") == 0
+      and studio.counts() == [54, 0, 1, 2]
+
+    _ = studio.report(tom, studio.claim_run(tom).int_at("run"), "passed")
+    expect studio.counts() == [55, 0, 0, 2] and studio.claim_run(tom).status() == 204
+  })
+}
+
+test "resolving a failure ends its follow-ups, and nothing else can be resolved" {
+  with_server(() => {
+    studio = open_studio("lea", launch)
+    tom = studio.tester("tom", ["Galaxy"])
+    for outcome in ["failed", "failed", "passed"] {
+      _ = studio.report(tom, studio.claim_run(tom).int_at("run"), outcome)
+    }
+
+    expect studio.claim_run(tom).int_at("follows.failure") == 1
+    for number in 2..=4 {
+      expect studio.lead.post("{studio.path}/runs/{number}/resolve", "").status() == 409
+    }
+
+    for _ in 0..2 {
+      expect studio.lead.post("{studio.path}/runs/1/resolve", "").status() == 200
+    }
+
+    expect tom.get("{studio.path}/runs/4").text_at("status") == "withdrawn"
+    expect not studio.claim_run(tom).contains("follows")
+  })
+}

@@ -8,5 +8,10 @@ pub type Status = pending | passed | failed | withdrawn
 // The number of the run that failed, and the one setting that its follow-up changes.
 pub data FollowUp { failure: Int, setting: Setting }
 
-// A run that follows no failure is called fresh.
-pub data Run { setup: Setup, status: Status = :pending, follows: FollowUp? = none }
+// A run that follows no failure is called fresh. If one fails, the lead can later resolve it.
+pub data Run {
+  setup: Setup,
+  status: Status = :pending,
+  follows: FollowUp? = none,
+  is_resolved: Bool = false,
+}

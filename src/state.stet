@@ -66,6 +66,10 @@ pub const database = saved_state.Database<State>.new()
 // Returns none if the plan doesn't exist.
 pub fn State.plan(self, reader: Reader) -> Plan? { (try @plans.get(reader.owner)).read(reader) }
 
+fn State.lead(self, reader: Reader) -> Text? {
+  try @plans.read(reader.owner, stored => copy stored.read(reader)?.lead)
+}
+
 fn State.can_run(self, reader: Reader, record: RunRecord) -> Bool {
   setup = record.run.setup
   tester = @testers.get((reader.owner, record.tester)) else return false
@@ -75,12 +79,18 @@ fn State.can_run(self, reader: Reader, record: RunRecord) -> Bool {
 }
 
 // `earlier` is none for a new run, and `member` is who makes the change.
-fn is_next_step(earlier: RunRecord?, record: RunRecord, member: Str) -> Bool {
-  was = earlier else return record.run.status == :pending and record.tester == member
-  was.run.status == :pending
-    and record.tester == was.tester
+fn is_next_step(earlier: RunRecord?, record: RunRecord, member: Str, is_lead: Bool) -> Bool {
+  is_tester = record.tester == member
+  was = earlier
+    else return is_tester and record.run.status == :pending and not record.run.is_resolved
+  if was.run.status != :pending {
+    resolved = RunRecord { ..was, run: Run { ..was.run, is_resolved: true } }
+    return is_lead and was.run.status == :failed and record == resolved
+  }
+
+  record.tester == was.tester
     and record.run == Run { ..was.run, status: record.run.status }
-    and (record.run.status == :withdrawn or record.tester == member)
+    and (is_tester or (is_lead and record.run.status == :withdrawn))
 }
 
 pub State is saved_state.Stored {
@@ -92,23 +102,21 @@ pub State is saved_state.Stored {
 
     only_lead = plans.all_changes(before.plans, (id, _, row) => {
       reader = private_rows.read_as(id)
-      lead = after.plan(reader)?.lead
-      row?.owner == id
-        and lead == tx.user_id
-        and (before.plan(reader)?.lead else tx.user_id) == lead
+      lead = after.lead(reader)
+      row?.owner == id and lead == tx.user_id and (before.lead(reader) else tx.user_id) == lead
     })
 
     tx.guard_rule("only its lead changes a plan", only_lead)
 
     by_self_or_lead = testers.all_changes(before.testers, ((id, member), was, _) => {
-      is_lead = after.plan(private_rows.read_as(id))?.lead == tx.user_id
+      is_lead = after.lead(private_rows.read_as(id)) == tx.user_id
       member == tx.user_id or (is_lead and was is not none)
     })
 
     tx.guard_rule("testers join by themselves, and only the lead changes another", by_self_or_lead)
 
     codes_by_lead = join_codes.all_changes(before.join_codes, (id, _, code) => {
-      code is none or after.plan(private_rows.read_as(id))?.lead == tx.user_id
+      code is none or after.lead(private_rows.read_as(id)) == tx.user_id
     })
 
     tx.guard_rule("only the lead makes a join code", codes_by_lead)
@@ -133,7 +141,7 @@ pub State is saved_state.Stored {
     in_order = runs.all_changes(before.runs, ((id, _), was, row) => {
       reader = private_rows.read_as(id)
       record = row?.read(reader) else return false
-      is_next_step(was?.read(reader), record, tx.user_id)
+      is_next_step(was?.read(reader), record, tx.user_id, is_lead: after.lead(reader) == tx.user_id)
     })
 
     tx.guard_rule("a run ends once, and only its tester gives it a result", in_order)

@@ -115,3 +115,21 @@ test "a tester can't keep a pending run without its phone" {
     phones: [1],
   })))
 }
+
+test "only the lead resolves a failure, or withdraws another's run" {
+  run = pending([0; 5])
+  var before = small_plan()
+  before.put_run(1, "tom", run)
+  withdrawn = Run { ..run, status: :withdrawn }
+  expect allows(before, "lea", state => state.put_run(1, "tom", withdrawn))
+  expect not allows(before, "eve", state => state.put_run(1, "tom", withdrawn))
+
+  before.put_run(1, "tom", Run { ..run, status: :failed })
+  resolved = Run { ..run, status: :failed, is_resolved: true }
+  expect allows(before, "lea", state => state.put_run(1, "tom", resolved))
+  expect not allows(before, "tom", state => state.put_run(1, "tom", resolved))
+  expect not allows(before, "lea", state => state.put_run(1, "tom", Run {
+    ..resolved,
+    status: :passed,
+  }))
+}

@@ -59,7 +59,7 @@ fn suspect(failure: Failure, passed: Set<Combination>) -> Combination {
 pub fn open_suspicions(runs: [Run]) -> List<Suspicion> {
   // No failure is explained away.
   claim every at, run in runs {
-    if failures.is_failure(run) {
+    if failures.is_open_failure(run) {
       result.any(suspicion => {
         suspicion.failure.number == at + 1
           and setups.matches(run.setup, suspicion.combination)

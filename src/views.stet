@@ -10,6 +10,7 @@ pub data RunView is Json {
   setup: Named,
   status: Status,
   follows: FollowUp?,
+  resolved: Bool?,  // Only a failure has this.
   tester: Text,
   claimed_at: Moment,
   ended_at: Moment?,
@@ -17,11 +18,13 @@ pub data RunView is Json {
 }
 
 pub fn of_run(space: Space, number: Int, record: RunRecord) -> RunView {
+  is_failure = record.run.status == :failed and record.run.follows is none
   RunView {
     run: number,
     setup: names.of_setup(space, record.run.setup),
     status: record.run.status,
     follows: record.run.follows,
+    resolved: if is_failure { record.run.is_resolved } else { none },
     tester: record.tester_name,
     claimed_at: record.claimed_at,
     ended_at: record.ended_at,
