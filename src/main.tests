@@ -1,4 +1,5 @@
 // These tests run the real server on a simulated network, disk and clock.
+import json
 import server/access_test { Customer }
 import server/request_search
 import server/scenarios { anonymous }
@@ -107,6 +108,37 @@ test "a tester registers phones that the plan lists" with scenarios {
   })
 }
 
+test "the lead can add options to a plan, and what was covered stays covered" with scenarios {
+  with_server(() => {
+    studio = open_studio("lea", launch)
+    tom = studio.tester("tom", ["Galaxy"])
+    _ = studio.report(tom, studio.claim_run(tom).int_at("run"), "passed")
+
+    with_nokia = launch.replace(`"iPhone"`, `"iPhone", "Nokia"`)
+    expect tom.put(studio.path, with_nokia).status() == 403
+    expect studio.lead.put(studio.path, with_nokia).status() == 200
+    expect studio.counts() == [10, 0, 45 + 9, 2]
+
+    for changed in [launch, with_nokia.replace(`"en", "de"`, `"de", "en"`)] {
+      expect studio.lead.put(studio.path, changed).text_at("error") == "options_changed"
+    }
+  })
+}
+
+test "forbidding a pair withdraws the pending runs that contain it" with scenarios {
+  with_server(() => {
+    studio = open_studio("lea", launch)
+    (tom, una) = (studio.tester("tom", ["Galaxy"]), studio.tester("una", ["iPhone"]))
+    language = studio.claim_run(tom).text_at("setup.language")
+    _ = studio.claim_run(una)
+
+    pair = json.object().put("phone", "Galaxy").put("language", language).finish()
+    _ = studio.lead.put(studio.path, launch.replace(`"forbidden": [`, "\"forbidden\": [{pair}, "))
+    expect studio.report(tom, 1, "passed").status() == 409 and studio.counts() == [0, 10, 44, 3]
+    expect studio.claim_run(tom).text_at("setup.language") != language
+  })
+}
+
 // The next two tests find each route by themselves, and copy this set-up's requests.
 fn set_up_customer(name: Str) -> Customer {
   definition = launch
@@ -114,6 +146,7 @@ fn set_up_customer(name: Str) -> Customer {
     .replace(`"Galaxy"`, "\"Galaxy\", \"{name} phone\"")
     .replace(`"forbidden": [`, `"forbidden": [{"phone": "iPhone", "network": "3g"}, `)
   studio = open_studio(name, definition)
+  _ = studio.lead.put(studio.path, definition)
   (spare, spare_id) = studio.hire("{name}_spare")
   (tester, _) = studio.hire("{name}_tester")
   _ = studio.register(tester, ["Pixel", "Galaxy"])

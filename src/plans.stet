@@ -1,4 +1,5 @@
 // The routes for plans.
+import error
 import json { Json }
 import server/http { Created, Reply, Request, Response, SignedIn }
 import server/private_rows { Private }
@@ -7,13 +8,17 @@ import ./access
 import ./names { Named }
 import ./spaces { Name, OptionNames, Space }
 import ./state { database, Plan, Tester }
+import ./withdrawals
 
 pub fn add_routes(edit router: http.Router<Text>) {
   router.read("GET /plans", list)
   router.read("GET /plans/:plan", show)
 
   // There's room for a plan that forbids nearly every pair.
-  router.with(http.Options { max_body: 4 << 20 }, group => group.write("POST /plans", create))
+  router.with(http.Options { max_body: 4 << 20 }, group => {
+    group.write("POST /plans", create)
+    group.write("PUT /plans/:plan", revise)
+  })
 }
 
 data Definition is Json { name: Name, options: OptionNames, forbidden: List<Named> = [] }
@@ -48,6 +53,32 @@ fn create(caller: SignedIn<Text>, request: Request, definition: Definition) -> R
     lead = tx.members.get(tx.user_id) else panic("the caller is a member")
     state.testers.insert((id, tx.user_id), Private(id, Tester { name: lead.name }))
     Created(view_of(id, plan)).respond()
+  })
+}
+
+fn revise(caller: SignedIn<Text>, request: Request, plan: Str, definition: Definition) -> Response {
+  // This comes before the long work.
+  access.viewer_for(database.state(), caller, plan).require_lead()
+  space = request.compute(() => names.read_space(definition.options, definition.forbidden))
+  database.write(request, caller, (state, tx) => {
+    viewer = access.viewer_for(state, caller, plan)
+    viewer.require_lead()
+    if not space.keeps_options_of(viewer.plan.space) {
+      fail error.conflict(
+        "options can only be added, at the end of their list",
+        code: "options_changed",
+      )
+    }
+
+    revised = Plan { ..viewer.plan, name: definition.name, space }
+    state.plans.put(plan, Private(plan, revised))
+    withdrawals.withdraw_where(
+      edit state,
+      viewer,
+      tx.now,
+      record => not space.allows(record.run.setup),
+    )
+    http.json_of(200, view_of(plan, revised))
   })
 }
 

@@ -108,3 +108,11 @@ fn Space.pairs_between(self, a: Setting, b: Setting) -> List<Pair> {
 
   pairs
 }
+
+// Runs and phones refer to options by position, so a revised plan has to keep each in its place.
+pub fn Space.keeps_options_of(self, earlier: Space) -> Bool {
+  Setting.all.all(setting => {
+    kept = earlier.names.get(setting)
+    @names.get(setting).first_items(kept.size) == kept
+  })
+}

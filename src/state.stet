@@ -78,6 +78,10 @@ fn State.can_run(self, reader: Reader, record: RunRecord) -> Bool {
       == true
 }
 
+fn State.can_run_all(self, reader: Reader, rows: [Private<RunRecord>]) -> Bool {
+  rows.all(row => row.read(reader) is some(record) and @can_run(reader, record))
+}
+
 // `earlier` is none for a new run, and `member` is who makes the change.
 fn is_next_step(earlier: RunRecord?, record: RunRecord, member: Str, is_lead: Bool) -> Bool {
   is_tester = record.tester == member
@@ -108,6 +112,14 @@ pub State is saved_state.Stored {
 
     tx.guard_rule("only its lead changes a plan", only_lead)
 
+    keeps_options = plans.all_changes(before.plans, (id, was, row) => {
+      reader = private_rows.read_as(id)
+      earlier = was?.read(reader) else return true
+      row?.read(reader) is some(plan) and plan.space.keeps_options_of(earlier.space)
+    })
+
+    tx.guard_rule("an option keeps its name and its place", keeps_options)
+
     by_self_or_lead = testers.all_changes(before.testers, ((id, member), was, _) => {
       is_lead = after.lead(private_rows.read_as(id)) == tx.user_id
       member == tx.user_id or (is_lead and was is not none)
@@ -128,14 +140,18 @@ pub State is saved_state.Stored {
     })
 
     still_owned = testers.all_changes(before.testers, ((id, member), _, _) => {
-      reader = private_rows.read_as(id)
       held = runs.all_by(it => it.pending).under((id, member)).values()
-      held.all(row => row.read(reader) is some(record) and after.can_run(reader, record))
+      after.can_run_all(private_rows.read_as(id), held)
+    })
+
+    still_allowed = plans.all_changes(before.plans, (id, _, _) => {
+      held = runs.all_by(it => it.pending).under(id).values()
+      after.can_run_all(private_rows.read_as(id), held)
     })
 
     tx.guard_rule(
       "a pending run has an allowed setup, on a phone that its tester has",
-      can_be_run and still_owned,
+      can_be_run and still_owned and still_allowed,
     )
 
     in_order = runs.all_changes(before.runs, ((id, _), was, row) => {

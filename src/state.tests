@@ -133,3 +133,16 @@ test "only the lead resolves a failure, or withdraws another's run" {
     status: :passed,
   }))
 }
+
+fn State.put_space(edit self, take space: Space) {
+  @plans.put("p", Private("p", Plan { name: "Launch", lead: "lea", space }))
+}
+
+test "a revised plan keeps its options, and still allows its pending runs" {
+  var before = small_plan()
+  before.put_run(1, "tom", pending([0; 5]))
+  clash = samples.pair(:phone, 0, :network, 0)
+  expect allows(before, "lea", state => state.put_space(samples.space([3, 2, 2, 2, 2], [])))
+  expect not allows(before, "lea", state => state.put_space(samples.space([2, 1, 2, 2, 2], [])))
+  expect not allows(before, "lea", state => state.put_space(samples.space([2; 5], [clash])))
+}
