@@ -3,7 +3,7 @@ import json { Json }
 import server/http { Request, SignedIn }
 import server/verbs { Verbs }
 import ./access
-import ./coverage { Counts }
+import ./coverage { Counts, Standing }
 import ./failures { Failure }
 import ./follow_ups
 import ./names { Named }
@@ -16,6 +16,7 @@ import ./views { RunView }
 
 pub fn add_routes(edit router: http.Router<Text>) {
   router.read("GET /plans/:plan/coverage", show_coverage)
+  router.read("GET /plans/:plan/pairs", list_pairs)
   router.read("GET /plans/:plan/suspects", list_suspects)
   router.read("GET /plans/:plan/runs", list_runs)
   router.read("GET /plans/:plan/runs/:number", show_run)
@@ -42,6 +43,37 @@ fn show_coverage(caller: SignedIn<Text>, request: Request, plan: Str) -> Coverag
         space.all_phones().filter(phone => not owned.has(phone)),
       ),
     }
+  })
+}
+
+type PageSize = Int where 1 <= it <= 1_000
+
+// `from` is a position among all of the pairs, so a result that comes in doesn't shift the pages.
+data WantedPairs is http.Query { status: Standing?, from: Size = 0, limit: PageSize = 100 }
+data PairView is Json { pair: Named, status: Standing }
+data PairsView { pairs: List<PairView>, next: Text? }
+PairsView is Json { writes_null = true }
+
+fn list_pairs(
+  caller: SignedIn<Text>,
+  request: Request,
+  plan: Str,
+  wanted: WantedPairs,
+) -> PairsView {
+  database.read(request, state => {
+    viewer = access.viewer_for(state, caller, plan)
+    space = viewer.plan.space
+    var pairs = List<PairView>()
+    for at, entry in coverage.standings(space, viewer.history(state)) {
+      if at < wanted.from or (wanted.status is some(status) and entry.standing != status) {
+        continue
+      }
+
+      if pairs.size == wanted.limit { return PairsView { pairs, next: "{at}" } }
+      pairs.push(PairView { pair: names.of_pair(space, entry.pair), status: entry.standing })
+    }
+
+    PairsView { pairs, next: none }
   })
 }
 
@@ -89,7 +121,6 @@ fn list_suspects(caller: SignedIn<Text>, request: Request, plan: Str) -> Suspect
   })
 }
 
-type PageSize = Int where 1 <= it <= 1_000
 data WantedRuns is http.Query { status: Status?, from: Text = "", limit: PageSize = 100 }
 data RunsView { runs: List<RunView>, next: Text? }
 RunsView is Json { writes_null = true }

@@ -72,3 +72,17 @@ test "resolving a failure ends its follow-ups, and nothing else can be resolved"
     expect not studio.claim_run(tom).contains("follows")
   })
 }
+
+test "pairs are listed in pages, and by status" {
+  with_server(() => {
+    studio = open_studio("lea", launch)
+    expect studio.lead.get("{studio.path}/pairs").int_at("pairs.size") == 57
+
+    forbidden = "{studio.path}/pairs?status=forbidden&limit=1"
+    first = studio.lead.get(forbidden)
+    expect first.json_at("pairs")
+      == `[{"pair":{"phone":"Pixel","graphics":"high"},"status":"forbidden"}]`
+    rest = studio.lead.get("{forbidden}&from={first.text_at("next")}")
+    expect rest.text_at("pairs.0.pair.language") == "ja" and rest.json_at("next") == "null"
+  })
+}
