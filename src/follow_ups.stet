@@ -25,20 +25,13 @@ fn variations(space: Space, failed: Setup, setting: Setting, phones: [u8]) -> Li
     .filter(setup => setup != failed and phones.has(setup.phone) and space.allows(setup))
 }
 
-// Returns whether a tester who had every phone could change this setting.
-pub fn is_possible(space: Space, failed: Setup, setting: Setting) -> Bool {
-  space.choices(setting).any(choice => {
-    choice.option != failed.get(setting) and space.allows(failed.with_value(setting, choice.option))
-  })
-}
-
 // A follow-up only shows which option is to blame if its new option is sound. So this prefers the
 // fewest pairs that are in doubt, and then the most that have passed.
-fn most_telling(candidates: [Setup], runs: [Run]) -> Setup? {
+fn most_telling(space: Space, candidates: [Setup], runs: [Run]) -> Setup? {
   claim if result is some(setup) { candidates.has(setup) }
 
   if candidates.is_empty() { return none }
-  doubtful = suspicions.doubtful_pairs(suspicions.open_suspicions(runs), runs)
+  doubtful = suspicions.doubtful_pairs(suspicions.open_suspicions(space, runs), runs)
   passed = coverage.pairs_in_runs(runs, :passed)
   candidates.min_by(setup => {
     pairs = setups.pairs_in(setup)
@@ -62,7 +55,8 @@ pub fn next_follow_up(space: Space, runs: [Run], phones: [u8]) -> Run? {
   for failure in failures.open_failures(runs) {
     for setting in Setting.all {
       if failure.follow_ups.get(setting) is not none { continue }
-      setup = most_telling(variations(space, failure.setup, setting, phones), runs) else continue
+      setup =
+        most_telling(space, variations(space, failure.setup, setting, phones), runs) else continue
       return Run { setup, follows: FollowUp { failure: failure.number, setting } }
     }
   }

@@ -16,5 +16,7 @@ pub fn next_run(space: Space, runs: [Run], phones: [u8]) -> Run? {
   claim if result is some(run) and run.follows is not none { follow_ups.is_follow_up(runs, run) }
 
   if follow_ups.next_follow_up(space, runs, phones) is some(run) { return run }
-  Run { setup: try greedy.fresh_setup(space, runs, phones, suspicions.open_suspicions(runs)) }
+  Run {
+    setup: try greedy.fresh_setup(space, runs, phones, suspicions.open_suspicions(space, runs)),
+  }
 }

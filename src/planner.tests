@@ -54,7 +54,7 @@ test "a broken phone and a broken pair are both found, and the rest is covered" 
   space = samples.space([6, 4, 3, 3, 2], [])
   bugs = [Bug { options: [2, none, none, none, none] }, Bug { options: [none, 2, none, 1, none] }]
   history = play(space, [[0, 1], [2, 3], [4, 5]], bugs)
-  found = suspicions.open_suspicions(history).map(suspicion => suspicion.combination)
+  found = suspicions.open_suspicions(space, history).map(suspicion => suspicion.combination)
   expect Set.of(found) == Set.of(bugs.map(bug => bug.combination()))
   expect coverage.count(space, history).untried == 12 + 1
 }
@@ -64,4 +64,13 @@ test "when everything fails, a failed follow-up isn't handed out again as a fres
   for at, run in history {
     expect run.follows is not none or history[..at].all(earlier => earlier.setup != run.setup)
   }
+}
+
+test "a setting with one option isn't blamed for a failure that no follow-up explains" {
+  space = samples.space([2, 2, 2, 1, 1], [])
+  bugs = [
+    Bug { options: [0, none, none, none, none] },
+    Bug { options: [none, 0, none, none, none] },
+  ]
+  expect play(space, [[0, 1]], bugs).any(run => run.status == :passed)
 }

@@ -14,7 +14,7 @@ pub fn add_routes(edit router: http.Router<Text>) {
   router.read("GET /plans", list)
   router.read("GET /plans/:plan", show)
 
-  // There's room for a plan that forbids nearly every pair.
+  // There's room for the largest plan to forbid nearly every pair, unless its names are long.
   router.with(http.Options { max_body: 4 << 20 }, group => {
     group.write("POST /plans", create)
     group.write("PUT /plans/:plan", revise)

@@ -5,7 +5,6 @@ import server/verbs { Verbs }
 import ./access
 import ./coverage { Counts, Standing }
 import ./failures { Failure }
-import ./follow_ups
 import ./names { Named }
 import ./runs { Status }
 import ./setups { PerSetting, Setting }
@@ -89,7 +88,7 @@ fn progress(space: Space, failure: Failure, setting: Setting) -> Progress {
     some(:pending) => :pending
     some(:passed) => :passed
     some(:failed) => :failed
-    some(:withdrawn) | none => if follow_ups.is_possible(space, failure.setup, setting) {
+    some(:withdrawn) | none => if space.can_vary(failure.setup, setting) {
       :waiting
     } else {
       :impossible
@@ -110,8 +109,8 @@ fn list_suspects(caller: SignedIn<Text>, request: Request, plan: Str) -> Suspect
   database.read(request, state => {
     viewer = access.viewer_for(state, caller, plan)
     space = viewer.plan.space
-    groups =
-      suspicions.open_suspicions(viewer.history(state)).group_by(suspicion => suspicion.combination)
+    groups = suspicions.open_suspicions(space, viewer.history(state))
+      .group_by(suspicion => suspicion.combination)
     suspects = groups.map((combination, group) => SuspectView {
       combination: names.of_combination(space, combination),
       failures: group.map(suspicion => failure_view(space, suspicion.failure)),

@@ -26,6 +26,13 @@ pub fn Space.allows(self, setup: Setup) -> Bool {
     and not setups.pairs_in(setup).any(pair => @forbidden.has(pair))
 }
 
+// Returns whether changing just this setting can give an allowed setup.
+pub fn Space.can_vary(self, setup: Setup, setting: Setting) -> Bool {
+  @choices(setting).any(choice => {
+    choice.option != setup.get(setting) and @allows(setup.with_value(setting, choice.option))
+  })
+}
+
 pub spec fn pair_total(space: Space) -> Int {
   PerSetting { phone, language, graphics, network, account } = space.names
   phone.size * (language.size + graphics.size + network.size + account.size)

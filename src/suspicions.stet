@@ -3,6 +3,7 @@ import ./coverage
 import ./failures { Failure }
 import ./runs { Run }
 import ./setups { Combination, Pair, Setting }
+import ./spaces { Space }
 
 pub data Suspicion { failure: Failure, combination: Combination }
 
@@ -43,20 +44,32 @@ fn seen_to_pass(combinations: [Combination], runs: [Run]) -> Set<Combination> {
   seen
 }
 
+// Returns whether a follow-up has passed, or one still could.
+fn may_be_explained(space: Space, failure: Failure) -> Bool {
+  Setting.all.any(setting => match failure.follow_ups.get(setting) {
+    some(run) => run.status != :failed
+    none => space.can_vary(failure.setup, setting)
+  })
+}
+
 // With two bugs in one setup, or one that comes and goes, the follow-ups can clear too much. If
-// they leave nothing, or something that has passed, the whole setup stays under suspicion.
-fn suspect(failure: Failure, passed: Set<Combination>) -> Combination {
+// they have all failed, or what they leave has passed, the whole setup stays under suspicion.
+fn suspect(space: Space, failure: Failure, passed: Set<Combination>) -> Combination {
   claim setups.matches(failure.setup, result) and result != setups.no_options
   claim every setting: Setting {
     if result.get(setting) is none { failure.follow_ups.get(setting)?.status == :failed }
   }
 
   left = not_cleared(failure)
-  if left == setups.no_options or passed.has(left) { setups.whole(failure.setup) } else { left }
+  if may_be_explained(space, failure) and not passed.has(left) {
+    left
+  } else {
+    setups.whole(failure.setup)
+  }
 }
 
 // Returns one for each open failure, the oldest first.
-pub fn open_suspicions(runs: [Run]) -> List<Suspicion> {
+pub fn open_suspicions(space: Space, runs: [Run]) -> List<Suspicion> {
   // No failure is explained away.
   claim every at, run in runs {
     if failures.is_open_failure(run) {
@@ -70,7 +83,7 @@ pub fn open_suspicions(runs: [Run]) -> List<Suspicion> {
 
   open = failures.open_failures(runs)
   passed = seen_to_pass(open.map(not_cleared), runs)
-  open.map(failure => Suspicion { failure, combination: suspect(failure, passed) })
+  open.map(failure => Suspicion { failure, combination: suspect(space, failure, passed) })
 }
 
 // Returns the pairs that are part of a combination under suspicion, and have never passed.

@@ -18,7 +18,7 @@ fn investigation(statuses: [Status]) -> List<Run> {
 }
 
 fn suspected_settings(history: [Run]) -> List<Setting> {
-  [only] = open_suspicions(history) else panic("there's one failure")
+  [only] = open_suspicions(samples.space([2; 5], []), history) else panic("there's one failure")
   Setting.all.filter(setting => only.combination.get(setting) is not none)
 }
 
