@@ -9,6 +9,94 @@ import web
 data Login is Json { name: Text, password: Text }
 data Joined is Json { token: Text }
 
+data Definition is Json {
+  name: Text,
+  options: Map<Text, List<Text>>,
+  forbidden: List<Map<Text, Text>>,
+}
+
+data Plan is Json { id: Text }
+data Run is Json { run: Int, setup: Map<Text, Text> }
+data Counts is Json { total: Int, covered: Int, pending: Int, untried: Int, forbidden: Int }
+data Coverage is Json { pairs: Counts }
+data Suspect is Json { combination: Map<Text, Text> }
+data Suspects is Json { suspects: List<Suspect> }
+
+const setting_names = ["phone", "language", "graphics", "network", "account"]
+
+// Each name is as long as a name may be.
+fn option(number: Int) -> Text { "{number}".pad_start(80, '-') }
+
+fn two_options(a: Str, a_number: Int, b: Str, b_number: Int) -> Map<Text, Text> {
+  Map.of_pairs([(copy a, option(a_number)), (copy b, option(b_number))])
+}
+
+// Creates a plan, registers all of its phones, and returns its id.
+fn create_plan(api: web.Client, sizes: [Int; 5], take forbidden: List<Map<Text, Text>>) -> Text {
+  var options = Map<Text, List<Text>>()
+  for i, name in setting_names { options[name] = List.filled_by(sizes[i], option) }
+
+  plan =
+    api.post_json<Plan>("/plans", json.encode(Definition { name: "Launch", options, forbidden })).id
+  phones = json.object().put("phones", List.filled_by(sizes[0], option)).finish()
+  _ = api.request("/plans/{plan}/phones", web.Request { method: "PUT", body: :json(phones) })
+  plan
+}
+
+// Claims and reports up to `limit` runs of a game that fails on any setup that contains `bug`.
+fn play(api: web.Client, plan: Str, bug: Map<Text, Text>, limit: Int) {
+  for _ in 0..limit {
+    claimed = api.post("/plans/{plan}/claims", :empty)
+    if claimed.status == 204 { return }
+    Run { run, setup } = claimed.parse_json<Run>()
+    crashes = bug.all((setting, name) => setup.get(setting) == name)
+    report = json.object().put("result", if crashes { "failed" } else { "passed" }).finish()
+    _ = api.request("/plans/{plan}/runs/{run}/result", web.Request {
+      method: "PUT",
+      body: :json(report),
+    })
+  }
+}
+
+fn counts(api: web.Client, plan: Str) -> Counts {
+  api.get_json<Coverage>("/plans/{plan}/coverage").pairs
+}
+
+fn play_a_launch_week(api: web.Client) {
+  plan = create_plan(api, [40, 12, 4, 4, 3], [two_options("phone", 0, "graphics", 3)])
+  bug = two_options("phone", 3, "network", 1)
+  play(api, plan, bug, 520)  // No plan for 40 phones and 12 languages takes fewer than 480.
+  if counts(api, plan)
+      != (Counts { total: 1_092, covered: 1_090, pending: 0, untried: 1, forbidden: 1 }) {
+    panic("the plan wasn't finished")
+  }
+
+  if api.get_json<Suspects>("/plans/{plan}/suspects").suspects != [Suspect { combination: bug }] {
+    panic("the bug wasn't found")
+  }
+}
+
+// Forbids options that are both odd or both even, across three settings. Only option 0 escapes, so
+// most searches meet many dead ends. Returns the plan's id.
+fn play_the_largest_plan(api: web.Client) -> Text {
+  var forbidden = List<Map<Text, Text>>()
+  for (a, a_count, b, b_count) in [
+    ("phone", 256, "language", 64),
+    ("phone", 256, "account", 16),
+    ("language", 64, "account", 16),
+  ] {
+    for i in 0..a_count {
+      for j in 0..b_count {
+        if i % 2 == j % 2 and i + j > 0 { forbidden.push(two_options(a, i, b, j)) }
+      }
+    }
+  }
+
+  plan = create_plan(api, [256, 64, 16, 16, 16], forbidden)
+  play(api, plan, two_options("graphics", 0, "network", 0), 200)
+  plan
+}
+
 // Starts the server, and waits until it says that it's ready.
 fn start() -> exec.Child {
   program = settings.program("PROGRAM") else panic("PROGRAM isn't set")
@@ -22,11 +110,17 @@ fn main() {
   url = settings.url("URL") else panic("URL isn't set")
   var api = web.Client { site: web.site(url) }, server = start()
   login = json.encode(Login { name: "lea", password: "a long password" })
-  _ = api.post_json<Joined>("/join", login)
+  token = api.post_json<Joined>("/join", login).token
+  api.auth = web.bearer_from_secret(copy token, url)
+
+  play_a_launch_week(api)
+  plan = play_the_largest_plan(api)
+  before = counts(api, plan)
+  if before.total != 32_512 or before.covered == 0 { panic("the largest plan made no progress") }
 
   _ = exec.stop(server, :kill, 0s)
   server = start()
-  _ = api.post_json<Joined>("/login", login)
+  if counts(api, plan) != before { panic("results were lost") }
 
   // On Windows, :term is a kill.
   stopped = exec.stop(server, :term, 10s)
