@@ -24,3 +24,32 @@ SPEC.md is a short brief. Where it's silent on something that matters, this is w
 5. A result that I've reported is never lost or changed, and nobody else can report my run.
 6. A failure stays under suspicion until the lead resolves it.
 7. Nobody outside a plan can see it or change it.
+
+## Other rules
+
+- A pair has the first status that fits: forbidden, covered, pending (it's in a pending run), untried.
+- A tester holds at most one run on each phone. A claim that names no phone returns any run that
+  they hold.
+- A pending run never expires. The lead withdraws one that has been abandoned.
+- A pending run is withdrawn when its tester leaves or drops its phone, when one of its pairs is
+  forbidden, or when it's a follow-up and its failure is resolved. It can't be reported after that,
+  and the same setup may be handed out again.
+- A result is final. Sending the same result and note again is harmless, and anything else gets 409.
+- Follow-ups go before fresh setups, the oldest failure first, to any tester who has the phone.
+- A failure gets one follow-up for each setting that has another allowed option. A follow-up that
+  fails gets none of its own, and one may repeat a setup that has been run before.
+- An option is cleared when the follow-up that changed it still fails. The options that are left are
+  the suspected combination, so it includes any setting that couldn't be changed.
+- The whole setup is suspected instead if every possible follow-up has failed, or if a passing run
+  contains all that is left.
+- Fresh setups never contain a suspected combination, or repeat a failed follow-up, until the lead
+  resolves the failure. So pairs can stay untried while claims get 204. With two bugs in one setup,
+  the combination may be too small, and hold back more than it should.
+- Resolving a failure covers nothing, and doesn't ask for the failed setup to be run again.
+- A plan's join code works until the lead makes another, or anyone leaves or is removed.
+- The lead can't leave or be replaced. Plans and accounts can't be deleted.
+- A plan has to allow at least one setup. Two options of a setting can't differ only in case or
+  spacing, and a request has to spell an option as the plan does.
+- A plan has up to 256 phones, 64 languages and 16 options of each other setting, in up to 4 MiB of
+  JSON, and up to 1,000 testers and 100,000 runs. A member leads up to 100 plans. A name has up to
+  80 characters, and a note up to 2,000.

@@ -1,5 +1,9 @@
 // A service that invents test setups for testers' phones, until every pair of game settings has
 // been tried together. NOTES.md lists what must always hold, and README.md says what checks it.
+//
+// The core is pure: planner.stet picks a run, coverage.stet counts pairs, and suspicions.stet
+// explains failures, each from a plan's space and its list of runs. The routes are in plans.stet,
+// testers.stet, claims.stet and reports.stet, and state.stet has the rules on every change.
 
 import cores
 import settings
