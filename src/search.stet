@@ -139,12 +139,11 @@ pub spec fn is_answer(
     and avoids(setup, avoided)
 }
 
-fn candidates_for(space: Space, phones: [u8], wanted: Pair, setting: Setting) -> List<Choice> {
-  space.choices(setting).filter(choice => {
-    (setting != wanted.first.setting or choice == wanted.first)
-      and (setting != wanted.second.setting or choice == wanted.second)
-      and (setting != :phone or phones.has(choice.option))
-  })
+// Only the wanted options suit their two settings, and only these phones.
+fn suits(phones: [u8], wanted: Pair, choice: Choice) -> Bool {
+  (choice.setting != wanted.first.setting or choice == wanted.first)
+    and (choice.setting != wanted.second.setting or choice == wanted.second)
+    and (choice.setting != :phone or phones.has(choice.option))
 }
 
 // Returns an allowed setup that contains `wanted`, uses one of the phones, and doesn't contain the
@@ -162,12 +161,17 @@ pub fn find(
     none => every setup: Setup { not is_answer(space, phones, wanted, avoided, setup) }
   }
 
-  candidates = candidates_for(space, phones, wanted, :phone)
-    + candidates_for(space, phones, wanted, :language)
-    + candidates_for(space, phones, wanted, :graphics)
-    + candidates_for(space, phones, wanted, :network)
-    + candidates_for(space, phones, wanted, :account)
-  Draft { chosen: setups.no_options, candidates, avoided }.complete(space, worth)
+  candidates = space.all_choices().filter(choice => suits(phones, wanted, choice))
+  prove every choice: Choice {
+    candidates.has(choice) == (spaces.is_listed(space, choice) and suits(phones, wanted, choice))
+  }
+
+  draft = Draft { chosen: setups.no_options, candidates, avoided }
+  prove every setup: Setup {
+    draft.leads_to(space, setup) == is_answer(space, phones, wanted, avoided, setup)
+  }
+
+  draft.complete(space, worth)
 }
 
 spec fn is_impossible(space: Space, pair: Pair) -> Bool {

@@ -41,7 +41,7 @@ pub spec fn pair_total(space: Space) -> Int {
     + network.size * account.size
 }
 
-spec fn is_listed(space: Space, choice: Choice) -> Bool {
+pub spec fn is_listed(space: Space, choice: Choice) -> Bool {
   choice.option < space.names.get(choice.setting).size
 }
 
@@ -61,6 +61,16 @@ pub fn Space.choices(self, setting: Setting) -> List<Choice> {
   }
 
   choices
+}
+
+pub fn Space.all_choices(self) -> List<Choice> {
+  claim every choice: Choice { result.has(choice) == is_listed(self, choice) }
+
+  @choices(:phone)
+    + @choices(:language)
+    + @choices(:graphics)
+    + @choices(:network)
+    + @choices(:account)
 }
 
 pub fn Space.all_phones(self) -> List<u8> {
