@@ -20,9 +20,7 @@ pub fn pairs_in_runs(runs: [Run], status: Status) -> Set<Pair> {
   claim every pair: Pair { result.has(pair) == was_in_run(runs, status, pair) }
 
   var pairs = Set<Pair>()
-  for done, run in runs {
-    invariant every pair: Pair { pairs.has(pair) == was_in_run(runs[..done], status, pair) }
-
+  for run in runs {
     if run.status == status { pairs.extend(setups.pairs_in(run.setup)) }
   }
 

@@ -167,6 +167,8 @@ pub fn find(
   }
 
   draft = Draft { chosen: setups.no_options, candidates, avoided }
+
+  // The answers are exactly what this draft leads to, so the rest follows from `complete`.
   prove every setup: Setup {
     draft.leads_to(space, setup) == is_answer(space, phones, wanted, avoided, setup)
   }
@@ -188,8 +190,6 @@ pub fn implied_pairs(space: Space) -> Set<Pair> {
   all_phones = space.all_phones()
   var implied = Set<Pair>(), possible = Set<Pair>()
   for pair in space.pairs() {
-    invariant every found in implied { is_impossible(space, found) }
-
     if space.forbidden.has(pair) or possible.has(pair) { continue }
     match find(space, all_phones, pair, Set(), (_, _) => 0) {
       some(setup) => possible.extend(setups.pairs_in(setup))

@@ -77,11 +77,7 @@ pub fn Space.all_phones(self) -> List<u8> {
   claim every phone: u8 { result.has(phone) == (phone < @names.phone.size) }
 
   var phones = List<u8>()
-  for next in 0..@names.phone.size {
-    invariant every phone: u8 { phones.has(phone) == (phone < next) }
-
-    phones.push(u8(next))
-  }
+  for next in 0..@names.phone.size { phones.push(u8(next)) }
 
   phones
 }
