@@ -1,12 +1,11 @@
 // Small spaces and setups for the tests of the core.
-import arrays
 import ./setups { Choice, Combination, Pair, Setting, Setup }
 import ./spaces { Name, Space }
 
 // Both take the settings in their order: phone, language, graphics, network and account.
 pub fn setup(options: [u8; 5]) -> Setup { setups.per_setting(setting => options[Int(setting)]) }
 
-pub fn space(sizes: [Int; 5], forbidden: [Pair]) -> Space {
+pub fn space(sizes: [Int], forbidden: [Pair]) -> Space {
   names = setups.per_setting(
     setting => List.filled_by(sizes[Int(setting)], i => Name("{setting.name} {i}"))
   )
@@ -25,7 +24,7 @@ pub data Clash { a: Setting, a_option: Pick, b: Setting, b_option: Pick }
 pub data Sample { sizes: [Count; 5], clashes: List<Clash> }
 
 pub fn Sample.space(self) -> Space {
-  sizes = arrays.map(@sizes, size => Int(size))
+  sizes = @sizes.map(size => Int(size))
   forbidden = @clashes.filter(clash => clash.a != clash.b).map(clash => {
     pair(
       clash.a,

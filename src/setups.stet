@@ -1,5 +1,4 @@
 // The words that the other modules share: settings, pairs of options, and setups.
-import arrays
 import json { Json }
 
 // The limits are far above what a studio needs, and bound the work of a search.
@@ -95,10 +94,20 @@ pub const setting_pairs: [(Setting, Setting); 10] = [
 pub fn pairs_in(setup: Setup) -> [Pair; 10] {
   claim every pair: Pair { result.has(pair) == contains(setup, pair) }
 
-  arrays.map(setting_pairs, ((a, b)) => Pair {
-    first: choice_in(setup, a),
-    second: choice_in(setup, b),
-  })
+  PerSetting { phone, language, graphics, network, account } =
+    per_setting(setting => choice_in(setup, setting))
+  [
+    pair_of(phone, language),
+    pair_of(phone, graphics),
+    pair_of(phone, network),
+    pair_of(phone, account),
+    pair_of(language, graphics),
+    pair_of(language, network),
+    pair_of(language, account),
+    pair_of(graphics, network),
+    pair_of(graphics, account),
+    pair_of(network, account),
+  ]
 }
 
 pub fn Choice.as_combination(self) -> Combination { no_options.with_value(@setting, @option) }
