@@ -1,7 +1,7 @@
 // A failure is a fresh run that failed. It gets one follow-up for each setting. A follow-up that
 // fails is evidence about its failure and isn't a new one, or one bug would breed runs without end.
 import ./runs { FollowUp, Run }
-import ./setups { PerSetting, Setup }
+import ./setups { PerSetting, Setting, Setup }
 
 // `follow_ups` has none for a setting that is still waiting for its follow-up.
 pub data Failure { number: Int, setup: Setup, follow_ups: PerSetting<Run?> }
@@ -10,25 +10,58 @@ pub spec fn is_open_failure(run: Run) -> Bool {
   run.status == :failed and run.follows is none and not run.is_resolved
 }
 
+// The follow-up that stands for this link. One that was withdrawn doesn't count.
+pub spec fn follow_up_in(runs: [Run], link: FollowUp) -> Run? {
+  claim match result {
+    some(run) => runs.has(run) and run.follows == link and run.status != :withdrawn
+    none => every run in runs { run.follows != link or run.status == :withdrawn }
+  }
+
+  last = runs.last() else return none
+  if last.follows == link and last.status != :withdrawn { return last }
+  follow_up_in(runs[..runs.size - 1], link)
+}
+
+fn follow_ups_by_link(runs: [Run]) -> Map<FollowUp, Run> {
+  claim every link: FollowUp { result.get(link) == follow_up_in(runs, link) }
+
+  var follow_ups = Map<FollowUp, Run>()
+  for at, run in runs {
+    invariant every link: FollowUp { follow_ups.get(link) == follow_up_in(runs[..at], link) }
+
+    if run.follows is some(link) and run.status != :withdrawn { follow_ups[link] = run }
+  }
+
+  follow_ups
+}
+
+// Whether `failure` is an open failure among these runs, and has its own follow-ups.
+pub spec fn is_failure_in(runs: [Run], failure: Failure) -> Bool {
+  1 <= failure.number <= runs.size
+    and is_open_failure(runs[failure.number - 1])
+    and runs[failure.number - 1].setup == failure.setup
+    and every setting: Setting {
+      failure.follow_ups.get(setting)
+        == follow_up_in(runs, FollowUp { failure: failure.number, setting })
+    }
+}
+
 // Returns those that the lead hasn't resolved, the oldest first.
 pub fn open_failures(runs: [Run]) -> List<Failure> {
-  claim every failure in result {
-    runs.get(failure.number - 1) is some(run)
-      and is_open_failure(run)
-      and run.setup == failure.setup
+  claim every failure in result { is_failure_in(runs, failure) }
+  claim every later, failure in result {
+    every earlier in 0..later { result[earlier].number < failure.number }
   }
 
   claim every at, run in runs {
     if is_open_failure(run) { result.any(failure => failure.number == at + 1) }
   }
 
-  var follow_ups = Map<FollowUp, Run>()
-  for run in runs {
-    if run.follows is some(link) and run.status != :withdrawn { follow_ups[link] = run }
-  }
-
+  follow_ups = follow_ups_by_link(runs)
   var failures = List<Failure>()
   for at, run in runs {
+    invariant every failure in failures { failure.number <= at }
+
     if run.status != :failed or run.follows is not none or run.is_resolved { continue }
     number = at + 1
     failures.push(Failure {

@@ -11,24 +11,44 @@ pub spec fn differs_only_in(setting: Setting, a: Setup, b: Setup) -> Bool {
   every other: Setting { (a.get(other) != b.get(other)) == (other == setting) }
 }
 
+spec fn is_variation(
+  space: Space,
+  failed: Setup,
+  setting: Setting,
+  phones: [u8],
+  setup: Setup,
+) -> Bool {
+  differs_only_in(setting, failed, setup)
+    and spaces.is_allowed(space, setup)
+    and phones.has(setup.phone)
+}
+
 // Returns the allowed setups on these phones that differ from `failed` in just this setting.
 fn variations(space: Space, failed: Setup, setting: Setting, phones: [u8]) -> List<Setup> {
-  claim every setup in result {
-    differs_only_in(setting, failed, setup)
-      and spaces.is_allowed(space, setup)
-      and phones.has(setup.phone)
+  claim every setup: Setup {
+    result.has(setup) == is_variation(space, failed, setting, phones, setup)
   }
 
   if setting != :phone and not phones.has(failed.phone) { return [] }
-  space.choices(setting)
-    .map(choice => failed.with_value(setting, choice.option))
-    .filter(setup => setup != failed and phones.has(setup.phone) and space.allows(setup))
+  changed = space.choices(setting).map(choice => failed.with_value(setting, choice.option))
+  prove every setup: Setup {
+    if is_variation(space, failed, setting, phones, setup) {
+      space.choices(setting).has(setups.choice_in(setup, setting))
+        and setup == failed.with_value(setting, setup.get(setting))
+        and changed.has(setup)
+    }
+  }
+
+  changed.filter(setup => setup != failed and phones.has(setup.phone) and space.allows(setup))
 }
 
 // A follow-up only shows which option is to blame if its new option is sound. So this prefers the
 // fewest pairs that are in doubt, and then the most that have passed.
 fn most_telling(space: Space, candidates: [Setup], runs: [Run]) -> Setup? {
-  claim if result is some(setup) { candidates.has(setup) }
+  claim match result {
+    some(setup) => candidates.has(setup)
+    none => candidates.is_empty()
+  }
 
   if candidates.is_empty() { return none }
   doubtful = suspicions.doubtful_pairs(suspicions.open_suspicions(space, runs), runs)
@@ -46,14 +66,56 @@ pub spec fn is_follow_up(runs: [Run], run: Run) -> Bool {
     and differs_only_in(link.setting, failed.setup, run.setup)
 }
 
+// Whether an open failure is waiting for this follow-up, and these phones could run `setup` as it.
+pub spec fn is_due(space: Space, runs: [Run], phones: [u8], link: FollowUp, setup: Setup) -> Bool {
+  1 <= link.failure <= runs.size
+    and failures.is_open_failure(runs[link.failure - 1])
+    and failures.follow_up_in(runs, link) is none
+    and is_variation(space, runs[link.failure - 1].setup, link.setting, phones, setup)
+}
+
+// Whether these phones could run no follow-up that the first `count` runs are waiting for.
+pub spec fn none_is_due(space: Space, runs: [Run], phones: [u8], count: Int) -> Bool {
+  every link: FollowUp {
+    every setup: Setup {
+      link.failure > count or not is_due(space, runs, phones, link, setup)
+    }
+  }
+}
+
 // Returns a follow-up that these phones can run, for the oldest failure that is waiting for one.
 pub fn next_follow_up(space: Space, runs: [Run], phones: [u8]) -> Run? {
   claim if result is some(run) {
     is_follow_up(runs, run) and spaces.is_allowed(space, run.setup) and phones.has(run.setup.phone)
   }
 
-  for failure in failures.open_failures(runs) {
-    for setting in Setting.all {
+  claim match result {
+    some(run) => run.follows is some(link)
+      and run == (Run { setup: run.setup, follows: link })
+      and is_due(space, runs, phones, link, run.setup)
+      and none_is_due(space, runs, phones, link.failure - 1)
+    none => none_is_due(space, runs, phones, runs.size)
+  }
+
+  open = failures.open_failures(runs)
+  for done, failure in open {
+    invariant every link: FollowUp {
+      every setup: Setup {
+        if is_due(space, runs, phones, link, setup) {
+          any at in done..open.size { open[at].number == link.failure }
+        }
+      }
+    }
+
+    for tried, setting in Setting.all {
+      invariant every link: FollowUp {
+        every setup: Setup {
+          if link.failure == failure.number and Int(link.setting) < tried {
+            not is_due(space, runs, phones, link, setup)
+          }
+        }
+      }
+
       if failure.follow_ups.get(setting) is not none { continue }
       setup =
         most_telling(space, variations(space, failure.setup, setting, phones), runs) else continue

@@ -44,7 +44,7 @@ fn Gains.urgency(self, pair: Pair) -> Int {
   if @doubtful.has(pair) { 0 } else { @demand_for(pair.first) + @demand_for(pair.second) }
 }
 
-spec fn is_useful(
+pub spec fn is_useful(
   space: Space,
   runs: [Run],
   phones: [u8],

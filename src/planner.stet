@@ -2,7 +2,7 @@
 import ./follow_ups
 import ./greedy
 import ./runs { Run }
-import ./setups
+import ./setups { Setup }
 import ./spaces { Space }
 import ./suspicions
 
@@ -14,6 +14,28 @@ pub fn next_run(space: Space, runs: [Run], phones: [u8]) -> Run? {
   }
 
   claim if result is some(run) and run.follows is not none { follow_ups.is_follow_up(runs, run) }
+
+  // Every run starts out pending, with options that the plan lists.
+  claim if result is some(run) {
+    run.status == :pending and not run.is_resolved and spaces.is_allowed(space, run.setup)
+  }
+
+  // A follow-up is one that is waiting, of the oldest failure that these phones can help with.
+  // Anything else means that they can help with none.
+  claim if result is some(run) and run.follows is some(link) {
+    follow_ups.is_due(space, runs, phones, link, run.setup)
+      and follow_ups.none_is_due(space, runs, phones, link.failure - 1)
+  } else {
+    follow_ups.none_is_due(space, runs, phones, runs.size)
+  }
+
+  // No fresh run is wasted, and no tester is sent away while they could help.
+  spec avoided = suspicions.to_avoid(suspicions.open_suspicions(space, runs))
+  claim match result {
+    some(run) =>
+      run.follows is not none or greedy.is_useful(space, runs, phones, avoided, run.setup)
+    none => every setup: Setup { not greedy.is_useful(space, runs, phones, avoided, setup) }
+  }
 
   if follow_ups.next_follow_up(space, runs, phones) is some(run) { return run }
   Run {

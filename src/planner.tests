@@ -1,5 +1,6 @@
 // Whole campaigns, against a game that has bugs.
 import ./coverage
+import ./runs { FollowUp }
 import ./samples { Bug, Sample }
 import ./setups { Setting, Setup }
 
@@ -73,4 +74,16 @@ test "a setting with one option isn't blamed for a failure that no follow-up exp
     Bug { options: [none, 0, none, none, none] },
   ]
   expect play(space, [[0, 1]], bugs).any(run => run.status == :passed)
+}
+
+test "follow-ups go before fresh setups, for the oldest failure that the tester can help with" {
+  space = samples.space([2, 2, 2, 2, 2], [])
+  history =
+    [samples.setup([0; 5]), samples.setup([1; 5])].map(setup => Run { setup, status: :failed })
+  expect next_run(space, history, [0, 1])?.follows?.failure == 1
+
+  // With only the second phone, all that can be done for the first failure is to change its phone.
+  first = next_run(space, history, [1]) else panic("there's a follow-up")
+  expect first.follows == FollowUp { failure: 1, setting: :phone }
+  expect next_run(space, history + [first], [1])?.follows?.failure == 2
 }
