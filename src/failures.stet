@@ -22,6 +22,16 @@ pub spec fn follow_up_in(runs: [Run], link: FollowUp) -> Run? {
   follow_up_in(runs[..runs.size - 1], link)
 }
 
+// Whether this is the setup of an open failure, or of one of its follow-ups that failed too.
+pub spec fn is_known_to_fail(runs: [Run], setup: Setup) -> Bool {
+  any link: FollowUp {
+    1 <= link.failure <= runs.size
+      and is_open_failure(runs[link.failure - 1])
+      and (runs[link.failure - 1].setup == setup
+        or (follow_up_in(runs, link) is some(run) and run.status == :failed and run.setup == setup))
+  }
+}
+
 fn follow_ups_by_link(runs: [Run]) -> Map<FollowUp, Run> {
   claim every link: FollowUp { result.get(link) == follow_up_in(runs, link) }
 

@@ -7,10 +7,6 @@ import ./setups { Setting, Setup }
 import ./spaces { Space }
 import ./suspicions
 
-pub spec fn differs_only_in(setting: Setting, a: Setup, b: Setup) -> Bool {
-  every other: Setting { (a.get(other) != b.get(other)) == (other == setting) }
-}
-
 spec fn is_variation(
   space: Space,
   failed: Setup,
@@ -18,7 +14,7 @@ spec fn is_variation(
   phones: [u8],
   setup: Setup,
 ) -> Bool {
-  differs_only_in(setting, failed, setup)
+  setups.differs_only_in(setting, failed, setup)
     and spaces.is_allowed(space, setup)
     and phones.has(setup.phone)
 }
@@ -63,7 +59,11 @@ pub spec fn is_follow_up(runs: [Run], run: Run) -> Bool {
   run.follows is some(link)
     and runs.get(link.failure - 1) is some(failed)
     and failed.status == :failed
-    and differs_only_in(link.setting, failed.setup, run.setup)
+    and setups.differs_only_in(link.setting, failed.setup, run.setup)
+}
+
+pub spec fn are_linked(runs: [Run]) -> Bool {
+  every run in runs { run.follows is none or is_follow_up(runs, run) }
 }
 
 // Whether an open failure is waiting for this follow-up, and these phones could run `setup` as it.

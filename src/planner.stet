@@ -1,4 +1,5 @@
 // Decides what a tester runs next.
+import ./failures
 import ./follow_ups
 import ./greedy
 import ./runs { Run }
@@ -35,6 +36,11 @@ pub fn next_run(space: Space, runs: [Run], phones: [u8]) -> Run? {
     some(run) =>
       run.follows is not none or greedy.is_useful(space, runs, phones, avoided, run.setup)
     none => every setup: Setup { not greedy.is_useful(space, runs, phones, avoided, setup) }
+  }
+
+  // However many bugs there are, no fresh run is spent on a setup that is known to fail.
+  claim if result is some(run) and run.follows is none and follow_ups.are_linked(runs) {
+    not failures.is_known_to_fail(runs, run.setup)
   }
 
   if follow_ups.next_follow_up(space, runs, phones) is some(run) { return run }

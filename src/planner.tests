@@ -2,7 +2,7 @@
 import ./coverage
 import ./runs { FollowUp }
 import ./samples { Bug, Sample }
-import ./setups { Setting, Setup }
+import ./setups { Setting }
 
 // The testers take turns until none of them is given a run.
 fn play(space: Space, testers: [List<u8>], bugs: [Bug]) -> List<Run> {

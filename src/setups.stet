@@ -69,6 +69,10 @@ pub spec fn matches(setup: Setup, combination: Combination) -> Bool {
   }
 }
 
+pub spec fn differs_only_in(setting: Setting, a: Setup, b: Setup) -> Bool {
+  every other: Setting { (a.get(other) != b.get(other)) == (other == setting) }
+}
+
 pub fn choice_in(setup: Setup, setting: Setting) -> Choice {
   Choice { setting, option: setup.get(setting) }
 }

@@ -26,9 +26,25 @@ pub fn Space.allows(self, setup: Setup) -> Bool {
     and not setups.pairs_in(setup).any(pair => @forbidden.has(pair))
 }
 
+pub spec fn has_variation(space: Space, setup: Setup, setting: Setting) -> Bool {
+  any other: Setup {
+    setups.differs_only_in(setting, setup, other) and is_allowed(space, other)
+  }
+}
+
 // Returns whether changing just this setting can give an allowed setup.
 pub fn Space.can_vary(self, setup: Setup, setting: Setting) -> Bool {
-  @choices(setting).any(choice => {
+  claim result == has_variation(self, setup, setting)
+
+  choices = @choices(setting)
+  prove every other: Setup {
+    if setups.differs_only_in(setting, setup, other) and is_allowed(self, other) {
+      choices.has(setups.choice_in(other, setting))
+        and other == setup.with_value(setting, other.get(setting))
+    }
+  }
+
+  choices.any(choice => {
     choice.option != setup.get(setting) and @allows(setup.with_value(setting, choice.option))
   })
 }

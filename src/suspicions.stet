@@ -1,11 +1,42 @@
 // Works out which of a failed setup's options are under suspicion.
 import ./coverage
 import ./failures { Failure }
+import ./follow_ups
 import ./runs { Run }
-import ./setups { Combination, Pair, Setting }
+import ./search
+import ./setups { Combination, Pair, PerSetting, Setting, Setup }
 import ./spaces { Space }
 
 pub data Suspicion { failure: Failure, combination: Combination }
+
+spec fn has_passed(runs: [Run], combination: Combination) -> Bool {
+  any run in runs {
+    run.status == :passed and setups.matches(run.setup, combination)
+  }
+}
+
+spec fn all_follow_ups_failed(space: Space, failure: Failure) -> Bool {
+  every setting: Setting {
+    match failure.follow_ups.get(setting) {
+      some(run) => run.status == :failed
+      none => not spaces.has_variation(space, failure.setup, setting)
+    }
+  }
+}
+
+// The combination that NOTES.md says to suspect.
+pub spec fn true_suspect(space: Space, runs: [Run], failure: Failure) -> Combination {
+  left: Combination = setups.per_setting(setting => match failure.follow_ups.get(setting) {
+    some(run) if run.status == :failed => none
+    else => some(failure.setup.get(setting))
+  })
+
+  if all_follow_ups_failed(space, failure) or has_passed(runs, left) {
+    setups.whole(failure.setup)
+  } else {
+    left
+  }
+}
 
 // An option is cleared if the run still failed without it.
 fn not_cleared(failure: Failure) -> Combination {
@@ -18,18 +49,35 @@ fn not_cleared(failure: Failure) -> Combination {
   })
 }
 
+// Says which settings a combination has an option for.
+fn shape_of(combination: Combination) -> PerSetting<Bool> {
+  setups.per_setting(setting => combination.get(setting) is not none)
+}
+
 // Returns the combinations that some passing run contains. It reads the runs once for each set of
 // settings, of which there are at most 32, and not once for each combination.
 fn seen_to_pass(combinations: [Combination], runs: [Run]) -> Set<Combination> {
+  claim every combination in combinations {
+    result.has(combination) == has_passed(runs, combination)
+  }
+
   wanted = Set.of(combinations)
-  shapes = Set.of(
-    combinations.map(
-      combination => setups.per_setting(setting => combination.get(setting) is not none)
-    )
-  )
+  shapes = Set.of(combinations.map(shape_of))
   var seen = Set<Combination>()
   for shape in shapes {
-    for run in runs {
+    invariant every combination in combinations {
+      seen.has(combination)
+        == (not _rest.has(shape_of(combination)) and has_passed(runs, combination))
+    }
+
+    spec earlier = seen
+    for done, run in runs {
+      invariant every combination in combinations {
+        seen.has(combination)
+          == (earlier.has(combination)
+            or (shape_of(combination) == shape and has_passed(runs[..done], combination)))
+      }
+
       if run.status != :passed { continue }
       part = setups.per_setting(setting => if shape.get(setting) {
         some(run.setup.get(setting))
@@ -46,6 +94,8 @@ fn seen_to_pass(combinations: [Combination], runs: [Run]) -> Set<Combination> {
 
 // Returns whether a follow-up has passed, or one still could.
 fn may_be_explained(space: Space, failure: Failure) -> Bool {
+  claim result == not all_follow_ups_failed(space, failure)
+
   Setting.all.any(setting => match failure.follow_ups.get(setting) {
     some(run) => run.status != :failed
     none => space.can_vary(failure.setup, setting)
@@ -81,6 +131,22 @@ pub fn open_suspicions(space: Space, runs: [Run]) -> List<Suspicion> {
     }
   }
 
+  // Nothing else is suspected, and each failure is narrowed down as far as its follow-ups go.
+  claim every suspicion in result {
+    failures.is_failure_in(runs, suspicion.failure)
+      and suspicion.combination == true_suspect(space, runs, suspicion.failure)
+  }
+
+  claim every later, suspicion in result {
+    every earlier in 0..later { result[earlier].failure.number < suspicion.failure.number }
+  }
+
+  claim every setup: Setup {
+    if follow_ups.are_linked(runs) and failures.is_known_to_fail(runs, setup) {
+      any suspicion in result { suspicion.holds_back(setup) }
+    }
+  }
+
   open = failures.open_failures(runs)
   passed = seen_to_pass(open.map(not_cleared), runs)
   open.map(failure => Suspicion { failure, combination: suspect(space, failure, passed) })
@@ -99,13 +165,42 @@ pub fn doubtful_pairs(open: [Suspicion], runs: [Run]) -> Set<Pair> {
   }))
 }
 
+// Whether a setup repeats this setting's follow-up, which failed but didn't clear its option.
+spec fn Suspicion.repeats(self, setting: Setting, setup: Setup) -> Bool {
+  @failure.follow_ups.get(setting) is some(run)
+    and run.status == :failed
+    and run.setup == setup
+    and @combination.get(setting) is not none
+}
+
+pub spec fn Suspicion.holds_back(self, setup: Setup) -> Bool {
+  setups.matches(setup, @combination) or any setting: Setting { @repeats(setting, setup) }
+}
+
 // Returns what would only fail again: each combination, and the failed follow-ups that it doesn't
 // account for.
 pub fn to_avoid(open: [Suspicion]) -> Set<Combination> {
+  claim every setup: Setup {
+    search.avoids(setup, result) == every suspicion in open { not suspicion.holds_back(setup) }
+  }
+
   var avoided = Set<Combination>()
-  for Suspicion { failure, combination } in open {
+  for done, Suspicion { failure, combination } in open {
+    invariant every setup: Setup {
+      search.avoids(setup, avoided)
+        == every suspicion in open[..done] { not suspicion.holds_back(setup) }
+    }
+
     avoided.add(combination)
-    for setting in Setting.all {
+    spec earlier = avoided
+    for tried, setting in Setting.all {
+      invariant every setup: Setup {
+        search.avoids(setup, avoided)
+          == (search.avoids(setup, earlier) and every other: Setting {
+            not (Int(other) < tried and open[done].repeats(other, setup))
+          })
+      }
+
       run = failure.follow_ups.get(setting) else continue
       if run.status == :failed and combination.get(setting) is not none {
         avoided.add(setups.whole(run.setup))
@@ -114,4 +209,37 @@ pub fn to_avoid(open: [Suspicion]) -> Set<Combination> {
   }
 
   avoided
+}
+
+// Whether every result so far is explained by this one bug.
+spec fn explains(bug: Combination, runs: [Run]) -> Bool {
+  every run in runs {
+    match run.status {
+      :failed => setups.matches(run.setup, bug)
+      :passed => not setups.matches(run.setup, bug)
+      :pending | :withdrawn => true
+    }
+  }
+}
+
+// If the game has one bug, nothing is held back that would have passed.
+pub proof fn sound_setups_are_not_held_back(space: Space, runs: [Run], bug: Combination) {
+  require follow_ups.are_linked(runs), explains(bug, runs)
+  claim every suspicion in open_suspicions(space, runs) {
+    every setup: Setup {
+      if suspicion.holds_back(setup) { setups.matches(setup, bug) }
+    }
+  }
+}
+
+// If the game has one bug, a failure's five follow-ups narrow it down to just that.
+pub proof fn follow_ups_find_the_bug(space: Space, runs: [Run], bug: Combination) {
+  require follow_ups.are_linked(runs), explains(bug, runs), bug != setups.no_options
+  claim every suspicion in open_suspicions(space, runs) {
+    if every setting: Setting {
+      suspicion.failure.follow_ups.get(setting)?.status is some(:passed | :failed)
+    } {
+      suspicion.combination == bug
+    }
+  }
 }
