@@ -10,7 +10,7 @@ import ./runs { Status }
 import ./setups { PerSetting, Setting }
 import ./spaces { Space }
 import ./state { database }
-import ./suspicions
+import ./suspects
 import ./views { RunView }
 
 pub fn add_routes(edit router: http.Router<Text>) {
@@ -104,19 +104,16 @@ fn failure_view(space: Space, failure: Failure) -> FailureView {
   }
 }
 
-// Lists first the combinations that account for the most failures.
 fn list_suspects(caller: SignedIn<Text>, request: Request, plan: Str) -> SuspectsView {
   database.read(request, state => {
     viewer = access.viewer_for(state, caller, plan)
     space = viewer.plan.space
-    groups = suspicions.open_suspicions(space, viewer.history(state))
-      .group_by(suspicion => suspicion.combination)
-    suspects = groups.map((combination, group) => SuspectView {
-      combination: names.of_combination(space, combination),
-      failures: group.map(suspicion => failure_view(space, suspicion.failure)),
-    })
-
-    SuspectsView { suspects: suspects.sorted_by(suspect => -suspect.failures.size) }
+    SuspectsView {
+      suspects: suspects.ranked(space, viewer.history(state)).map(suspect => SuspectView {
+        combination: names.of_combination(space, suspect.combination),
+        failures: suspect.failures.map(failure => failure_view(space, failure)),
+      }),
+    }
   })
 }
 
