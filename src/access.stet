@@ -3,6 +3,7 @@
 import error
 import server/http { SignedIn }
 import server/private_rows { Private, Reader }
+import server/saved_state { Tx }
 import ./runs { Run }
 import ./state { Plan, RunRecord, State, Tester }
 
@@ -10,6 +11,16 @@ import ./state { Plan, RunRecord, State, Tester }
 pub check Viewer { reader: Reader, pub readonly member: Text, pub readonly plan: Plan }
 
 // Anyone else gets 404, as if the plan didn't exist.
+fn admit(state: State, member: Str, plan_id: Str) -> Viewer {
+  claim succeeds == state.testers.has((plan_id, member))
+  claim if succeeds { result.reader.owner == plan_id and result.member == member }
+
+  if not state.testers.has((plan_id, member)) { fail error.not_found() }
+  reader = private_rows.read_as(plan_id)
+  plan = state.plan(reader) else panic("a tester's plan exists")
+  Viewer { reader, member, plan }
+}
+
 pub fn viewer_for(state: State, caller: SignedIn<Text>, plan_id: Str) -> Viewer {
   claim if succeeds {
     result.reader.owner == plan_id
@@ -17,10 +28,18 @@ pub fn viewer_for(state: State, caller: SignedIn<Text>, plan_id: Str) -> Viewer 
       and state.testers.has((plan_id, caller.id))
   }
 
-  if not state.testers.has((plan_id, caller.id)) { fail error.not_found() }
-  reader = private_rows.read_as(plan_id)
-  plan = state.plan(reader) else panic("a tester's plan exists")
-  Viewer { reader, member: caller.id, plan }
+  admit(state, caller.id, plan_id)
+}
+
+// The same inside a change, for the member that the rules will judge it by.
+pub fn writer_for(state: State, tx: Tx, plan_id: Str) -> Viewer {
+  claim if succeeds {
+    result.reader.owner == plan_id
+      and result.member == tx.user_id
+      and state.testers.has((plan_id, tx.user_id))
+  }
+
+  admit(state, tx.user_id, plan_id)
 }
 
 pub fn Viewer.plan_id(self) -> Str { @reader.owner }

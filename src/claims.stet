@@ -26,7 +26,7 @@ OnPhone is http.Query { null_is_none = false }
 // The setup is chosen inside the change, so two testers who claim at once get different pairs.
 fn claim_run(caller: SignedIn<Text>, request: Request, plan: Str, wanted: OnPhone) -> Response {
   database.write(request, caller, (state, tx) => {
-    viewer = access.viewer_for(state, caller, plan)
+    viewer = access.writer_for(state, tx, plan)
     space = viewer.plan.space
     tester = viewer.own_row(state)
     var phones = copy tester.phones
@@ -41,7 +41,7 @@ fn claim_run(caller: SignedIn<Text>, request: Request, plan: Str, wanted: OnPhon
 
     // So a tester who lost the reply can simply ask again.
     for phone in phones {
-      if state.runs.find(it => it.pending, (plan, caller.id, phone))
+      if state.runs.find(it => it.pending, (plan, tx.user_id, phone))
           is some(((_, number), stored)) {
         return http.json_of(200, views.of_run(space, number, viewer.open(stored)))
       }
@@ -50,7 +50,7 @@ fn claim_run(caller: SignedIn<Text>, request: Request, plan: Str, wanted: OnPhon
     history = viewer.history(state)
     run = planner.next_run(space, history, phones) else return http.empty(204)
     number = history.size + 1
-    record = RunRecord { run, tester: caller.id, tester_name: tester.name, claimed_at: tx.now }
+    record = RunRecord { run, tester: tx.user_id, tester_name: tester.name, claimed_at: tx.now }
 
     state.runs.insert((plan, number), Private(plan, record))
     http.json_of(201, views.of_run(space, number, record))
@@ -77,7 +77,7 @@ fn report(
   }
 
   database.write(request, caller, (state, tx) => {
-    viewer = access.viewer_for(state, caller, plan)
+    viewer = access.writer_for(state, tx, plan)
     var record = viewer.record(state, number)
     viewer.require_self(record.tester)
     if record.run.status == :pending {
@@ -95,7 +95,7 @@ fn report(
 
 fn withdraw(caller: SignedIn<Text>, request: Request, plan: Str, number: Int) -> Response {
   database.write(request, caller, (state, tx) => {
-    viewer = access.viewer_for(state, caller, plan)
+    viewer = access.writer_for(state, tx, plan)
     record = viewer.record(state, number)
     viewer.require_self_or_lead(record.tester)
     match record.run.status {
@@ -111,7 +111,7 @@ fn withdraw(caller: SignedIn<Text>, request: Request, plan: Str, number: Int) ->
 // The lead says that a failure has been fixed, or wasn't real, so its pairs can be tried again.
 fn resolve(caller: SignedIn<Text>, request: Request, plan: Str, number: Int) -> Response {
   database.write(request, caller, (state, tx) => {
-    viewer = access.viewer_for(state, caller, plan)
+    viewer = access.writer_for(state, tx, plan)
     viewer.require_lead()
     var record = viewer.record(state, number)
     if record.run.status != :failed or record.run.follows is not none {
@@ -122,9 +122,6 @@ fn resolve(caller: SignedIn<Text>, request: Request, plan: Str, number: Int) -> 
     }
 
     if not record.run.is_resolved {
-      record.run.is_resolved = true
-      state.runs.put((plan, number), Private(plan, record))
-
       // If one of these went on to fail, no report would show it.
       withdrawals.withdraw_where(
         edit state,
@@ -132,6 +129,8 @@ fn resolve(caller: SignedIn<Text>, request: Request, plan: Str, number: Int) -> 
         tx.now,
         other => other.run.follows?.failure == number,
       )
+      record.run.is_resolved = true
+      state.runs.put((plan, number), Private(plan, record))
     }
 
     http.json_of(200, views.of_run(viewer.plan.space, number, record))

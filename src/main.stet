@@ -23,7 +23,11 @@ import ./state { database }
 import ./testers
 
 // A plan's rows can only be read for someone who is in it, or by the rules that judge a change.
-claim never uses private_rows.read_as except [access.viewer_for, state.State.rules]
+claim never uses private_rows.read_as except [
+  access.viewer_for,
+  access.writer_for,
+  state.State.rules,
+]
 
 fn add_routes(edit router: http.Router<Text>) {
   accounts.add_routes(edit router)

@@ -61,7 +61,7 @@ fn revise(caller: SignedIn<Text>, request: Request, plan: Str, definition: Defin
   access.viewer_for(database.state(), caller, plan).require_lead()
   space = request.compute(() => names.read_space(definition.options, definition.forbidden))
   database.write(request, caller, (state, tx) => {
-    viewer = access.viewer_for(state, caller, plan)
+    viewer = access.writer_for(state, tx, plan)
     viewer.require_lead()
     if not space.keeps_options_of(viewer.plan.space) {
       fail error.conflict(

@@ -63,6 +63,12 @@ pub State is store.Tables
 
 pub const database = saved_state.Database<State>.new()
 
+// What's in a row, whoever owns it. Only claims can call this.
+pub spec fn inside<T: Copy>(stored: Private<T>?) -> T? {
+  row = try stored
+  copy row.read(private_rows.read_as(row.owner))
+}
+
 // Returns none if the plan doesn't exist.
 pub fn State.plan(self, reader: Reader) -> Plan? { (try @plans.get(reader.owner)).read(reader) }
 
@@ -70,16 +76,40 @@ fn State.lead(self, reader: Reader) -> Text? {
   try @plans.read(reader.owner, stored => copy stored.read(reader)?.lead)
 }
 
-fn State.can_run(self, reader: Reader, record: RunRecord) -> Bool {
-  setup = record.run.setup
-  tester = @testers.get((reader.owner, record.tester)) else return false
-  tester.read(reader)?.phones.has(setup.phone) == true
-    and @plans.read(reader.owner, stored => stored.read(reader)?.space.allows(setup) == true)
-      == true
+pub spec fn is_pending(row: Private<RunRecord>?) -> Bool { inside(row)?.run.status == :pending }
+
+// Returns the keys of a plan's pending runs.
+pub fn State.pending_runs(self, plan: Str) -> List<(Text, Int)> {
+  claim every key in result { key.0 == plan }
+  claim every key in result { is_pending(@runs.row(key)) }
+  claim every key: (Text, Int) {
+    if key.0 == plan and is_pending(@runs.row(key)) { result.has(key) }
+  }
+
+  @runs.all_by(it => it.pending).under(plan).keys()
 }
 
-fn State.can_run_all(self, reader: Reader, rows: [Private<RunRecord>]) -> Bool {
-  rows.all(row => row.read(reader) is some(record) and @can_run(reader, record))
+fn State.all_pending(self, reader: Reader, is_fine: pure fn(RunRecord) -> Bool) -> Bool {
+  claim result == every key: (Text, Int) {
+    if key.0 == reader.owner and is_pending(@runs.row(key)) {
+      @runs.row(key)?.read(reader) is some(record) and is_fine(record)
+    }
+  }
+
+  @pending_runs(reader.owner).all(key => {
+    stored = @runs.get(key) else return false
+    stored.read(reader) is some(record) and is_fine(record)
+  })
+}
+
+fn State.allows(self, reader: Reader, record: RunRecord) -> Bool {
+  @plans.read(reader.owner, stored => stored.read(reader)?.space.allows(record.run.setup) == true)
+    == true
+}
+
+fn State.has_phone_for(self, reader: Reader, record: RunRecord) -> Bool {
+  tester = @testers.get((reader.owner, record.tester)) else return false
+  tester.read(reader)?.phones.has(record.run.setup.phone) == true
 }
 
 // `earlier` is none for a new run, and `member` is who makes the change.
@@ -110,49 +140,71 @@ pub State is saved_state.Stored {
       row?.owner == id and lead == tx.user_id and (before.lead(reader) else tx.user_id) == lead
     })
 
-    tx.guard_rule("only its lead changes a plan", only_lead)
+    kept_only_lead = tx.keeps_rule("only its lead changes a plan", only_lead)
+    proved require kept_only_lead
 
-    keeps_options = plans.all_changes(before.plans, (id, was, row) => {
+    in_place = plans.all_changes(before.plans, (id, was, row) => {
       reader = private_rows.read_as(id)
       earlier = was?.read(reader) else return true
       row?.read(reader) is some(plan) and plan.space.keeps_options_of(earlier.space)
     })
 
-    tx.guard_rule("an option keeps its name and its place", keeps_options)
+    kept_in_place = tx.keeps_rule("an option keeps its name and its place", in_place)
+    proved require kept_in_place
 
     by_self_or_lead = testers.all_changes(before.testers, ((id, member), was, _) => {
       is_lead = after.lead(private_rows.read_as(id)) == tx.user_id
       member == tx.user_id or (is_lead and was is not none)
     })
 
-    tx.guard_rule("testers join by themselves, and only the lead changes another", by_self_or_lead)
+    kept_by_self_or_lead = tx.keeps_rule(
+      "testers join by themselves, and only the lead changes another",
+      by_self_or_lead,
+    )
+    proved require kept_by_self_or_lead
 
     codes_by_lead = join_codes.all_changes(before.join_codes, (id, _, code) => {
       code is none or after.lead(private_rows.read_as(id)) == tx.user_id
     })
 
-    tx.guard_rule("only the lead makes a join code", codes_by_lead)
+    kept_codes_by_lead = tx.keeps_rule("only the lead makes a join code", codes_by_lead)
+    proved require kept_codes_by_lead
 
     can_be_run = runs.all_changes(before.runs, ((id, _), _, row) => {
       reader = private_rows.read_as(id)
       record = row?.read(reader) else return false
-      record.run.status != :pending or after.can_run(reader, record)
+      record.run.status != :pending
+        or (after.allows(reader, record) and after.has_phone_for(reader, record))
     })
 
-    still_owned = testers.all_changes(before.testers, ((id, member), _, _) => {
-      held = runs.all_by(it => it.pending).under((id, member)).values()
-      after.can_run_all(private_rows.read_as(id), held)
-    })
-
-    still_allowed = plans.all_changes(before.plans, (id, _, _) => {
-      held = runs.all_by(it => it.pending).under(id).values()
-      after.can_run_all(private_rows.read_as(id), held)
-    })
-
-    tx.guard_rule(
+    kept_can_be_run = tx.keeps_rule(
       "a pending run has an allowed setup, on a phone that its tester has",
-      can_be_run and still_owned and still_allowed,
+      can_be_run,
     )
+    proved require kept_can_be_run
+
+    // By the rule above, a new tester or plan has no runs from before.
+    still_owned = testers.all_changes(before.testers, ((id, member), was, _) => {
+      reader = private_rows.read_as(id)
+      was is none
+        or after.all_pending(
+          reader,
+          record => record.tester != member or after.has_phone_for(reader, record),
+        )
+    })
+
+    kept_still_owned =
+      tx.keeps_rule("a pending run goes when its phone or its tester does", still_owned)
+    proved require kept_still_owned
+
+    still_allowed = plans.all_changes(before.plans, (id, was, _) => {
+      reader = private_rows.read_as(id)
+      was is none or after.all_pending(reader, record => after.allows(reader, record))
+    })
+
+    kept_still_allowed =
+      tx.keeps_rule("a pending run goes when one of its pairs is forbidden", still_allowed)
+    proved require kept_still_allowed
 
     in_order = runs.all_changes(before.runs, ((id, _), was, row) => {
       reader = private_rows.read_as(id)
@@ -160,7 +212,9 @@ pub State is saved_state.Stored {
       is_next_step(was?.read(reader), record, tx.user_id, is_lead: after.lead(reader) == tx.user_id)
     })
 
-    tx.guard_rule("a run ends once, and only its tester gives it a result", in_order)
+    kept_in_order =
+      tx.keeps_rule("a run ends once, and only its tester gives it a result", in_order)
+    proved require kept_in_order
 
     few_runs = runs.all_changes(before.runs, ((_, number), _, _) => number <= 100_000)
     tx.guard_rule(

@@ -45,7 +45,7 @@ data JoinCode is Json { code: Text }
 fn make_code(caller: SignedIn<Text>, request: Request, plan: Str) -> Response {
   code = codec.hex(Random.bytes(16))
   database.write(request, caller, (state, tx) => {
-    access.viewer_for(state, caller, plan).require_lead()
+    access.writer_for(state, tx, plan).require_lead()
     state.join_codes.put(plan, sha256.sha256(code))
     tx.mark_response_secret()
     http.json_of(201, JoinCode { code })
@@ -55,19 +55,19 @@ fn make_code(caller: SignedIn<Text>, request: Request, plan: Str) -> Response {
 fn join(caller: SignedIn<Text>, request: Request, plan: Str, given: JoinCode) -> Response {
   database.write(request, caller, (state, tx) => {
     if state.join_codes.get(plan) != sha256.sha256(given.code) { fail error.not_found() }
-    if state.testers.has((plan, caller.id)) {
+    if state.testers.has((plan, tx.user_id)) {
       fail error.conflict("you're already in the plan", code: "already_joined")
     }
 
-    member = tx.members.get(caller.id) else panic("the caller is a member")
-    state.testers.insert((plan, caller.id), Private(plan, Tester { name: member.name }))
-    http.json_of(201, TesterView { id: caller.id, name: member.name, phones: [] })
+    member = tx.members.get(tx.user_id) else panic("the caller is a member")
+    state.testers.insert((plan, tx.user_id), Private(plan, Tester { name: member.name }))
+    http.json_of(201, TesterView { id: tx.user_id, name: member.name, phones: [] })
   })
 }
 
 fn remove(caller: SignedIn<Text>, request: Request, plan: Str, member: Str) -> Response {
   database.write(request, caller, (state, tx) => {
-    viewer = access.viewer_for(state, caller, plan)
+    viewer = access.writer_for(state, tx, plan)
     viewer.require_self_or_lead(member)
     if not state.testers.has((plan, member)) { fail error.not_found() }
     if member == viewer.plan.lead { fail error.conflict("the lead can't leave", code: "is_lead") }
@@ -85,17 +85,17 @@ data Phones is Json { phones: List<Text> }
 // Replaces the caller's list of phones.
 fn register_phones(caller: SignedIn<Text>, request: Request, plan: Str, owned: Phones) -> Response {
   database.write(request, caller, (state, tx) => {
-    viewer = access.viewer_for(state, caller, plan)
+    viewer = access.writer_for(state, tx, plan)
     tester = Tester {
       ..viewer.own_row(state),
       phones: names.read_phones(viewer.plan.space, owned.phones),
     }
 
-    state.testers.put((plan, caller.id), Private(plan, tester))
+    state.testers.put((plan, tx.user_id), Private(plan, tester))
     withdrawals.withdraw_where(edit state, viewer, tx.now, record => {
-      record.tester == caller.id and not tester.phones.has(record.run.setup.phone)
+      record.tester == tx.user_id and not tester.phones.has(record.run.setup.phone)
     })
 
-    http.json_of(200, view_of(viewer.plan.space, caller.id, tester))
+    http.json_of(200, view_of(viewer.plan.space, tx.user_id, tester))
   })
 }
