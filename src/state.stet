@@ -127,6 +127,20 @@ fn is_next_step(earlier: RunRecord?, record: RunRecord, member: Str, is_lead: Bo
     and (is_tester or (is_lead and record.run.status == :withdrawn))
 }
 
+// What every change keeps true of all the rows, and not just of those that it edits.
+spec fn State.is_valid(self) -> Bool {
+  every key: (Text, Int) {
+    if inside(@runs.row(key)) is some(record) and record.run.status == :pending {
+      inside(@plans.row(key.0)) is some(plan)
+        and spaces.is_allowed(plan.space, record.run.setup)
+        and inside(@testers.row((key.0, record.tester))) is some(tester)
+        and tester.phones.has(record.run.setup.phone)
+    }
+  }
+}
+
+pub proof fn new_state_is_valid() { claim State {}.is_valid() }
+
 pub State is saved_state.Stored {
   keeps_members = true
 
@@ -237,5 +251,9 @@ pub State is saved_state.Stored {
       few_testers,
       message: "The plan has too many testers.",
     )
+
+    if not tx.skips_proof {
+      proved require if before.is_valid() { after.is_valid() }
+    }
   }
 }
