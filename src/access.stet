@@ -4,8 +4,9 @@ import error
 import server/http { SignedIn }
 import server/private_rows { Private, Reader }
 import server/saved_state { Tx }
+import ./follow_ups
 import ./runs { Run }
-import ./state { Plan, RunRecord, State, Tester }
+import ./state { inside, Plan, RunRecord, State, Tester }
 
 // Someone who is in a plan, and so may see all of it.
 pub check Viewer { reader: Reader, pub readonly member: Text, pub readonly plan: Plan }
@@ -69,8 +70,35 @@ pub fn Viewer.own_row(self, state: State) -> Tester {
 
 // Returns all of the plan's runs, in order, so run n is at n - 1.
 pub fn Viewer.history(self, state: State) -> List<Run> {
+  spec plan = @plan_id()
+  claim every at, run in result {
+    state.runs.row((plan, at + 1))?.owner == plan
+      and inside(state.runs.row((plan, at + 1)))?.run == run
+  }
+
+  claim every number: Int {
+    if state.runs.row((plan, number)) is not none { 1 <= number <= result.size }
+  }
+
+  claim if state.follow_ups_are_linked() { follow_ups.are_linked(result) }
+
   var history = List<Run>()
-  for row in state.runs.all().under(@plan_id()) { history.push(@open(row.value()).run) }
+  for row in state.runs.all().under(@plan_id()) {
+    invariant every at, run in history {
+      state.runs.row((plan, at + 1))?.owner == plan
+        and inside(state.runs.row((plan, at + 1)))?.run == run
+    }
+
+    invariant every number: Int {
+      if state.runs.row((plan, number)) is not none {
+        1 <= number <= history.size or _rest.rows_left().has((plan, number))
+      }
+    }
+
+    if row.key().1 != history.size + 1 { panic("a plan's runs are numbered without gaps") }
+    history.push(@open(row.value()).run)
+  }
+
   history
 }
 

@@ -2,7 +2,8 @@
 import server/private_rows { Private, Reader }
 import server/saved_state { Tx }
 import server/store
-import ./runs { Run }
+import ./runs { FollowUp, Run }
+import ./setups { Setting, Setup }
 import ./spaces { Name, Space }
 
 pub data Plan { name: Name, lead: Text, space: Space }
@@ -127,8 +128,22 @@ fn is_next_step(earlier: RunRecord?, record: RunRecord, member: Str, is_lead: Bo
     and (is_tester or (is_lead and record.run.status == :withdrawn))
 }
 
-// What every change keeps true of all the rows, and not just of those that it edits.
-spec fn State.is_valid(self) -> Bool {
+fn changes_only(setting: Setting, a: Setup, b: Setup) -> Bool {
+  claim result == setups.differs_only_in(setting, a, b)
+
+  a != b and a.with_value(setting, b.get(setting)) == b
+}
+
+fn State.follows_a_failure(self, reader: Reader, run: Run, link: FollowUp) -> Bool {
+  stored = @runs.get((reader.owner, link.failure)) else return false
+  failed = stored.read(reader)?.run else return false
+  failed.status == :failed
+    and failed.follows is none
+    and not failed.is_resolved
+    and changes_only(link.setting, failed.setup, run.setup)
+}
+
+spec fn State.pending_runs_can_be_run(self) -> Bool {
   every key: (Text, Int) {
     if inside(@runs.row(key)) is some(record) and record.run.status == :pending {
       inside(@plans.row(key.0)) is some(plan)
@@ -139,7 +154,30 @@ spec fn State.is_valid(self) -> Bool {
   }
 }
 
-pub proof fn new_state_is_valid() { claim State {}.is_valid() }
+spec fn State.runs_have_no_gaps(self) -> Bool {
+  every key: (Text, Int) {
+    if @runs.row(key) is not none {
+      key.1 == 1 or (key.1 > 1 and @runs.row((key.0, key.1 - 1)) is not none)
+    }
+  }
+}
+
+pub spec fn State.follow_ups_are_linked(self) -> Bool {
+  every key: (Text, Int) {
+    if inside(@runs.row(key)) is some(record) and record.run.follows is some(link) {
+      inside(@runs.row((key.0, link.failure))) is some(failed)
+        and failed.run.status == :failed
+        and setups.differs_only_in(link.setting, failed.run.setup, record.run.setup)
+    }
+  }
+}
+
+// These are true of all the rows at the start, and `State.rules` has every change keep them so.
+pub proof fn new_state_is_valid() {
+  claim State {}.pending_runs_can_be_run()
+  claim State {}.runs_have_no_gaps()
+  claim State {}.follow_ups_are_linked()
+}
 
 pub State is saved_state.Stored {
   keeps_members = true
@@ -230,6 +268,25 @@ pub State is saved_state.Stored {
       tx.keeps_rule("a run ends once, and only its tester gives it a result", in_order)
     proved require kept_in_order
 
+    // The rule above keeps a run's number, setup and link as they were when it was saved.
+    numbered = runs.all_changes(before.runs, ((id, number), was, _) => {
+      was is not none or number == 1 or (number > 1 and runs.has((id, number - 1)))
+    })
+
+    kept_numbered = tx.keeps_rule("a plan's runs are numbered from 1, without gaps", numbered)
+    proved require kept_numbered
+
+    linked = runs.all_changes(before.runs, ((id, _), was, row) => {
+      reader = private_rows.read_as(id)
+      run = row?.read(reader)?.run else return false
+      link = run.follows else return true
+      was is not none or after.follows_a_failure(reader, run, link)
+    })
+
+    kept_linked =
+      tx.keeps_rule("a follow-up differs in exactly one option from an open failure", linked)
+    proved require kept_linked
+
     few_runs = runs.all_changes(before.runs, ((_, number), _, _) => number <= 100_000)
     tx.guard_rule(
       "a plan has at most 100,000 runs",
@@ -253,7 +310,9 @@ pub State is saved_state.Stored {
     )
 
     if not tx.skips_proof {
-      proved require if before.is_valid() { after.is_valid() }
+      proved require if before.pending_runs_can_be_run() { after.pending_runs_can_be_run() }
+      proved require if before.runs_have_no_gaps() { after.runs_have_no_gaps() }
+      proved require if before.follow_ups_are_linked() { after.follow_ups_are_linked() }
     }
   }
 }

@@ -85,8 +85,45 @@ test "a pending run has an allowed setup, on a phone that its tester has" {
 }
 
 test "a plan has at most 100,000 runs" {
-  expect is_allowed("tom", state => state.put_run(100_000, "tom", pending([0; 5])))
-  expect not is_allowed("tom", state => state.put_run(100_001, "tom", pending([0; 5])))
+  passed = Run { ..pending([0; 5]), status: :passed }
+  var before = small_plan()
+  before.put_run(99_999, "tom", passed)
+  expect allows(before, "tom", state => state.put_run(100_000, "tom", pending([0; 5])))
+
+  before.put_run(100_000, "tom", passed)
+  expect not allows(before, "tom", state => state.put_run(100_001, "tom", pending([0; 5])))
+}
+
+test "a plan's runs are numbered from 1, without gaps" {
+  var before = small_plan()
+  expect not allows(before, "tom", state => state.put_run(each(-1, 0, 2), "tom", pending([0; 5])))
+
+  before.put_run(1, "lea", pending([0; 5]))
+  expect allows(before, "tom", state => state.put_run(2, "tom", pending([0; 5])))
+  expect not allows(before, "tom", state => state.put_run(3, "tom", pending([0; 5])))
+}
+
+// Whether Tom may save a follow-up that changes the language, when run 1 is `first`.
+fn may_follow(first: Run, failure: Int, options: [u8; 5]) -> Bool {
+  var before = small_plan()
+  before.put_run(1, "lea", first)
+  follow_up = Run { ..pending(options), follows: FollowUp { failure, setting: :language } }
+  allows(before, "tom", state => state.put_run(2, "tom", follow_up))
+}
+
+test "a follow-up differs in exactly one option from an open failure" {
+  failed = Run { ..pending([0; 5]), status: :failed }
+  expect may_follow(failed, 1, [0, 1, 0, 0, 0])
+  expect not may_follow(failed, 1, each([0, 0, 0, 0, 0], [0, 0, 1, 0, 0], [0, 1, 1, 0, 0]))
+  for missing in [0, 2, 3] { expect not may_follow(failed, missing, [0, 1, 0, 0, 0]) }
+  for first in [
+    Run { ..failed, status: :pending },
+    Run { ..failed, status: :passed },
+    Run { ..failed, is_resolved: true },
+    Run { ..failed, follows: FollowUp { failure: 1, setting: :phone } },
+  ] {
+    expect not may_follow(first, 1, [0, 1, 0, 0, 0])
+  }
 }
 
 test "a run ends once, and only its tester gives it a result" {
