@@ -59,3 +59,12 @@ pub fn Studio.counts(self) -> List<Int> {
 pub fn Studio.report(self, tester: TestClient, number: Int, outcome: Str) -> Reply {
   tester.put("{@path}/runs/{number}/result", json.object().put("result", outcome).finish())
 }
+
+// Claims runs and reports that they passed, until there are no more for this tester.
+pub fn Studio.pass_all(self, tester: TestClient) {
+  loop {
+    claimed = @claim_run(tester)
+    if claimed.status() == 204 { return }
+    expect @report(tester, claimed.int_at("run"), "passed").status() == 200
+  }
+}

@@ -139,6 +139,27 @@ test "forbidding a pair withdraws the pending runs that contain it" with scenari
   })
 }
 
+test "lifting a forbidden pair frees it, and the pairs that it implied" with scenarios {
+  with_server(() => {
+    low_on_3g = `"forbidden": [{"graphics": "low", "network": "3g"}, `
+    studio = open_studio("lea", launch.replace(`"forbidden": [`, low_on_3g))
+    tom = studio.tester("tom", ["Pixel", "Galaxy", "iPhone"])
+    studio.pass_all(tom)
+    expect studio.counts() == [53, 0, 0, 4]
+
+    expect studio.lead.put(studio.path, launch).json_at("implied") == "[]"
+    expect tom.get("{studio.path}/pairs?status=untried").json_at("pairs")
+      == `[{"pair":{"phone":"Pixel","network":"3g"},"status":"untried"},`
+        + `{"pair":{"graphics":"low","network":"3g"},"status":"untried"}]`
+    studio.pass_all(tom)
+    expect studio.counts() == [55, 0, 0, 2]
+
+    // A pair that has passed is written off if it's ruled out later.
+    _ = studio.lead.put(studio.path, launch.replace(`"forbidden": [`, low_on_3g))
+    expect studio.counts() == [53, 0, 0, 4]
+  })
+}
+
 // The next two tests find each route by themselves, and copy this set-up's requests.
 fn set_up_customer(name: Str) -> Customer {
   definition = launch

@@ -46,7 +46,18 @@ fn read_pair(options: OptionNames, named: Named, field: Str) -> Pair {
   Pair { first, second }
 }
 
-pub fn read_space(options: OptionNames, forbidden: [Named]) -> Space {
+// A space that has just been searched. The claim isn't on Space itself, which would then be
+// searched again whenever it's read from the disk.
+pub type Searched { value: Space }
+  claim search.is_searched(@value)
+
+pub fn Searched.space(self) -> Space {
+  claim search.is_searched(result)
+
+  @value
+}
+
+pub fn read_space(options: OptionNames, forbidden: [Named]) -> Searched {
   check_options(options)
   var pairs = Set<Pair>()
   for i, named in forbidden { pairs.add(read_pair(options, named, "forbidden[{i}]")) }
@@ -57,7 +68,7 @@ pub fn read_space(options: OptionNames, forbidden: [Named]) -> Space {
     fail invalid("forbidden", "leaves no setup to test")
   }
 
-  space
+  Searched { value: space }
 }
 
 pub fn of_combination(space: Space, combination: Combination) -> Named {

@@ -44,10 +44,10 @@ fn view_of(id: Str, plan: Plan) -> PlanView {
 }
 
 fn create(caller: SignedIn<Text>, request: Request, definition: Definition) -> Response {
-  space = request.compute(() => names.read_space(definition.options, definition.forbidden))
+  searched = request.compute(() => names.read_space(definition.options, definition.forbidden))
   database.write(request, caller, (state, tx) => {
     id = tx.new_id()
-    plan = Plan { name: definition.name, lead: tx.user_id, space }
+    plan = Plan { name: definition.name, lead: tx.user_id, space: searched.space() }
     state.plans.insert(id, Private(id, plan))
 
     lead = tx.members.get(tx.user_id) else panic("the caller is a member")
@@ -59,10 +59,11 @@ fn create(caller: SignedIn<Text>, request: Request, definition: Definition) -> R
 fn revise(caller: SignedIn<Text>, request: Request, plan: Str, definition: Definition) -> Response {
   // This comes before the long work.
   access.viewer_for(database.state(), caller, plan).require_lead()
-  space = request.compute(() => names.read_space(definition.options, definition.forbidden))
+  searched = request.compute(() => names.read_space(definition.options, definition.forbidden))
   database.write(request, caller, (state, tx) => {
     viewer = access.writer_for(state, tx, plan)
     viewer.require_lead()
+    space = searched.space()
     if not space.keeps_options_of(viewer.plan.space) {
       fail error.conflict(
         "options can only be added, at the end of their list",

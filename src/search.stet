@@ -182,14 +182,40 @@ spec fn is_impossible(space: Space, pair: Pair) -> Bool {
   }
 }
 
+// Whether `implied` has just the pairs that the space's forbidden ones rule out.
+pub spec fn are_implied(space: Space, implied: Set<Pair>) -> Bool {
+  every pair: Pair {
+    implied.has(pair)
+      == (spaces.is_listed(space, pair.first)
+        and spaces.is_listed(space, pair.second)
+        and not space.forbidden.has(pair)
+        and is_impossible(space, pair))
+  }
+}
+
+pub spec fn is_searched(space: Space) -> Bool { are_implied(space, space.implied) }
+
 // Returns the pairs that the lead didn't forbid, but that no allowed setup contains.
 pub fn implied_pairs(space: Space) -> Set<Pair> {
   // A pair that could be tested is never written off.
   claim every pair in result { is_impossible(space, pair) }
+  claim are_implied(space, result)
 
   all_phones = space.all_phones()
+  pairs = space.pairs()
   var implied = Set<Pair>(), possible = Set<Pair>()
-  for pair in space.pairs() {
+  for done, pair in pairs {
+    invariant every other: Pair {
+      if possible.has(other) { not is_impossible(space, other) }
+    }
+
+    invariant every other: Pair {
+      implied.has(other)
+        == (pairs[..done].has(other)
+          and not space.forbidden.has(other)
+          and is_impossible(space, other))
+    }
+
     if space.forbidden.has(pair) or possible.has(pair) { continue }
     match find(space, all_phones, pair, Set(), (_, _) => 0) {
       some(setup) => possible.extend(setups.pairs_in(setup))

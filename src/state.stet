@@ -3,6 +3,7 @@ import server/private_rows { Private, Reader }
 import server/saved_state { Tx }
 import server/store
 import ./runs { FollowUp, Run }
+import ./search
 import ./setups { Setting, Setup }
 import ./spaces { Name, Space }
 
@@ -172,11 +173,18 @@ pub spec fn State.follow_ups_are_linked(self) -> Bool {
   }
 }
 
+spec fn State.implied_pairs_are_current(self) -> Bool {
+  every id: Text {
+    if inside(@plans.row(id)) is some(plan) { search.is_searched(plan.space) }
+  }
+}
+
 // These are true of all the rows at the start, and `State.rules` has every change keep them so.
 pub proof fn new_state_is_valid() {
   claim State {}.pending_runs_can_be_run()
   claim State {}.runs_have_no_gaps()
   claim State {}.follow_ups_are_linked()
+  claim State {}.implied_pairs_are_current()
 }
 
 pub State is saved_state.Stored {
@@ -313,6 +321,9 @@ pub State is saved_state.Stored {
       proved require if before.pending_runs_can_be_run() { after.pending_runs_can_be_run() }
       proved require if before.runs_have_no_gaps() { after.runs_have_no_gaps() }
       proved require if before.follow_ups_are_linked() { after.follow_ups_are_linked() }
+
+      // This has no guard, since the search would hold up every other change while it ran.
+      proved require if before.implied_pairs_are_current() { after.implied_pairs_are_current() }
     }
   }
 }
