@@ -15,6 +15,10 @@ pub check Viewer { reader: Reader, pub readonly member: Text, pub readonly plan:
 fn admit(state: State, member: Str, plan_id: Str) -> Viewer {
   claim succeeds == state.testers.has((plan_id, member))
   claim if succeeds { result.reader.owner == plan_id and result.member == member }
+  claim if succeeds {
+    state.plans.row(plan_id)?.owner == plan_id
+      and identical(inside(state.plans.row(plan_id)), some(result.plan))
+  }
 
   if not state.testers.has((plan_id, member)) { fail error.not_found() }
   reader = private_rows.read_as(plan_id)
@@ -103,6 +107,12 @@ pub fn Viewer.history(self, state: State) -> List<Run> {
 }
 
 pub fn Viewer.record(self, state: State, number: Int) -> RunRecord {
+  spec row = state.runs.row((@plan_id(), number))
+  claim succeeds == (row is not none)
+  claim if succeeds {
+    row?.owner == @plan_id() and identical(inside(row), some(result))
+  }
+
   @open(error.found(state.runs.get((@plan_id(), number))))
 }
 

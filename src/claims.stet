@@ -4,11 +4,11 @@ import json { Json }
 import server/http { Reply, Request, Response, SignedIn }
 import server/private_rows { Private }
 import server/verbs { Verbs }
-import ./access
+import ./access { Viewer }
 import ./names
 import ./planner
-import ./runs { Status }
-import ./state { database, Note, RunRecord }
+import ./runs { Run, Status }
+import ./state { database, inside, Note, RunRecord, State }
 import ./views
 import ./withdrawals
 
@@ -108,12 +108,29 @@ fn withdraw(caller: SignedIn<Text>, request: Request, plan: Str, number: Int) ->
   })
 }
 
+fn mark_resolved(edit state: State, viewer: Viewer, number: Int) {
+  spec key = (viewer.plan_id(), number)
+  claim state.differs_only_in_runs(old state)
+  claim state.runs.differs_only_at((old state).runs, key)
+  claim if succeeds {
+    (old state).runs.row(key)?.owner == key.0
+      and state.runs.row(key)?.owner == key.0
+      and inside((old state).runs.row(key)) is some(was)
+      and inside(state.runs.row(key))
+        == RunRecord { ..was, run: Run { ..was.run, is_resolved: true } }
+  }
+
+  var record = viewer.record(state, number)
+  record.run.is_resolved = true
+  state.runs.put((viewer.plan_id(), number), Private(viewer.plan_id(), record))
+}
+
 // The lead says that a failure has been fixed, or wasn't real, so its pairs can be tried again.
 fn resolve(caller: SignedIn<Text>, request: Request, plan: Str, number: Int) -> Response {
   database.write(request, caller, (state, tx) => {
     viewer = access.writer_for(state, tx, plan)
     viewer.require_lead()
-    var record = viewer.record(state, number)
+    record = viewer.record(state, number)
     if record.run.status != :failed or record.run.follows is not none {
       fail error.conflict(
         "only a failed run that isn't a follow-up can be resolved",
@@ -122,6 +139,8 @@ fn resolve(caller: SignedIn<Text>, request: Request, plan: Str, number: Int) -> 
     }
 
     if not record.run.is_resolved {
+      mark_resolved(edit state, viewer, number)
+
       // If one of these went on to fail, no report would show it.
       withdrawals.withdraw_where(
         edit state,
@@ -129,10 +148,8 @@ fn resolve(caller: SignedIn<Text>, request: Request, plan: Str, number: Int) -> 
         tx.now,
         other => other.run.follows?.failure == number,
       )
-      record.run.is_resolved = true
-      state.runs.put((plan, number), Private(plan, record))
     }
 
-    http.json_of(200, views.of_run(viewer.plan.space, number, record))
+    http.json_of(200, views.of_run(viewer.plan.space, number, viewer.record(state, number)))
   })
 }

@@ -7,7 +7,7 @@ import server/verbs { Verbs }
 import ./access
 import ./names { Named }
 import ./spaces { Name, OptionNames, Space }
-import ./state { database, Plan, Tester }
+import ./state { database, Plan }
 import ./withdrawals
 
 pub fn add_routes(edit router: http.Router<Text>) {
@@ -48,10 +48,8 @@ fn create(caller: SignedIn<Text>, request: Request, definition: Definition) -> R
   database.write(request, caller, (state, tx) => {
     id = tx.new_id()
     plan = Plan { name: definition.name, lead: tx.user_id, space: searched.space() }
-    state.plans.insert(id, Private(id, plan))
-
     lead = tx.members.get(tx.user_id) else panic("the caller is a member")
-    state.testers.insert((id, tx.user_id), Private(id, Tester { name: lead.name }))
+    state.add_plan(id, plan, lead.name)
     Created(view_of(id, plan)).respond()
   })
 }

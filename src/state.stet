@@ -1,4 +1,8 @@
 // The stored data, and the rules that every change to it follows.
+part membership
+
+import error
+import sha256
 import server/private_rows { Private, Reader }
 import server/saved_state { Tx }
 import server/store
@@ -52,13 +56,13 @@ pub RunIndexes is store.Indexes<(Text, Int), Private<RunRecord>> {
 pub type State {
   pub plans: store.Table<Text, Private<Plan>, store.InMemory, PlanIndexes> = store.Table(),
   // By plan and member.
-  pub testers: store.Table<(Text, Text), Private<Tester>, store.InMemory, TesterIndexes> =
+  pub readonly testers: store.Table<(Text, Text), Private<Tester>, store.InMemory, TesterIndexes> =
     store.Table(),
   // By plan and number.
   pub runs: store.Table<(Text, Int), Private<RunRecord>, store.InMemory, RunIndexes> =
     store.Table(),
   // The SHA-256 hash of each plan's join code, if it has one.
-  pub join_codes: store.Table<Text, [u8; 32]> = store.Table(),
+  join_codes: store.Table<Text, [u8; 32]> = store.Table(),
 }
 
 pub State is store.Tables
@@ -75,7 +79,18 @@ pub spec fn inside<T: Copy>(stored: Private<T>?) -> T? {
 pub fn State.plan(self, reader: Reader) -> Plan? { (try @plans.get(reader.owner)).read(reader) }
 
 fn State.lead(self, reader: Reader) -> Text? {
+  claim result
+    == if @plans.row(reader.owner)?.owner == reader.owner {
+      inside(@plans.row(reader.owner))?.lead
+    } else {
+      none
+    }
+
   try @plans.read(reader.owner, stored => copy stored.read(reader)?.lead)
+}
+
+pub spec fn State.differs_only_in_runs(self, earlier: State) -> Bool {
+  identical(self, State { ..earlier, runs: @runs })
 }
 
 pub spec fn is_pending(row: Private<RunRecord>?) -> Bool { inside(row)?.run.status == :pending }
@@ -229,6 +244,31 @@ pub State is saved_state.Stored {
 
     kept_codes_by_lead = tx.keeps_rule("only the lead makes a join code", codes_by_lead)
     proved require kept_codes_by_lead
+
+    from_inside = plans.all_changes(
+      before.plans,
+      (id, was, _) => was is none or before.testers.has((id, tx.user_id)),
+    )
+      and runs.all_changes(before.runs, ((id, _), _, _) => before.testers.has((id, tx.user_id)))
+      and join_codes.all_changes(
+        before.join_codes,
+        (id, _, _) => before.testers.has((id, tx.user_id)),
+      )
+      and testers.all_changes(
+        before.testers,
+        ((id, _), was, _) => was is none or before.testers.has((id, tx.user_id)),
+      )
+
+    kept_from_inside = tx.keeps_rule("only someone in a plan changes its rows", from_inside)
+    proved require kept_from_inside
+
+    by_code = testers.all_changes(before.testers, ((id, _), was, row) => {
+      if was is none { return before.join_codes.has(id) or not before.plans.has(id) }
+      row is not none or not join_codes.has(id)
+    })
+
+    kept_by_code = tx.keeps_rule("joining needs a join code, and leaving ends it", by_code)
+    proved require kept_by_code
 
     can_be_run = runs.all_changes(before.runs, ((id, _), _, row) => {
       reader = private_rows.read_as(id)

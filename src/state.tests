@@ -31,6 +31,12 @@ fn small_plan() -> State {
   state
 }
 
+fn open_to_join() -> State {
+  var state = small_plan()
+  state.set_code("p", "the code")
+  state
+}
+
 fn is_allowed(user_id: Str, make_edit: fn(edit State)) -> Bool {
   allows(small_plan(), user_id, make_edit)
 }
@@ -51,9 +57,9 @@ test "only its lead changes a plan" {
 }
 
 test "testers join by themselves, and only the lead changes another" {
-  expect is_allowed("eve", state => state.put_tester("eve"))
+  expect allows(open_to_join(), "eve", state => state.put_tester("eve"))
   expect is_allowed("lea", state => state.testers.remove(("p", "tom")))
-  expect not is_allowed("lea", state => state.put_tester("eve"))
+  expect not allows(open_to_join(), "lea", state => state.put_tester("eve"))
   expect not is_allowed("tom", state => state.testers.remove(("p", "lea")))
 }
 
@@ -62,13 +68,37 @@ test "only the lead makes a join code" {
   expect not is_allowed("tom", state => state.join_codes.put("p", [0; 32]))
 }
 
+test "joining needs a join code, and leaving ends it" {
+  expect not is_allowed("eve", state => state.put_tester("eve"))
+  expect allows(open_to_join(), "tom", state => state.remove_tester("p", "tom"))
+  expect not allows(open_to_join(), "tom", state => state.testers.remove(("p", "tom")))
+}
+
+test "only someone in a plan changes its rows" {
+  expect allows(open_to_join(), "tom", state => state.join_codes.remove("p"))
+  expect not allows(open_to_join(), "eve", state => state.join_codes.remove("p"))
+
+  // The other rules would let each of these through.
+  var before = small_plan()
+  before.put_run(1, "eve", pending([0; 5]))
+  before.testers.remove(("p", "lea"))
+  expect not allows(before, "eve", state => state.put_run(1, "eve", Run {
+    ..pending([0; 5]),
+    status: :passed,
+  }))
+
+  before.runs.remove(("p", 1))
+  expect not allows(before, "lea", state => state.put_space(samples.space([3; 5], [])))
+  expect not allows(before, "lea", state => state.remove_tester("p", "tom"))
+}
+
 test "a member leads at most 100 plans" {
   expect is_allowed("lea", state => for i in 1..100 { state.put_plan("{i}", "lea") })
   expect not is_allowed("lea", state => for i in 1..101 { state.put_plan("{i}", "lea") })
 }
 
 test "a plan has at most 1,000 testers" {
-  var before = small_plan()
+  var before = open_to_join()
   for i in 2..999 { before.put_tester("{i}") }
   expect allows(before, "eve", state => state.put_tester("eve"))
 

@@ -2,9 +2,7 @@
 import codec
 import error
 import json { Json }
-import sha256
 import server/http { Reply, Request, Response, SignedIn }
-import server/private_rows { Private }
 import server/verbs { Verbs }
 import ./access
 import ./names
@@ -41,12 +39,11 @@ fn list(caller: SignedIn<Text>, request: Request, plan: Str) -> TestersView {
 
 data JoinCode is Json { code: Text }
 
-// The new code replaces the last one.
 fn make_code(caller: SignedIn<Text>, request: Request, plan: Str) -> Response {
   code = codec.hex(Random.bytes(16))
   database.write(request, caller, (state, tx) => {
     access.writer_for(state, tx, plan).require_lead()
-    state.join_codes.put(plan, sha256.sha256(code))
+    state.set_code(plan, code)
     tx.mark_response_secret()
     http.json_of(201, JoinCode { code })
   })
@@ -54,13 +51,8 @@ fn make_code(caller: SignedIn<Text>, request: Request, plan: Str) -> Response {
 
 fn join(caller: SignedIn<Text>, request: Request, plan: Str, given: JoinCode) -> Response {
   database.write(request, caller, (state, tx) => {
-    if state.join_codes.get(plan) != sha256.sha256(given.code) { fail error.not_found() }
-    if state.testers.has((plan, tx.user_id)) {
-      fail error.conflict("you're already in the plan", code: "already_joined")
-    }
-
     member = tx.members.get(tx.user_id) else panic("the caller is a member")
-    state.testers.insert((plan, tx.user_id), Private(plan, Tester { name: member.name }))
+    state.join(plan, given.code, tx.user_id, member.name)
     http.json_of(201, TesterView { id: tx.user_id, name: member.name, phones: [] })
   })
 }
@@ -73,8 +65,7 @@ fn remove(caller: SignedIn<Text>, request: Request, plan: Str, member: Str) -> R
     if member == viewer.plan.lead { fail error.conflict("the lead can't leave", code: "is_lead") }
 
     withdrawals.withdraw_where(edit state, viewer, tx.now, record => record.tester == member)
-    state.testers.remove((plan, member))
-    state.join_codes.remove(plan)  // Otherwise they could use it to get back in.
+    state.remove_tester(plan, member)
     tx.withhold_stored_responses(member)
     http.empty(204)
   })
@@ -91,7 +82,7 @@ fn register_phones(caller: SignedIn<Text>, request: Request, plan: Str, owned: P
       phones: names.read_phones(viewer.plan.space, owned.phones),
     }
 
-    state.testers.put((plan, tx.user_id), Private(plan, tester))
+    state.update_tester(plan, tx.user_id, tester)
     withdrawals.withdraw_where(edit state, viewer, tx.now, record => {
       record.tester == tx.user_id and not tester.phones.has(record.run.setup.phone)
     })

@@ -15,7 +15,7 @@ spec fn is_withdrawal(was: Private<RunRecord>?, row: Private<RunRecord>?, now: M
 
 pub fn withdraw(edit state: State, viewer: Viewer, number: Int, now: Moment) {
   spec key = (viewer.plan_id(), number)
-  claim identical(state, State { ..old state, runs: state.runs })
+  claim state.differs_only_in_runs(old state)
   claim state.runs.differs_only_at((old state).runs, key)
   claim if succeeds {
     is_withdrawal((old state).runs.row(key), state.runs.row(key), now)
@@ -96,11 +96,11 @@ pub fn withdraw_where(
     }
   }
 
-  claim identical(state, State { ..old state, runs: state.runs })
+  claim state.differs_only_in_runs(old state)
 
   unwanted = pending_where(state, viewer, is_unwanted)
   for done, number in unwanted {
-    invariant identical(state, State { ..old state, runs: state.runs })
+    invariant state.differs_only_in_runs(old state)
     invariant every key: (Text, Int) {
       if key.0 == plan and unwanted[..done].has(key.1) {
         is_withdrawal((old state).runs.row(key), state.runs.row(key), now)
