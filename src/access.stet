@@ -72,6 +72,27 @@ pub fn Viewer.own_row(self, state: State) -> Tester {
   @open(state.testers.get((@plan_id(), @member)) else panic("a viewer is in the plan"))
 }
 
+// Says of each phone, by its position, whether anyone in the plan has it.
+pub fn Viewer.owned_phones(self, state: State) -> List<Bool> {
+  spec plan = @plan_id()
+  claim result.size == 256
+  claim every phone in 0..256 { result[phone] == state.someone_has(plan, u8(phone)) }
+
+  var owned = Set<u8>()
+  for row in state.testers.all().under(@plan_id()) {
+    invariant every phone: u8 {
+      owned.has(phone) == any member: Text {
+        not _rest.rows_left().has((plan, member))
+          and inside(state.testers.row((plan, member)))?.phones.has(phone) == true
+      }
+    }
+
+    owned.extend(@open(row.value()).phones)
+  }
+
+  List.filled_by(256, phone => owned.has(u8(phone)))
+}
+
 // Returns all of the plan's runs, in order, so run n is at n - 1.
 pub fn Viewer.history(self, state: State) -> List<Run> {
   spec plan = @plan_id()

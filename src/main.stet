@@ -18,6 +18,7 @@ import ./access
 import ./accounts
 import ./claims
 import ./plans
+import ./privacy
 import ./reports
 import ./state { database }
 import ./testers

@@ -11,17 +11,26 @@ pub fn State.add_plan(edit self, id: Str, plan: Plan, lead_name: Str) {
   @testers.insert((id, plan.lead), Private(id, Tester { name: lead_name }))
 }
 
+pub spec fn State.someone_has(self, plan: Str, phone: u8) -> Bool {
+  any member: Text {
+    inside(@testers.row((plan, member)))?.phones.has(phone) == true
+  }
+}
+
+pub spec fn State.has_code(self, plan: Str, code: Str) -> Bool {
+  @join_codes.row(plan) == sha256.sha256(code)
+}
+
 // The new code replaces the last one.
 pub fn State.set_code(edit self, plan: Str, code: Str) {
-  claim @join_codes.row(plan) == sha256.sha256(code)
+  claim @has_code(plan, code)
   claim identical(@testers, old @testers)
 
   @join_codes.put(plan, sha256.sha256(code))
 }
 
 pub fn State.join(edit self, plan: Str, code: Str, member: Str, name: Str) {
-  spec has_code = (old @join_codes).row(plan) == sha256.sha256(code)
-  claim succeeds == (has_code and not (old @testers).has((plan, member)))
+  claim succeeds == ((old self).has_code(plan, code) and not (old @testers).has((plan, member)))
   claim if succeeds { @testers.has((plan, member)) } else { identical(self, old self) }
   claim @testers.differs_only_at(old @testers, (plan, member))
 

@@ -7,7 +7,7 @@ import server/verbs { Verbs }
 import ./access
 import ./names { Named }
 import ./spaces { Name, OptionNames, Space }
-import ./state { database, Plan }
+import ./state { database, Plan, State }
 import ./withdrawals
 
 pub fn add_routes(edit router: http.Router<Text>) {
@@ -23,7 +23,7 @@ pub fn add_routes(edit router: http.Router<Text>) {
 
 data Definition is Json { name: Name, options: OptionNames, forbidden: List<Named> = [] }
 
-data PlanView is Json {
+pub data PlanView is Json {
   id: Text,
   name: Text,
   lead: Text,
@@ -82,7 +82,11 @@ fn revise(caller: SignedIn<Text>, request: Request, plan: Str, definition: Defin
 }
 
 fn show(caller: SignedIn<Text>, request: Request, plan: Str) -> PlanView {
-  database.read(request, state => view_of(plan, access.viewer_for(state, caller, plan).plan))
+  database.read(request, state => plan_of(state, caller, plan))
+}
+
+pub fn plan_of(state: State, caller: SignedIn<Text>, plan: Str) -> PlanView {
+  view_of(plan, access.viewer_for(state, caller, plan).plan)
 }
 
 data Wanted is http.Query { from: Text = "" }

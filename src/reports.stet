@@ -6,10 +6,10 @@ import ./access
 import ./coverage { Counts, Standing }
 import ./failures { Failure }
 import ./names { Named }
-import ./runs { Status }
+import ./runs { Run, Status }
 import ./setups { PerSetting, Setting }
 import ./spaces { Space }
-import ./state { database }
+import ./state { database, State }
 import ./suspects
 import ./views { RunView }
 
@@ -21,36 +21,38 @@ pub fn add_routes(edit router: http.Router<Text>) {
   router.read("GET /plans/:plan/runs/:number", show_run)
 }
 
-data CoverageView is Json {
+pub data CoverageView is Json {
   pairs: Counts,
   implied_forbidden: Int,
   phones_without_tester: List<Text>,
 }
 
 fn show_coverage(caller: SignedIn<Text>, request: Request, plan: Str) -> CoverageView {
-  database.read(request, state => {
-    viewer = access.viewer_for(state, caller, plan)
-    space = viewer.plan.space
-    owned = Set.of(
-      state.testers.all().under(plan).values().flat_map(stored => viewer.open(stored).phones)
-    )
-    CoverageView {
-      pairs: coverage.count(space, viewer.history(state)),
-      implied_forbidden: space.implied.size,
-      phones_without_tester: names.of_phones(
-        space,
-        space.all_phones().filter(phone => not owned.has(phone)),
-      ),
-    }
-  })
+  database.read(request, state => coverage_of(state, caller, plan))
 }
 
-type PageSize = Int where 1 <= it <= 1_000
+pub fn coverage_of(state: State, caller: SignedIn<Text>, plan: Str) -> CoverageView {
+  viewer = access.viewer_for(state, caller, plan)
+  coverage_view(viewer.plan.space, viewer.history(state), viewer.owned_phones(state))
+}
+
+fn coverage_view(space: Space, runs: [Run], is_owned: [Bool]) -> CoverageView {
+  CoverageView {
+    pairs: coverage.count(space, runs),
+    implied_forbidden: space.implied.size,
+    phones_without_tester: names.of_phones(
+      space,
+      space.all_phones().filter(phone => not is_owned[phone]),
+    ),
+  }
+}
+
+pub type PageSize = Int where 1 <= it <= 1_000
 
 // `from` is a position among all of the pairs, so a result that comes in doesn't shift the pages.
-data WantedPairs is http.Query { status: Standing?, from: Size = 0, limit: PageSize = 100 }
-data PairView is Json { pair: Named, status: Standing }
-data PairsView { pairs: List<PairView>, next: Text? }
+pub data WantedPairs is http.Query { status: Standing?, from: Size = 0, limit: PageSize = 100 }
+pub data PairView is Json { pair: Named, status: Standing }
+pub data PairsView { pairs: List<PairView>, next: Text? }
 PairsView is Json { writes_null = true }
 
 fn list_pairs(
@@ -59,29 +61,32 @@ fn list_pairs(
   plan: Str,
   wanted: WantedPairs,
 ) -> PairsView {
-  database.read(request, state => {
-    viewer = access.viewer_for(state, caller, plan)
-    space = viewer.plan.space
-    var pairs = List<PairView>()
-    for at, entry in coverage.standings(space, viewer.history(state)) {
-      if at < wanted.from or (wanted.status is some(status) and entry.standing != status) {
-        continue
-      }
+  database.read(request, state => pairs_of(state, caller, plan, wanted))
+}
 
-      if pairs.size == wanted.limit { return PairsView { pairs, next: "{at}" } }
-      pairs.push(PairView { pair: names.of_pair(space, entry.pair), status: entry.standing })
-    }
+pub fn pairs_of(state: State, caller: SignedIn<Text>, plan: Str, wanted: WantedPairs) -> PairsView {
+  viewer = access.viewer_for(state, caller, plan)
+  page_of_pairs(viewer.plan.space, viewer.history(state), wanted)
+}
 
-    PairsView { pairs, next: none }
-  })
+fn page_of_pairs(space: Space, runs: [Run], wanted: WantedPairs) -> PairsView {
+  var pairs = List<PairView>()
+  for at, entry in coverage.standings(space, runs) {
+    if at < wanted.from or (wanted.status is some(status) and entry.standing != status) { continue }
+
+    if pairs.size == wanted.limit { return PairsView { pairs, next: "{at}" } }
+    pairs.push(PairView { pair: names.of_pair(space, entry.pair), status: entry.standing })
+  }
+
+  PairsView { pairs, next: none }
 }
 
 // A follow-up is `impossible` if the plan allows no other option for that setting.
-type Progress = waiting | impossible | pending | passed | failed
+pub type Progress = waiting | impossible | pending | passed | failed
 
-data FailureView is Json { run: Int, setup: Named, follow_ups: PerSetting<Progress> }
-data SuspectView is Json { combination: Named, failures: List<FailureView> }
-data SuspectsView is Json { suspects: List<SuspectView> }
+pub data FailureView is Json { run: Int, setup: Named, follow_ups: PerSetting<Progress> }
+pub data SuspectView is Json { combination: Named, failures: List<FailureView> }
+pub data SuspectsView is Json { suspects: List<SuspectView> }
 
 fn progress(space: Space, failure: Failure, setting: Setting) -> Progress {
   match failure.follow_ups.get(setting)?.status {
@@ -105,38 +110,44 @@ fn failure_view(space: Space, failure: Failure) -> FailureView {
 }
 
 fn list_suspects(caller: SignedIn<Text>, request: Request, plan: Str) -> SuspectsView {
-  database.read(request, state => {
-    viewer = access.viewer_for(state, caller, plan)
-    space = viewer.plan.space
-    SuspectsView {
-      suspects: suspects.ranked(space, viewer.history(state)).map(suspect => SuspectView {
-        combination: names.of_combination(space, suspect.combination),
-        failures: suspect.failures.map(failure => failure_view(space, failure)),
-      }),
-    }
-  })
+  database.read(request, state => suspects_of(state, caller, plan))
 }
 
-data WantedRuns is http.Query { status: Status?, from: Text = "", limit: PageSize = 100 }
-data RunsView { runs: List<RunView>, next: Text? }
+pub fn suspects_of(state: State, caller: SignedIn<Text>, plan: Str) -> SuspectsView {
+  viewer = access.viewer_for(state, caller, plan)
+  space = viewer.plan.space
+  SuspectsView {
+    suspects: suspects.ranked(space, viewer.history(state)).map(suspect => SuspectView {
+      combination: names.of_combination(space, suspect.combination),
+      failures: suspect.failures.map(failure => failure_view(space, failure)),
+    }),
+  }
+}
+
+pub data WantedRuns is http.Query { status: Status?, from: Text = "", limit: PageSize = 100 }
+pub data RunsView { runs: List<RunView>, next: Text? }
 RunsView is Json { writes_null = true }
 
 fn list_runs(caller: SignedIn<Text>, request: Request, plan: Str, wanted: WantedRuns) -> RunsView {
-  database.read(request, state => {
-    viewer = access.viewer_for(state, caller, plan)
-    page = state.runs.all().under(plan).page(wanted.from, wanted.limit, ((_, number), stored) => {
-      record = viewer.open(stored)
-      if wanted.status is some(status) and record.run.status != status { return none }
-      some(views.of_run(viewer.plan.space, number, record))
-    })
+  database.read(request, state => runs_of(state, caller, plan, wanted))
+}
 
-    RunsView { runs: page.items, next: page.next }
+pub fn runs_of(state: State, caller: SignedIn<Text>, plan: Str, wanted: WantedRuns) -> RunsView {
+  viewer = access.viewer_for(state, caller, plan)
+  page = state.runs.all().under(plan).page(wanted.from, wanted.limit, ((_, number), stored) => {
+    record = viewer.open(stored)
+    if wanted.status is some(status) and record.run.status != status { return none }
+    some(views.of_run(viewer.plan.space, number, record))
   })
+
+  RunsView { runs: page.items, next: page.next }
 }
 
 fn show_run(caller: SignedIn<Text>, request: Request, plan: Str, number: Int) -> RunView {
-  database.read(request, state => {
-    viewer = access.viewer_for(state, caller, plan)
-    views.of_run(viewer.plan.space, number, viewer.record(state, number))
-  })
+  database.read(request, state => run_of(state, caller, plan, number))
+}
+
+pub fn run_of(state: State, caller: SignedIn<Text>, plan: Str, number: Int) -> RunView {
+  viewer = access.viewer_for(state, caller, plan)
+  views.of_run(viewer.plan.space, number, viewer.record(state, number))
 }

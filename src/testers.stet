@@ -7,7 +7,7 @@ import server/verbs { Verbs }
 import ./access
 import ./names
 import ./spaces { Space }
-import ./state { database, Tester }
+import ./state { database, State, Tester }
 import ./withdrawals
 
 pub fn add_routes(edit router: http.Router<Text>) {
@@ -18,23 +18,25 @@ pub fn add_routes(edit router: http.Router<Text>) {
   router.write("PUT /plans/:plan/phones", register_phones)
 }
 
-data TesterView is Json { id: Text, name: Text, phones: List<Text> }
-data TestersView is Json { testers: List<TesterView> }
+pub data TesterView is Json { id: Text, name: Text, phones: List<Text> }
+pub data TestersView is Json { testers: List<TesterView> }
 
 fn view_of(space: Space, member: Str, tester: Tester) -> TesterView {
   TesterView { id: member, name: tester.name, phones: names.of_phones(space, tester.phones) }
 }
 
 fn list(caller: SignedIn<Text>, request: Request, plan: Str) -> TestersView {
-  database.read(request, state => {
-    viewer = access.viewer_for(state, caller, plan)
-    rows = state.testers.all().under(plan).to_list()
-    TestersView {
-      testers: rows.map(
-        (((_, member), stored)) => view_of(viewer.plan.space, member, viewer.open(stored))
-      ),
-    }
-  })
+  database.read(request, state => testers_of(state, caller, plan))
+}
+
+pub fn testers_of(state: State, caller: SignedIn<Text>, plan: Str) -> TestersView {
+  viewer = access.viewer_for(state, caller, plan)
+  rows = state.testers.all().under(plan).to_list()
+  TestersView {
+    testers: rows.map(
+      (((_, member), stored)) => view_of(viewer.plan.space, member, viewer.open(stored))
+    ),
+  }
 }
 
 data JoinCode is Json { code: Text }
