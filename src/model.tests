@@ -1,0 +1,253 @@
+// Sends generated requests to the real server, and compares its replies with a plain model. The
+// rules on stored data would also hold if it refused everything, and this wouldn't pass.
+import json
+import random
+import server/scenarios { kill, Reply, start, TestClient }
+import ./clients { open_studio, Studio }
+import ./main
+import ./runs { FollowUp, Run }
+import ./samples { Clash, Sample }
+import ./setups { Pair, Setting, Setup }
+import ./spaces { Space }
+
+with scenarios
+
+type Who = Int where 0 <= it < 2
+
+type Step =
+  | claim_run(Who)
+  | play(Who, passes: Bool)
+  | withdraw(Who)
+  | register(Who, owns: [Bool; 3])
+  | resolve(which: u8)
+  | forbid(Clash)
+  | lift(which: u8)
+  | restart
+
+data Given { tester: Who, run: Run }
+
+type Model {
+  studio: Studio,
+  testers: List<TestClient>,
+  clashes: List<Clash> = [],
+  phones: [List<u8>; 2] = [[], []],
+  runs: List<Given> = [],
+}
+
+fn space_with(clashes: [Clash]) -> Space { Sample { sizes: [3, 2, 2, 2, 1], clashes }.space() }
+
+fn definition(space: Space) -> Text {
+  forbidden = space.forbidden.map(
+    pair => Map.of(
+      [pair.first, pair.second],
+      choice => (copy choice.setting.name, "{choice.setting.name} {choice.option}"),
+    )
+  )
+  json.object()
+    .put("name", "Launch")
+    .put("options", space.names)
+    .put("forbidden", forbidden)
+    .finish()
+}
+
+fn setup_in(reply: Reply) -> Setup {
+  setups.per_setting(setting => {
+    name = reply.text_at("setup.{setting.name}")
+    u8(name.trim_prefix("{setting.name} ").to_int() else panic("it's one of the plan's options"))
+  })
+}
+
+fn changed_settings(a: Setup, b: Setup) -> List<Setting> {
+  Setting.all.filter(setting => a.get(setting) != b.get(setting))
+}
+
+fn Model.mixes(self) -> List<Setup> { samples.allowed_setups(space_with(@clashes)) }
+
+// Returns the pair's position in what `Studio.counts` returns.
+fn Model.standing(self, mixes: [Setup], pair: Pair) -> Int {
+  if not mixes.any(mix => samples.has_pair(mix, pair)) { return 3 }
+  statuses =
+    @runs.filter(given => samples.has_pair(given.run.setup, pair)).map(given => given.run.status)
+  if statuses.has(:passed) { 0 } else if statuses.has(:pending) { 1 } else { 2 }
+}
+
+fn Model.held_by(self, who: Who) -> Int? {
+  @runs.find_where(given => given.tester == who and given.run.status == :pending).map(at => at + 1)
+}
+
+fn Model.open_failures(self) -> List<Int> {
+  List.filled_by(@runs.size, at => at + 1).filter(number => {
+    run = @runs[number - 1].run
+    run.status == :failed and run.follows is none and not run.is_resolved
+  })
+}
+
+// Returns the follow-ups that are waiting and that one of `mixes` could be, the oldest failure
+// first.
+fn Model.waiting(self, mixes: [Setup]) -> List<FollowUp> {
+  @open_failures()
+    .flat_map(failure => Setting.all.map(setting => FollowUp { failure, setting }))
+    .filter(link => {
+      mixes.any(mix => changed_settings(@runs[link.failure - 1].run.setup, mix) == [link.setting])
+        and not @runs.any(given => given.run.follows == link and given.run.status != :withdrawn)
+    })
+}
+
+fn Model.withdraw_where(edit self, is_unwanted: fn(Given) -> Bool) {
+  for edit given in @runs {
+    if given.run.status == :pending and is_unwanted(given) { given.run.status = :withdrawn }
+  }
+}
+
+fn Model.claim_run(edit self, who: Who) {
+  reply = @studio.claim_run(@testers[who])
+  if @phones[who].is_empty() {
+    expect reply.status() == 409
+    return
+  }
+
+  if @held_by(who) is some(number) {
+    expect reply.status() == 200 and reply.int_at("run") == number
+    return
+  }
+
+  mixes = @mixes()
+  usable = mixes.filter(mix => @phones[who].has(mix.phone))
+  untried = space_with(@clashes).pairs().filter(pair => @standing(mixes, pair) == 2)
+  useful = usable.filter(mix => untried.any(pair => samples.has_pair(mix, pair)))
+  link = @waiting(usable).first()
+  if reply.status() == 204 {
+    // What an open failure holds back is proved of the planner, and isn't modelled here.
+    expect link is none and (useful.is_empty() or not @open_failures().is_empty())
+    return
+  }
+
+  expect reply.status() == 201 and reply.int_at("run") == @runs.size + 1
+  setup = setup_in(reply)
+  if link is some(FollowUp { failure, setting }) {
+    expect reply.int_at("follows.failure") == failure
+      and reply.text_at("follows.setting") == setting.name
+    expect usable.has(setup) and changed_settings(@runs[failure - 1].run.setup, setup) == [setting]
+  } else {
+    expect useful.has(setup) and not reply.contains("follows")
+  }
+
+  @runs.push(Given { tester: who, run: Run { setup, follows: link } })
+}
+
+fn Model.revise(edit self, take clashes: List<Clash>) {
+  mixes = samples.allowed_setups(space_with(clashes))
+  reply = @studio.lead.put(@studio.path, definition(space_with(clashes)))
+  expect reply.status() == if mixes.is_empty() { 400 } else { 200 }
+  if mixes.is_empty() { return }
+
+  @clashes = clashes
+  @withdraw_where(given => not mixes.has(given.run.setup))
+}
+
+fn Model.apply(edit self, step: Step) {
+  match step {
+    :claim_run(who) => @claim_run(who)
+    :play(who, passes) => {
+      @claim_run(who)
+      number = @held_by(who) else return
+      expect @studio.report(@testers[1 - who], number, "passed").status() == 403
+      expect @studio.report(@testers[who], number, if passes { "passed" } else { "failed" })
+          .status()
+        == 200
+      @runs[number - 1].run.status = if passes { :passed } else { :failed }
+    }
+    :withdraw(who) => {
+      number = @held_by(who) else return
+      expect @testers[who].post("{@studio.path}/runs/{number}/withdraw", "").status() == 200
+      @runs[number - 1].run.status = :withdrawn
+    }
+    :register(who, owns) => {
+      phones = [u8(0), 1, 2].filter(phone => owns[phone])
+      expect @studio.register(@testers[who], phones.map(phone => "phone {phone}")).status() == 200
+      @withdraw_where(given => given.tester == who and not phones.has(given.run.setup.phone))
+      @phones[who] = phones
+    }
+    :resolve(which) => {
+      open = @open_failures()
+      if open.is_empty() { return }
+      number = open[Int(which) % open.size]
+      expect @studio.lead.post("{@studio.path}/runs/{number}/resolve", "").status() == 200
+      @runs[number - 1].run.is_resolved = true
+      @withdraw_where(given => given.run.follows?.failure == number)
+    }
+    :forbid(clash) => @revise(@clashes + [clash])
+    :lift(which) => {
+      var clashes = copy @clashes
+      if not clashes.is_empty() { _ = clashes.remove(Int(which) % clashes.size) }
+      @revise(clashes)
+    }
+    :restart => {
+      kill()
+      start([])
+    }
+  }
+}
+
+fn Model.expect_same_reports(self) {
+  mixes = @mixes()
+  standings = space_with(@clashes).pairs().map(pair => @standing(mixes, pair))
+  expect @studio.counts()
+    == List.filled_by(4, kind => standings.count(standing => standing == kind))
+
+  listed = @studio.lead.get("{@studio.path}/runs?limit=1000")
+  expect List.filled_by(listed.int_at("runs.size"), i => listed.text_at("runs.{i}.status"))
+    == @runs.map(given => copy given.run.status.name)
+
+  report = @studio.lead.get("{@studio.path}/suspects")
+  suspected = List
+    .filled_by(report.int_at("suspects.size"), i => "suspects.{i}.failures")
+    .flat_map(
+      path => List.filled_by(report.int_at("{path}.size"), i => report.int_at("{path}.{i}.run"))
+    )
+  expect suspected.sorted() == @open_failures()
+}
+
+fn compare(steps: [Step]) {
+  scenarios.run(main.main, () => {
+    studio = open_studio("lea", definition(space_with([])))
+    var model = Model { studio, testers: ["tom", "una"].map(name => studio.hire(name).0) }
+    model.apply(:register(0, [true, true, false]))
+    model.apply(:register(1, [false, true, true]))
+    for step in steps {
+      model.apply(step)
+      model.expect_same_reports()
+    }
+  })
+}
+
+test "the server does what a plain model does" (steps: List<Step>) {
+  set_time_limit(5m)
+  compare(steps)
+}
+
+// Mostly plays runs, so that a plan gets as far as being finished.
+fn likely_step(edit rng: random.Rng) -> Step {
+  who = Who(rng.below(2))
+  match rng.below(20) {
+    0 => :withdraw(who)
+    1 => :register(who, [rng.below(3) > 0, rng.below(3) > 0, rng.below(3) > 0])
+    2 => :resolve(u8(rng.below(256)))
+    3 | 4 => :forbid(Clash {
+      a: Setting.all[rng.below(5)],
+      a_option: u8(rng.below(3)),
+      b: Setting.all[rng.below(5)],
+      b_option: u8(rng.below(3)),
+    })
+    5 => :lift(u8(rng.below(256)))
+    6 => :restart
+    7..=11 => :claim_run(who)
+    else => :play(who, passes: rng.below(3) > 0)
+  }
+}
+
+test "it does so over a long campaign too" {
+  set_time_limit(5m)
+  var rng = random.new(each(1, 2, 3, 4, 5, 6, 7, 8))
+  compare(List.filled_by(100, _ => likely_step(edit rng)))
+}
