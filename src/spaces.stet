@@ -140,6 +140,12 @@ fn Space.pairs_between(self, a: Setting, b: Setting) -> List<Pair> {
 
 // Runs and phones refer to options by position, so a revised plan has to keep each in its place.
 pub fn Space.keeps_options_of(self, earlier: Space) -> Bool {
+  claim result == every setting: Setting {
+    every at, name in earlier.names.get(setting) {
+      at < @names.get(setting).size and @names.get(setting)[at] == name
+    }
+  }
+
   Setting.all.all(setting => {
     kept = earlier.names.get(setting)
     @names.get(setting).first_items(kept.size) == kept

@@ -194,6 +194,24 @@ spec fn State.implied_pairs_are_current(self) -> Bool {
   }
 }
 
+// Whether every result is still there as it was reported, and any new one is `member`'s own.
+spec fn State.keeps_results_of(self, earlier: State, member: Str) -> Bool {
+  every key: (Text, Int) {
+    match (inside(earlier.runs.row(key)), inside(@runs.row(key))) {
+      (some(was), some(record)) if was.run.status is :passed | :failed => record.run.status
+          == was.run.status
+        and record.run.setup == was.run.setup
+        and record.tester == was.tester
+        and record.note == was.note
+      (some(was), some(record)) =>
+        record.run.status is :pending | :withdrawn or was.tester == member
+      (some(_), none) => false
+      (none, some(record)) => record.run.status == :pending
+      (none, none) => true
+    }
+  }
+}
+
 // These are true of all the rows at the start, and `State.rules` has every change keep them so.
 pub proof fn new_state_is_valid() {
   claim State {}.pending_runs_can_be_run()
@@ -358,6 +376,7 @@ pub State is saved_state.Stored {
     )
 
     if not tx.skips_proof {
+      proved require after.keeps_results_of(before, tx.user_id)
       proved require if before.pending_runs_can_be_run() { after.pending_runs_can_be_run() }
       proved require if before.runs_have_no_gaps() { after.runs_have_no_gaps() }
       proved require if before.follow_ups_are_linked() { after.follow_ups_are_linked() }
