@@ -71,12 +71,12 @@ fn report(
   number: Int,
   sent: Report,
 ) -> Response {
-  status: Status = match sent.result {
-    :passed => :passed
-    :failed => :failed
-  }
-
   database.write(request, caller, (state, tx) => {
+    status: Status = match sent.result {
+      :passed => :passed
+      :failed => :failed
+    }
+
     viewer = access.writer_for(state, tx, plan)
     var record = viewer.record(state, number)
     viewer.require_self(record.tester)

@@ -159,12 +159,18 @@ fn State.follows_a_failure(self, reader: Reader, run: Run, link: FollowUp) -> Bo
     and changes_only(link.setting, failed.setup, run.setup)
 }
 
-spec fn State.pending_runs_can_be_run(self) -> Bool {
+spec fn State.pending_runs_are_allowed(self) -> Bool {
   every key: (Text, Int) {
     if inside(@runs.row(key)) is some(record) and record.run.status == :pending {
-      inside(@plans.row(key.0)) is some(plan)
-        and spaces.is_allowed(plan.space, record.run.setup)
-        and inside(@testers.row((key.0, record.tester))) is some(tester)
+      inside(@plans.row(key.0)) is some(plan) and spaces.is_allowed(plan.space, record.run.setup)
+    }
+  }
+}
+
+spec fn State.pending_runs_have_phones(self) -> Bool {
+  every key: (Text, Int) {
+    if inside(@runs.row(key)) is some(record) and record.run.status == :pending {
+      inside(@testers.row((key.0, record.tester))) is some(tester)
         and tester.phones.has(record.run.setup.phone)
     }
   }
@@ -214,7 +220,8 @@ spec fn State.keeps_results_of(self, earlier: State, member: Str) -> Bool {
 
 // These are true of all the rows at the start, and `State.rules` has every change keep them so.
 pub proof fn new_state_is_valid() {
-  claim State {}.pending_runs_can_be_run()
+  claim State {}.pending_runs_are_allowed()
+  claim State {}.pending_runs_have_phones()
   claim State {}.runs_have_no_gaps()
   claim State {}.follow_ups_are_linked()
   claim State {}.implied_pairs_are_current()
@@ -377,7 +384,8 @@ pub State is saved_state.Stored {
 
     if not tx.skips_proof {
       proved require after.keeps_results_of(before, tx.user_id)
-      proved require if before.pending_runs_can_be_run() { after.pending_runs_can_be_run() }
+      proved require if before.pending_runs_are_allowed() { after.pending_runs_are_allowed() }
+      proved require if before.pending_runs_have_phones() { after.pending_runs_have_phones() }
       proved require if before.runs_have_no_gaps() { after.runs_have_no_gaps() }
       proved require if before.follow_ups_are_linked() { after.follow_ups_are_linked() }
 
