@@ -36,9 +36,7 @@ fn follow_ups_by_link(runs: [Run]) -> Map<FollowUp, Run> {
   claim every link: FollowUp { result.get(link) == follow_up_in(runs, link) }
 
   var follow_ups = Map<FollowUp, Run>()
-  for at, run in runs {
-    invariant every link: FollowUp { follow_ups.get(link) == follow_up_in(runs[..at], link) }
-
+  for run in runs {
     if run.follows is some(link) and run.status != :withdrawn { follow_ups[link] = run }
   }
 

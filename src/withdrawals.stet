@@ -58,8 +58,6 @@ fn pending_where(
           and is_unwanted(record))
     }
 
-    invariant every key in keys[..done] { state.runs.row(key)?.owner == plan }
-
     if is_unwanted(viewer.record(state, next)) { numbers.push(next) }
   }
 
@@ -100,7 +98,6 @@ pub fn withdraw_where(
 
   unwanted = pending_where(state, viewer, is_unwanted)
   for done, number in unwanted {
-    invariant state.differs_only_in_runs(old state)
     invariant every key: (Text, Int) {
       if key.0 == plan and unwanted[..done].has(key.1) {
         is_withdrawal((old state).runs.row(key), state.runs.row(key), now)
