@@ -23,7 +23,10 @@ SPEC.md is a short brief. Where it's silent on something that matters, this is w
 4. A follow-up differs from the failed setup in exactly one option.
 5. A result that I've reported is never lost or changed, and nobody else can report my run.
 6. A failure stays under suspicion until the lead resolves it.
-7. Nobody outside a plan can see it or change it.
+7. Nobody outside a plan can see it or change it, and joining it takes its current code.
+8. A plan's runs are numbered from 1, without gaps.
+9. A pair that nobody forbade is written off exactly when the plan's current forbidden pairs leave
+   no setup that contains it.
 
 ## Other rules
 

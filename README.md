@@ -66,34 +66,75 @@ code, a `message`, and a `field` if one is at fault. NOTES.md has the finer rule
 
 ## What's proved
 
-These hold for any plan, any list of runs and any list of phones. Loading those from the store, and
-turning options into names and JSON, is only tested.
+The numbers are those of the rules in NOTES.md. The proofs cover calls that return, so they don't
+rule out a panic, which gives 500 and saves nothing. They trust the library's sign-in and store.
 
-- A setup never contains a forbidden pair, or a phone that the tester lacks.
-- A pair counts as covered exactly when it isn't forbidden and a passing run contains it.
-- Covered, pending, untried and forbidden pairs add up to the total number of pairs.
-- A pair is written off as implied only if no allowed setup contains it.
-- A fresh setup has at least one untried pair. One is found whenever one exists on the tester's
-  phones that avoids what is being held back. Choosing what to hold back is only tested.
-- A follow-up differs in exactly one option from a run that failed.
-- Each failure that the lead hasn't resolved has a suspicion, made of one or more of its own
-  options. Grouping those for the report is only tested.
+### Choosing runs and reporting on them
 
-It's also proved that a handler can look inside a plan's rows only for someone who is in that plan.
-That trusts the library's sign-in and store.
+These hold for any plan, any list of runs and any list of phones, though the last two need the runs
+to obey rule 4, as stored ones do. That a route passes on the right plan, runs and phones, and turns
+options into the right names and JSON, is only tested.
 
-## What's checked on every change
+- A setup never contains a forbidden pair, or a phone that the tester lacks (1).
+- A pair counts as covered exactly when it isn't forbidden or implied, and a passing run contains
+  it (2).
+- Covered, pending, untried and forbidden pairs add up to the total number of pairs (3).
+- If a follow-up is waiting that the tester's phones can run, they get one, for the oldest such
+  failure. It differs in exactly one option from the run that failed (4).
+- Otherwise they get a fresh setup that has an untried pair and isn't being held back. They get
+  nothing only if there's no such setup on their phones.
+- The suspects are all of the failures that the lead hasn't resolved, and no others (6). Each is
+  under just the combination that NOTES.md describes, which has one or more of its own options. A
+  combination is listed once, and those with the most failures come first.
+- A setup is held back exactly when it contains a suspected combination, or repeats a failed
+  follow-up of an unresolved failure. So no fresh run repeats an unresolved failure.
+- If one bug explains every result, nothing is held back that would have passed. If that bug depends
+  on any option, a failure whose five follow-ups have results is blamed on exactly that bug.
 
-The store refuses a change that leaves a pending run with a forbidden pair or without its tester's
-phone, that alters or removes a result, that reports someone else's run, or that lets anyone but the
-lead edit a plan or resolve a failure.
+### Stored data
+
+No route can save a change that breaks one of these. All but the last are also checked on every
+change as the server runs. The proofs start from an empty store, and nothing goes back over rows
+that an earlier release saved.
+
+- A pending run has an allowed setup, on a phone that its tester has (1).
+- A follow-up differs in exactly one option from a failure that was open when it was saved (4).
+- Only its tester gives a run a result, and no result is altered or removed (5).
+- Only the lead resolves a failure (6), edits a plan, makes a join code or removes someone else.
+- Only someone in a plan changes its rows, apart from joining it (7). Leaving ends the join code.
+- A plan's runs are numbered from 1 without gaps (8), and its options keep their names and places.
+- A plan's implied pairs are exactly those that the lead didn't forbid, and that no allowed setup
+  contains (9).
+
+### Keeping plans private (7)
+
+- A handler can look inside a plan's rows only for someone who is in that plan.
+- A newcomer joins exactly when their code has the plan's current hash, unless the plan is full. A
+  wrong code gets the same refusal whatever is stored, and even if there's no such plan. That the
+  route passes on the code that was sent is only tested.
+- For someone outside a plan, each GET under it gives the same reply whatever is stored.
+- The replies for a plan, one of its runs, and its coverage, pairs and suspects don't depend on any
+  other plan's rows, or on any join code.
+
+The last two cover the routes that are listed in src/privacy.stet, and trust each handler to pass on
+the real caller. They say nothing of timing. That other replies give nothing away is only tested:
+those to writes, `GET /plans`, and a plan's lists of runs and testers.
+
+## What's only checked at run time
+
+The store refuses a change that goes over the limit on runs, testers or plans, or that gives a
+tester two pending runs on one phone. Each load of a plan's runs checks their numbers, so it gets
+all of them in order, or panics.
 
 ## What's only tested
 
-- The greedy choice keeps the number of runs low.
-- A failure gets one follow-up for each setting, and they narrow it down to the bug.
-- A campaign ends whatever the bugs are, and a single bug holds back only the pairs that can't be
-  tested without it.
-- Every impossible pair is found.
-- Joining needs the code, and studios can't see or change each other's plans through any route.
+- Valid requests are accepted. Generated claims, results, withdrawals, revisions and restarts are
+  compared with a plain model, through the routes.
+- The greedy choice keeps the number of runs low, and a follow-up prefers options that have passed.
+- A campaign ends whatever the bugs are, and with a single bug it covers every pair that can be
+  tested without that bug.
+- A failure is listed once under its combination, with the progress of each follow-up.
+- Resolving a failure withdraws its pending follow-ups, and no other runs.
+- An outsider's replies are the same whether or not a plan exists, whatever its runs are, and
+  whether or not it has a join code.
 - Claims at the same time get different setups, and results survive crashes and disk faults.

@@ -4,6 +4,7 @@
 // The core is pure: planner.stet picks a run, coverage.stet counts pairs, and suspicions.stet
 // explains failures, each from a plan's space and its list of runs. The routes are in plans.stet,
 // testers.stet, claims.stet and reports.stet, and state.stet has the rules on every change.
+// privacy.stet proves that replies keep plans apart.
 
 import cores
 import settings

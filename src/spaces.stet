@@ -13,7 +13,7 @@ pub data Space { names: OptionNames, forbidden: Set<Pair>, implied: Set<Pair> = 
 pub fn Space.option_count(self, setting: Setting) -> Size { @names.get(setting).size }
 
 pub spec fn is_allowed(space: Space, setup: Setup) -> Bool {
-  opaque
+  opaque  // Proofs about stored runs only pass this along, and are quicker if they don't look in.
   (every setting: Setting { setup.get(setting) < space.names.get(setting).size })
     and every pair: Pair {
       not (space.forbidden.has(pair) and setups.contains(setup, pair))
