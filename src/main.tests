@@ -27,6 +27,18 @@ test "a plan with bad options is refused, and the reply names the field" with sc
   })
 }
 
+test "an option can't be listed again with other spacing" with scenarios {
+  with_server(() => {
+    studio = open_studio("lea", launch.replace(`"iPhone"`, `"iPhone 15"`))
+    for again in ["iPhone  15", "iPhone15", "iPhone\u{a0}15", "iPhone\t15"] {
+      twice = launch.replace(`"iPhone"`, "\"iPhone 15\", {json.quote(again)}")
+      for refused in [studio.lead.post("/plans", twice), studio.lead.put(studio.path, twice)] {
+        expect refused.status() == 400 and refused.text_at("field") == "options.phone"
+      }
+    }
+  })
+}
+
 test "a forbidden pair has to name listed options of two settings" with scenarios {
   with_server(() => {
     lea = sign_up("lea")
