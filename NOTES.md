@@ -52,7 +52,8 @@ SPEC.md is a short brief. Where it's silent on something that matters, this is w
 - A plan's join code works until the lead makes another, or anyone leaves or is removed.
 - The lead can't leave or be replaced. Plans and accounts can't be deleted.
 - A plan has to allow at least one setup. Two options of a setting can't differ only in case or
-  spacing, and a request has to spell an option as the plan does.
+  spacing, so `Pixel 8` and `pixel8` are the same, though a plan keeps any that it was saved with. A
+  request has to spell an option as the plan does.
 - A plan has up to 256 phones, 64 languages and 16 options of each other setting, in up to 4 MiB of
   JSON, and up to 1,000 testers and 100,000 runs. A member leads up to 100 plans. A name has up to
   80 characters, and a note up to 2,000.

@@ -19,7 +19,7 @@ The limits of 1,000 testers and 100,000 runs weren't reached.
    `"phone": ["Pixel 8", "Pixel  8"]` should get 400, since NOTES.md says that two options can't
    differ only in case or spacing. It got 201, and so did `Pixel8`, and a no-break space or a tab in
    place of the space. One phone then counts as two, and as options can't be removed, testers have
-   to run it twice or leave the plan unfinished.
+   to run it twice or leave the plan unfinished. Now fixed.
 
 ### For the owner to decide
 

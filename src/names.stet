@@ -15,7 +15,17 @@ fn invalid(field: Str, take reason: error.Sentence) -> error.Error {
 
 // Names that only differ in case or spacing count as the same, since a tester couldn't tell which
 // of them to use.
-fn check_options(options: OptionNames) {
+fn key_of(name: Str) -> Text {
+  var unspaced = ""
+  for char in name.chars {
+    if not "{char}".is_blank() { unspaced.push_char(char) }
+  }
+
+  unicode.name_key(unspaced)
+}
+
+// A saved option can't be removed, so if it repeats another, the plan can still be revised.
+fn check_options(options: OptionNames, saved: OptionNames) {
   for setting in Setting.all {
     names = options.get(setting)
     field = "options.{setting.name}"
@@ -23,8 +33,12 @@ fn check_options(options: OptionNames) {
       fail invalid(field, "must have 1 to {setting.max_options} options")
     }
 
-    if Set.of(names.map(name => unicode.name_key(name))).size < names.size {
-      fail invalid(field, "lists an option twice")
+    var keys = Set<Text>()
+    for at, name in names {
+      is_repeat = not keys.add(key_of(name))
+      if is_repeat and saved.get(setting).get(at) != name {
+        fail invalid(field, "lists an option twice")
+      }
     }
   }
 }
@@ -57,8 +71,15 @@ pub fn Searched.space(self) -> Space {
   @value
 }
 
-pub fn read_space(options: OptionNames, forbidden: [Named]) -> Searched {
-  check_options(options)
+const none_saved: OptionNames = setups.per_setting(_ => List<spaces.Name>())
+
+// For a revision, `saved` is the options that the plan already has.
+pub fn read_space(
+  options: OptionNames,
+  forbidden: [Named],
+  saved: OptionNames = none_saved,
+) -> Searched {
+  check_options(options, saved)
   var pairs = Set<Pair>()
   for i, named in forbidden { pairs.add(read_pair(options, named, "forbidden[{i}]")) }
 

@@ -57,3 +57,15 @@ test "two options are accepted exactly when their letters differ, however they'r
     expect is_accepted(options) == (second != letters)
   }
 }
+
+test "a plan that was saved with one option twice can be revised, but not to repeat it again" {
+  twice: List<Text> = ["Pixel 8", "Pixel8"]
+  saved = listing(:phone, twice)
+  revised = listing(:phone, twice + ["Galaxy"])
+  expect read_space(revised, [], saved).space().names == revised
+  expect read_space(
+    listing(:phone, twice + [each("Pixel  8", "Pixel8")]),
+    [],
+    saved,
+  ) fails error.Error { status: 400, .. }
+}

@@ -56,8 +56,11 @@ fn create(caller: SignedIn<Text>, request: Request, definition: Definition) -> R
 
 fn revise(caller: SignedIn<Text>, request: Request, plan: Str, definition: Definition) -> Response {
   // This comes before the long work.
-  access.viewer_for(database.state(), caller, plan).require_lead()
-  searched = request.compute(() => names.read_space(definition.options, definition.forbidden))
+  current = access.viewer_for(database.state(), caller, plan)
+  current.require_lead()
+  searched = request.compute(
+    () => names.read_space(definition.options, definition.forbidden, current.plan.space.names)
+  )
   database.write(request, caller, (state, tx) => {
     viewer = access.writer_for(state, tx, plan)
     viewer.require_lead()
