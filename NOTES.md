@@ -15,6 +15,8 @@ SPEC.md is a short brief. Where it's silent on something that matters, this is w
 - **Who is the lead?** Anyone may sign up. Whoever creates a plan leads it, and gives its
   testers a code to join with.
 
+REVIEWS.md has further questions for the owner, from the last review.
+
 ## What must always hold
 
 1. I'm never handed a setup that contains a forbidden pair, or a phone that I don't have.
@@ -55,5 +57,5 @@ SPEC.md is a short brief. Where it's silent on something that matters, this is w
   spacing, so `Pixel 8` and `pixel8` are the same, though a plan keeps any that it was saved with. A
   request has to spell an option as the plan does.
 - A plan has up to 256 phones, 64 languages and 16 options of each other setting, in up to 4 MiB of
-  JSON, and up to 1,000 testers and 100,000 runs. A member leads up to 100 plans. A name has up to
-  80 characters, and a note up to 2,000.
+  JSON, and up to 1,000 testers and 100,000 runs. A member leads up to 100 plans. The name of a
+  plan or an option has up to 80 characters, a member's up to 64, and a note up to 2,000.

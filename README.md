@@ -67,13 +67,17 @@ code, a `message`, and a `field` if one is at fault. NOTES.md has the finer rule
 ## What's proved
 
 The numbers are those of the rules in NOTES.md. The proofs cover calls that return, so they don't
-rule out a panic, which gives 500 and saves nothing. They trust the library's sign-in and store.
+rule out a panic, or a request that's stopped for taking too long. Either gives an error and saves
+nothing. They trust the library's sign-in and store.
 
 ### Choosing runs and reporting on them
 
-These hold for any plan, any list of runs and any list of phones, though the last two need the runs
-to obey rule 4, as stored ones do. That a route passes on the right plan, runs and phones, and turns
-options into the right names and JSON, is only tested.
+These hold for any plan, any stored runs and any list of phones. What's around them is only tested:
+that forbidden pairs, phones and results are saved as they were sent, that a route passes on the
+right ones, and that its reply names the right options.
+
+A failure here is a fresh run that failed. A follow-up that fails only counts as evidence about its
+failure, even if another bug caused it.
 
 - A setup never contains a forbidden pair, or a phone that the tester lacks (1).
 - A pair counts as covered exactly when it isn't forbidden or implied, and a passing run contains
@@ -84,12 +88,14 @@ options into the right names and JSON, is only tested.
 - Otherwise they get a fresh setup that has an untried pair and isn't being held back. They get
   nothing only if there's no such setup on their phones.
 - The suspects are all of the failures that the lead hasn't resolved, and no others (6). Each is
-  under just the combination that NOTES.md describes, which has one or more of its own options. A
-  combination is listed once, and those with the most failures come first.
+  blamed on one or more of its own options, chosen as NOTES.md describes. A combination is listed
+  once, and those with the most failures come first.
 - A setup is held back exactly when it contains a suspected combination, or repeats a failed
   follow-up of an unresolved failure. So no fresh run repeats an unresolved failure.
-- If one bug explains every result, nothing is held back that would have passed. If that bug depends
-  on any option, a failure whose five follow-ups have results is blamed on exactly that bug.
+- Say that every run so far, even a resolved one, failed exactly when it contained one combination
+  of options. Then nothing is held back that would have passed, and a failure with results for all
+  five follow-ups is blamed on exactly that combination. This doesn't cover a second bug, one that
+  comes and goes, or one that has been fixed.
 
 ### Stored data
 
@@ -130,6 +136,7 @@ all of them in order, or panics.
 
 - Valid requests are accepted. Generated claims, results, withdrawals, revisions and restarts are
   compared with a plain model, through the routes.
+- Options that differ only in case or spacing are refused.
 - The greedy choice keeps the number of runs low, and a follow-up prefers options that have passed.
 - A campaign ends whatever the bugs are, and with a single bug it covers every pair that can be
   tested without that bug.
