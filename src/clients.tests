@@ -19,6 +19,20 @@ pub const launch = """
    "forbidden": [\{"phone": "Pixel", "graphics": "high"}, \{"language": "ja", "account": "guest"}]}
   """
 
+// It has one setup, and no `forbidden` field. Scenes add the options that they need.
+pub const tiny = """
+  \{"name": "Tiny",
+   "options": \{"phone": ["Pixel"], "language": ["en"], "graphics": ["low"], "network": ["wifi"],
+     "account": ["guest"]}}
+  """
+
+// Gives a definition a `forbidden` field, with this JSON as its value.
+pub fn forbidding(definition: Str, pairs: Str) -> Text {
+  definition.replace(`"options":`, "\"forbidden\": {pairs}, \"options\":")
+}
+
+pub const pixel_on_high = `[{"phone":"Pixel","graphics":"high"}]`
+
 // A plan, and the client of its lead.
 pub data Studio { lead: TestClient, path: Text }
 

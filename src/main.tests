@@ -2,8 +2,8 @@
 import json
 import server/access_test { Customer }
 import server/request_search
-import server/scenarios { anonymous }
-import ./clients { launch, open_studio, sign_up }
+import server/scenarios { anonymous, kill, start }
+import ./clients { forbidding, launch, open_studio, pixel_on_high, sign_up, tiny }
 
 fn with_server(scenario: fn()) { scenarios.run(main, scenario) }
 
@@ -169,6 +169,35 @@ test "lifting a forbidden pair frees it, and the pairs that it implied" with sce
     // A pair that has passed is written off if it's ruled out later.
     _ = studio.lead.put(studio.path, launch.replace(`"forbidden": [`, low_on_3g))
     expect studio.counts() == [53, 0, 0, 4]
+  })
+}
+
+test "a revision keeps the forbidden pairs, unless it sends a list" with scenarios {
+  with_server(() => {
+    two_levels = tiny.replace(`"low"`, `"low", "high"`)
+    studio = open_studio("lea", forbidding(two_levels, pixel_on_high))
+    tom = studio.tester("tom", ["Pixel"])
+    expect tom.get(studio.path).int_at("implied.size") == 3
+
+    with_galaxy = two_levels.replace(`"Pixel"`, `"Pixel", "Galaxy"`)
+    revised = studio.lead.put(studio.path, with_galaxy)
+    expect revised.status() == 200 and revised.json_at("forbidden") == pixel_on_high
+    expect revised.json_at("implied") == "[]" and studio.counts() == [0, 0, 18, 1]
+    expect studio.claim_run(tom).text_at("setup.graphics") == "low"
+    _ = studio.report(tom, 1, "passed")
+    expect studio.claim_run(tom).status() == 204
+    kill()
+    start([])
+    expect studio.claim_run(tom).status() == 204
+
+    refused = studio.lead.put(studio.path, forbidding(with_galaxy, "null"))
+    expect refused.status() == 400 and refused.text_at("field") == "forbidden"
+    expect tom.get(studio.path).body == revised.body
+
+    lifted = studio.lead.put(studio.path, forbidding(with_galaxy, "[]"))
+    expect lifted.status() == 200 and lifted.json_at("forbidden") == "[]"
+    expect studio.counts() == [10, 0, 9, 0]
+    expect studio.claim_run(tom).text_at("setup.graphics") == "high"
   })
 }
 
