@@ -1,5 +1,6 @@
 // These tests run the real server on a simulated network, disk and clock.
 import json
+import tasks
 import server/access_test { Customer }
 import server/request_search
 import server/scenarios { anonymous, kill, start }
@@ -198,6 +199,25 @@ test "a revision keeps the forbidden pairs, unless it sends a list" with scenari
     expect lifted.status() == 200 and lifted.json_at("forbidden") == "[]"
     expect studio.counts() == [10, 0, 9, 0]
     expect studio.claim_run(tom).text_at("setup.graphics") == "high"
+  })
+}
+
+test "when two revisions race, the one without a list doesn't undo the other's" with scenarios {
+  with_server(() => {
+    both = tiny.replace(`"low"`, `"low", "high"`).replace(`"Pixel"`, `"Pixel", "Galaxy"`)
+    (earlier, sent) = each(("[]", pixel_on_high), (pixel_on_high, "[]"))
+    studio = open_studio("lea", forbidding(both, earlier))
+    statuses = simulate(
+      only: [],
+      () => tasks.all(
+        () => studio.lead.put(studio.path, forbidding(both, sent)).status(),
+        () => studio.lead.with_header("idempotency-key", "without-a-list")
+          .put(studio.path, both)
+          .status(),
+      ),
+    )
+    expect statuses == (200, 200)
+    expect studio.lead.get(studio.path).json_at("forbidden") == sent
   })
 }
 

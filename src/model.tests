@@ -3,11 +3,11 @@
 import json
 import random
 import server/scenarios { kill, Reply, start, TestClient }
-import ./clients { open_studio, Studio }
+import ./clients { forbidding, open_studio, Studio }
 import ./main
 import ./runs { FollowUp, Run }
-import ./samples { Clash, Sample }
-import ./setups { Pair, Setting, Setup }
+import ./samples { Clash }
+import ./setups { Choice, Pair, Setting, Setup }
 import ./spaces { Space }
 
 with scenarios
@@ -20,34 +20,40 @@ type Step =
   | withdraw(Who)
   | register(Who, owns: [Bool; 3])
   | resolve(which: u8)
+  | add_option(Setting, sends_list: Bool)
   | forbid(Clash)
   | lift(which: u8)
   | restart
 
 data Given { tester: Who, run: Run }
 
+const first_sizes: List<Int> = [3, 2, 2, 2, 1]
+
 type Model {
   studio: Studio,
   testers: List<TestClient>,
-  clashes: List<Clash> = [],
+  sizes: List<Int> = first_sizes,
+  forbidden: List<Pair> = [],
   phones: [List<u8>; 2] = [[], []],
   runs: List<Given> = [],
 }
 
-fn space_with(clashes: [Clash]) -> Space { Sample { sizes: [3, 2, 2, 2, 1], clashes }.space() }
+fn name_of(choice: Choice) -> Text { "{choice.setting.name} {choice.option}" }
 
-fn definition(space: Space) -> Text {
-  forbidden = space.forbidden.map(
-    pair => Map.of(
-      [pair.first, pair.second],
-      choice => (copy choice.setting.name, "{choice.setting.name} {choice.option}"),
+fn json_of(pairs: [Pair]) -> Text {
+  json.encode(
+    Set.of(pairs).map(
+      pair => Map.of(
+        [pair.first, pair.second],
+        choice => (copy choice.setting.name, name_of(choice)),
+      )
     )
   )
-  json.object()
-    .put("name", "Launch")
-    .put("options", space.names)
-    .put("forbidden", forbidden)
-    .finish()
+}
+
+fn definition(sizes: [Int], forbidden: List<Pair>?) -> Text {
+  bare = json.object().put("name", "Launch").put("options", samples.space(sizes, []).names).finish()
+  forbidding(bare, json_of(forbidden else return bare))
 }
 
 fn setup_in(reply: Reply) -> Setup {
@@ -61,7 +67,9 @@ fn changed_settings(a: Setup, b: Setup) -> List<Setting> {
   Setting.all.filter(setting => a.get(setting) != b.get(setting))
 }
 
-fn Model.mixes(self) -> List<Setup> { samples.allowed_setups(space_with(@clashes)) }
+fn Model.space(self) -> Space { samples.space(@sizes, @forbidden) }
+
+fn Model.mixes(self) -> List<Setup> { samples.allowed_setups(@space()) }
 
 // Returns the pair's position in what `Studio.counts` returns.
 fn Model.standing(self, mixes: [Setup], pair: Pair) -> Int {
@@ -113,7 +121,7 @@ fn Model.claim_run(edit self, who: Who) {
 
   mixes = @mixes()
   usable = mixes.filter(mix => @phones[who].has(mix.phone))
-  untried = space_with(@clashes).pairs().filter(pair => @standing(mixes, pair) == 2)
+  untried = @space().pairs().filter(pair => @standing(mixes, pair) == 2)
   useful = usable.filter(mix => untried.any(pair => samples.has_pair(mix, pair)))
   link = @waiting(usable).first()
   if reply.status() == 204 {
@@ -135,13 +143,21 @@ fn Model.claim_run(edit self, who: Who) {
   @runs.push(Given { tester: who, run: Run { setup, follows: link } })
 }
 
-fn Model.revise(edit self, take clashes: List<Clash>) {
-  mixes = samples.allowed_setups(space_with(clashes))
-  reply = @studio.lead.put(@studio.path, definition(space_with(clashes)))
-  expect reply.status() == if mixes.is_empty() { 400 } else { 200 }
-  if mixes.is_empty() { return }
+// The forbidden pairs are those of the last list that was accepted.
+fn Model.revise(edit self, take sizes: List<Int>, take sent: List<Pair>?) {
+  reply = @studio.lead.put(@studio.path, definition(sizes, sent))
+  if sent is some(pairs) {
+    if samples.allowed_setups(samples.space(sizes, pairs)).is_empty() {
+      expect reply.status() == 400
+      return
+    }
 
-  @clashes = clashes
+    @forbidden = pairs
+  }
+
+  expect reply.status() == 200
+  @sizes = sizes
+  mixes = @mixes()
   @withdraw_where(given => not mixes.has(given.run.setup))
 }
 
@@ -176,11 +192,16 @@ fn Model.apply(edit self, step: Step) {
       @runs[number - 1].run.is_resolved = true
       @withdraw_where(given => given.run.follows?.failure == number)
     }
-    :forbid(clash) => @revise(@clashes + [clash])
+    :add_option(setting, sends_list) => {
+      var sizes = copy @sizes
+      if sizes[Int(setting)] < 3 { sizes[Int(setting)] += 1 }
+      @revise(sizes, if sends_list { @forbidden } else { none })
+    }
+    :forbid(clash) => @revise(@sizes, @forbidden + samples.pairs_of([clash], @sizes))
     :lift(which) => {
-      var clashes = copy @clashes
-      if not clashes.is_empty() { _ = clashes.remove(Int(which) % clashes.size) }
-      @revise(clashes)
+      var pairs = copy @forbidden
+      if not pairs.is_empty() { _ = pairs.remove(Int(which) % pairs.size) }
+      @revise(@sizes, pairs)
     }
     :restart => {
       kill()
@@ -190,8 +211,10 @@ fn Model.apply(edit self, step: Step) {
 }
 
 fn Model.expect_same_reports(self) {
+  expect @studio.lead.get(@studio.path).json_at("forbidden") == json_of(@forbidden)
+
   mixes = @mixes()
-  standings = space_with(@clashes).pairs().map(pair => @standing(mixes, pair))
+  standings = @space().pairs().map(pair => @standing(mixes, pair))
   expect @studio.counts()
     == List.filled_by(4, kind => standings.count(standing => standing == kind))
 
@@ -210,7 +233,7 @@ fn Model.expect_same_reports(self) {
 
 fn compare(steps: [Step]) {
   scenarios.run(main.main, () => {
-    studio = open_studio("lea", definition(space_with([])))
+    studio = open_studio("lea", definition(first_sizes, none))
     var model = Model { studio, testers: ["tom", "una"].map(name => studio.hire(name).0) }
     model.apply(:register(0, [true, true, false]))
     model.apply(:register(1, [false, true, true]))
@@ -229,7 +252,7 @@ test "the server does what a plain model does" (steps: List<Step>) {
 // Mostly plays runs, so that a plan gets as far as being finished.
 fn likely_step(edit rng: random.Rng) -> Step {
   who = Who(rng.below(2))
-  match rng.below(20) {
+  match rng.below(21) {
     0 => :withdraw(who)
     1 => :register(who, [rng.below(3) > 0, rng.below(3) > 0, rng.below(3) > 0])
     2 => :resolve(u8(rng.below(256)))
@@ -242,6 +265,7 @@ fn likely_step(edit rng: random.Rng) -> Step {
     5 => :lift(u8(rng.below(256)))
     6 => :restart
     7..=11 => :claim_run(who)
+    12 => :add_option(Setting.all[rng.below(5)], sends_list: rng.below(3) == 0)
     else => :play(who, passes: rng.below(3) > 0)
   }
 }

@@ -25,7 +25,11 @@ pub data Sample { sizes: [Count; 5], clashes: List<Clash> }
 
 pub fn Sample.space(self) -> Space {
   sizes = @sizes.map(size => Int(size))
-  forbidden = @clashes.filter(clash => clash.a != clash.b).map(clash => {
+  space(sizes, pairs_of(@clashes, sizes))
+}
+
+pub fn pairs_of(clashes: [Clash], sizes: [Int]) -> List<Pair> {
+  clashes.filter(clash => clash.a != clash.b).map(clash => {
     pair(
       clash.a,
       clash.a_option % u8(sizes[Int(clash.a)]),
@@ -33,8 +37,6 @@ pub fn Sample.space(self) -> Space {
       clash.b_option % u8(sizes[Int(clash.b)]),
     )
   })
-
-  space(sizes, forbidden)
 }
 
 pub fn has_pair(candidate: Setup, wanted: Pair) -> Bool {
