@@ -29,6 +29,7 @@ REVIEWS.md has further questions for the owner, from the last review.
 8. A plan's runs are numbered from 1, without gaps.
 9. A pair that nobody forbade is written off exactly when the plan's current forbidden pairs leave
    no setup that contains it.
+10. A pair that I forbade stays forbidden until I send a list of forbidden pairs without it.
 
 ## Other rules
 
@@ -53,6 +54,7 @@ REVIEWS.md has further questions for the owner, from the last review.
 - Resolving a failure covers nothing, and doesn't ask for the failed setup to be run again.
 - A plan's join code works until the lead makes another, or anyone leaves or is removed.
 - The lead can't leave or be replaced. Plans and accounts can't be deleted.
+- A new plan without `forbidden` forbids nothing. Every revision works out the implied pairs again.
 - A plan has to allow at least one setup. Two options of a setting can't differ only in case or
   spacing, so `Pixel 8` and `pixel8` are the same, though a plan keeps any that it was saved with. A
   request has to spell an option as the plan does.

@@ -46,7 +46,7 @@ lists yours. The rest are under `/plans/:plan`, and give 404 to anyone who isn't
 | Route | Who | What it does |
 |-|-|-|
 | `GET` | anyone in it | Shows the options, the `forbidden` pairs and the `implied` ones |
-| `PUT` | the lead | Takes the same body as `POST /plans`. Options can only be added, at the end of their list |
+| `PUT` | the lead | Takes the same body as `POST /plans`. Options can only be added, at the end of their list. Leaving out `forbidden` keeps the current pairs. A list replaces them, so `[]` lifts them all, and `null` is refused |
 | `POST /code` | the lead | Makes a new `code` for testers to join with |
 | `POST /testers` | whoever has the code | Joins, with `{"code": "…"}` |
 | `GET /testers` | anyone in it | Lists the testers, with their ids and phones |

@@ -202,6 +202,27 @@ test "a revision keeps the forbidden pairs, unless it sends a list" with scenari
   })
 }
 
+test "a revision without a list can't drop or move an option of a forbidden pair" with scenarios {
+  with_server(() => {
+    studio = open_studio("lea", forbidding(tiny.replace(`"low"`, `"high", "low"`), pixel_on_high))
+    for levels in [`"low"`, `"high"`, `"low", "high"`] {
+      refused = studio.lead.put(studio.path, tiny.replace(`"low"`, levels))
+      expect refused.status() == 409 and refused.text_at("error") == "options_changed"
+    }
+  })
+}
+
+test "repeating a revision's key gives its first reply, even after a later revision"
+    with scenarios {
+  with_server(() => {
+    studio = open_studio("lea", tiny)
+    with_key = studio.lead.with_header("idempotency-key", "the-first-revision")
+    first = with_key.put(studio.path, tiny)
+    expect studio.lead.put(studio.path, launch).status() == 200
+    expect first.status() == 200 and with_key.put(studio.path, tiny).body == first.body
+  })
+}
+
 test "when two revisions race, the one without a list doesn't undo the other's" with scenarios {
   with_server(() => {
     both = tiny.replace(`"low"`, `"low", "high"`).replace(`"Pixel"`, `"Pixel", "Galaxy"`)

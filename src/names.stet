@@ -71,19 +71,26 @@ pub fn Searched.space(self) -> Space {
   @value
 }
 
-const none_saved: OptionNames = setups.per_setting(_ => List<spaces.Name>())
+const none_saved = Space { names: setups.per_setting(_ => List<spaces.Name>()), forbidden: Set() }
 
-// For a revision, `saved` is the options that the plan already has.
+// For a revision, `saved` is the space that the plan already has. Its forbidden pairs are kept
+// unless there's a list to replace them.
 pub fn read_space(
   options: OptionNames,
-  forbidden: [Named],
-  saved: OptionNames = none_saved,
+  forbidden: List<Named>?,
+  saved: Space = none_saved,
 ) -> Searched {
-  check_options(options, saved)
-  var pairs = Set<Pair>()
-  for i, named in forbidden { pairs.add(read_pair(options, named, "forbidden[{i}]")) }
+  check_options(options, saved.names)
+  var space = Space { names: options, forbidden: Set() }
+  if forbidden is some(listed) {
+    for i, named in listed {
+      space.forbidden.add(read_pair(options, named, "forbidden[{i}]"))
+    }
+  } else if space.keeps_options_of(saved) {
+    // Pairs refer to options by position. A space that moves an option is refused when it's saved.
+    space.forbidden = saved.forbidden
+  }
 
-  var space = Space { names: options, forbidden: pairs }
   space.implied = search.implied_pairs(space)
   if space.forbidden.size + space.implied.size == space.pairs().size {
     fail invalid("forbidden", "leaves no setup to test")

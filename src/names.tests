@@ -60,7 +60,7 @@ test "two options are accepted exactly when their letters differ, however they'r
 
 test "a plan that was saved with one option twice can be revised, but not to repeat it again" {
   twice: List<Text> = ["Pixel 8", "Pixel8"]
-  saved = listing(:phone, twice)
+  saved = Space { names: listing(:phone, twice), forbidden: Set() }
   revised = listing(:phone, twice + ["Galaxy"])
   expect read_space(revised, [], saved).space().names == revised
   expect read_space(

@@ -21,7 +21,9 @@ pub fn add_routes(edit router: http.Router<Text>) {
   })
 }
 
-data Definition is Json { name: Name, options: OptionNames, forbidden: List<Named> = [] }
+// Leaving out `forbidden` isn't the same as sending an empty list, and null is refused.
+data Definition { name: Name, options: OptionNames, forbidden: List<Named>? }
+Definition is Json { null_is_none = false }
 
 pub data PlanView is Json {
   id: Text,
@@ -54,12 +56,27 @@ fn create(caller: SignedIn<Text>, request: Request, definition: Definition) -> R
   })
 }
 
+// A revision that keeps the forbidden pairs starts again if another changed them while it searched.
 fn revise(caller: SignedIn<Text>, request: Request, plan: Str, definition: Definition) -> Response {
+  loop {
+    return try_to_revise(caller, request, plan, definition) catch e {
+      if e.client_code() == "overtaken" { continue }
+      fail e
+    }
+  }
+}
+
+fn try_to_revise(
+  caller: SignedIn<Text>,
+  request: Request,
+  plan: Str,
+  definition: Definition,
+) -> Response {
   // This comes before the long work.
   current = access.viewer_for(database.state(), caller, plan)
   current.require_lead()
   searched = request.compute(
-    () => names.read_space(definition.options, definition.forbidden, current.plan.space.names)
+    () => names.read_space(definition.options, definition.forbidden, current.plan.space)
   )
   database.write(request, caller, (state, tx) => {
     viewer = access.writer_for(state, tx, plan)
@@ -70,6 +87,11 @@ fn revise(caller: SignedIn<Text>, request: Request, plan: Str, definition: Defin
         "options can only be added, at the end of their list",
         code: "options_changed",
       )
+    }
+
+    if definition.forbidden is none and space.forbidden != viewer.plan.space.forbidden {
+      tx.rollback()  // This lets the request write again.
+      fail error.conflict(code: "overtaken")
     }
 
     revised = Plan { ..viewer.plan, name: definition.name, space }
