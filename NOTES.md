@@ -15,8 +15,6 @@ SPEC.md is a short brief. Where it's silent on something that matters, this is w
 - **Who is the lead?** Anyone may sign up. Whoever creates a plan leads it, and gives its
   testers a code to join with.
 
-REVIEWS.md has further questions for the owner, from the last review.
-
 ## What must always hold
 
 1. I'm never handed a setup that contains a forbidden pair, or a phone that I don't have.
@@ -30,18 +28,26 @@ REVIEWS.md has further questions for the owner, from the last review.
 9. A pair that nobody forbade is written off exactly when the plan's current forbidden pairs leave
    no setup that contains it.
 10. A pair that I forbade stays forbidden until I send a list of forbidden pairs without it.
+11. A new run has every option that I named in my claim.
+12. I'm told that there's no work only when no waiting follow-up and no useful fresh setup fits what
+    I named.
 
 ## Other rules
 
 - A pair has the first status that fits: forbidden, covered, pending (it's in a pending run), untried.
 - A tester holds at most one run on each phone. A claim that names no phone returns any run that
-  they hold.
+  they hold, and the other four names never keep a held run from being returned.
+- A claim's names are checked before anything else about the tester, so a bad one gets 400 even if
+  they hold a run or lack the phone. Query names are case-sensitive.
+- Someone outside a plan gets 404 for a claim, unless it names a setting twice or has an option that
+  can't be decoded. That gets 400 whether or not the plan exists.
 - A pending run never expires. The lead withdraws one that has been abandoned.
 - A pending run is withdrawn when its tester leaves or drops its phone, when one of its pairs is
   forbidden, or when it's a follow-up and its failure is resolved. It can't be reported after that,
   and the same setup may be handed out again.
 - A result is final. Sending the same result and note again is harmless, and anything else gets 409.
-- Follow-ups go before fresh setups, the oldest failure first, to any tester who has the phone.
+- Follow-ups go before fresh setups, the oldest failure first, to any tester who has the phone. One
+  fits a claim if any allowed choice for its changed setting does. Those that can't fit keep waiting.
 - A failure gets one follow-up for each setting that has another allowed option. A follow-up that
   fails gets none of its own, and one may repeat a setup that has been run before.
 - An option is cleared when the follow-up that changed it still fails. The options that are left are

@@ -64,6 +64,15 @@ lists yours. The rest are under `/plans/:plan`, and give 404 to anyone who isn't
 Plans, runs and pairs come in pages: pass a reply's `next` as `?from=`. An error has an `error`
 code, a `message`, and a `field` if one is at fault. NOTES.md has the finer rules and the limits.
 
+## Limits to know about
+
+- Claims don't pause when everything fails, and the lead resolves failures one at a time.
+- Two bugs can hold back too much, even a whole phone, until the lead resolves the failure.
+- Withdrawn runs count toward a plan's 100,000, with no quota for each tester, but the lead can
+  remove a tester who wastes them.
+- Resolving a failure withdraws its follow-ups, even those that are being played.
+- Other writes wait for a claim's search.
+
 ## What's proved
 
 The numbers are those of the rules in NOTES.md. The proofs cover calls that return, so they don't
