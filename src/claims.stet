@@ -8,6 +8,7 @@ import ./access { Viewer }
 import ./names
 import ./planner
 import ./runs { Run, Status }
+import ./scopes { Scope }
 import ./state { database, inside, Note, RunRecord, State }
 import ./views
 import ./withdrawals
@@ -48,7 +49,7 @@ fn claim_run(caller: SignedIn<Text>, request: Request, plan: Str, wanted: OnPhon
     }
 
     history = viewer.history(state)
-    run = planner.next_run(space, history, phones) else return http.empty(204)
+    run = planner.next_run(space, history, Scope { phones }) else return http.empty(204)
     number = history.size + 1
     record = RunRecord { run, tester: tx.user_id, tester_name: tester.name, claimed_at: tx.now }
 

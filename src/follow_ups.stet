@@ -1,8 +1,9 @@
-// Builds the follow-ups to a failure. They're built when they're claimed, so that each suits the
-// phones of whoever claims it.
+// Builds the follow-ups to a failure. They're built when they're claimed, so that each fits the
+// scope of the claim.
 import ./coverage
 import ./failures
 import ./runs { FollowUp, Run }
+import ./scopes { Scope }
 import ./setups { Setting, Setup }
 import ./spaces { Space }
 import ./suspicions
@@ -11,31 +12,37 @@ spec fn is_variation(
   space: Space,
   failed: Setup,
   setting: Setting,
-  phones: [u8],
+  scope: Scope,
   setup: Setup,
 ) -> Bool {
   setups.differs_only_in(setting, failed, setup)
     and spaces.is_allowed(space, setup)
-    and phones.has(setup.phone)
+    and scopes.fits(scope, setup)
 }
 
-// Returns the allowed setups on these phones that differ from `failed` in just this setting.
-fn variations(space: Space, failed: Setup, setting: Setting, phones: [u8]) -> List<Setup> {
+// Returns the allowed setups in this scope that differ from `failed` in just this setting.
+fn variations(space: Space, failed: Setup, setting: Setting, scope: Scope) -> List<Setup> {
   claim every setup: Setup {
-    result.has(setup) == is_variation(space, failed, setting, phones, setup)
+    result.has(setup) == is_variation(space, failed, setting, scope, setup)
   }
 
-  if setting != :phone and not phones.has(failed.phone) { return [] }
+  rest_fits =
+    Setting.all.all(other => other == setting or scope.has_choice(setups.choice_in(failed, other)))
+  if not rest_fits { return [] }
   changed = space.choices(setting).map(choice => failed.with_value(setting, choice.option))
   prove every setup: Setup {
-    if is_variation(space, failed, setting, phones, setup) {
+    if is_variation(space, failed, setting, scope, setup) {
       space.choices(setting).has(setups.choice_in(setup, setting))
         and setup == failed.with_value(setting, setup.get(setting))
         and changed.has(setup)
     }
   }
 
-  changed.filter(setup => setup != failed and phones.has(setup.phone) and space.allows(setup))
+  changed.filter(
+    setup => setup != failed
+      and scope.has_choice(setups.choice_in(setup, setting))
+      and space.allows(setup)
+  )
 }
 
 // A follow-up only shows which option is to blame if its new option is sound. So this prefers the
@@ -66,42 +73,44 @@ pub spec fn are_linked(runs: [Run]) -> Bool {
   every run in runs { run.follows is none or is_follow_up(runs, run) }
 }
 
-// Whether an open failure is waiting for this follow-up, and these phones could run `setup` as it.
-pub spec fn is_due(space: Space, runs: [Run], phones: [u8], link: FollowUp, setup: Setup) -> Bool {
+// Whether an open failure is waiting for this follow-up, and `setup` would do for it in this scope.
+pub spec fn is_due(space: Space, runs: [Run], scope: Scope, link: FollowUp, setup: Setup) -> Bool {
   1 <= link.failure <= runs.size
     and failures.is_open_failure(runs[link.failure - 1])
     and failures.follow_up_in(runs, link) is none
-    and is_variation(space, runs[link.failure - 1].setup, link.setting, phones, setup)
+    and is_variation(space, runs[link.failure - 1].setup, link.setting, scope, setup)
 }
 
-// Whether these phones could run no follow-up that the first `count` runs are waiting for.
-pub spec fn none_is_due(space: Space, runs: [Run], phones: [u8], count: Int) -> Bool {
+// Whether this scope fits no follow-up that the first `count` runs are waiting for.
+pub spec fn none_is_due(space: Space, runs: [Run], scope: Scope, count: Int) -> Bool {
   every link: FollowUp {
     every setup: Setup {
-      link.failure > count or not is_due(space, runs, phones, link, setup)
+      link.failure > count or not is_due(space, runs, scope, link, setup)
     }
   }
 }
 
-// Returns a follow-up that these phones can run, for the oldest failure that is waiting for one.
-pub fn next_follow_up(space: Space, runs: [Run], phones: [u8]) -> Run? {
+// Returns a follow-up that fits the scope, for the oldest failure that is waiting for one.
+pub fn next_follow_up(space: Space, runs: [Run], scope: Scope) -> Run? {
   claim if result is some(run) {
-    is_follow_up(runs, run) and spaces.is_allowed(space, run.setup) and phones.has(run.setup.phone)
+    is_follow_up(runs, run)
+      and spaces.is_allowed(space, run.setup)
+      and scopes.fits(scope, run.setup)
   }
 
   claim match result {
     some(run) => run.follows is some(link)
       and run == (Run { setup: run.setup, follows: link })
-      and is_due(space, runs, phones, link, run.setup)
-      and none_is_due(space, runs, phones, link.failure - 1)
-    none => none_is_due(space, runs, phones, runs.size)
+      and is_due(space, runs, scope, link, run.setup)
+      and none_is_due(space, runs, scope, link.failure - 1)
+    none => none_is_due(space, runs, scope, runs.size)
   }
 
   open = failures.open_failures(runs)
   for done, failure in open {
     invariant every link: FollowUp {
       every setup: Setup {
-        if is_due(space, runs, phones, link, setup) {
+        if is_due(space, runs, scope, link, setup) {
           any at in done..open.size { open[at].number == link.failure }
         }
       }
@@ -111,14 +120,14 @@ pub fn next_follow_up(space: Space, runs: [Run], phones: [u8]) -> Run? {
       invariant every link: FollowUp {
         every setup: Setup {
           if link.failure == failure.number and Int(link.setting) < tried {
-            not is_due(space, runs, phones, link, setup)
+            not is_due(space, runs, scope, link, setup)
           }
         }
       }
 
       if failure.follow_ups.get(setting) is not none { continue }
       setup =
-        most_telling(space, variations(space, failure.setup, setting, phones), runs) else continue
+        most_telling(space, variations(space, failure.setup, setting, scope), runs) else continue
       return Run { setup, follows: FollowUp { failure: failure.number, setting } }
     }
   }

@@ -11,7 +11,10 @@ fn all_follow_ups(
   status: Status,
 ) -> List<Setup> {
   earlier = history.size
-  while next_follow_up(space, history, phones) is some(run) { history.push(Run { ..run, status }) }
+  while next_follow_up(space, history, Scope { phones }) is some(run) {
+    history.push(Run { ..run, status })
+  }
+
   history[earlier..].map(run => run.setup)
 }
 
@@ -36,14 +39,28 @@ test "a follow-up needs the tester's phone, and another option that is allowed" 
 
 test "a follow-up that was withdrawn is handed out again" {
   space = samples.space([2, 1, 1, 1, 1], [])
-  first = next_follow_up(space, one_failure(), [1]) else panic("there's a follow-up")
-  expect next_follow_up(space, one_failure() + [Run { ..first, status: :withdrawn }], [1]) == first
+  first =
+    next_follow_up(space, one_failure(), Scope { phones: [1] }) else panic("there's a follow-up")
+  expect next_follow_up(space, one_failure() + [Run { ..first, status: :withdrawn }], Scope {
+    phones: [1],
+  }) == first
 }
 
 test "a follow-up changes to an option that has passed, and not to one that has failed" {
   space = samples.space([4, 2, 1, 1, 1], [])
   failed = Run { setup: setup([1, 1, 0, 0, 0]), status: :failed }
   passed = Run { setup: setup([3, 1, 0, 0, 0]), status: :passed }
-  expect next_follow_up(space, one_failure() + [failed], [1, 2, 3])?.setup.phone == 2
-  expect next_follow_up(space, one_failure() + [failed, passed], [1, 2, 3])?.setup.phone == 3
+  expect next_follow_up(space, one_failure() + [failed], Scope { phones: [1, 2, 3] })?.setup.phone
+    == 2
+  expect next_follow_up(space, one_failure() + [failed, passed], Scope {
+    phones: [1, 2, 3],
+  })?.setup.phone == 3
+}
+
+test "a named option rules out the follow-ups that can't have it" {
+  space = samples.space([1, 2, 1, 3, 1], [])
+  (network, expected) =
+    each((0, setup([0, 1, 0, 0, 0])), (1, setup([0, 0, 0, 1, 0])), (2, setup([0, 0, 0, 2, 0])))
+  scope = Scope { phones: [0], named: setups.no_options.with_value(:network, u8(network)) }
+  expect next_follow_up(space, one_failure(), scope)?.setup == expected
 }

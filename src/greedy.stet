@@ -1,6 +1,7 @@
 // Builds a fresh setup that covers many untried pairs.
 import ./coverage
 import ./runs { Run }
+import ./scopes { Scope }
 import ./search
 import ./setups { Choice, Combination, Pair, Setting, Setup }
 import ./spaces { Space }
@@ -47,39 +48,39 @@ fn Gains.urgency(self, pair: Pair) -> Int {
 pub spec fn is_useful(
   space: Space,
   runs: [Run],
-  phones: [u8],
+  scope: Scope,
   avoided: Set<Combination>,
   setup: Setup,
 ) -> Bool {
   any pair in space.pairs() {
     coverage.true_standing(space, runs, pair) == :untried
-      and search.is_answer(space, phones, pair, avoided, setup)
+      and search.is_answer(space, scope, pair, avoided, setup)
   }
 }
 
 // Starts from the untried pair whose options have the most left to try, and fills in the rest. It
 // keeps clear of the combinations under suspicion, which would only fail again.
-pub fn fresh_setup(space: Space, runs: [Run], phones: [u8], open: [Suspicion]) -> Setup? {
+pub fn fresh_setup(space: Space, runs: [Run], scope: Scope, open: [Suspicion]) -> Setup? {
   // No run is wasted, and no tester is sent away while they could help.
   claim match result {
-    some(setup) => is_useful(space, runs, phones, suspicions.to_avoid(open), setup)
+    some(setup) => is_useful(space, runs, scope, suspicions.to_avoid(open), setup)
     none => every setup: Setup {
-      not is_useful(space, runs, phones, suspicions.to_avoid(open), setup)
+      not is_useful(space, runs, scope, suspicions.to_avoid(open), setup)
     }
   }
 
   avoided = suspicions.to_avoid(open)
   var seeds = coverage.untried_pairs(space, runs)
-  seeds.retain(pair => pair.first.setting != :phone or phones.has(pair.first.option))
+  seeds.retain(pair => scope.has_choice(pair.first) and scope.has_choice(pair.second))
   gains = gains_from(seeds, suspicions.doubtful_pairs(open, runs))
   seeds.sort_by_int(pair => -gains.urgency(pair))
   for tried, seed in seeds {
     invariant every pair in seeds[..tried] {
-      every setup: Setup { not search.is_answer(space, phones, pair, avoided, setup) }
+      every setup: Setup { not search.is_answer(space, scope, pair, avoided, setup) }
     }
 
     found =
-      search.find(space, phones, seed, avoided, (chosen, choice) => gains.worth(chosen, choice))
+      search.find(space, scope, seed, avoided, (chosen, choice) => gains.worth(chosen, choice))
     if found is some(setup) { return setup }
   }
 

@@ -3,14 +3,16 @@ import ./failures
 import ./follow_ups
 import ./greedy
 import ./runs { Run }
+import ./scopes { Scope }
 import ./setups { Setup }
 import ./spaces { Space }
 import ./suspicions
 
 // Follow-ups come first, so that a bug is narrowed down before more runs are spent on it.
-pub fn next_run(space: Space, runs: [Run], phones: [u8]) -> Run? {
+pub fn next_run(space: Space, runs: [Run], scope: Scope) -> Run? {
   claim if result is some(run) {
-    phones.has(run.setup.phone)
+    scope.phones.has(run.setup.phone)
+      and setups.matches(run.setup, scope.named)
       and every pair in space.forbidden { not setups.contains(run.setup, pair) }
   }
 
@@ -21,21 +23,20 @@ pub fn next_run(space: Space, runs: [Run], phones: [u8]) -> Run? {
     run.status == :pending and not run.is_resolved and spaces.is_allowed(space, run.setup)
   }
 
-  // A follow-up is one that is waiting, of the oldest failure that these phones can help with.
-  // Anything else means that they can help with none.
+  // A follow-up is one that is waiting, of the oldest failure that has one that fits the scope.
+  // Anything else means that none fits.
   claim if result is some(run) and run.follows is some(link) {
-    follow_ups.is_due(space, runs, phones, link, run.setup)
-      and follow_ups.none_is_due(space, runs, phones, link.failure - 1)
+    follow_ups.is_due(space, runs, scope, link, run.setup)
+      and follow_ups.none_is_due(space, runs, scope, link.failure - 1)
   } else {
-    follow_ups.none_is_due(space, runs, phones, runs.size)
+    follow_ups.none_is_due(space, runs, scope, runs.size)
   }
 
   // No fresh run is wasted, and no tester is sent away while they could help.
   spec avoided = suspicions.to_avoid(suspicions.open_suspicions(space, runs))
   claim match result {
-    some(run) =>
-      run.follows is not none or greedy.is_useful(space, runs, phones, avoided, run.setup)
-    none => every setup: Setup { not greedy.is_useful(space, runs, phones, avoided, setup) }
+    some(run) => run.follows is not none or greedy.is_useful(space, runs, scope, avoided, run.setup)
+    none => every setup: Setup { not greedy.is_useful(space, runs, scope, avoided, setup) }
   }
 
   // However many bugs there are, no fresh run is spent on a setup that is known to fail.
@@ -43,8 +44,6 @@ pub fn next_run(space: Space, runs: [Run], phones: [u8]) -> Run? {
     not failures.is_known_to_fail(runs, run.setup)
   }
 
-  if follow_ups.next_follow_up(space, runs, phones) is some(run) { return run }
-  Run {
-    setup: try greedy.fresh_setup(space, runs, phones, suspicions.open_suspicions(space, runs)),
-  }
+  if follow_ups.next_follow_up(space, runs, scope) is some(run) { return run }
+  Run { setup: try greedy.fresh_setup(space, runs, scope, suspicions.open_suspicions(space, runs)) }
 }

@@ -57,14 +57,19 @@ pub fn allowed_setups(within: Space) -> List<Setup> {
   mixes.map(setup).filter(mix => not within.forbidden.any(forbidden => has_pair(mix, forbidden)))
 }
 
-// A generated combination of options that makes the game fail.
-pub data Bug { options: [Pick?; 5] }
+// A generated combination of options.
+pub data Picks { options: [Pick?; 5] }
 
-pub fn Bug.combination(self) -> Combination {
+pub const no_picks = Picks { options: [none; 5] }
+
+// A combination that makes the game fail.
+pub type Bug = Picks
+
+pub fn Picks.combination(self) -> Combination {
   setups.per_setting(setting => some(u8(try @options[Int(setting)])))
 }
 
-pub fn Bug.is_in(self, candidate: Setup) -> Bool {
+pub fn Picks.is_in(self, candidate: Setup) -> Bool {
   Setting.all.all(
     setting => @options[Int(setting)] is none or @options[Int(setting)] == candidate.get(setting)
   )

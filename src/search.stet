@@ -1,5 +1,6 @@
 // Finds a setup greedily, a setting at a time. It backs up at a dead end, so it only gives up if
 // there's no such setup at all.
+import ./scopes { Scope }
 import ./setups { Choice, Combination, Pair, Setting, Setup }
 import ./spaces { Space }
 
@@ -128,49 +129,49 @@ fn Draft.complete(self, space: Space, worth: pure fn(Combination, Choice) -> Int
 
 pub spec fn is_answer(
   space: Space,
-  phones: [u8],
+  scope: Scope,
   wanted: Pair,
   avoided: Set<Combination>,
   setup: Setup,
 ) -> Bool {
   spaces.is_allowed(space, setup)
-    and phones.has(setup.phone)
+    and scopes.fits(scope, setup)
     and setups.contains(setup, wanted)
     and avoids(setup, avoided)
 }
 
-// Only the wanted options suit their two settings, and only these phones.
-fn suits(phones: [u8], wanted: Pair, choice: Choice) -> Bool {
+// Only the wanted options suit their two settings, and only options in the scope.
+fn suits(scope: Scope, wanted: Pair, choice: Choice) -> Bool {
   (choice.setting != wanted.first.setting or choice == wanted.first)
     and (choice.setting != wanted.second.setting or choice == wanted.second)
-    and (choice.setting != :phone or phones.has(choice.option))
+    and scope.has_choice(choice)
 }
 
-// Returns an allowed setup that contains `wanted`, uses one of the phones, and doesn't contain the
+// Returns an allowed setup that contains `wanted`, fits the scope, and doesn't contain the
 // whole of any avoided combination. At each step it prefers the option that is worth most beside
 // those that it has already chosen.
 pub fn find(
   space: Space,
-  phones: [u8],
+  scope: Scope,
   wanted: Pair,
   avoided: Set<Combination>,
   worth: pure fn(Combination, Choice) -> Int,
 ) -> Setup? {
   claim match result {
-    some(setup) => is_answer(space, phones, wanted, avoided, setup)
-    none => every setup: Setup { not is_answer(space, phones, wanted, avoided, setup) }
+    some(setup) => is_answer(space, scope, wanted, avoided, setup)
+    none => every setup: Setup { not is_answer(space, scope, wanted, avoided, setup) }
   }
 
-  candidates = space.all_choices().filter(choice => suits(phones, wanted, choice))
+  candidates = space.all_choices().filter(choice => suits(scope, wanted, choice))
   prove every choice: Choice {
-    candidates.has(choice) == (spaces.is_listed(space, choice) and suits(phones, wanted, choice))
+    candidates.has(choice) == (spaces.is_listed(space, choice) and suits(scope, wanted, choice))
   }
 
   draft = Draft { chosen: setups.no_options, candidates, avoided }
 
   // The answers are exactly what this draft leads to, so the rest follows from `complete`.
   prove every setup: Setup {
-    draft.leads_to(space, setup) == is_answer(space, phones, wanted, avoided, setup)
+    draft.leads_to(space, setup) == is_answer(space, scope, wanted, avoided, setup)
   }
 
   draft.complete(space, worth)
@@ -201,7 +202,7 @@ pub fn implied_pairs(space: Space) -> Set<Pair> {
   claim every pair in result { is_impossible(space, pair) }
   claim are_implied(space, result)
 
-  all_phones = space.all_phones()
+  everything = Scope { phones: space.all_phones() }
   pairs = space.pairs()
   var implied = Set<Pair>(), possible = Set<Pair>()
   for done, pair in pairs {
@@ -217,7 +218,7 @@ pub fn implied_pairs(space: Space) -> Set<Pair> {
     }
 
     if space.forbidden.has(pair) or possible.has(pair) { continue }
-    match find(space, all_phones, pair, Set(), (_, _) => 0) {
+    match find(space, everything, pair, Set(), (_, _) => 0) {
       some(setup) => possible.extend(setups.pairs_in(setup))
       none => { implied.add(pair) }
     }

@@ -12,7 +12,7 @@ test "it finds a setup exactly when trying every mix does" (
   avoided = Set.of(bugs.map(bug => bug.combination()))
   for wanted in space.pairs() {
     answers = usable.filter(mix => samples.has_pair(mix, wanted))
-    match find(space, phones, wanted, avoided, (_, choice) => Int(choice.option)) {
+    match find(space, Scope { phones }, wanted, avoided, (_, choice) => Int(choice.option)) {
       some(found) => expect answers.has(found)
       none => expect answers.is_empty()
     }
@@ -29,8 +29,13 @@ test "it takes the options that are worth most, and backs out of a dead end" {
       pair(:network, 0, :account, 0),
     ],
   )
-  expect find(space, [0], pair(:phone, 0, :language, 0), Set(), (_, choice) => Int(choice.option))
-    == setup([0, 0, 0, 1, 1])
+  expect find(
+    space,
+    Scope { phones: [0] },
+    pair(:phone, 0, :language, 0),
+    Set(),
+    (_, choice) => Int(choice.option),
+  ) == setup([0, 0, 0, 1, 1])
 }
 
 test "a pair is implied exactly when it isn't forbidden and no mix has it" (sample: Sample) {
