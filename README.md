@@ -52,7 +52,7 @@ lists yours. The rest are under `/plans/:plan`, and give 404 to anyone who isn't
 | `GET /testers` | anyone in it | Lists the testers, with their ids and phones |
 | `DELETE /testers/:id` | that tester or the lead | Removes the tester |
 | `PUT /phones` | anyone in it | Replaces the caller's phones |
-| `POST /claims` | anyone in it | Gives a new run (201), the one that the caller already holds (200), or nothing if there's none for their phones (204). `?phone=Pixel` asks for one phone |
+| `POST /claims` | anyone in it | Gives a new run (201), the one that the caller already holds (200), or nothing if none fits (204). It may name options, as below |
 | `PUT /runs/:n/result` | its tester | Reports `passed` or `failed`, with an optional `note` |
 | `POST /runs/:n/withdraw` | its tester or the lead | Gives a pending run back |
 | `POST /runs/:n/resolve` | the lead | Closes a failure, so that its pairs are tried again |
@@ -63,6 +63,12 @@ lists yours. The rest are under `/plans/:plan`, and give 404 to anyone who isn't
 
 Plans, runs and pairs come in pages: pass a reply's `next` as `?from=`. An error has an `error`
 code, a `message`, and a `field` if one is at fault. NOTES.md has the finer rules and the limits.
+
+A claim may name one option for any of `phone`, `language`, `graphics`, `network` and `account`, as in
+`?phone=Pixel&network=wifi`. A new run has all of them, and they apply to that claim alone. So a
+tester who can't run a setup withdraws it, and names what they can run. Until they withdraw it, a
+claim that covers its phone returns it. Options that are forbidden together get 204. A blank or
+unknown option, or a setting that's named twice, gets 400.
 
 ## Limits to know about
 

@@ -5,7 +5,7 @@ import server/http { Reply, Request, Response, SignedIn }
 import server/private_rows { Private }
 import server/verbs { Verbs }
 import ./access { Viewer }
-import ./names
+import ./names { Named }
 import ./planner
 import ./runs { Run, Status }
 import ./scopes { Scope }
@@ -20,27 +20,28 @@ pub fn add_routes(edit router: http.Router<Text>) {
   router.write("POST /plans/:plan/runs/:number/resolve", resolve)
 }
 
-// A blank `?phone=` is refused, and doesn't mean any phone.
-data OnPhone { phone: Text? }
-OnPhone is http.Query { null_is_none = false }
+// A blank, as in `?phone=`, is refused, and doesn't mean any option.
+data Wanted { phone: Text?, language: Text?, graphics: Text?, network: Text?, account: Text? }
+Wanted is http.Query { null_is_none = false }
+
+fn Wanted.named(self) -> Named {
+  Wanted { phone, language, graphics, network, account } = self
+  Named { phone, language, graphics, network, account }
+}
 
 // The setup is chosen inside the change, so two testers who claim at once get different pairs.
-fn claim_run(caller: SignedIn<Text>, request: Request, plan: Str, wanted: OnPhone) -> Response {
+fn claim_run(caller: SignedIn<Text>, request: Request, plan: Str, wanted: Wanted) -> Response {
   database.write(request, caller, (state, tx) => {
     viewer = access.writer_for(state, tx, plan)
     space = viewer.plan.space
     tester = viewer.own_row(state)
-    var phones = copy tester.phones
-    if wanted.phone is some(name) {
-      only = names.read_phone(space, name, "phone")
-      phones.retain(phone => phone == only)
-    }
-
+    named = names.read_combination(space, wanted.named())
+    phones = tester.phones.filter(phone => named.phone is none or named.phone == phone)
     if phones.is_empty() {
       fail error.conflict("register the phone first", code: "no_phone")
     }
 
-    // So a tester who lost the reply can simply ask again.
+    // So a tester who lost the reply can simply ask again. Only the phone has to match.
     for phone in phones {
       if state.runs.find(it => it.pending, (plan, tx.user_id, phone))
           is some(((_, number), stored)) {
@@ -49,7 +50,7 @@ fn claim_run(caller: SignedIn<Text>, request: Request, plan: Str, wanted: OnPhon
     }
 
     history = viewer.history(state)
-    run = planner.next_run(space, history, Scope { phones }) else return http.empty(204)
+    run = planner.next_run(space, history, Scope { phones, named }) else return http.empty(204)
     number = history.size + 1
     record = RunRecord { run, tester: tx.user_id, tester_name: tester.name, claimed_at: tx.now }
 

@@ -62,6 +62,10 @@ pub fn Studio.tester(self, name: Str, phones: [Text]) -> TestClient {
 
 pub fn Studio.claim_run(self, tester: TestClient) -> Reply { tester.post("{@path}/claims", "") }
 
+pub fn Studio.claim_with(self, tester: TestClient, query: Str) -> Reply {
+  tester.post("{@path}/claims?{query}", "")
+}
+
 // Returns how many pairs are covered, pending, untried and forbidden.
 pub fn Studio.counts(self) -> List<Int> {
   report = @lead.get("{@path}/coverage")

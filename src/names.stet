@@ -105,7 +105,24 @@ pub fn of_combination(space: Space, combination: Combination) -> Named {
 
 pub fn of_pair(space: Space, pair: Pair) -> Named { of_combination(space, pair.as_combination()) }
 
-pub fn read_phone(space: Space, name: Str, field: Str) -> u8 {
+// A refusal gives the setting as its field.
+pub fn read_combination(space: Space, named: Named) -> Combination {
+  claim if succeeds {
+    every setting: Setting {
+      match result.get(setting) {
+        some(option) =>
+          space.names.get(setting).get(option) is some(name) and named.get(setting) == name
+        none => named.get(setting) is none
+      }
+    }
+  }
+
+  setups.per_setting(
+    setting => some(read_choice(space.names, setting, try named.get(setting), setting.name).option)
+  )
+}
+
+fn read_phone(space: Space, name: Str, field: Str) -> u8 {
   read_choice(space.names, :phone, name, field).option
 }
 

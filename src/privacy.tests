@@ -14,6 +14,10 @@ fn with_server(scene: fn()) { scenarios.run(main.main, scene) }
 fn try_the_doors(outsider: TestClient, path: Str) {
   _ = outsider.put(path, launch)
   _ = outsider.post("{path}/runs/1/resolve", "")
+  for query in ["network=wifi", "network=6g", "phone=Nokia", "network=wifi&network=wifi"] {
+    _ = outsider.post("{path}/claims?{query}", "")
+  }
+
   for code in ["", "00000000000000000000000000000000"] {
     _ = outsider.post("{path}/testers", json.object().put("code", code).finish())
   }
