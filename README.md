@@ -68,7 +68,7 @@ A claim may name one option for any of `phone`, `language`, `graphics`, `network
 `?phone=Pixel&network=wifi`. A new run has all of them, and they apply to that claim alone. So a
 tester who can't run a setup withdraws it, and names what they can run. Until they withdraw it, a
 claim that covers its phone returns it. Options that are forbidden together get 204. A blank or
-unknown option, or a setting that's named twice, gets 400.
+unknown option, a setting that's named twice, or any other name in the query gets 400.
 
 ## Limits to know about
 

@@ -1,6 +1,7 @@
 // The routes that hand out runs and take their results.
 import error
 import json { Json }
+import url
 import server/http { Reply, Request, Response, SignedIn }
 import server/private_rows { Private }
 import server/verbs { Verbs }
@@ -9,6 +10,7 @@ import ./names { Named }
 import ./planner
 import ./runs { Run, Status }
 import ./scopes { Scope }
+import ./setups { Setting }
 import ./state { database, inside, Note, RunRecord, State }
 import ./views
 import ./withdrawals
@@ -29,12 +31,23 @@ fn Wanted.named(self) -> Named {
   Named { phone, language, graphics, network, account }
 }
 
+// Reading a `Wanted` skips other names, so a misspelled setting would get a run with any option.
+fn refuse_unknown_names(request: Request) {
+  (_, query) = request.target().cut('?')
+  for param in url.parse_query(query else return) {
+    if Setting.from_name(param.name) is none {
+      fail error.with_field(error.bad_request("isn't one of the five settings"), param.name)
+    }
+  }
+}
+
 // The setup is chosen inside the change, so two testers who claim at once get different pairs.
 fn claim_run(caller: SignedIn<Text>, request: Request, plan: Str, wanted: Wanted) -> Response {
   database.write(request, caller, (state, tx) => {
     viewer = access.writer_for(state, tx, plan)
     space = viewer.plan.space
     tester = viewer.own_row(state)
+    refuse_unknown_names(request)
     named = names.read_combination(space, wanted.named())
     phones = tester.phones.filter(phone => named.phone is none or named.phone == phone)
     if phones.is_empty() {

@@ -297,11 +297,22 @@ test "a blank, unknown or repeated option is refused, even if the tester holds a
   with_server(() => expect_refusals(endings.map(ending => ("{setting}{ending}", copy setting))))
 }
 
+test "any other name in a claim's query is refused, even if the tester holds a run" {
+  with_server(() => expect_refusals([
+    ("netwrk=wifi", "netwrk"),
+    ("netwrk=", "netwrk"),
+    ("netwrk", "netwrk"),
+    ("Network=wifi", "Network"),
+    ("network%5B%5D=wifi", "network[]"),
+    ("phone=Pixel&limit=1&network=wifi", "limit"),
+  ]))
+}
+
 test "an outsider can't find out a plan's options by naming them" {
   with_server(() => {
     (studio, eve) = (open_studio("lea", tiny), sign_up("eve"))
     no_plan = eve.post("/plans/missing/claims", "")
-    for query in ["network=wifi", "network=6g", "network="] {
+    for query in ["network=wifi", "network=6g", "network=", "netwrk=wifi"] {
       refused = studio.claim_with(eve, query)
       expect refused.status() == 404 and refused.body == no_plan.body
     }
