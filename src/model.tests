@@ -6,7 +6,7 @@ import server/scenarios { kill, Reply, start, TestClient }
 import ./clients { forbidding, open_studio, Studio }
 import ./main
 import ./runs { FollowUp, Run }
-import ./samples { Clash }
+import ./samples { Clash, Picks }
 import ./setups { Choice, Pair, Setting, Setup }
 import ./spaces { Space }
 
@@ -15,8 +15,8 @@ with scenarios
 type Who = Int where 0 <= it < 2
 
 type Step =
-  | claim_run(Who)
-  | play(Who, passes: Bool)
+  | claim_run(Who, Picks)
+  | play(Who, Picks, passes: Bool)
   | withdraw(Who)
   | register(Who, owns: [Bool; 3])
   | resolve(which: u8)
@@ -79,8 +79,15 @@ fn Model.standing(self, mixes: [Setup], pair: Pair) -> Int {
   if statuses.has(:passed) { 0 } else if statuses.has(:pending) { 1 } else { 2 }
 }
 
-fn Model.held_by(self, who: Who) -> Int? {
-  @runs.find_where(given => given.tester == who and given.run.status == :pending).map(at => at + 1)
+// Returns the run on the first of these phones that has one.
+fn Model.held_by(self, who: Who, phones: [u8]) -> Int? {
+  for phone in phones {
+    for at, Given { tester, run } in @runs {
+      if tester == who and run.status == :pending and run.setup.phone == phone { return at + 1 }
+    }
+  }
+
+  none
 }
 
 fn Model.open_failures(self) -> List<Int> {
@@ -107,27 +114,40 @@ fn Model.withdraw_where(edit self, is_unwanted: fn(Given) -> Bool) {
   }
 }
 
-fn Model.claim_run(edit self, who: Who) {
-  reply = @studio.claim_run(@testers[who])
-  if @phones[who].is_empty() {
-    expect reply.status() == 409
-    return
+// Returns the number of the run that the tester is given.
+fn Model.claim_run(edit self, who: Who, picks: Picks) -> Int? {
+  named = Setting.all.filter_map(setting => some(Choice {
+    setting,
+    option: try picks.options[Int(setting)],
+  }))
+
+  query = named.map(choice => "{choice.setting.name}={name_of(choice).percent_encode()}").join("&")
+  reply = @studio.claim_with(@testers[who], query)
+  if named.first_where(choice => choice.option >= @sizes[Int(choice.setting)]) is some(unknown) {
+    expect reply.status() == 400 and reply.text_at("field") == unknown.setting.name
+    return none
   }
 
-  if @held_by(who) is some(number) {
+  phones = @phones[who].filter(phone => (picks.combination().phone else phone) == phone)
+  if phones.is_empty() {
+    expect reply.status() == 409
+    return none
+  }
+
+  if @held_by(who, phones) is some(number) {
     expect reply.status() == 200 and reply.int_at("run") == number
-    return
+    return number
   }
 
   mixes = @mixes()
-  usable = mixes.filter(mix => @phones[who].has(mix.phone))
+  usable = mixes.filter(mix => phones.has(mix.phone) and picks.is_in(mix))
   untried = @space().pairs().filter(pair => @standing(mixes, pair) == 2)
   useful = usable.filter(mix => untried.any(pair => samples.has_pair(mix, pair)))
   link = @waiting(usable).first()
   if reply.status() == 204 {
     // What an open failure holds back is proved of the planner, and isn't modelled here.
     expect link is none and (useful.is_empty() or not @open_failures().is_empty())
-    return
+    return none
   }
 
   expect reply.status() == 201 and reply.int_at("run") == @runs.size + 1
@@ -141,6 +161,7 @@ fn Model.claim_run(edit self, who: Who) {
   }
 
   @runs.push(Given { tester: who, run: Run { setup, follows: link } })
+  @runs.size
 }
 
 // The forbidden pairs are those of the last list that was accepted.
@@ -163,10 +184,9 @@ fn Model.revise(edit self, take sizes: List<Int>, take sent: List<Pair>?) {
 
 fn Model.apply(edit self, step: Step) {
   match step {
-    :claim_run(who) => @claim_run(who)
-    :play(who, passes) => {
-      @claim_run(who)
-      number = @held_by(who) else return
+    :claim_run(who, picks) => { _ = @claim_run(who, picks) }
+    :play(who, picks, passes) => {
+      number = @claim_run(who, picks) else return
       expect @studio.report(@testers[1 - who], number, "passed").status() == 403
       expect @studio.report(@testers[who], number, if passes { "passed" } else { "failed" })
           .status()
@@ -174,7 +194,7 @@ fn Model.apply(edit self, step: Step) {
       @runs[number - 1].run.status = if passes { :passed } else { :failed }
     }
     :withdraw(who) => {
-      number = @held_by(who) else return
+      number = @held_by(who, @phones[who]) else return
       expect @testers[who].post("{@studio.path}/runs/{number}/withdraw", "").status() == 200
       @runs[number - 1].run.status = :withdrawn
     }
@@ -249,9 +269,16 @@ test "the server does what a plain model does" (steps: List<Step>) {
   compare(steps)
 }
 
+fn likely_picks(edit rng: random.Rng) -> Picks {
+  var picks = samples.no_picks
+  for _ in 0..rng.below(4) { picks.options[rng.below(5)] = samples.Pick(rng.below(5) / 2) }
+  picks
+}
+
 // Mostly plays runs, so that a plan gets as far as being finished.
-fn likely_step(edit rng: random.Rng) -> Step {
+fn likely_step(edit rng: random.Rng, names_options: Bool) -> Step {
   who = Who(rng.below(2))
+  picks = if names_options { likely_picks(edit rng) } else { samples.no_picks }
   match rng.below(21) {
     0 => :withdraw(who)
     1 => :register(who, [rng.below(3) > 0, rng.below(3) > 0, rng.below(3) > 0])
@@ -264,14 +291,15 @@ fn likely_step(edit rng: random.Rng) -> Step {
     })
     5 => :lift(u8(rng.below(256)))
     6 => :restart
-    7..=11 => :claim_run(who)
+    7..=11 => :claim_run(who, picks)
     12 => :add_option(Setting.all[rng.below(5)], sends_list: rng.below(3) == 0)
-    else => :play(who, passes: rng.below(3) > 0)
+    else => :play(who, picks, passes: rng.below(3) > 0)
   }
 }
 
 test "it does so over a long campaign too" {
   set_time_limit(5m)
   var rng = random.new(each(1, 2, 3, 4, 5, 6, 7, 8))
-  compare(List.filled_by(100, _ => likely_step(edit rng)))
+  names_options = each(false, true)
+  compare(List.filled_by(100, _ => likely_step(edit rng, names_options)))
 }

@@ -17,7 +17,7 @@ pub fn pair(a: Setting, a_option: u8, b: Setting, b_option: u8) -> Pair {
 }
 
 type Count = Int where 1 <= it <= 3
-type Pick = u8 where it < 3
+pub type Pick = u8 where it < 3
 pub data Clash { a: Setting, a_option: Pick, b: Setting, b_option: Pick }
 
 // A generated space. It's small enough to list every setup, and is often full of dead ends.
