@@ -70,8 +70,9 @@ pub fn fresh_setup(space: Space, runs: [Run], scope: Scope, open: [Suspicion]) -
   }
 
   avoided = suspicions.to_avoid(open)
+  usable = search.options_left(space, scope, avoided)
   var seeds = coverage.untried_pairs(space, runs)
-  seeds.retain(pair => scope.has_choice(pair.first) and scope.has_choice(pair.second))
+  seeds.retain(pair => usable.has(pair.first) and usable.has(pair.second))
   gains = gains_from(seeds, suspicions.doubtful_pairs(open, runs))
   seeds.sort_by_int(pair => -gains.urgency(pair))
   for tried, seed in seeds {

@@ -127,6 +127,10 @@ fn Draft.complete(self, space: Space, worth: pure fn(Combination, Choice) -> Int
   none
 }
 
+spec fn is_usable(space: Space, scope: Scope, avoided: Set<Combination>, setup: Setup) -> Bool {
+  spaces.is_allowed(space, setup) and scopes.fits(scope, setup) and avoids(setup, avoided)
+}
+
 pub spec fn is_answer(
   space: Space,
   scope: Scope,
@@ -134,10 +138,7 @@ pub spec fn is_answer(
   avoided: Set<Combination>,
   setup: Setup,
 ) -> Bool {
-  spaces.is_allowed(space, setup)
-    and scopes.fits(scope, setup)
-    and setups.contains(setup, wanted)
-    and avoids(setup, avoided)
+  is_usable(space, scope, avoided, setup) and setups.contains(setup, wanted)
 }
 
 // Only the wanted options suit their two settings, and only options in the scope.
@@ -175,6 +176,42 @@ pub fn find(
   }
 
   draft.complete(space, worth)
+}
+
+// Returns the named options and the scope's others that go with them, or nothing if the names are
+// already a dead end. That saves meeting the same dead end in thousands of searches.
+pub fn options_left(space: Space, scope: Scope, avoided: Set<Combination>) -> Set<Choice> {
+  claim every setup: Setup {
+    if is_usable(space, scope, avoided, setup) {
+      every setting: Setting { result.has(setups.choice_in(setup, setting)) }
+    }
+  }
+
+  candidates = space.all_choices().filter(choice => scope.has_choice(choice))
+  var draft = Draft { chosen: setups.no_options, candidates, avoided }
+  for done, setting in Setting.all {
+    invariant every other: Setting { Int(other) < done or draft.is_open(other) }
+    invariant every setup: Setup {
+      if is_usable(space, scope, avoided, setup) { draft.leads_to(space, setup) }
+    }
+
+    option = scope.named.get(setting) else continue
+    named = Choice { setting, option }
+    if not draft.candidates.has(named) { return Set() }
+    draft = draft.choose(space, named)
+  }
+
+  left =
+    draft.candidates + candidates.filter(choice => draft.chosen.get(choice.setting) is not none)
+  prove every setup: Setup {
+    if is_usable(space, scope, avoided, setup) {
+      every setting: Setting { left.has(setups.choice_in(setup, setting)) }
+    }
+  }
+
+  is_dead_end = draft.avoided.has(setups.no_options)
+    or Setting.all.any(setting => not left.any(choice => choice.setting == setting))
+  if is_dead_end { Set() } else { Set.of(left) }
 }
 
 spec fn is_impossible(space: Space, pair: Pair) -> Bool {

@@ -44,3 +44,23 @@ test "a pair is implied exactly when it isn't forbidden and no mix has it" (samp
   impossible = space.pairs().filter(wanted => not allowed.any(mix => samples.has_pair(mix, wanted)))
   expect implied_pairs(space) == Set.of(impossible).difference(space.forbidden)
 }
+
+test "names that are a dead end leave no options to search from" {
+  space = samples.space(
+    [2, 2, 3, 2, 2],
+    [
+      pair(:graphics, 1, :network, 1),
+      pair(:graphics, 2, :account, 0),
+      pair(:network, 1, :account, 1),
+    ],
+  )
+  avoided = Set.of([setups.no_options.with_value(:language, 1)])
+  (named, count) = each(
+    (pair(:graphics, 1, :network, 1), 0),  // They're forbidden together.
+    (pair(:graphics, 2, :network, 1), 0),  // They leave no account.
+    (pair(:language, 1, :network, 0), 0),  // The language is held back.
+    (pair(:graphics, 0, :network, 1), 6),  // Only the phone is still open.
+  )
+  expect options_left(space, Scope { phones: [0, 1], named: named.as_combination() }, avoided).size
+    == count
+}

@@ -97,6 +97,15 @@ fn play_the_largest_plan(api: web.Client) -> Text {
   plan
 }
 
+// In the largest plan, language 1 is forbidden with account 1, and allowed with account 0.
+fn name_options(api: web.Client, plan: Str) {
+  for (account, status) in [(1, 204), (0, 201)] {
+    claimed =
+      api.post("/plans/{plan}/claims?language={option(1)}&account={option(account)}", :empty)
+    if claimed.status != status { panic("a claim that named options got the wrong reply") }
+  }
+}
+
 // Starts the server, and waits until it says that it's ready.
 fn start() -> exec.Child {
   program = settings.program("PROGRAM") else panic("PROGRAM isn't set")
@@ -115,6 +124,7 @@ fn main() {
 
   play_a_launch_week(api)
   plan = play_the_largest_plan(api)
+  name_options(api, plan)
   before = counts(api, plan)
   if before.total != 32_512 or before.covered == 0 { panic("the largest plan made no progress") }
 
