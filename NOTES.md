@@ -37,8 +37,8 @@ SPEC.md is a short brief. Where it's silent on something that matters, this is w
 - A pair has the first status that fits: forbidden, covered, pending (it's in a pending run), untried.
 - A tester holds at most one run on each phone. A claim that names no phone returns any run that
   they hold, and the other four names never keep a held run from being returned.
-- A claim's names are checked before anything else about the tester, so a bad one gets 400 even if
-  they hold a run or lack the phone. Query names are case-sensitive.
+- A bad name in a claim gets 400 even if the tester holds a run or lacks the phone. A setting's name
+  is in lower case, so `?Network=` is refused.
 - Someone outside a plan gets 404 for a claim, unless it names a setting twice or has an option that
   can't be decoded. That gets 400 whether or not the plan exists.
 - A pending run never expires. The lead withdraws one that has been abandoned.

@@ -87,21 +87,23 @@ nothing. They trust the library's sign-in and store.
 
 ### Choosing runs and reporting on them
 
-These hold for any plan, any stored runs and any list of phones. What's around them is only tested:
-that forbidden pairs, phones and results are saved as they were sent, that a route passes on the
-right ones, and that its reply names the right options.
+These hold for any plan, any stored runs, any list of phones and any named options. What's around
+them is only tested: that forbidden pairs, phones and results are saved as they were sent, that a
+route passes on the right ones and the names in its query, and that its reply names the right options.
 
 A failure here is a fresh run that failed. A follow-up that fails only counts as evidence about its
-failure, even if another bug caused it.
+failure, even if another bug caused it. A setup fits a claim if it's allowed, is on one of the
+tester's phones and has every option that was named.
 
 - A setup never contains a forbidden pair, or a phone that the tester lacks (1).
+- A new run has every option that was named (11).
 - A pair counts as covered exactly when it isn't forbidden or implied, and a passing run contains
   it (2).
 - Covered, pending, untried and forbidden pairs add up to the total number of pairs (3).
-- If a follow-up is waiting that the tester's phones can run, they get one, for the oldest such
+- If a follow-up is waiting that can fit the claim, the tester gets one, for the oldest such
   failure. It differs in exactly one option from the run that failed (4).
 - Otherwise they get a fresh setup that has an untried pair and isn't being held back. They get
-  nothing only if there's no such setup on their phones.
+  nothing only if no such setup fits (12).
 - The suspects are all of the failures that the lead hasn't resolved, and no others (6). Each is
   blamed on one or more of its own options, chosen as NOTES.md describes. A combination is listed
   once, and those with the most failures come first.
@@ -151,6 +153,8 @@ all of them in order, or panics.
 
 - Valid requests are accepted. Generated claims, results, withdrawals, revisions and restarts are
   compared with a plain model, through the routes.
+- A pair stays forbidden until the lead sends a list without it (10), even when revisions race.
+- A claim's bad names are refused, and a tester who holds a run gets it back whatever else they name.
 - Options that differ only in case or spacing are refused.
 - The greedy choice keeps the number of runs low, and a follow-up prefers options that have passed.
 - A campaign ends whatever the bugs are, and with a single bug it covers every pair that can be

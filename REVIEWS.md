@@ -23,6 +23,6 @@ The limits of 1,000 testers and 100,000 runs weren't reached.
 
 ### Questions for the owner
 
-All seven are settled. A revision that leaves out `forbidden` is to keep the forbidden pairs (1), and
+All seven are settled. A revision that leaves out `forbidden` keeps the forbidden pairs (1), and
 a tester gets past a setup that they can't run by naming options in their claim (4). The behavior
 stays for the other five, which README.md lists under "Limits to know about".
