@@ -14,6 +14,11 @@ SPEC.md is a short brief. Where it's silent on something that matters, this is w
   lists their options. A game that doesn't vary one of them lists a single option for it.
 - **Who is the lead?** Anyone may sign up. Whoever creates a plan leads it, and gives its
   testers a code to join with.
+- **What if no tester has the phone for a waiting retest?** It keeps waiting, and so do its
+  failure's follow-ups, until someone registers the phone or the lead resolves the failure. Only a
+  forbidden pair makes a retest impossible.
+- **Does a follow-up count if it's on a later build than its failure?** Yes, as any other does,
+  though the build and not the changed option may be why it passed or failed.
 
 ## What must always hold
 
@@ -22,15 +27,18 @@ SPEC.md is a short brief. Where it's silent on something that matters, this is w
 3. Covered, pending, untried and forbidden pairs add up to the total number of pairs.
 4. A follow-up differs from the failed setup in exactly one option.
 5. A result that I've reported is never lost or changed, and nobody else can report my run.
-6. A failure stays under suspicion until the lead resolves it.
+6. A failure leaves the suspects only when the lead resolves it, or when its exact setup passes a
+   retest claimed since the lead last listed it as fixed.
 7. Nobody outside a plan can see it or change it, and joining it takes its current code.
 8. A plan's runs are numbered from 1, without gaps.
 9. A pair that nobody forbade is written off exactly when the plan's current forbidden pairs leave
    no setup that contains it.
 10. A pair that I forbade stays forbidden until I send a list of forbidden pairs without it.
 11. A new run has every option that I named in my claim.
-12. I'm told that there's no work only when no waiting follow-up and no useful fresh setup fits what
-    I named.
+12. I'm told that there's no work only when no waiting retest, no follow-up that's due and no useful
+    fresh setup fits what I named.
+13. After the lead starts over, a pair is covered only by a passing run claimed since then.
+14. A run's build is the newest one when it was claimed, and never changes.
 
 ## Other rules
 
@@ -43,21 +51,36 @@ SPEC.md is a short brief. Where it's silent on something that matters, this is w
   can't be decoded. That gets 400 whether or not the plan exists.
 - A pending run never expires. The lead withdraws one that has been abandoned.
 - A pending run is withdrawn when its tester leaves or drops its phone, when one of its pairs is
-  forbidden, or when it's a follow-up and its failure is resolved. It can't be reported after that,
-  and the same setup may be handed out again.
+  forbidden, when it's a follow-up or a retest and its failure is closed, or when it's a retest and
+  its failure is listed again. It can't be reported after that, and the same setup may be handed out
+  again.
 - A result is final. Sending the same result and note again is harmless, and anything else gets 409.
-- Follow-ups go before fresh setups, the oldest failure first, to any tester who has the phone. One
-  fits a claim if any allowed choice for its changed setting does. Those that can't fit keep waiting.
+- Retests go first, then follow-ups, and then fresh setups. Retests and follow-ups go the oldest
+  failure first, to any tester whose claim they fit. A follow-up fits if any allowed choice for its
+  changed setting does. Those that can't fit keep waiting.
 - A failure gets one follow-up for each setting that has another allowed option. A follow-up that
   fails gets none of its own, and one may repeat a setup that has been run before.
 - An option is cleared when the follow-up that changed it still fails. The options that are left are
   the suspected combination, so it includes any setting that couldn't be changed.
 - The whole setup is suspected instead if every possible follow-up has failed, or if a passing run
-  contains all that is left.
-- Fresh setups never contain a suspected combination, or repeat a failed follow-up, until the lead
-  resolves the failure. So pairs can stay untried while claims get 204. With two bugs in one setup,
+  on the failure's build or a later one contains all that is left. The failure's build is that of
+  the run that first failed, whatever its retests show.
+- Fresh setups never contain a suspected combination, or repeat a failed follow-up, until the
+  failure is closed. So pairs can stay untried while claims get 204. With two bugs in one setup,
   the combination may be too small, and hold back more than it should.
-- Resolving a failure covers nothing, and doesn't ask for the failed setup to be run again.
+- Resolving a failure covers nothing, and doesn't ask for the failed setup to be run again. Resolving
+  one that's already closed changes nothing.
+- Each listing in a build's `fixes` gets one retest, of exactly the failed setup. It's never held
+  back as a suspect, and waits again if it's withdrawn.
+- While its retest is waiting or pending, a failure hands out no follow-ups, though they still show
+  as waiting. They go on if the retest fails, or while it's impossible.
+- A passing retest closes its own failure and no other, even if the plan has started over since it
+  was claimed. `fixed_in` is the retest's build, which may be later than the one that listed it.
+- A failed retest isn't a new failure, so it can't be resolved or listed in `fixes`.
+- Starting over withdraws nothing and closes nothing. Earlier runs make no pair covered or pending,
+  but one that fails late is still a failure, and follow-ups still prefer the options that they passed.
+- Build names are compared exactly, so `rc1` and `RC1` are two builds. A repeated name gets 409 even
+  if its `fixes` are bad too. A body of the wrong shape, or with a bad name, gets 400 whoever sends it.
 - A plan's join code works until the lead makes another, or anyone leaves or is removed.
 - The lead can't leave or be replaced. Plans and accounts can't be deleted.
 - A new plan without `forbidden` forbids nothing. Every revision works out the implied pairs again.
@@ -65,5 +88,6 @@ SPEC.md is a short brief. Where it's silent on something that matters, this is w
   spacing, so `Pixel 8` and `pixel8` are the same, though a plan keeps any that it was saved with. A
   request has to spell an option as the plan does.
 - A plan has up to 256 phones, 64 languages and 16 options of each other setting, in up to 4 MiB of
-  JSON, and up to 1,000 testers and 100,000 runs. A member leads up to 100 plans. The name of a
-  plan or an option has up to 80 characters, a member's up to 64, and a note up to 2,000.
+  JSON, and up to 1,000 testers, 100,000 runs and 1,000 builds. A build lists up to 1,000 fixes. A
+  member leads up to 100 plans. The name of a plan, an option or a build has up to 80 characters, a
+  member's up to 64, and a note up to 2,000.
