@@ -137,6 +137,14 @@ pub fn Viewer.record(self, state: State, number: Int) -> RunRecord {
   @open(error.found(state.runs.get((@plan_id(), number))))
 }
 
+// Returns none for build 0, which stands for the time before any build.
+pub fn Viewer.build_name(self, state: State, number: Int) -> Text? {
+  state.builds.read((@plan_id(), number), stored => {
+    copy (stored.read(@reader)
+      else panic("a build belongs to the plan that it's stored under")).name
+  })
+}
+
 pub fn Viewer.require_self(self, member: Str) {
   claim succeeds == (@member == member)
 

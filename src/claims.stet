@@ -58,17 +58,18 @@ fn claim_run(caller: SignedIn<Text>, request: Request, plan: Str, wanted: Wanted
     for phone in phones {
       if state.runs.find(it => it.pending, (plan, tx.user_id, phone))
           is some(((_, number), stored)) {
-        return http.json_of(200, views.of_run(space, number, viewer.open(stored)))
+        return http.json_of(200, views.of_run(state, viewer, number, viewer.open(stored)))
       }
     }
 
     history = viewer.history(state)
-    run = planner.next_run(space, history, Scope { phones, named }) else return http.empty(204)
+    planned = planner.next_run(space, history, Scope { phones, named }) else return http.empty(204)
+    run = Run { ..planned, build: state.newest_build(plan) }
     number = history.size + 1
     record = RunRecord { run, tester: tx.user_id, tester_name: tester.name, claimed_at: tx.now }
 
     state.runs.insert((plan, number), Private(plan, record))
-    http.json_of(201, views.of_run(space, number, record))
+    http.json_of(201, views.of_run(state, viewer, number, record))
   })
 }
 
@@ -104,7 +105,7 @@ fn report(
       fail run_ended()
     }
 
-    http.json_of(200, views.of_run(viewer.plan.space, number, record))
+    http.json_of(200, views.of_run(state, viewer, number, record))
   })
 }
 
@@ -119,7 +120,7 @@ fn withdraw(caller: SignedIn<Text>, request: Request, plan: Str, number: Int) ->
       :passed | :failed => fail run_ended()
     }
 
-    http.json_of(200, views.of_run(viewer.plan.space, number, viewer.record(state, number)))
+    http.json_of(200, views.of_run(state, viewer, number, viewer.record(state, number)))
   })
 }
 
@@ -165,6 +166,6 @@ fn resolve(caller: SignedIn<Text>, request: Request, plan: Str, number: Int) -> 
       )
     }
 
-    http.json_of(200, views.of_run(viewer.plan.space, number, viewer.record(state, number)))
+    http.json_of(200, views.of_run(state, viewer, number, viewer.record(state, number)))
   })
 }

@@ -26,6 +26,9 @@ pub const tiny = """
      "account": ["guest"]}}
   """
 
+// It has 14 pairs.
+pub const two_languages: Text = tiny.replace(`"en"`, `"en", "de"`)
+
 // Gives a definition a `forbidden` field, with this JSON as its value.
 pub fn forbidding(definition: Str, pairs: Str) -> Text {
   definition.replace(`"options":`, "\"forbidden\": {pairs}, \"options\":")
@@ -65,6 +68,8 @@ pub fn Studio.claim_run(self, tester: TestClient) -> Reply { tester.post("{@path
 pub fn Studio.claim_with(self, tester: TestClient, query: Str) -> Reply {
   tester.post("{@path}/claims?{query}", "")
 }
+
+pub fn Studio.announce(self, build: Str) -> Reply { @lead.post("{@path}/builds", build) }
 
 // Returns how many pairs are covered, pending, untried and forbidden.
 pub fn Studio.counts(self) -> List<Int> {

@@ -3,8 +3,8 @@
 //
 // The core is pure: planner.stet picks a run, coverage.stet counts pairs, and suspicions.stet
 // explains failures, each from a plan's space and its list of runs. The routes are in plans.stet,
-// testers.stet, claims.stet and reports.stet, and state.stet has the rules on every change.
-// privacy.stet proves that replies keep plans apart.
+// testers.stet, builds.stet, claims.stet and reports.stet, and state.stet has the rules on every
+// change. privacy.stet proves that replies keep plans apart.
 
 import cores
 import settings
@@ -17,6 +17,7 @@ import server/private_rows
 import server/saved_state
 import ./access
 import ./accounts
+import ./builds
 import ./claims
 import ./plans
 import ./privacy
@@ -35,6 +36,7 @@ fn add_routes(edit router: http.Router<Text>) {
   accounts.add_routes(edit router)
   plans.add_routes(edit router)
   testers.add_routes(edit router)
+  builds.add_routes(edit router)
   claims.add_routes(edit router)
   reports.add_routes(edit router)
   router.health("/healthz", () => true)

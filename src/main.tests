@@ -258,6 +258,7 @@ fn set_up_customer(name: Str) -> Customer {
     "{studio.path}/runs/1/result",
     "\{\"result\": \"failed\", \"note\": \"{name} crash\"}",
   )
+  _ = studio.announce(json.object().put("name", "{name} build").finish())
   _ = studio.claim_run(tester)
   Customer {
     people: [studio.lead, tester, spare],

@@ -3,6 +3,7 @@
 import error
 import server/http { SignedIn }
 import ./access
+import ./builds
 import ./plans
 import ./reports
 import ./state { State }
@@ -13,6 +14,7 @@ import ./views
 pub type Get =
   | plan
   | testers
+  | builds(builds.WantedBuilds)
   | coverage
   | pairs(reports.WantedPairs)
   | suspects
@@ -22,6 +24,7 @@ pub type Get =
 type Outcome =
   | plan(plans.PlanView)
   | testers(testers.TestersView)
+  | builds(builds.BuildsView)
   | coverage(reports.CoverageView)
   | pairs(reports.PairsView)
   | suspects(reports.SuspectsView)
@@ -33,6 +36,7 @@ fn reply_to(state: State, caller: SignedIn<Text>, plan: Str, get: Get) -> Outcom
   match get {
     :plan => :plan(plans.plan_of(state, caller, plan))
     :testers => :testers(testers.testers_of(state, caller, plan))
+    :builds(wanted) => :builds(builds.builds_of(state, caller, plan, wanted))
     :coverage => :coverage(reports.coverage_of(state, caller, plan))
     :pairs(wanted) => :pairs(reports.pairs_of(state, caller, plan, wanted))
     :suspects => :suspects(reports.suspects_of(state, caller, plan))
@@ -100,12 +104,14 @@ spec fn agree_on(plan: Str, a: State, b: State) -> Bool {
     })
     and every number: Int {
       identical(a.runs.row((plan, number)), b.runs.row((plan, number)))
+        and identical(a.builds.row((plan, number)), b.builds.row((plan, number)))
     }
 }
 
 // Whether a reply about this plan is the same in two states that differ only in other plans' rows,
-// and in the join codes. The lists of testers and runs are left to privacy.tests, since a proof
-// can't tell that two walks agree. The rest are proved one at a time, which keeps the search short.
+// and in the join codes. The lists of testers, builds and runs are left to privacy.tests, since a
+// proof can't tell that two walks agree. The rest are proved one at a time, which keeps the search
+// short.
 fn is_own(a: State, b: State, caller: SignedIn<Text>, plan: Str, get: Get) -> ProofOnly<Bool> {
   in_a = outcome_of(a, caller, plan, get)
   in_b = outcome_of(b, caller, plan, get)

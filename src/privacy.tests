@@ -14,6 +14,7 @@ fn with_server(scene: fn()) { scenarios.run(main.main, scene) }
 fn try_the_doors(outsider: TestClient, path: Str) {
   _ = outsider.put(path, launch)
   _ = outsider.post("{path}/runs/1/resolve", "")
+  _ = outsider.post("{path}/builds", `{"name": "1.1"}`)
   for query in ["network=wifi", "network=6g", "phone=Nokia", "network=wifi&network=wifi"] {
     _ = outsider.post("{path}/claims?{query}", "")
   }
@@ -52,17 +53,20 @@ test "a tester who has moved to a rival's plan can't tell how the first is going
         _ = studio.report(tom, studio.claim_run(tom).int_at("run"), outcome)
       }
 
+      _ = studio.announce(`{"name": "1.1"}`)
       _ = studio.lead.put(studio.path, launch.replace(`"iPhone"`, `"iPhone", "Nokia"`))
       _ = studio.register(tom, ["Galaxy", "Nokia"])
       studio.claim_run(tom)
     })
 
     for outsider in [una, rival.lead] { try_the_doors(outsider, studio.path) }
+    _ = rival.announce(`{"name": "1.1"}`)
     for outcome in ["failed", "passed"] {
       _ = rival.report(una, rival.claim_run(una).int_at("run"), outcome)
     }
 
     worlds.also_get([
+      "{rival.path}/builds?limit=1",
       "{rival.path}/runs?limit=1",
       "{rival.path}/runs?status=failed",
       "{rival.path}/pairs?status=covered",

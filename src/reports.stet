@@ -137,7 +137,7 @@ pub fn runs_of(state: State, caller: SignedIn<Text>, plan: Str, wanted: WantedRu
   page = state.runs.all().under(plan).page(wanted.from, wanted.limit, ((_, number), stored) => {
     record = viewer.open(stored)
     if wanted.status is some(status) and record.run.status != status { return none }
-    some(views.of_run(viewer.plan.space, number, record))
+    some(views.of_run(state, viewer, number, record))
   })
 
   RunsView { runs: page.items, next: page.next }
@@ -149,5 +149,5 @@ fn show_run(caller: SignedIn<Text>, request: Request, plan: Str, number: Int) ->
 
 pub fn run_of(state: State, caller: SignedIn<Text>, plan: Str, number: Int) -> RunView {
   viewer = access.viewer_for(state, caller, plan)
-  views.of_run(viewer.plan.space, number, viewer.record(state, number))
+  views.of_run(state, viewer, number, viewer.record(state, number))
 }

@@ -14,4 +14,5 @@ pub data Run {
   status: Status = :pending,
   follows: FollowUp? = none,
   is_resolved: Bool = false,
+  build: Int = 0,  // The number of the newest build when it was claimed, or 0 if there was none.
 }

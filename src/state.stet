@@ -2,6 +2,7 @@
 part membership
 
 import error
+import json { Json }
 import sha256
 import server/private_rows { Private, Reader }
 import server/saved_state { Tx }
@@ -28,6 +29,9 @@ pub data RunRecord {
   note: Note? = none,
 }
 
+// A build of the game, as the lead announced it.
+pub data Build is Json { name: Name }
+
 pub data PlanIndexes { lead: store.Index<Text> }
 
 pub PlanIndexes is store.Indexes<Text, Private<Plan>> {
@@ -52,6 +56,14 @@ pub RunIndexes is store.Indexes<(Text, Int), Private<RunRecord>> {
   }
 }
 
+pub data BuildIndexes { name: store.Index<(Text, Text)> }
+
+pub BuildIndexes is store.Indexes<(Text, Int), Private<Build>> {
+  fn add_keys(edit self, key: (Text, Int), stored: Private<Build>) {
+    @name.add_unique((key.0, stored.read_for_index(@name).name))
+  }
+}
+
 // The owner of every private row is its plan's id.
 pub type State {
   pub plans: store.Table<Text, Private<Plan>, store.InMemory, PlanIndexes> = store.Table(),
@@ -60,6 +72,9 @@ pub type State {
     store.Table(),
   // By plan and number.
   pub runs: store.Table<(Text, Int), Private<RunRecord>, store.InMemory, RunIndexes> =
+    store.Table(),
+  // By plan and number, which counts from 1.
+  pub builds: store.Table<(Text, Int), Private<Build>, store.InMemory, BuildIndexes> =
     store.Table(),
   // The SHA-256 hash of each plan's join code, if it has one.
   join_codes: store.Table<Text, [u8; 32]> = store.Table(),
@@ -87,6 +102,16 @@ fn State.lead(self, reader: Reader) -> Text? {
     }
 
   try @plans.read(reader.owner, stored => copy stored.read(reader)?.lead)
+}
+
+// Returns the number of the plan's newest build, or 0 if it has none.
+pub fn State.newest_build(self, plan: Str) -> Int {
+  claim result == 0 or (result > 0 and @builds.row((plan, result)) is not none)
+  claim every number: Int {
+    if @builds.row((plan, number)) is not none { number <= result }
+  }
+
+  @builds.all().under(plan).after((plan, 0)).reversed().limit(1).keys().first()?.1 else 0
 }
 
 pub spec fn State.differs_only_in_runs(self, earlier: State) -> Bool {
@@ -232,7 +257,7 @@ pub State is saved_state.Stored {
 
   fn rules(before: State, after: State, edit tx: Tx) {
     // A new table won't compile until it's listed here.
-    State { plans, testers, runs, join_codes } = after
+    State { plans, testers, runs, builds, join_codes } = after
 
     only_lead = plans.all_changes(before.plans, (id, _, row) => {
       reader = private_rows.read_as(id)
@@ -275,6 +300,7 @@ pub State is saved_state.Stored {
       (id, was, _) => was is none or before.testers.has((id, tx.user_id)),
     )
       and runs.all_changes(before.runs, ((id, _), _, _) => before.testers.has((id, tx.user_id)))
+      and builds.all_changes(before.builds, ((id, _), _, _) => before.testers.has((id, tx.user_id)))
       and join_codes.all_changes(
         before.join_codes,
         (id, _, _) => before.testers.has((id, tx.user_id)),
@@ -359,6 +385,29 @@ pub State is saved_state.Stored {
     kept_linked =
       tx.keeps_rule("a follow-up differs in exactly one option from an open failure", linked)
     proved require kept_linked
+
+    announced = builds.all_changes(before.builds, ((id, number), _, row) => {
+      row?.owner == id
+        and number == before.newest_build(id) + 1
+        and after.lead(private_rows.read_as(id)) == tx.user_id
+    })
+
+    kept_announced = tx.keeps_rule("only the lead adds a build, and it never changes", announced)
+    proved require kept_announced
+
+    on_newest = runs.all_changes(before.runs, ((id, _), was, row) => {
+      was is not none or row?.read(private_rows.read_as(id))?.run.build == after.newest_build(id)
+    })
+
+    kept_on_newest = tx.keeps_rule("a new run is on the newest build", on_newest)
+    proved require kept_on_newest
+
+    few_builds = builds.all_changes(before.builds, ((_, number), _, _) => number <= 1_000)
+    tx.guard_rule(
+      "a plan has at most 1,000 builds",
+      few_builds,
+      message: "The plan has too many builds.",
+    )
 
     few_runs = runs.all_changes(before.runs, ((_, number), _, _) => number <= 100_000)
     tx.guard_rule(

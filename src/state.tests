@@ -213,3 +213,39 @@ test "a revised plan keeps its options, and still allows its pending runs" {
   expect not allows(before, "lea", state => state.put_space(samples.space([2, 1, 2, 2, 2], [])))
   expect not allows(before, "lea", state => state.put_space(samples.space([2; 5], [clash])))
 }
+
+fn State.put_build(edit self, number: Int, build: Build) {
+  @builds.put(("p", number), Private("p", build))
+}
+
+test "only the lead adds a build, and it never changes" {
+  var before = small_plan()
+  before.put_build(1, Build { name: "1.1" })
+  next = Build { name: "1.2" }
+  expect allows(before, "lea", state => state.put_build(2, next))
+  expect not allows(before, "tom", state => state.put_build(2, next))
+  expect not allows(before, "lea", state => state.put_build(each(0, 1, 3), next))
+  expect not allows(before, "lea", state => state.builds.remove(("p", 1)))
+}
+
+test "a plan has at most 1,000 builds" {
+  var before = small_plan()
+  before.put_build(999, Build { name: "999" })
+  expect allows(before, "lea", state => state.put_build(1_000, Build { name: "1000" }))
+
+  before.put_build(1_000, Build { name: "1000" })
+  expect not allows(before, "lea", state => state.put_build(1_001, Build { name: "1001" }))
+}
+
+test "a new run is on the newest build, and stays on it" {
+  var before = small_plan()
+  for number in 1..=2 { before.put_build(number, Build { name: "1.{number}" }) }
+  run = Run { ..pending([0; 5]), build: 2 }
+  expect allows(before, "tom", state => state.put_run(1, "tom", run))
+  for build in [0, 1, 3] {
+    expect not allows(before, "tom", state => state.put_run(1, "tom", Run { ..run, build }))
+  }
+
+  before.put_run(1, "tom", Run { ..run, build: 1 })
+  expect not allows(before, "tom", state => state.put_run(1, "tom", run))
+}

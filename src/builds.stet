@@ -1,0 +1,49 @@
+// The routes for the game's builds.
+import error
+import json { Json }
+import server/http { Request, Response, SignedIn }
+import server/private_rows { Private }
+import server/verbs { Verbs }
+import ./access
+import ./reports { PageSize }
+import ./state { Build, database, State }
+
+pub fn add_routes(edit router: http.Router<Text>) {
+  router.read("GET /plans/:plan/builds", list)
+
+  // allow(mass-assignment): a build has only what the lead says of it.
+  router.write("POST /plans/:plan/builds", announce)
+}
+
+fn announce(caller: SignedIn<Text>, request: Request, plan: Str, build: Build) -> Response {
+  database.write(request, caller, (state, tx) => {
+    viewer = access.writer_for(state, tx, plan)
+    viewer.require_lead()
+    if state.builds.count_by(it => it.name, (plan, build.name)) > 0 {
+      fail error.conflict("an earlier build has that name", code: "name_taken")
+    }
+
+    state.builds.insert((plan, state.newest_build(plan) + 1), Private(plan, build))
+    http.json_of(201, build)
+  })
+}
+
+pub data WantedBuilds is http.Query { from: Text = "", limit: PageSize = 100 }
+pub data BuildsView { builds: List<Build>, next: Text? }
+BuildsView is Json { writes_null = true }
+
+fn list(caller: SignedIn<Text>, request: Request, plan: Str, wanted: WantedBuilds) -> BuildsView {
+  database.read(request, state => builds_of(state, caller, plan, wanted))
+}
+
+pub fn builds_of(
+  state: State,
+  caller: SignedIn<Text>,
+  plan: Str,
+  wanted: WantedBuilds,
+) -> BuildsView {
+  viewer = access.viewer_for(state, caller, plan)
+  rows = state.builds.all().under(plan)
+  page = rows.page(wanted.from, wanted.limit, (_, stored) => some(viewer.open(stored)))
+  BuildsView { builds: page.items, next: page.next }
+}
