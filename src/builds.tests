@@ -16,7 +16,7 @@ test "only the lead announces a build, and anyone in the plan can list them" {
     expect tom.get(path).body == `{"builds":[],"next":null}`
 
     announced = studio.announce(`{"name": "1.1"}`)
-    expect announced.status() == 201 and announced.body == `{"name":"1.1"}`
+    expect announced.status() == 201 and announced.body == `{"name":"1.1","start_over":false}`
     expect tom.get(path).json_at("builds") == "[{announced.body}]"
   })
 }
@@ -78,5 +78,47 @@ test "a run keeps the build that was newest when it was claimed" {
     expect studio.claim_run(tom).text_at("build") == "1.1"
     expect studio.report(tom, 2, "passed").text_at("build") == "1.1"
     expect tom.get("{studio.path}/runs").text_at("runs.1.build") == "1.1"
+  })
+}
+
+test "after starting over, only the runs claimed since then count" {
+  with_server(() => {
+    studio = open_studio("lea", two_languages)
+    (tom, path) = (studio.tester("tom", ["Pixel"]), "{studio.path}/coverage")
+    _ = studio.play(tom, "language=en", "passed")
+    _ = studio.claim_with(tom, "language=de")
+    expect studio.counts() == [10, 4, 0, 0] and not tom.get(path).contains("since")
+
+    _ = studio.announce(`{"name": "rc1", "start_over": true}`)
+    expect studio.counts() == [0, 0, 14, 0] and tom.get(path).text_at("since") == "rc1"
+    expect studio.report(tom, 2, "passed").status() == 200 and studio.counts() == [0, 0, 14, 0]
+    kill()
+    start([])
+    expect studio.counts() == [0, 0, 14, 0]
+    expect tom.get("{studio.path}/pairs?status=untried").int_at("pairs.size") == 14
+
+    again = studio.play(tom, "language=en", "passed")
+    expect again.int_at("run") == 3 and again.text_at("build") == "rc1"
+    expect studio.counts() == [10, 0, 4, 0]
+    _ = studio.announce(`{"name": "rc2"}`)
+    expect studio.counts() == [10, 0, 4, 0] and tom.get(path).text_at("since") == "rc1"
+
+    _ = studio.announce(`{"name": "rc3", "start_over": true}`)
+    expect studio.counts() == [0, 0, 14, 0] and tom.get(path).text_at("since") == "rc3"
+  })
+}
+
+test "starting over keeps a failure, even one that's reported late" {
+  with_server(() => {
+    studio = open_studio("lea", two_languages)
+    (tom, is_late) = (studio.tester("tom", ["Pixel"]), each(false, true))
+    _ = studio.claim_with(tom, "language=de")
+    if not is_late { _ = studio.report(tom, 1, "failed") }
+    _ = studio.announce(`{"name": "rc1", "start_over": true}`)
+    if is_late { _ = studio.report(tom, 1, "failed") }
+
+    expect tom.get("{studio.path}/suspects").int_at("suspects.0.failures.0.run") == 1
+    expect studio.play(tom, "", "passed").int_at("follows.failure") == 1
+    expect studio.claim_run(tom).status() == 204 and studio.counts() == [10, 0, 4, 0]
   })
 }

@@ -63,7 +63,8 @@ fn claim_run(caller: SignedIn<Text>, request: Request, plan: Str, wanted: Wanted
     }
 
     history = viewer.history(state)
-    planned = planner.next_run(space, history, Scope { phones, named }) else return http.empty(204)
+    planned = planner.next_run(space, history, state.latest_start(plan), Scope { phones, named })
+      else return http.empty(204)
     run = Run { ..planned, build: state.newest_build(plan) }
     number = history.size + 1
     record = RunRecord { run, tester: tx.user_id, tester_name: tester.name, claimed_at: tx.now }

@@ -83,6 +83,13 @@ pub fn Studio.report(self, tester: TestClient, number: Int, outcome: Str) -> Rep
   tester.put("{@path}/runs/{number}/result", json.object().put("result", outcome).finish())
 }
 
+// Claims a run and reports it. Returns the reply to the claim.
+pub fn Studio.play(self, tester: TestClient, query: Str, outcome: Str) -> Reply {
+  claimed = @claim_with(tester, query)
+  expect @report(tester, claimed.int_at("run"), outcome).status() == 200
+  claimed
+}
+
 // Claims runs and reports that they passed, until there are no more for this tester.
 pub fn Studio.pass_all(self, tester: TestClient) {
   loop {

@@ -6,6 +6,13 @@ import ./spaces { Space }
 
 pub type Standing = covered | pending | untried | forbidden
 
+// Returns the runs that count toward coverage, if the plan last started over at build `since`.
+pub fn counted(runs: [Run], since: Int) -> List<Run> {
+  claim every run: Run { result.has(run) == (runs.has(run) and run.build >= since) }
+
+  runs.filter(run => run.build >= since)
+}
+
 spec fn was_in_run(runs: [Run], status: Status, pair: Pair) -> Bool {
   any run in runs { run.status == status and setups.contains(run.setup, pair) }
 }

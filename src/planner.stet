@@ -1,4 +1,5 @@
 // Decides what a tester runs next.
+import ./coverage
 import ./failures
 import ./follow_ups
 import ./greedy
@@ -8,8 +9,9 @@ import ./setups { Setup }
 import ./spaces { Space }
 import ./suspicions
 
-// Follow-ups come first, so that a bug is narrowed down before more runs are spent on it.
-pub fn next_run(space: Space, runs: [Run], scope: Scope) -> Run? {
+// Follow-ups come first, so that a bug is narrowed down before more runs are spent on it. `since`
+// is the build at which the plan last started over.
+pub fn next_run(space: Space, runs: [Run], since: Int, scope: Scope) -> Run? {
   claim if result is some(run) {
     scope.phones.has(run.setup.phone)
       and setups.matches(run.setup, scope.named)
@@ -34,9 +36,11 @@ pub fn next_run(space: Space, runs: [Run], scope: Scope) -> Run? {
 
   // No fresh run is wasted, and no tester is sent away while they could help.
   spec avoided = suspicions.to_avoid(suspicions.open_suspicions(space, runs))
+  spec counted = coverage.counted(runs, since)
   claim match result {
-    some(run) => run.follows is not none or greedy.is_useful(space, runs, scope, avoided, run.setup)
-    none => every setup: Setup { not greedy.is_useful(space, runs, scope, avoided, setup) }
+    some(run) =>
+      run.follows is not none or greedy.is_useful(space, counted, scope, avoided, run.setup)
+    none => every setup: Setup { not greedy.is_useful(space, counted, scope, avoided, setup) }
   }
 
   // However many bugs there are, no fresh run is spent on a setup that is known to fail.
@@ -45,5 +49,6 @@ pub fn next_run(space: Space, runs: [Run], scope: Scope) -> Run? {
   }
 
   if follow_ups.next_follow_up(space, runs, scope) is some(run) { return run }
-  Run { setup: try greedy.fresh_setup(space, runs, scope, suspicions.open_suspicions(space, runs)) }
+  open = suspicions.open_suspicions(space, runs)
+  Run { setup: try greedy.fresh_setup(space, coverage.counted(runs, since), scope, open) }
 }

@@ -10,7 +10,7 @@ fn play(space: Space, testers: [List<u8>], bugs: [Bug]) -> List<Run> {
   loop {
     earlier = history.size
     for phones in testers {
-      run = next_run(space, history, Scope { phones }) else continue
+      run = next_run(space, history, since: 0, Scope { phones }) else continue
       crashes = bugs.any(bug => bug.is_in(run.setup))
       history.push(Run { ..run, status: if crashes { :failed } else { :passed } })
     }
@@ -80,10 +80,11 @@ test "follow-ups go before fresh setups, for the oldest failure that the tester 
   space = samples.space([2, 2, 2, 2, 2], [])
   history =
     [samples.setup([0; 5]), samples.setup([1; 5])].map(setup => Run { setup, status: :failed })
-  expect next_run(space, history, Scope { phones: [0, 1] })?.follows?.failure == 1
+  expect next_run(space, history, since: 0, Scope { phones: [0, 1] })?.follows?.failure == 1
 
   // With only the second phone, all that can be done for the first failure is to change its phone.
-  first = next_run(space, history, Scope { phones: [1] }) else panic("there's a follow-up")
+  first =
+    next_run(space, history, since: 0, Scope { phones: [1] }) else panic("there's a follow-up")
   expect first.follows == FollowUp { failure: 1, setting: :phone }
-  expect next_run(space, history + [first], Scope { phones: [1] })?.follows?.failure == 2
+  expect next_run(space, history + [first], since: 0, Scope { phones: [1] })?.follows?.failure == 2
 }

@@ -53,7 +53,7 @@ test "a tester who has moved to a rival's plan can't tell how the first is going
         _ = studio.report(tom, studio.claim_run(tom).int_at("run"), outcome)
       }
 
-      _ = studio.announce(`{"name": "1.1"}`)
+      _ = studio.announce(`{"name": "1.1", "start_over": true}`)
       _ = studio.lead.put(studio.path, launch.replace(`"iPhone"`, `"iPhone", "Nokia"`))
       _ = studio.register(tom, ["Galaxy", "Nokia"])
       studio.claim_run(tom)

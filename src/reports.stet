@@ -2,7 +2,7 @@
 import json { Json }
 import server/http { Request, SignedIn }
 import server/verbs { Verbs }
-import ./access
+import ./access { Viewer }
 import ./coverage { Counts, Standing }
 import ./failures { Failure }
 import ./names { Named }
@@ -23,8 +23,13 @@ pub fn add_routes(edit router: http.Router<Text>) {
 
 pub data CoverageView is Json {
   pairs: Counts,
+  since: Text?,
   implied_forbidden: Int,
   phones_without_tester: List<Text>,
+}
+
+fn counted_runs(state: State, viewer: Viewer) -> List<Run> {
+  coverage.counted(viewer.history(state), state.latest_start(viewer.plan_id()))
 }
 
 fn show_coverage(caller: SignedIn<Text>, request: Request, plan: Str) -> CoverageView {
@@ -33,12 +38,14 @@ fn show_coverage(caller: SignedIn<Text>, request: Request, plan: Str) -> Coverag
 
 pub fn coverage_of(state: State, caller: SignedIn<Text>, plan: Str) -> CoverageView {
   viewer = access.viewer_for(state, caller, plan)
-  coverage_view(viewer.plan.space, viewer.history(state), viewer.owned_phones(state))
+  since = viewer.build_name(state, state.latest_start(plan))
+  coverage_view(viewer.plan.space, counted_runs(state, viewer), since, viewer.owned_phones(state))
 }
 
-fn coverage_view(space: Space, runs: [Run], is_owned: [Bool]) -> CoverageView {
+fn coverage_view(space: Space, runs: [Run], take since: Text?, is_owned: [Bool]) -> CoverageView {
   CoverageView {
     pairs: coverage.count(space, runs),
+    since,
     implied_forbidden: space.implied.size,
     phones_without_tester: names.of_phones(
       space,
@@ -66,7 +73,7 @@ fn list_pairs(
 
 pub fn pairs_of(state: State, caller: SignedIn<Text>, plan: Str, wanted: WantedPairs) -> PairsView {
   viewer = access.viewer_for(state, caller, plan)
-  page_of_pairs(viewer.plan.space, viewer.history(state), wanted)
+  page_of_pairs(viewer.plan.space, counted_runs(state, viewer), wanted)
 }
 
 fn page_of_pairs(space: Space, runs: [Run], wanted: WantedPairs) -> PairsView {

@@ -30,7 +30,7 @@ pub data RunRecord {
 }
 
 // A build of the game, as the lead announced it.
-pub data Build is Json { name: Name }
+pub data Build is Json { name: Name, start_over: Bool = false }
 
 pub data PlanIndexes { lead: store.Index<Text> }
 
@@ -56,11 +56,14 @@ pub RunIndexes is store.Indexes<(Text, Int), Private<RunRecord>> {
   }
 }
 
-pub data BuildIndexes { name: store.Index<(Text, Text)> }
+// Builds by plan and name, and those that start over by plan.
+pub data BuildIndexes { name: store.Index<(Text, Text)>, start_over: store.Index<Text> }
 
 pub BuildIndexes is store.Indexes<(Text, Int), Private<Build>> {
   fn add_keys(edit self, key: (Text, Int), stored: Private<Build>) {
-    @name.add_unique((key.0, stored.read_for_index(@name).name))
+    build = stored.read_for_index(@name)
+    @name.add_unique((key.0, build.name))
+    if build.start_over { @start_over.add(key.0) }
   }
 }
 
@@ -112,6 +115,21 @@ pub fn State.newest_build(self, plan: Str) -> Int {
   }
 
   @builds.all().under(plan).after((plan, 0)).reversed().limit(1).keys().first()?.1 else 0
+}
+
+pub spec fn State.starts_over_at(self, plan: Str, number: Int) -> Bool {
+  inside(@builds.row((plan, number)))?.start_over == true
+}
+
+// Returns the number of the plan's latest build that starts over, or 0 if none does.
+pub fn State.latest_start(self, plan: Str) -> Int {
+  claim @starts_over_at(plan, result)
+    or (result == 0 and every number: Int { not @starts_over_at(plan, number) })
+  claim every number: Int {
+    if @starts_over_at(plan, number) { number <= result }
+  }
+
+  @builds.all_with_key(it => it.start_over, plan).keys().map(key => key.1).max() else 0
 }
 
 pub spec fn State.differs_only_in_runs(self, earlier: State) -> Bool {
