@@ -122,3 +122,17 @@ test "starting over keeps a failure, even one that's reported late" {
     expect studio.claim_run(tom).status() == 204 and studio.counts() == [10, 0, 4, 0]
   })
 }
+
+test "a regression is narrowed down, though what is left of it passed on an earlier build" {
+  with_server(() => {
+    studio = open_studio("lea", two_languages.replace(`"wifi"`, `"wifi", "5g"`))
+    tom = studio.tester("tom", ["Pixel"])
+    _ = studio.play(tom, "language=de&network=wifi", "passed")
+    _ = studio.announce(`{"name": "1.1"}`)
+    _ = studio.play(tom, "language=de&network=5g", "failed")
+    expect studio.play(tom, "network=wifi", "failed").text_at("follows.setting") == "network"
+    expect studio.play(tom, "", "passed").text_at("follows.setting") == "language"
+    expect tom.get("{studio.path}/suspects").json_at("suspects.0.combination")
+      == `{"phone":"Pixel","language":"de","graphics":"low","account":"guest"}`
+  })
+}

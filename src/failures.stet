@@ -4,7 +4,7 @@ import ./runs { FollowUp, Run }
 import ./setups { PerSetting, Setting, Setup }
 
 // `follow_ups` has none for a setting that is still waiting for its follow-up.
-pub data Failure { number: Int, setup: Setup, follow_ups: PerSetting<Run?> }
+pub data Failure { number: Int, setup: Setup, build: Int, follow_ups: PerSetting<Run?> }
 
 pub spec fn is_open_failure(run: Run) -> Bool {
   run.status == :failed and run.follows is none and not run.is_resolved
@@ -48,6 +48,7 @@ pub spec fn is_failure_in(runs: [Run], failure: Failure) -> Bool {
   1 <= failure.number <= runs.size
     and is_open_failure(runs[failure.number - 1])
     and runs[failure.number - 1].setup == failure.setup
+    and runs[failure.number - 1].build == failure.build
     and every setting: Setting {
       failure.follow_ups.get(setting)
         == follow_up_in(runs, FollowUp { failure: failure.number, setting })
@@ -75,6 +76,7 @@ pub fn open_failures(runs: [Run]) -> List<Failure> {
     failures.push(Failure {
       number,
       setup: run.setup,
+      build: run.build,
       follow_ups: setups.per_setting(setting => follow_ups.get(FollowUp {
         failure: number,
         setting,

@@ -9,9 +9,10 @@ import ./spaces { Space }
 
 pub data Suspicion { failure: Failure, combination: Combination }
 
-spec fn has_passed(runs: [Run], combination: Combination) -> Bool {
+// Whether it has passed on this build or a later one.
+spec fn has_passed(runs: [Run], combination: Combination, build: Int) -> Bool {
   any run in runs {
-    run.status == :passed and setups.matches(run.setup, combination)
+    run.status == :passed and run.build >= build and setups.matches(run.setup, combination)
   }
 }
 
@@ -31,7 +32,7 @@ pub spec fn true_suspect(space: Space, runs: [Run], failure: Failure) -> Combina
     else => some(failure.setup.get(setting))
   })
 
-  if all_follow_ups_failed(space, failure) or has_passed(runs, left) {
+  if all_follow_ups_failed(space, failure) or has_passed(runs, left, failure.build) {
     setups.whole(failure.setup)
   } else {
     left
@@ -54,28 +55,41 @@ fn shape_of(combination: Combination) -> PerSetting<Bool> {
   setups.per_setting(setting => combination.get(setting) is not none)
 }
 
-// Returns the combinations that some passing run contains. It reads the runs once for each set of
+// The newest build on which each combination has passed.
+data Passes { newest: Map<Combination, Int> = Map() }
+
+fn Passes.has(self, combination: Combination, build: Int) -> Bool {
+  @newest.get(combination) is some(newest) and newest >= build
+}
+
+// Finds the passing runs that contain these combinations. It reads the runs once for each set of
 // settings, of which there are at most 32, and not once for each combination.
-fn seen_to_pass(combinations: [Combination], runs: [Run]) -> Set<Combination> {
+fn seen_to_pass(combinations: [Combination], runs: [Run]) -> Passes {
   claim every combination in combinations {
-    result.has(combination) == has_passed(runs, combination)
+    every build: Int {
+      result.has(combination, build) == has_passed(runs, combination, build)
+    }
   }
 
   wanted = Set.of(combinations)
   shapes = Set.of(combinations.map(shape_of))
-  var seen = Set<Combination>()
+  var seen = Passes {}
   for shape in shapes {
     invariant every combination in combinations {
-      seen.has(combination)
-        == (not _rest.has(shape_of(combination)) and has_passed(runs, combination))
+      every build: Int {
+        seen.has(combination, build)
+          == (not _rest.has(shape_of(combination)) and has_passed(runs, combination, build))
+      }
     }
 
     spec earlier = seen
     for done, run in runs {
       invariant every combination in combinations {
-        seen.has(combination)
-          == (earlier.has(combination)
-            or (shape_of(combination) == shape and has_passed(runs[..done], combination)))
+        every build: Int {
+          seen.has(combination, build)
+            == (earlier.has(combination, build)
+              or (shape_of(combination) == shape and has_passed(runs[..done], combination, build)))
+        }
       }
 
       if run.status != :passed { continue }
@@ -85,7 +99,7 @@ fn seen_to_pass(combinations: [Combination], runs: [Run]) -> Set<Combination> {
         none
       })
 
-      if wanted.has(part) { seen.add(part) }
+      if wanted.has(part) and not seen.has(part, run.build) { seen.newest[part] = run.build }
     }
   }
 
@@ -103,15 +117,16 @@ fn may_be_explained(space: Space, failure: Failure) -> Bool {
 }
 
 // With two bugs in one setup, or one that comes and goes, the follow-ups can clear too much. If
-// they have all failed, or what they leave has passed, the whole setup stays under suspicion.
-fn suspect(space: Space, failure: Failure, passed: Set<Combination>) -> Combination {
+// they have all failed, or what they leave has passed, the whole setup stays under suspicion. A
+// pass on an earlier build shows nothing, since a new build can break what used to work.
+fn suspect(space: Space, failure: Failure, passed: Passes) -> Combination {
   claim setups.matches(failure.setup, result) and result != setups.no_options
   claim every setting: Setting {
     if result.get(setting) is none { failure.follow_ups.get(setting)?.status == :failed }
   }
 
   left = not_cleared(failure)
-  if may_be_explained(space, failure) and not passed.has(left) {
+  if may_be_explained(space, failure) and not passed.has(left, failure.build) {
     left
   } else {
     setups.whole(failure.setup)

@@ -46,3 +46,12 @@ test "the whole setup is suspected if what is left has passed elsewhere" {
   expect suspected_settings(history + [Run { setup: setup([0, 1, 1, 1, 1]), status: :passed }]).size
     == 2
 }
+
+test "a pass only widens a suspicion if it's on the failure's build or a later one" {
+  history =
+    investigation([:passed, :failed, :passed, :failed, :failed]).map(run => Run { ..run, build: 2 })
+  pass = Run { setup: setup([0, 1, 0, 1, 1]), status: :passed }
+  (build, count) = each((0, 2), (1, 2), (2, 5), (3, 5))
+  expect suspected_settings(history + [Run { ..pass, build }]).size == count
+  expect suspected_settings(history + [pass, Run { ..pass, build }, pass]).size == count
+}
