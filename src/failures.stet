@@ -1,5 +1,6 @@
-// A failure is a fresh run that failed. It gets one follow-up for each setting. A follow-up that
-// fails is evidence about its failure and isn't a new one, or one bug would breed runs without end.
+// A failure is a fresh run that failed. It gets one follow-up for each setting. A follow-up or a
+// retest that fails is evidence about its failure and isn't a new one, or one bug would breed runs
+// without end.
 import ./runs { FollowUp, Run }
 import ./setups { PerSetting, Setting, Setup }
 
@@ -7,7 +8,7 @@ import ./setups { PerSetting, Setting, Setup }
 pub data Failure { number: Int, setup: Setup, build: Int, follow_ups: PerSetting<Run?> }
 
 pub spec fn is_open_failure(run: Run) -> Bool {
-  run.status == :failed and run.follows is none and not run.is_resolved
+  run.status == :failed and run.follows is none and run.retests is none and not run.is_resolved
 }
 
 // The follow-up that stands for this link. One that was withdrawn doesn't count.
@@ -55,7 +56,7 @@ pub spec fn is_failure_in(runs: [Run], failure: Failure) -> Bool {
     }
 }
 
-// Returns those that the lead hasn't resolved, the oldest first.
+// Returns those that haven't been resolved, the oldest first.
 pub fn open_failures(runs: [Run]) -> List<Failure> {
   claim every failure in result { is_failure_in(runs, failure) }
   claim every later, failure in result {
@@ -71,7 +72,7 @@ pub fn open_failures(runs: [Run]) -> List<Failure> {
   for at, run in runs {
     invariant every failure in failures { failure.number <= at }
 
-    if run.status != :failed or run.follows is not none or run.is_resolved { continue }
+    if not run.is_open_failure() { continue }
     number = at + 1
     failures.push(Failure {
       number,

@@ -2,6 +2,7 @@
 // scope of the claim.
 import ./coverage
 import ./failures
+import ./retests
 import ./runs { FollowUp, Run }
 import ./scopes { Scope }
 import ./setups { Setting, Setup }
@@ -74,9 +75,11 @@ pub spec fn are_linked(runs: [Run]) -> Bool {
 }
 
 // Whether an open failure is waiting for this follow-up, and `setup` would do for it in this scope.
+// None is due while the failure's retest is waiting or pending, since that may close it.
 pub spec fn is_due(space: Space, runs: [Run], scope: Scope, link: FollowUp, setup: Setup) -> Bool {
   1 <= link.failure <= runs.size
     and failures.is_open_failure(runs[link.failure - 1])
+    and retests.true_progress(space, runs, link.failure) is not some(:waiting | :pending)
     and failures.follow_up_in(runs, link) is none
     and is_variation(space, runs[link.failure - 1].setup, link.setting, scope, setup)
 }
@@ -107,6 +110,7 @@ pub fn next_follow_up(space: Space, runs: [Run], scope: Scope) -> Run? {
   }
 
   open = failures.open_failures(runs)
+  listed = retests.progress(space, runs)
   for done, failure in open {
     invariant every link: FollowUp {
       every setup: Setup {
@@ -116,6 +120,7 @@ pub fn next_follow_up(space: Space, runs: [Run], scope: Scope) -> Run? {
       }
     }
 
+    if listed.get(failure.number) is some(:waiting | :pending) { continue }
     for tried, setting in Setting.all {
       invariant every link: FollowUp {
         every setup: Setup {

@@ -88,3 +88,27 @@ test "follow-ups go before fresh setups, for the oldest failure that the tester 
   expect first.follows == FollowUp { failure: 1, setting: :phone }
   expect next_run(space, history + [first], since: 0, Scope { phones: [1] })?.follows?.failure == 2
 }
+
+test "a retest goes first, and holds up its failure's follow-ups until it fails" {
+  (space, scope) = (samples.space([2; 5], []), Scope { phones: [0, 1] })
+  history = [
+    Run { setup: samples.setup([0; 5]), status: :failed, listed_in: 1 },
+    Run { setup: samples.setup([1; 5]), status: :failed },
+  ]
+  retest = Run { setup: samples.setup([0; 5]), retests: 1 }
+  expect next_run(space, history, since: 0, scope) == retest
+  expect next_run(space, history, since: 0, Scope { phones: [1] })?.follows?.failure == 2
+
+  pending = Run { ..retest, build: 1 }
+  expect next_run(space, history + [pending], since: 0, scope)?.follows?.failure == 2
+  failed = Run { ..pending, status: :failed }
+  expect next_run(space, history + [failed], since: 0, scope)?.follows?.failure == 1
+  expect failures.open_failures(history + [failed]).size == 2
+}
+
+test "follow-ups go on while a retest is impossible" {
+  space = samples.space([2; 5], [samples.pair(:phone, 0, :network, 0)])
+  history = [Run { setup: samples.setup([0; 5]), status: :failed, listed_in: 1 }]
+  expect next_run(space, history, since: 0, Scope { phones: [0] })?.follows
+    == FollowUp { failure: 1, setting: :network }
+}

@@ -8,11 +8,18 @@ pub type Status = pending | passed | failed | withdrawn
 // The number of the run that failed, and the one setting that its follow-up changes.
 pub data FollowUp { failure: Int, setting: Setting }
 
-// A run that follows no failure is called fresh. If one fails, the lead can later resolve it.
+// A run that neither follows nor retests a failure is called fresh. If one fails, it's a failure,
+// which is open until it's resolved.
 pub data Run {
   setup: Setup,
   status: Status = :pending,
   follows: FollowUp? = none,
   is_resolved: Bool = false,
   build: Int = 0,  // The number of the newest build when it was claimed, or 0 if there was none.
+  retests: Int? = none,  // The number of the failure that it repeats.
+  listed_in: Int? = none,  // The number of the latest build that listed this failure as fixed.
 }
+
+pub fn Run.is_failure(self) -> Bool { @status == :failed and @follows is none and @retests is none }
+
+pub fn Run.is_open_failure(self) -> Bool { @is_failure() and not @is_resolved }
