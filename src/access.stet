@@ -127,6 +127,10 @@ pub fn Viewer.history(self, state: State) -> List<Run> {
   history
 }
 
+pub fn Viewer.has_open_failure(self, state: State, number: Int) -> Bool {
+  state.runs.get((@plan_id(), number)) is some(stored) and @open(stored).run.is_open_failure()
+}
+
 pub fn Viewer.record(self, state: State, number: Int) -> RunRecord {
   spec row = state.runs.row((@plan_id(), number))
   claim succeeds == (row is not none)

@@ -4,15 +4,37 @@ import json { Json }
 import server/http { Request, Response, SignedIn }
 import server/private_rows { Private }
 import server/verbs { Verbs }
-import ./access
+import ./access { Viewer }
 import ./reports { PageSize }
 import ./state { Build, database, State }
+import ./withdrawals
 
 pub fn add_routes(edit router: http.Router<Text>) {
   router.read("GET /plans/:plan/builds", list)
 
   // allow(mass-assignment): a build has only what the lead says of it.
   router.write("POST /plans/:plan/builds", announce)
+}
+
+fn check_fixes(state: State, viewer: Viewer, fixes: [Int]) {
+  var seen = Set<Int>()
+  for i, failure in fixes {
+    if not seen.add(failure) {
+      fail error.with_field(error.bad_request("is listed twice"), "fixes[{i}]")
+    }
+
+    if not viewer.has_open_failure(state, failure) {
+      fail error.with_field(error.bad_request("isn't an open failure"), "fixes[{i}]")
+    }
+  }
+}
+
+fn mark_listed(edit state: State, viewer: Viewer, fixes: [Int], build: Int) {
+  for failure in fixes {
+    var record = viewer.record(state, failure)
+    record.run.listed_in = build
+    state.runs.put((viewer.plan_id(), failure), Private(viewer.plan_id(), record))
+  }
 }
 
 fn announce(caller: SignedIn<Text>, request: Request, plan: Str, build: Build) -> Response {
@@ -23,7 +45,17 @@ fn announce(caller: SignedIn<Text>, request: Request, plan: Str, build: Build) -
       fail error.conflict("an earlier build has that name", code: "name_taken")
     }
 
-    state.builds.insert((plan, state.newest_build(plan) + 1), Private(plan, build))
+    check_fixes(state, viewer, build.fixes)
+    number = state.newest_build(plan) + 1
+    state.builds.insert((plan, number), Private(plan, build))
+    mark_listed(edit state, viewer, build.fixes, number)
+
+    // A retest that's being played on an earlier build says nothing about this one's fix.
+    listed = Set.of(build.fixes)
+    withdrawals.withdraw_where(edit state, viewer, tx.now, record => {
+      record.run.retests is some(failure) and listed.has(failure)
+    })
+
     http.json_of(201, build)
   })
 }

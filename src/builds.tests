@@ -1,6 +1,6 @@
 import tasks
 import server/scenarios { kill, start }
-import ./clients { open_studio, sign_up, two_languages }
+import ./clients { forbidding, open_studio, sign_up, Studio, two_languages }
 import ./main
 
 with scenarios
@@ -16,7 +16,8 @@ test "only the lead announces a build, and anyone in the plan can list them" {
     expect tom.get(path).body == `{"builds":[],"next":null}`
 
     announced = studio.announce(`{"name": "1.1"}`)
-    expect announced.status() == 201 and announced.body == `{"name":"1.1","start_over":false}`
+    expect announced.status() == 201
+      and announced.body == `{"name":"1.1","fixes":[],"start_over":false}`
     expect tom.get(path).json_at("builds") == "[{announced.body}]"
   })
 }
@@ -134,5 +135,83 @@ test "a regression is narrowed down, though what is left of it passed on an earl
     expect studio.play(tom, "", "passed").text_at("follows.setting") == "language"
     expect tom.get("{studio.path}/suspects").json_at("suspects.0.combination")
       == `{"phone":"Pixel","language":"de","graphics":"low","account":"guest"}`
+  })
+}
+
+test "a build can only list open failures, once each, and a refusal changes nothing" {
+  with_server(() => {
+    studio = open_studio("lea", two_languages)
+    tom = studio.tester("tom", ["Pixel"])
+    for _ in 0..2 { _ = studio.play(tom, "", "failed") }
+    for fixes in [[1, 2], [1, 1], [1, 99], [1, 0], [1, -1]] {
+      refused = studio.list_fixes("1.1", fixes)
+      expect refused.status() == 400 and refused.text_at("field") == "fixes[1]"
+    }
+
+    too_many = studio.list_fixes("1.1", List.filled_by(1_001, i => i + 1))
+    expect too_many.status() == 400 and too_many.text_at("field") == "fixes"
+    expect tom.get("{studio.path}/builds").int_at("builds.size") == 0
+    expect not tom.get("{studio.path}/suspects").contains("retest")
+
+    expect studio.list_fixes("1.1", [1]).status() == 201
+    expect studio.list_fixes("1.1", [1]).status() == 409
+    expect tom.get("{studio.path}/builds").json_at("builds")
+      == `[{"name":"1.1","fixes":[1],"start_over":false}]`
+
+    _ = studio.lead.post("{studio.path}/runs/1/resolve", "")
+    expect studio.list_fixes("1.2", [1]).status() == 400
+  })
+}
+
+// Returns each failure in the suspects, by its number, with its `retest` if it has one.
+fn suspected(studio: Studio) -> List<Text> {
+  report = json.parse(studio.lead.get("{studio.path}/suspects").body)
+  var found = List<Text>()
+  for suspect in report.at("suspects").items() {
+    for failure in suspect.at("failures").items() {
+      found.push("{failure.at("run").int()} {failure.at("retest").opt_text() else "unlisted"}")
+    }
+  }
+
+  found.sorted()
+}
+
+test "a retest goes first, is impossible while it's forbidden, and ends when it's resolved" {
+  with_server(() => {
+    two_phones = two_languages.replace(`"Pixel"`, `"Pixel", "Galaxy"`)
+    studio = open_studio("lea", two_phones)
+    tom = studio.tester("tom", ["Pixel", "Galaxy"])
+    _ = studio.claim_with(tom, "phone=Pixel&language=en")
+    setup = studio.claim_with(tom, "phone=Galaxy&language=de").json_at("setup")
+    for number in 1..=2 { _ = studio.report(tom, number, "failed") }
+    _ = studio.list_fixes("1.1", [2])
+
+    retest = studio.claim_run(tom)
+    expect retest.int_at("run") == 3 and retest.int_at("retests") == 2
+    expect retest.json_at("setup") == setup and not retest.contains("follows")
+    expect suspected(studio) == ["1 unlisted", "2 pending"]
+
+    _ = studio.lead.put(studio.path, forbidding(two_phones, `[{"phone":"Galaxy","language":"de"}]`))
+    expect tom.get("{studio.path}/runs/3").text_at("status") == "withdrawn"
+    expect suspected(studio) == ["1 unlisted", "2 impossible"]
+    _ = studio.lead.put(studio.path, forbidding(two_phones, "[]"))
+    expect suspected(studio) == ["1 unlisted", "2 waiting"]
+
+    expect studio.claim_run(tom).int_at("retests") == 2
+    resolved = studio.lead.post("{studio.path}/runs/2/resolve", "")
+    expect resolved.json_at("resolved") == "true" and not resolved.contains("fixed_in")
+    expect tom.get("{studio.path}/runs/4").text_at("status") == "withdrawn"
+  })
+}
+
+test "of two testers who claim at once, one gets the retest" {
+  with_server(() => {
+    studio = open_studio("lea", two_languages)
+    testers = [studio.tester("tom", ["Pixel"]), studio.tester("una", ["Pixel"])]
+    _ = studio.play(testers[0], "", "failed")
+    _ = studio.list_fixes("1.1", [1])
+    replies = simulate(only: [], () => tasks.map_index(2, i => studio.claim_run(testers[i])))
+    expect replies.count(reply => reply.contains("retests")) == 1
+    expect studio.counts() == [0, 14, 0, 0]
   })
 }

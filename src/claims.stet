@@ -148,9 +148,9 @@ fn resolve(caller: SignedIn<Text>, request: Request, plan: Str, number: Int) -> 
     viewer = access.writer_for(state, tx, plan)
     viewer.require_lead()
     record = viewer.record(state, number)
-    if record.run.status != :failed or record.run.follows is not none {
+    if not record.run.is_failure() {
       fail error.conflict(
-        "only a failed run that isn't a follow-up can be resolved",
+        "only a failed run that isn't a follow-up or a retest can be resolved",
         code: "not_a_failure",
       )
     }
@@ -159,12 +159,7 @@ fn resolve(caller: SignedIn<Text>, request: Request, plan: Str, number: Int) -> 
       mark_resolved(edit state, viewer, number)
 
       // If one of these went on to fail, no report would show it.
-      withdrawals.withdraw_where(
-        edit state,
-        viewer,
-        tx.now,
-        other => other.run.follows?.failure == number,
-      )
+      withdrawals.withdraw_where(edit state, viewer, tx.now, other => other.run.subject() == number)
     }
 
     http.json_of(200, views.of_run(state, viewer, number, viewer.record(state, number)))

@@ -71,6 +71,10 @@ pub fn Studio.claim_with(self, tester: TestClient, query: Str) -> Reply {
 
 pub fn Studio.announce(self, build: Str) -> Reply { @lead.post("{@path}/builds", build) }
 
+pub fn Studio.list_fixes(self, name: Str, fixes: [Int]) -> Reply {
+  @announce(json.object().put("name", name).put("fixes", fixes).finish())
+}
+
 // Returns how many pairs are covered, pending, untried and forbidden.
 pub fn Studio.counts(self) -> List<Int> {
   report = @lead.get("{@path}/coverage")

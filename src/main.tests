@@ -258,8 +258,10 @@ fn set_up_customer(name: Str) -> Customer {
     "{studio.path}/runs/1/result",
     "\{\"result\": \"failed\", \"note\": \"{name} crash\"}",
   )
-  _ = studio.announce(json.object().put("name", "{name} build").finish())
   _ = studio.claim_run(tester)
+  _ = studio.list_fixes("{name} build", [1])
+  _ = studio.register(studio.lead, ["Pixel"])
+  _ = studio.claim_run(studio.lead)
   Customer {
     people: [studio.lead, tester, spare],
     leavers: [(spare, studio.lead.new_request("DELETE", "{studio.path}/testers/{spare_id}", ""))],

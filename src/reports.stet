@@ -6,6 +6,7 @@ import ./access { Viewer }
 import ./coverage { Counts, Standing }
 import ./failures { Failure }
 import ./names { Named }
+import ./retests
 import ./runs { Run, Status }
 import ./setups { PerSetting, Setting }
 import ./spaces { Space }
@@ -91,7 +92,13 @@ fn page_of_pairs(space: Space, runs: [Run], wanted: WantedPairs) -> PairsView {
 // A follow-up is `impossible` if the plan allows no other option for that setting.
 pub type Progress = waiting | impossible | pending | passed | failed
 
-pub data FailureView is Json { run: Int, setup: Named, follow_ups: PerSetting<Progress> }
+pub data FailureView is Json {
+  run: Int,
+  setup: Named,
+  follow_ups: PerSetting<Progress>,
+  retest: retests.Progress?,
+}
+
 pub data SuspectView is Json { combination: Named, failures: List<FailureView> }
 pub data SuspectsView is Json { suspects: List<SuspectView> }
 
@@ -108,11 +115,12 @@ fn progress(space: Space, failure: Failure, setting: Setting) -> Progress {
   }
 }
 
-fn failure_view(space: Space, failure: Failure) -> FailureView {
+fn failure_view(space: Space, failure: Failure, retest: retests.Progress?) -> FailureView {
   FailureView {
     run: failure.number,
     setup: names.of_setup(space, failure.setup),
     follow_ups: setups.per_setting(setting => progress(space, failure, setting)),
+    retest,
   }
 }
 
@@ -122,11 +130,17 @@ fn list_suspects(caller: SignedIn<Text>, request: Request, plan: Str) -> Suspect
 
 pub fn suspects_of(state: State, caller: SignedIn<Text>, plan: Str) -> SuspectsView {
   viewer = access.viewer_for(state, caller, plan)
-  space = viewer.plan.space
+  suspects_view(viewer.plan.space, viewer.history(state))
+}
+
+fn suspects_view(space: Space, runs: [Run]) -> SuspectsView {
+  listed = retests.progress(space, runs)
   SuspectsView {
-    suspects: suspects.ranked(space, viewer.history(state)).map(suspect => SuspectView {
+    suspects: suspects.ranked(space, runs).map(suspect => SuspectView {
       combination: names.of_combination(space, suspect.combination),
-      failures: suspect.failures.map(failure => failure_view(space, failure)),
+      failures: suspect.failures.map(
+        failure => failure_view(space, failure, listed.get(failure.number))
+      ),
     }),
   }
 }

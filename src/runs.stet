@@ -23,3 +23,6 @@ pub data Run {
 pub fn Run.is_failure(self) -> Bool { @status == :failed and @follows is none and @retests is none }
 
 pub fn Run.is_open_failure(self) -> Bool { @is_failure() and not @is_resolved }
+
+// Returns the number of the failure that this run retests or follows up.
+pub fn Run.subject(self) -> Int? { @retests else @follows?.failure }

@@ -29,8 +29,11 @@ pub data RunRecord {
   note: Note? = none,
 }
 
+// The numbers of the failures that a build says it fixes.
+pub type Fixes = List<Int> where it.size <= 1_000, "must have at most 1,000 run numbers"
+
 // A build of the game, as the lead announced it.
-pub data Build is Json { name: Name, start_over: Bool = false }
+pub data Build is Json { name: Name, fixes: Fixes = [], start_over: Bool = false }
 
 pub data PlanIndexes { lead: store.Index<Text> }
 
@@ -175,16 +178,17 @@ fn State.has_phone_for(self, reader: Reader, record: RunRecord) -> Bool {
 // `earlier` is none for a new run, and `member` is who makes the change.
 fn is_next_step(earlier: RunRecord?, record: RunRecord, member: Str, is_lead: Bool) -> Bool {
   is_tester = record.tester == member
+  Run { status, is_resolved, listed_in, .. } = record.run
   was = earlier
-    else return is_tester and record.run.status == :pending and not record.run.is_resolved
+    else return is_tester and status == :pending and not is_resolved and listed_in is none
   if was.run.status != :pending {
-    resolved = RunRecord { ..was, run: Run { ..was.run, is_resolved: true } }
-    return is_lead and was.run.status == :failed and record == resolved
+    marked = RunRecord { ..was, run: Run { ..was.run, is_resolved, listed_in } }
+    return is_lead and was.run.is_open_failure() and record == marked
   }
 
   record.tester == was.tester
-    and record.run == Run { ..was.run, status: record.run.status }
-    and (is_tester or (is_lead and record.run.status == :withdrawn))
+    and record.run == Run { ..was.run, status }
+    and (is_tester or (is_lead and status == :withdrawn))
 }
 
 fn changes_only(setting: Setting, a: Setup, b: Setup) -> Bool {
@@ -193,13 +197,27 @@ fn changes_only(setting: Setting, a: Setup, b: Setup) -> Bool {
   a != b and a.with_value(setting, b.get(setting)) == b
 }
 
+fn State.run(self, reader: Reader, number: Int) -> Run? {
+  stored = try @runs.get((reader.owner, number))
+  stored.read(reader)?.run
+}
+
 fn State.follows_a_failure(self, reader: Reader, run: Run, link: FollowUp) -> Bool {
-  stored = @runs.get((reader.owner, link.failure)) else return false
-  failed = stored.read(reader)?.run else return false
-  failed.status == :failed
-    and failed.follows is none
-    and not failed.is_resolved
-    and changes_only(link.setting, failed.setup, run.setup)
+  failed = @run(reader, link.failure) else return false
+  failed.is_open_failure() and changes_only(link.setting, failed.setup, run.setup)
+}
+
+fn State.repeats_a_listed_failure(self, reader: Reader, run: Run, failure: Int) -> Bool {
+  failed = @run(reader, failure) else return false
+  failed.is_open_failure()
+    and failed.listed_in is not none
+    and failed.setup == run.setup
+    and run.follows is none
+}
+
+fn State.lists(self, reader: Reader, build: Int, failure: Int) -> Bool {
+  @builds.read((reader.owner, build), stored => stored.read(reader)?.fixes.has(failure) == true)
+    == true
 }
 
 spec fn State.pending_runs_are_allowed(self) -> Bool {
@@ -419,6 +437,38 @@ pub State is saved_state.Stored {
 
     kept_on_newest = tx.keeps_rule("a new run is on the newest build", on_newest)
     proved require kept_on_newest
+
+    listed = builds.all_changes(before.builds, ((id, number), _, row) => {
+      reader = private_rows.read_as(id)
+      build = row?.read(reader) else return false
+      build.fixes.all(failure => {
+        after.run(reader, failure) is some(run)
+          and run.is_open_failure()
+          and run.listed_in == number
+      })
+    })
+      and runs.all_changes(before.runs, ((id, number), was, row) => {
+        reader = private_rows.read_as(id)
+        listed_in = row?.read(reader)?.run.listed_in
+        if listed_in == was?.read(reader)?.run.listed_in { return true }
+        build = listed_in else return false
+        not before.builds.has((id, build)) and after.lists(reader, build, number)
+      })
+
+    kept_listed =
+      tx.keeps_rule("a new build lists the open failures in its fixes, and no others", listed)
+    proved require kept_listed
+
+    repeated = runs.all_changes(before.runs, ((id, _), was, row) => {
+      reader = private_rows.read_as(id)
+      run = row?.read(reader)?.run else return false
+      failure = run.retests else return true
+      was is not none or after.repeats_a_listed_failure(reader, run, failure)
+    })
+
+    kept_repeated =
+      tx.keeps_rule("a retest has the setup of an open failure that was listed", repeated)
+    proved require kept_repeated
 
     few_builds = builds.all_changes(before.builds, ((_, number), _, _) => number <= 1_000)
     tx.guard_rule(

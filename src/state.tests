@@ -150,6 +150,7 @@ test "a follow-up differs in exactly one option from an open failure" {
     Run { ..failed, status: :pending },
     Run { ..failed, status: :passed },
     Run { ..failed, is_resolved: true },
+    Run { ..failed, retests: 1 },
     Run { ..failed, follows: FollowUp { failure: 1, setting: :phone } },
   ] {
     expect not may_follow(first, 1, [0, 1, 0, 0, 0])
@@ -248,4 +249,45 @@ test "a new run is on the newest build, and stays on it" {
 
   before.put_run(1, "tom", Run { ..run, build: 1 })
   expect not allows(before, "tom", state => state.put_run(1, "tom", run))
+}
+
+// Whether Lea may add build 2 with these fixes, and change run 1 from `was` to be listed in
+// `listing`.
+fn may_list(was: Run, take fixes: Fixes, listing: Int?) -> Bool {
+  var before = small_plan()
+  before.put_run(1, "tom", was)
+  before.put_build(1, Build { name: "1.1", fixes: [1] })
+  allows(before, "lea", state => {
+    state.put_build(2, Build { name: "1.2", fixes })
+    state.put_run(1, "tom", Run { ..was, listed_in: listing })
+  })
+}
+
+test "a new build lists the open failures in its fixes, and no others" {
+  failed = Run { ..pending([0; 5]), status: :failed }
+  listed = Run { ..failed, listed_in: 1 }
+  expect may_list(each(failed, listed), [1], 2) and may_list(listed, [], 1)
+  expect not may_list(listed, [1], 1) and not may_list(failed, [1, 2], 2)
+  expect not may_list(failed, [], each(1, 2)) and not may_list(listed, [], none)
+  for was in [pending([0; 5]), Run { ..failed, is_resolved: true }, Run { ..failed, retests: 1 }] {
+    expect not may_list(was, [1], 2)
+  }
+}
+
+// Whether Tom may save `retest`, when run 1 is `first`.
+fn may_retest(first: Run, retest: Run) -> Bool {
+  var before = small_plan()
+  before.put_run(1, "lea", first)
+  before.put_build(1, Build { name: "1.1", fixes: [1] })
+  allows(before, "tom", state => state.put_run(2, "tom", retest))
+}
+
+test "a retest has the setup of an open failure that was listed" {
+  listed = Run { ..pending([0; 5]), status: :failed, listed_in: 1 }
+  retest = Run { ..pending([0; 5]), retests: 1, build: 1 }
+  expect may_retest(listed, retest)
+  expect not may_retest(listed, Run { ..retest, setup: samples.setup([0, 1, 0, 0, 0]) })
+  expect not may_retest(listed, Run { ..retest, retests: each(0, 2, 3) })
+  expect not may_retest(Run { ..listed, listed_in: none }, retest)
+  expect not may_retest(Run { ..listed, is_resolved: true }, retest)
 }
