@@ -215,3 +215,96 @@ test "of two testers who claim at once, one gets the retest" {
     expect studio.counts() == [0, 14, 0, 0]
   })
 }
+
+test "a passing retest closes its failure" {
+  with_server(() => {
+    studio = open_studio("lea", two_languages)
+    tom = studio.tester("tom", ["Pixel"])
+    expect not studio.play(tom, "language=de", "failed").contains(`"build"`)
+    _ = studio.list_fixes("1.1", [1])
+    expect suspected(studio) == ["1 waiting"]
+
+    fresh = studio.play(tom, "language=en", "passed")
+    expect fresh.text_at("build") == "1.1" and not fresh.contains("follows")
+    retest = studio.play(tom, "", "passed")
+    expect retest.int_at("run") == 3 and retest.int_at("retests") == 1
+    expect retest.text_at("setup.language") == "de"
+    expect suspected(studio).is_empty() and studio.counts() == [14, 0, 0, 0]
+
+    fixed = tom.get("{studio.path}/runs/1")
+    expect fixed.text_at("status") == "failed" and fixed.json_at("resolved") == "true"
+    expect fixed.text_at("fixed_in") == "1.1" and studio.claim_run(tom).status() == 204
+
+    expect studio.report(tom, 3, "passed").status() == 200
+    expect studio.lead.post("{studio.path}/runs/1/resolve", "").body == fixed.body
+    expect studio.list_fixes("1.2", [1]).status() == 400
+  })
+}
+
+test "a failed retest leaves its failure open, and a later build can list it again" {
+  with_server(() => {
+    studio = open_studio("lea", two_languages)
+    tom = studio.tester("tom", ["Pixel"])
+    _ = studio.play(tom, "language=de", "failed")
+    _ = studio.list_fixes("1.1", [1])
+    expect studio.play(tom, "", "failed").int_at("retests") == 1
+    expect suspected(studio) == ["1 failed"]
+      and not tom.get("{studio.path}/runs/2").contains("resolved")
+    expect studio.lead.post("{studio.path}/runs/2/resolve", "").status() == 409
+    expect studio.list_fixes("1.2", [2]).status() == 400
+
+    expect studio.claim_run(tom).text_at("follows.setting") == "language"
+    _ = studio.list_fixes("1.2", [1])
+    expect tom.get("{studio.path}/runs/3").text_at("status") == "pending"
+    expect studio.report(tom, 3, "passed").text_at("build") == "1.1"
+
+    overtaken = studio.claim_run(tom)
+    expect overtaken.int_at("retests") == 1 and overtaken.text_at("build") == "1.2"
+    _ = studio.list_fixes("1.3", [1])
+    expect tom.get("{studio.path}/runs/4").text_at("status") == "withdrawn"
+    expect studio.report(tom, 4, "passed").status() == 409
+
+    last = studio.play(tom, "", "passed")
+    expect last.int_at("run") == 5
+      and last.int_at("retests") == 1
+      and last.text_at("build") == "1.3"
+    expect tom.get("{studio.path}/runs/1").text_at("fixed_in") == "1.3"
+  })
+}
+
+test "a retest is on the newest build, and its pass withdraws another tester's follow-up" {
+  with_server(() => {
+    studio = open_studio("lea", two_languages)
+    (tom, una) = (studio.tester("tom", ["Pixel"]), studio.tester("una", ["Pixel"]))
+    _ = studio.play(tom, "", "failed")
+    expect studio.claim_run(una).int_at("follows.failure") == 1
+    _ = studio.list_fixes("1.1", [1])
+    _ = studio.announce(`{"name": "1.2"}`)
+    expect studio.claim_run(tom).int_at("retests") == 1
+    _ = studio.announce(`{"name": "rc1", "start_over": true}`)
+
+    expect studio.report(tom, 3, "passed").status() == 200
+    expect tom.get("{studio.path}/runs/1").text_at("fixed_in") == "1.2"
+    expect tom.get("{studio.path}/runs/2").text_at("status") == "withdrawn"
+    expect studio.counts() == [0, 0, 14, 0]
+  })
+}
+
+test "when a retest's pass races with a new listing, exactly one of them happens" {
+  with_server(() => {
+    studio = open_studio("lea", two_languages)
+    tom = studio.tester("tom", ["Pixel"])
+    _ = studio.play(tom, "", "failed")
+    _ = studio.list_fixes("1.1", [1])
+    _ = studio.claim_run(tom)
+    replies = simulate(
+      only: [],
+      () => tasks.all(
+        () => studio.report(tom, 2, "passed").status(),
+        () => studio.list_fixes("1.2", [1]).status(),
+      ),
+    )
+    expect (replies == (200, 400) and suspected(studio).is_empty())
+      or (replies == (409, 201) and suspected(studio) == ["1 waiting"])
+  })
+}

@@ -102,6 +102,9 @@ fn report(
       record.ended_at = tx.now
       record.note = sent.note
       state.runs.put((plan, number), Private(plan, record))
+      if status == :passed and record.run.retests is some(failure) {
+        close_failure(edit state, viewer, failure, fixed_by: number, tx.now)
+      }
     } else if record.run.status != status or record.note != sent.note {
       fail run_ended()
     }
@@ -125,7 +128,7 @@ fn withdraw(caller: SignedIn<Text>, request: Request, plan: Str, number: Int) ->
   })
 }
 
-fn mark_resolved(edit state: State, viewer: Viewer, number: Int) {
+fn mark_resolved(edit state: State, viewer: Viewer, number: Int, fixed_by: Int?) {
   spec key = (viewer.plan_id(), number)
   claim state.differs_only_in_runs(old state)
   claim state.runs.differs_only_at((old state).runs, key)
@@ -134,12 +137,21 @@ fn mark_resolved(edit state: State, viewer: Viewer, number: Int) {
       and state.runs.row(key)?.owner == key.0
       and inside((old state).runs.row(key)) is some(was)
       and inside(state.runs.row(key))
-        == RunRecord { ..was, run: Run { ..was.run, is_resolved: true } }
+        == RunRecord { ..was, run: Run { ..was.run, is_resolved: true, fixed_by } }
   }
 
   var record = viewer.record(state, number)
   record.run.is_resolved = true
+  record.run.fixed_by = fixed_by
   state.runs.put((viewer.plan_id(), number), Private(viewer.plan_id(), record))
+}
+
+// `fixed_by` is the retest that passed, or none if it's the lead who closes the failure.
+fn close_failure(edit state: State, viewer: Viewer, number: Int, fixed_by: Int?, now: Moment) {
+  mark_resolved(edit state, viewer, number, fixed_by)
+
+  // If one of these went on to fail, no report would show it.
+  withdrawals.withdraw_where(edit state, viewer, now, other => other.run.subject() == number)
 }
 
 // The lead says that a failure has been fixed, or wasn't real, so its pairs can be tried again.
@@ -156,10 +168,7 @@ fn resolve(caller: SignedIn<Text>, request: Request, plan: Str, number: Int) -> 
     }
 
     if not record.run.is_resolved {
-      mark_resolved(edit state, viewer, number)
-
-      // If one of these went on to fail, no report would show it.
-      withdrawals.withdraw_where(edit state, viewer, tx.now, other => other.run.subject() == number)
+      close_failure(edit state, viewer, number, fixed_by: none, tx.now)
     }
 
     http.json_of(200, views.of_run(state, viewer, number, viewer.record(state, number)))

@@ -253,13 +253,14 @@ fn set_up_customer(name: Str) -> Customer {
   (spare, spare_id) = studio.hire("{name}_spare")
   (tester, _) = studio.hire("{name}_tester")
   _ = studio.register(tester, ["Pixel", "Galaxy"])
-  _ = tester.post("{studio.path}/claims?phone=Pixel", "")
+  for phone in ["Pixel", "Galaxy"] { _ = tester.post("{studio.path}/claims?phone={phone}", "") }
   _ = tester.put(
     "{studio.path}/runs/1/result",
     "\{\"result\": \"failed\", \"note\": \"{name} crash\"}",
   )
+  _ = studio.report(tester, 2, "failed")
   _ = studio.claim_run(tester)
-  _ = studio.list_fixes("{name} build", [1])
+  _ = studio.list_fixes("{name} build", [1, 2])
   _ = studio.register(studio.lead, ["Pixel"])
   _ = studio.claim_run(studio.lead)
   Customer {

@@ -9,7 +9,7 @@ pub type Status = pending | passed | failed | withdrawn
 pub data FollowUp { failure: Int, setting: Setting }
 
 // A run that neither follows nor retests a failure is called fresh. If one fails, it's a failure,
-// which is open until it's resolved.
+// which is open until it's resolved, by the lead or by a retest that passes.
 pub data Run {
   setup: Setup,
   status: Status = :pending,
@@ -18,6 +18,7 @@ pub data Run {
   build: Int = 0,  // The number of the newest build when it was claimed, or 0 if there was none.
   retests: Int? = none,  // The number of the failure that it repeats.
   listed_in: Int? = none,  // The number of the latest build that listed this failure as fixed.
+  fixed_by: Int? = none,  // The number of the passing retest that resolved this failure.
 }
 
 pub fn Run.is_failure(self) -> Bool { @status == :failed and @follows is none and @retests is none }

@@ -175,20 +175,31 @@ fn State.has_phone_for(self, reader: Reader, record: RunRecord) -> Bool {
   tester.read(reader)?.phones.has(record.run.setup.phone) == true
 }
 
-// `earlier` is none for a new run, and `member` is who makes the change.
-fn is_next_step(earlier: RunRecord?, record: RunRecord, member: Str, is_lead: Bool) -> Bool {
+// `earlier` is none for a new run, and `member` is who makes the change. A run is moot once the
+// failure that it retests or follows up is resolved.
+fn is_next_step(
+  earlier: RunRecord?,
+  record: RunRecord,
+  member: Str,
+  is_lead: Bool,
+  is_moot: Bool,
+) -> Bool {
   is_tester = record.tester == member
-  Run { status, is_resolved, listed_in, .. } = record.run
+  Run { status, is_resolved, listed_in, fixed_by, .. } = record.run
   was = earlier
-    else return is_tester and status == :pending and not is_resolved and listed_in is none
+    else return is_tester
+      and status == :pending
+      and not is_resolved
+      and listed_in is none
+      and fixed_by is none
   if was.run.status != :pending {
-    marked = RunRecord { ..was, run: Run { ..was.run, is_resolved, listed_in } }
-    return is_lead and was.run.is_open_failure() and record == marked
+    marked = RunRecord { ..was, run: Run { ..was.run, is_resolved, listed_in, fixed_by } }
+    return was.run.is_open_failure() and record == marked and (is_lead or fixed_by is not none)
   }
 
   record.tester == was.tester
     and record.run == Run { ..was.run, status }
-    and (is_tester or (is_lead and status == :withdrawn))
+    and (is_tester or (status == :withdrawn and (is_lead or is_moot)))
 }
 
 fn changes_only(setting: Setting, a: Setup, b: Setup) -> Bool {
@@ -213,6 +224,14 @@ fn State.repeats_a_listed_failure(self, reader: Reader, run: Run, failure: Int) 
     and failed.listed_in is not none
     and failed.setup == run.setup
     and run.follows is none
+}
+
+fn shows_fix(retest: Run, failure: Int, failed: Run) -> Bool {
+  retest.status == :passed
+    and retest.retests == failure
+    and retest.setup == failed.setup
+    and failed.listed_in is some(listing)
+    and retest.build >= listing
 }
 
 fn State.lists(self, reader: Reader, build: Int, failure: Int) -> Bool {
@@ -396,7 +415,10 @@ pub State is saved_state.Stored {
     in_order = runs.all_changes(before.runs, ((id, _), was, row) => {
       reader = private_rows.read_as(id)
       record = row?.read(reader) else return false
-      is_next_step(was?.read(reader), record, tx.user_id, is_lead: after.lead(reader) == tx.user_id)
+      is_lead = after.lead(reader) == tx.user_id
+      is_moot =
+        record.run.subject() is some(failure) and after.run(reader, failure)?.is_resolved == true
+      is_next_step(was?.read(reader), record, tx.user_id, is_lead, is_moot)
     })
 
     kept_in_order =
@@ -469,6 +491,15 @@ pub State is saved_state.Stored {
     kept_repeated =
       tx.keeps_rule("a retest has the setup of an open failure that was listed", repeated)
     proved require kept_repeated
+
+    fixed = runs.all_changes(before.runs, ((id, number), _, row) => {
+      reader = private_rows.read_as(id)
+      run = row?.read(reader)?.run else return false
+      retest = after.run(reader, run.fixed_by else return true) else return false
+      run.is_resolved and shows_fix(retest, number, run)
+    })
+
+    tx.guard_rule("a failure is fixed by a retest that passes since its latest listing", fixed)
 
     few_builds = builds.all_changes(before.builds, ((_, number), _, _) => number <= 1_000)
     tx.guard_rule(

@@ -1,5 +1,6 @@
 // These tests break each rule in `State.rules` on purpose. The routes never do, so nothing else
 // would notice if a rule were weakened or removed.
+import ./runs { Status }
 import ./samples
 
 fn plan_led_by(lead: Str) -> Plan {
@@ -290,4 +291,43 @@ test "a retest has the setup of an open failure that was listed" {
   expect not may_retest(listed, Run { ..retest, retests: each(0, 2, 3) })
   expect not may_retest(Run { ..listed, listed_in: none }, retest)
   expect not may_retest(Run { ..listed, is_resolved: true }, retest)
+}
+
+// Whether Tom may close run 1, which build 2 listed, as he gives `retest` this status. That also
+// withdraws Lea's follow-up.
+fn may_fix(retest: Run, status: Status, fixed_by: Int?) -> Bool {
+  listed = Run { ..pending([0; 5]), status: :failed, listed_in: 2 }
+  follow_up = Run {
+    ..pending([0, 1, 0, 0, 0]),
+    follows: FollowUp { failure: 1, setting: :language },
+  }
+
+  var before = small_plan()
+  before.put_run(1, "lea", listed)
+  before.put_run(2, "lea", follow_up)
+  before.put_run(3, "tom", retest)
+  expect not allows(before, "tom", state => state.put_run(2, "lea", Run {
+    ..follow_up,
+    status: :withdrawn,
+  }))
+
+  allows(before, "tom", state => {
+    state.put_run(1, "lea", Run { ..listed, is_resolved: true, fixed_by })
+    state.put_run(2, "lea", Run { ..follow_up, status: :withdrawn })
+    state.put_run(3, "tom", Run { ..retest, status })
+  })
+}
+
+test "a failure is fixed by a retest that passes since its latest listing" {
+  retest = Run { ..pending([0; 5]), retests: 1, build: 2 }
+  for build in [2, 3] { expect may_fix(Run { ..retest, build }, :passed, 3) }
+  for status in [Status.pending, :failed, :withdrawn] { expect not may_fix(retest, status, 3) }
+  expect not may_fix(retest, :passed, none) and not may_fix(retest, :passed, 4)
+  for other in [
+    Run { ..retest, build: 1 },
+    Run { ..retest, retests: none },
+    Run { ..retest, setup: samples.setup([0, 1, 0, 0, 0]) },
+  ] {
+    expect not may_fix(other, :passed, 3)
+  }
 }

@@ -2,7 +2,7 @@
 import json { Json }
 import ./access { Viewer }
 import ./names { Named }
-import ./runs { FollowUp, Status }
+import ./runs { FollowUp, Run, Status }
 import ./state { RunRecord, State }
 
 pub data RunView is Json {
@@ -13,10 +13,15 @@ pub data RunView is Json {
   follows: FollowUp?,
   retests: Int?,
   resolved: Bool?,  // Only a failure has this.
+  fixed_in: Text?,
   tester: Text,
   claimed_at: Moment,
   ended_at: Moment?,
   note: Text?,
+}
+
+fn fixed_in(state: State, viewer: Viewer, run: Run) -> Text? {
+  viewer.build_name(state, viewer.record(state, try run.fixed_by).run.build)
 }
 
 pub fn of_run(state: State, viewer: Viewer, number: Int, record: RunRecord) -> RunView {
@@ -28,6 +33,7 @@ pub fn of_run(state: State, viewer: Viewer, number: Int, record: RunRecord) -> R
     follows: record.run.follows,
     retests: record.run.retests,
     resolved: if record.run.is_failure() { record.run.is_resolved } else { none },
+    fixed_in: fixed_in(state, viewer, record.run),
     tester: record.tester_name,
     claimed_at: record.claimed_at,
     ended_at: record.ended_at,
