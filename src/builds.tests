@@ -1,6 +1,6 @@
 import tasks
 import server/scenarios { kill, start }
-import ./clients { forbidding, open_studio, sign_up, Studio, two_languages }
+import ./clients { forbidding, open_studio, sign_up, two_languages }
 import ./main
 
 with scenarios
@@ -163,19 +163,6 @@ test "a build can only list open failures, once each, and a refusal changes noth
   })
 }
 
-// Returns each failure in the suspects, by its number, with its `retest` if it has one.
-fn suspected(studio: Studio) -> List<Text> {
-  report = json.parse(studio.lead.get("{studio.path}/suspects").body)
-  var found = List<Text>()
-  for suspect in report.at("suspects").items() {
-    for failure in suspect.at("failures").items() {
-      found.push("{failure.at("run").int()} {failure.at("retest").opt_text() else "unlisted"}")
-    }
-  }
-
-  found.sorted()
-}
-
 test "a retest goes first, is impossible while it's forbidden, and ends when it's resolved" {
   with_server(() => {
     two_phones = two_languages.replace(`"Pixel"`, `"Pixel", "Galaxy"`)
@@ -189,13 +176,13 @@ test "a retest goes first, is impossible while it's forbidden, and ends when it'
     retest = studio.claim_run(tom)
     expect retest.int_at("run") == 3 and retest.int_at("retests") == 2
     expect retest.json_at("setup") == setup and not retest.contains("follows")
-    expect suspected(studio) == ["1 unlisted", "2 pending"]
+    expect studio.suspected() == ["1 unlisted", "2 pending"]
 
     _ = studio.lead.put(studio.path, forbidding(two_phones, `[{"phone":"Galaxy","language":"de"}]`))
     expect tom.get("{studio.path}/runs/3").text_at("status") == "withdrawn"
-    expect suspected(studio) == ["1 unlisted", "2 impossible"]
+    expect studio.suspected() == ["1 unlisted", "2 impossible"]
     _ = studio.lead.put(studio.path, forbidding(two_phones, "[]"))
-    expect suspected(studio) == ["1 unlisted", "2 waiting"]
+    expect studio.suspected() == ["1 unlisted", "2 waiting"]
 
     expect studio.claim_run(tom).int_at("retests") == 2
     resolved = studio.lead.post("{studio.path}/runs/2/resolve", "")
@@ -222,14 +209,14 @@ test "a passing retest closes its failure" {
     tom = studio.tester("tom", ["Pixel"])
     expect not studio.play(tom, "language=de", "failed").contains(`"build"`)
     _ = studio.list_fixes("1.1", [1])
-    expect suspected(studio) == ["1 waiting"]
+    expect studio.suspected() == ["1 waiting"]
 
     fresh = studio.play(tom, "language=en", "passed")
     expect fresh.text_at("build") == "1.1" and not fresh.contains("follows")
     retest = studio.play(tom, "", "passed")
     expect retest.int_at("run") == 3 and retest.int_at("retests") == 1
     expect retest.text_at("setup.language") == "de"
-    expect suspected(studio).is_empty() and studio.counts() == [14, 0, 0, 0]
+    expect studio.suspected().is_empty() and studio.counts() == [14, 0, 0, 0]
 
     fixed = tom.get("{studio.path}/runs/1")
     expect fixed.text_at("status") == "failed" and fixed.json_at("resolved") == "true"
@@ -248,7 +235,7 @@ test "a failed retest leaves its failure open, and a later build can list it aga
     _ = studio.play(tom, "language=de", "failed")
     _ = studio.list_fixes("1.1", [1])
     expect studio.play(tom, "", "failed").int_at("retests") == 1
-    expect suspected(studio) == ["1 failed"]
+    expect studio.suspected() == ["1 failed"]
       and not tom.get("{studio.path}/runs/2").contains("resolved")
     expect studio.lead.post("{studio.path}/runs/2/resolve", "").status() == 409
     expect studio.list_fixes("1.2", [2]).status() == 400
@@ -304,7 +291,7 @@ test "when a retest's pass races with a new listing, exactly one of them happens
         () => studio.list_fixes("1.2", [1]).status(),
       ),
     )
-    expect (replies == (200, 400) and suspected(studio).is_empty())
-      or (replies == (409, 201) and suspected(studio) == ["1 waiting"])
+    expect (replies == (200, 400) and studio.suspected().is_empty())
+      or (replies == (409, 201) and studio.suspected() == ["1 waiting"])
   })
 }

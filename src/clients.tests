@@ -83,6 +83,19 @@ pub fn Studio.counts(self) -> List<Int> {
   counts
 }
 
+// Returns each failure in the suspects, by its number, with its `retest` if it has one.
+pub fn Studio.suspected(self) -> List<Text> {
+  report = json.parse(@lead.get("{@path}/suspects").body)
+  var found = List<Text>()
+  for suspect in report.at("suspects").items() {
+    for failure in suspect.at("failures").items() {
+      found.push("{failure.at("run").int()} {failure.at("retest").opt_text() else "unlisted"}")
+    }
+  }
+
+  found.sorted()
+}
+
 pub fn Studio.report(self, tester: TestClient, number: Int, outcome: Str) -> Reply {
   tester.put("{@path}/runs/{number}/result", json.object().put("result", outcome).finish())
 }

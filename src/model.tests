@@ -1,6 +1,6 @@
 // Sends generated requests to the real server, and compares its replies with a plain model. The
 // rules on stored data would also hold if it refused everything, and this wouldn't pass.
-import json
+import json { Json }
 import random
 import server/scenarios { kill, Reply, start, TestClient }
 import ./clients { forbidding, open_studio, Studio }
@@ -20,6 +20,7 @@ type Step =
   | withdraw(Who)
   | register(Who, owns: [Bool; 3])
   | resolve(which: u8)
+  | announce(picked: u8, start_over: Bool)
   | add_option(Setting, sends_list: Bool)
   | forbid(Clash)
   | lift(which: u8)
@@ -36,6 +37,12 @@ type Model {
   forbidden: List<Pair> = [],
   phones: [List<u8>; 2] = [[], []],
   runs: List<Given> = [],
+  builds: Int = 0,
+  since: Int = 0,
+  // These go by how many runs there were at the time, and not by build numbers as the server does.
+  runs_before_start: Int = 0,
+  runs_before_listing: Map<Int, Int> = Map(),
+  fixed_in: Map<Int, Int> = Map(),
 }
 
 fn name_of(choice: Choice) -> Text { "{choice.setting.name} {choice.option}" }
@@ -74,8 +81,9 @@ fn Model.mixes(self) -> List<Setup> { samples.allowed_setups(@space()) }
 // Returns the pair's position in what `Studio.counts` returns.
 fn Model.standing(self, mixes: [Setup], pair: Pair) -> Int {
   if not mixes.any(mix => samples.has_pair(mix, pair)) { return 3 }
-  statuses =
-    @runs.filter(given => samples.has_pair(given.run.setup, pair)).map(given => given.run.status)
+  statuses = @runs[@runs_before_start..]
+    .filter(given => samples.has_pair(given.run.setup, pair))
+    .map(given => given.run.status)
   if statuses.has(:passed) { 0 } else if statuses.has(:pending) { 1 } else { 2 }
 }
 
@@ -93,14 +101,26 @@ fn Model.held_by(self, who: Who, phones: [u8]) -> Int? {
 fn Model.open_failures(self) -> List<Int> {
   List.filled_by(@runs.size, at => at + 1).filter(number => {
     run = @runs[number - 1].run
-    run.status == :failed and run.follows is none and not run.is_resolved
+    run.status == :failed and run.follows is none and run.retests is none and not run.is_resolved
   })
+}
+
+// Returns what the suspects show as an open failure's `retest`.
+fn Model.retest_of(self, failure: Int) -> Text? {
+  since = try @runs_before_listing.get(failure)
+  for Given { run, .. } in @runs[since..] {
+    if run.retests == failure and run.status != :withdrawn { return copy run.status.name }
+  }
+
+  setup = @runs[failure - 1].run.setup
+  if @forbidden.any(pair => samples.has_pair(setup, pair)) { "impossible" } else { "waiting" }
 }
 
 // Returns the follow-ups that are waiting and that one of `mixes` could be, the oldest failure
 // first.
 fn Model.waiting(self, mixes: [Setup]) -> List<FollowUp> {
   @open_failures()
+    .filter(failure => @retest_of(failure) != "waiting" and @retest_of(failure) != "pending")
     .flat_map(failure => Setting.all.map(setting => FollowUp { failure, setting }))
     .filter(link => {
       mixes.any(mix => changed_settings(@runs[link.failure - 1].run.setup, mix) == [link.setting])
@@ -111,6 +131,34 @@ fn Model.waiting(self, mixes: [Setup]) -> List<FollowUp> {
 fn Model.withdraw_where(edit self, is_unwanted: fn(Given) -> Bool) {
   for edit given in @runs {
     if given.run.status == :pending and is_unwanted(given) { given.run.status = :withdrawn }
+  }
+}
+
+fn Model.close(edit self, failure: Int) {
+  @runs[failure - 1].run.is_resolved = true
+  @withdraw_where(given => given.run.follows?.failure == failure or given.run.retests == failure)
+}
+
+// Each bit of `picked` says whether to list one of the open failures.
+fn Model.announce(edit self, picked: u8, start_over: Bool) {
+  fixes = @open_failures().filter(failure => (picked >> (failure % 8)) % 2 == 1)
+  @builds += 1
+  build = json.object()
+    .put("name", "build {@builds}")
+    .put("fixes", fixes)
+    .put("start_over", start_over)
+    .finish()
+  reply = @studio.announce(build)
+  expect reply.status() == 201 and reply.body == build
+
+  if start_over {
+    @runs_before_start = @runs.size
+    @since = @builds
+  }
+
+  for failure in fixes {
+    @runs_before_listing[failure] = @runs.size
+    @withdraw_where(given => given.run.retests == failure)
   }
 }
 
@@ -143,16 +191,25 @@ fn Model.claim_run(edit self, who: Who, picks: Picks) -> Int? {
   usable = mixes.filter(mix => phones.has(mix.phone) and picks.is_in(mix))
   untried = @space().pairs().filter(pair => @standing(mixes, pair) == 2)
   useful = usable.filter(mix => untried.any(pair => samples.has_pair(mix, pair)))
-  link = @waiting(usable).first()
+  retests = @open_failures()
+    .filter(failure => {
+      @retest_of(failure) == "waiting" and usable.has(@runs[failure - 1].run.setup)
+    })
+    .first()
+  link = if retests is none { @waiting(usable).first() } else { none }
   if reply.status() == 204 {
     // What an open failure holds back is proved of the planner, and isn't modelled here.
-    expect link is none and (useful.is_empty() or not @open_failures().is_empty())
+    expect retests is none
+      and link is none
+      and (useful.is_empty() or not @open_failures().is_empty())
     return none
   }
 
   expect reply.status() == 201 and reply.int_at("run") == @runs.size + 1
   setup = setup_in(reply)
-  if link is some(FollowUp { failure, setting }) {
+  if retests is some(failure) {
+    expect setup == @runs[failure - 1].run.setup and not reply.contains("follows")
+  } else if link is some(FollowUp { failure, setting }) {
     expect reply.int_at("follows.failure") == failure
       and reply.text_at("follows.setting") == setting.name
     expect usable.has(setup) and changed_settings(@runs[failure - 1].run.setup, setup) == [setting]
@@ -160,7 +217,7 @@ fn Model.claim_run(edit self, who: Who, picks: Picks) -> Int? {
     expect useful.has(setup) and not reply.contains("follows")
   }
 
-  @runs.push(Given { tester: who, run: Run { setup, follows: link } })
+  @runs.push(Given { tester: who, run: Run { setup, follows: link, retests, build: @builds } })
   @runs.size
 }
 
@@ -192,6 +249,11 @@ fn Model.apply(edit self, step: Step) {
           .status()
         == 200
       @runs[number - 1].run.status = if passes { :passed } else { :failed }
+      run = @runs[number - 1].run
+      if passes and run.retests is some(failure) {
+        @close(failure)
+        @fixed_in[failure] = run.build
+      }
     }
     :withdraw(who) => {
       number = @held_by(who, @phones[who]) else return
@@ -209,9 +271,9 @@ fn Model.apply(edit self, step: Step) {
       if open.is_empty() { return }
       number = open[Int(which) % open.size]
       expect @studio.lead.post("{@studio.path}/runs/{number}/resolve", "").status() == 200
-      @runs[number - 1].run.is_resolved = true
-      @withdraw_where(given => given.run.follows?.failure == number)
+      @close(number)
     }
+    :announce(picked, start_over) => @announce(picked, start_over)
     :add_option(setting, sends_list) => {
       var sizes = copy @sizes
       if sizes[Int(setting)] < 3 { sizes[Int(setting)] += 1 }
@@ -230,6 +292,14 @@ fn Model.apply(edit self, step: Step) {
   }
 }
 
+fn name_of_build(number: Int) -> Text? {
+  if number == 0 { none } else { "build {number}" }
+}
+
+data Shown is Json { status: Text, build: Text?, retests: Int?, fixed_in: Text? }
+data ShownRuns is Json { runs: List<Shown> }
+data ShownCoverage is Json { since: Text? }
+
 fn Model.expect_same_reports(self) {
   expect @studio.lead.get(@studio.path).json_at("forbidden") == json_of(@forbidden)
 
@@ -238,17 +308,19 @@ fn Model.expect_same_reports(self) {
   expect @studio.counts()
     == List.filled_by(4, kind => standings.count(standing => standing == kind))
 
-  listed = @studio.lead.get("{@studio.path}/runs?limit=1000")
-  expect List.filled_by(listed.int_at("runs.size"), i => listed.text_at("runs.{i}.status"))
-    == @runs.map(given => copy given.run.status.name)
+  expect json.decode<ShownCoverage>(@studio.lead.get("{@studio.path}/coverage").body).since
+    == name_of_build(@since)
 
-  report = @studio.lead.get("{@studio.path}/suspects")
-  suspected = List
-    .filled_by(report.int_at("suspects.size"), i => "suspects.{i}.failures")
-    .flat_map(
-      path => List.filled_by(report.int_at("{path}.size"), i => report.int_at("{path}.{i}.run"))
-    )
-  expect suspected.sorted() == @open_failures()
+  listed = @studio.lead.get("{@studio.path}/runs?limit=1000")
+  expect json.decode<ShownRuns>(listed.body).runs == List.filled_by(@runs.size, at => Shown {
+    status: @runs[at].run.status.name,
+    build: name_of_build(@runs[at].run.build),
+    retests: @runs[at].run.retests,
+    fixed_in: name_of_build(@fixed_in.get(at + 1) else 0),
+  })
+
+  expect @studio.suspected()
+    == @open_failures().map(failure => "{failure} {@retest_of(failure) else "unlisted"}").sorted()
 }
 
 fn compare(steps: [Step]) {
@@ -302,4 +374,15 @@ test "it does so over a long campaign too" {
   var rng = random.new(each(1, 2, 3, 4, 5, 6, 7, 8))
   names_options = each(false, true)
   compare(List.filled_by(100, _ => likely_step(edit rng, names_options)))
+}
+
+test "it does so over a long campaign with builds" {
+  set_time_limit(5m)
+  var rng = random.new(each(11, 12, 13, 14, 15, 16))
+  names_options = each(false, true)
+  compare(List.filled_by(100, _ => if rng.below(6) == 0 {
+    :announce(u8(rng.below(256)), start_over: rng.below(4) == 0)
+  } else {
+    likely_step(edit rng, names_options)
+  }))
 }
