@@ -1,0 +1,89 @@
+// Starts the built server on data that the last release without builds saved. There, Lea's run 1
+// passed on en, and her run 2 failed on de. It's a script because a scene can't check a real
+// password's hash.
+import exec
+import io
+import json { Json }
+import settings
+import web
+
+const journal: [(Str, [u8])] = embed "before_builds/"
+
+const en = `{"phone":"Pixel","language":"en","graphics":"low","network":"wifi","account":"guest"}`
+const de = `{"phone":"Pixel","language":"de","graphics":"low","network":"wifi","account":"guest"}`
+
+data Joined is Json { token: Text }
+data Plan is Json { id: Text }
+data Plans is Json { plans: List<Plan> }
+data Retest is Json { run: Int, build: Text, retests: Int, setup: json.RawJson }
+
+fn check_reply(api: web.Client, path: Url, expected: Str) {
+  if api.get_json<json.RawJson>(path).text() != expected { panic("a reply has changed") }
+}
+
+// These are the replies that the old release gave.
+fn check_old_reports(api: web.Client, plan: Str) {
+  check_reply(
+    api,
+    "/plans/{plan}/runs",
+    [
+      `{"runs":[{"run":1,"setup":`,
+      en,
+      `,"status":"passed","tester":"lea",`,
+      `"claimed_at":"2027-01-07T04:33:35.142Z","ended_at":"2027-01-07T04:33:35.144Z"},`,
+      `{"run":2,"setup":`,
+      de,
+      `,"status":"failed","resolved":false,"tester":"lea",`,
+      `"claimed_at":"2027-01-07T04:33:35.145Z","ended_at":"2027-01-07T04:33:35.146Z"}],"next":null}`,
+    ].join(""),
+  )
+
+  check_reply(
+    api,
+    "/plans/{plan}/coverage",
+    [
+      `{"pairs":{"total":14,"covered":10,"pending":0,"untried":4,"forbidden":0},`,
+      `"implied_forbidden":0,"phones_without_tester":[]}`,
+    ].join(""),
+  )
+
+  check_reply(
+    api,
+    "/plans/{plan}/suspects",
+    [
+      `{"suspects":[{"combination":`,
+      de,
+      `,"failures":[{"run":2,"setup":`,
+      de,
+      `,"follow_ups":{"phone":"impossible","language":"waiting","graphics":"impossible",`,
+      `"network":"impossible","account":"impossible"}}]}]}`,
+    ].join(""),
+  )
+}
+
+fn main() {
+  io.make_folders("data")
+  for (name, bytes) in journal { io.save("data/{name.replace("journal", "state")}", bytes) }
+
+  program = settings.program("PROGRAM") else panic("PROGRAM isn't set")
+  options = exec.Start { output: :pipe, error: :inherit, overrides: exec.any_environment() }
+  :started(server) = exec.start(program, options) else panic("the server didn't start")
+  if Exec.stream(server, :output)?.next() is none { panic("the server didn't start") }
+
+  url = settings.url("URL") else panic("URL isn't set")
+  var api = web.Client { site: web.site(url) }
+  token = api.post_json<Joined>("/login", `{"name": "lea", "password": "lea password"}`).token
+  api.auth = web.bearer_from_secret(copy token, url)
+  plan = api.get_json<Plans>("/plans").plans[0].id
+  check_old_reports(api, plan)
+  check_reply(api, "/plans/{plan}/builds", `{"builds":[],"next":null}`)
+
+  _ = api.post("/plans/{plan}/builds", :json(`{"name": "1.1", "fixes": [2]}`))
+  Retest { run, build, retests, setup } =
+    api.post("/plans/{plan}/claims", :empty).parse_json<Retest>()
+  if run != 3 or build != "1.1" or retests != 2 or setup.text() != de {
+    panic("the old failure didn't get its retest")
+  }
+
+  _ = exec.stop(server, :term, 10s)
+}
