@@ -79,6 +79,7 @@ SPEC.md is a short brief. Where it's silent on something that matters, this is w
 - A failed retest isn't a new failure, so it can't be resolved or listed in `fixes`.
 - Starting over withdraws nothing and closes nothing. Earlier runs make no pair covered or pending,
   but one that fails late is still a failure, and follow-ups still prefer the options that they passed.
+- A page of builds may end before its `limit` if they have many fixes, so go by `next`.
 - Build names are compared exactly, so `rc1` and `RC1` are two builds. A repeated name gets 409 even
   if its `fixes` are bad too. A body of the wrong shape, or with a bad name, gets 400 whoever sends it.
 - A plan's join code works until the lead makes another, or anyone leaves or is removed.

@@ -16,7 +16,9 @@ data Definition is Json {
 }
 
 data Plan is Json { id: Text }
-data Run is Json { run: Int, setup: Map<Text, Text> }
+data Run is Json { run: Int, setup: Map<Text, Text>, retests: Int? }
+data Build is Json { name: Text, fixes: List<Int>, start_over: Bool }
+data Builds is Json { builds: List<Build>, next: Text? }
 data Counts is Json { total: Int, covered: Int, pending: Int, untried: Int, forbidden: Int }
 data Coverage is Json { pairs: Counts }
 data Suspect is Json { combination: Map<Text, Text> }
@@ -43,18 +45,21 @@ fn create_plan(api: web.Client, sizes: [Int; 5], take forbidden: List<Map<Text, 
   plan
 }
 
+fn report(api: web.Client, plan: Str, run: Int, outcome: Str) {
+  _ = api.request("/plans/{plan}/runs/{run}/result", web.Request {
+    method: "PUT",
+    body: :json(json.object().put("result", outcome).finish()),
+  })
+}
+
 // Claims and reports up to `limit` runs of a game that fails on any setup that contains `bug`.
 fn play(api: web.Client, plan: Str, bug: Map<Text, Text>, limit: Int) {
   for _ in 0..limit {
     claimed = api.post("/plans/{plan}/claims", :empty)
     if claimed.status == 204 { return }
-    Run { run, setup } = claimed.parse_json<Run>()
+    Run { run, setup, .. } = claimed.parse_json<Run>()
     crashes = bug.all((setting, name) => setup.get(setting) == name)
-    report = json.object().put("result", if crashes { "failed" } else { "passed" }).finish()
-    _ = api.request("/plans/{plan}/runs/{run}/result", web.Request {
-      method: "PUT",
-      body: :json(report),
-    })
+    report(api, plan, run, if crashes { "failed" } else { "passed" })
   }
 }
 
@@ -106,6 +111,49 @@ fn name_options(api: web.Client, plan: Str) {
   }
 }
 
+// A page of large builds ends before its limit.
+fn all_builds(api: web.Client, plan: Str) -> List<Build> {
+  var builds = List<Build>(), cursor = ""
+  loop {
+    page = api.get_json<Builds>("/plans/{plan}/builds?limit=1000&from={cursor}")
+    builds.extend(page.builds)
+    cursor = page.next else return builds
+  }
+}
+
+// Announces as many builds as a plan may have, each with as many fixes as a build may have.
+fn ship_the_most_builds(api: web.Client) {
+  plan = create_plan(api, [32, 32, 16, 16, 1], [])
+
+  // Any two of these setups differ in at least two options, so none is another's follow-up.
+  for at in 0..1_000 {
+    (phone, language) = (at % 32, at / 32)
+    sum = (phone + language) % 32
+    (a, b, c, d) = (option(phone), option(language), option(sum % 16), option(sum / 16))
+    claimed =
+      api.post("/plans/{plan}/claims?phone={a}&language={b}&graphics={c}&network={d}", :empty)
+    report(api, plan, claimed.parse_json<Run>().run, "failed")
+  }
+
+  fixes = List.filled_by(1_000, at => at + 1)
+  builds = List.filled_by(1_000, at => Build { name: option(at), fixes, start_over: true })
+  for build in builds {
+    _ = api.post("/plans/{plan}/builds", :json(json.encode(build)))
+  }
+
+  if all_builds(api, plan) != builds { panic("the builds weren't listed as they were sent") }
+
+  for failure in fixes {
+    retest = api.post("/plans/{plan}/claims", :empty).parse_json<Run>()
+    if retest.retests != failure { panic("a failure didn't get its retest") }
+    report(api, plan, retest.run, "passed")
+  }
+
+  if not api.get_json<Suspects>("/plans/{plan}/suspects").suspects.is_empty() {
+    panic("a passing retest didn't close its failure")
+  }
+}
+
 // Starts the server, and waits until it says that it's ready.
 fn start() -> exec.Child {
   program = settings.program("PROGRAM") else panic("PROGRAM isn't set")
@@ -123,6 +171,7 @@ fn main() {
   api.auth = web.bearer_from_secret(copy token, url)
 
   play_a_launch_week(api)
+  ship_the_most_builds(api)
   plan = play_the_largest_plan(api)
   name_options(api, plan)
   before = counts(api, plan)
