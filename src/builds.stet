@@ -6,7 +6,9 @@ import server/private_rows { Private }
 import server/verbs { Verbs }
 import ./access { Viewer }
 import ./reports { PageSize }
-import ./state { Build, database, State }
+import ./failures
+import ./runs { Run }
+import ./state { Build, database, inside, RunRecord, State }
 import ./withdrawals
 
 pub fn add_routes(edit router: http.Router<Text>) {
@@ -17,6 +19,14 @@ pub fn add_routes(edit router: http.Router<Text>) {
 }
 
 fn check_fixes(state: State, viewer: Viewer, fixes: [Int]) {
+  claim if succeeds {
+    every failure in fixes {
+      state.runs.row((viewer.plan_id(), failure))?.owner == viewer.plan_id()
+        and inside(state.runs.row((viewer.plan_id(), failure))) is some(record)
+        and failures.is_open_failure(record.run)
+    }
+  }
+
   var seen = Set<Int>()
   for i, failure in fixes {
     if not seen.add(failure) {
@@ -29,8 +39,35 @@ fn check_fixes(state: State, viewer: Viewer, fixes: [Int]) {
   }
 }
 
+// Whether `row` is `was`, once this build has listed it.
+spec fn is_listing(was: Private<RunRecord>?, row: Private<RunRecord>?, build: Int) -> Bool {
+  row?.owner == was?.owner
+    and inside(was) is some(record)
+    and inside(row) == RunRecord { ..record, run: Run { ..record.run, listed_in: build } }
+}
+
 fn mark_listed(edit state: State, viewer: Viewer, fixes: [Int], build: Int) {
-  for failure in fixes {
+  spec plan = viewer.plan_id()
+  claim state.differs_only_in_runs(old state)
+  claim if succeeds {
+    every key: (Text, Int) {
+      if key.0 == plan and fixes.has(key.1) {
+        is_listing((old state).runs.row(key), state.runs.row(key), build)
+      } else {
+        identical(state.runs.row(key), (old state).runs.row(key))
+      }
+    }
+  }
+
+  for done, failure in fixes {
+    invariant every key: (Text, Int) {
+      if key.0 == plan and fixes[..done].has(key.1) {
+        is_listing((old state).runs.row(key), state.runs.row(key), build)
+      } else {
+        identical(state.runs.row(key), (old state).runs.row(key))
+      }
+    }
+
     var record = viewer.record(state, failure)
     record.run.listed_in = build
     state.runs.put((viewer.plan_id(), failure), Private(viewer.plan_id(), record))

@@ -6,11 +6,14 @@ import server/http { Reply, Request, Response, SignedIn }
 import server/private_rows { Private }
 import server/verbs { Verbs }
 import ./access { Viewer }
+import ./closing
+import ./failures
 import ./names { Named }
 import ./planner
 import ./runs { Run, Status }
 import ./scopes { Scope }
 import ./setups { Setting }
+import ./spaces
 import ./state { database, inside, Note, RunRecord, State }
 import ./views
 import ./withdrawals
@@ -41,6 +44,51 @@ fn refuse_unknown_names(request: Request) {
   }
 }
 
+// Whether a follow-up or a retest goes with the open failure that it names.
+spec fn has_its_failure(state: State, plan: Str, run: Run) -> Bool {
+  failure = run.subject() else return true
+  failed = inside(state.runs.row((plan, failure)))?.run else return false
+  state.runs.row((plan, failure))?.owner == plan
+    and failures.is_open_failure(failed)
+    and match run.follows {
+      some(link) =>
+        run.retests is none and setups.differs_only_in(link.setting, failed.setup, run.setup)
+      none => failed.listed_in is not none and failed.setup == run.setup
+    }
+}
+
+// Gives the viewer the plan's next run in this scope, if there is one, and returns its number.
+fn hand_out(edit state: State, viewer: Viewer, name: Str, scope: Scope, now: Moment) -> Int? {
+  spec plan = viewer.plan_id()
+  claim state.differs_only_in_runs(old state)
+  claim match result {
+    some(number) => state.runs.differs_only_at((old state).runs, (plan, number))
+      and (old state).runs.row((plan, number)) is none
+      and (number == 1 or (number > 1 and (old state).runs.row((plan, number - 1)) is not none))
+      and state.runs.row((plan, number))?.owner == plan
+      and inside(state.runs.row((plan, number))) is some(record)
+      and record.tester == viewer.member
+      and record.run.status == :pending
+      and not record.run.is_resolved
+      and record.run.listed_in is none
+      and record.run.fixed_by is none
+      and (old state).is_newest_build(plan, record.run.build)
+      and spaces.is_allowed(viewer.plan.space, record.run.setup)
+      and scope.phones.has(record.run.setup.phone)
+      and has_its_failure(old state, plan, record.run)
+    none => identical(state, old state)
+  }
+
+  history = viewer.history(state)
+  since = state.latest_start(viewer.plan_id())
+  planned = try planner.next_run(viewer.plan.space, history, since, scope)
+  run = Run { ..planned, build: state.newest_build(viewer.plan_id()) }
+  number = history.size + 1
+  record = RunRecord { run, tester: viewer.member, tester_name: name, claimed_at: now }
+  state.runs.insert((viewer.plan_id(), number), Private(viewer.plan_id(), record))
+  number
+}
+
 // The setup is chosen inside the change, so two testers who claim at once get different pairs.
 fn claim_run(caller: SignedIn<Text>, request: Request, plan: Str, wanted: Wanted) -> Response {
   database.write(request, caller, (state, tx) => {
@@ -62,20 +110,48 @@ fn claim_run(caller: SignedIn<Text>, request: Request, plan: Str, wanted: Wanted
       }
     }
 
-    history = viewer.history(state)
-    planned = planner.next_run(space, history, state.latest_start(plan), Scope { phones, named })
+    number = hand_out(edit state, viewer, tester.name, Scope { phones, named }, tx.now)
       else return http.empty(204)
-    run = Run { ..planned, build: state.newest_build(plan) }
-    number = history.size + 1
-    record = RunRecord { run, tester: tx.user_id, tester_name: tester.name, claimed_at: tx.now }
-
-    state.runs.insert((plan, number), Private(plan, record))
-    http.json_of(201, views.of_run(state, viewer, number, record))
+    http.json_of(201, views.of_run(state, viewer, number, viewer.record(state, number)))
   })
 }
 
 fn run_ended() -> error.Error {
   error.conflict("the run has already ended", code: "run_ended")
+}
+
+// A retest that passes also closes its failure.
+fn save_result(edit state: State, viewer: Viewer, number: Int, record: RunRecord, now: Moment) {
+  require record.run.status != :pending
+  spec plan = viewer.plan_id()
+  spec fixed = if record.run.status == :passed { record.run.retests } else { none }
+  claim state.differs_only_in_runs(old state)
+  claim if succeeds {
+    state.runs.row((plan, number))?.owner == plan
+      and inside(state.runs.row((plan, number))) == record
+      and fixed != number
+  }
+
+  claim if succeeds {
+    every key: (Text, Int) {
+      key == (plan, number) or match fixed {
+        some(failure) => closing.is_after_closing(
+          (old state).runs.row(key),
+          state.runs.row(key),
+          key,
+          (plan, failure),
+          number,
+          now,
+        )
+        none => identical(state.runs.row(key), (old state).runs.row(key))
+      }
+    }
+  }
+
+  state.runs.put((viewer.plan_id(), number), Private(viewer.plan_id(), record))
+  if record.run.status == :passed and record.run.retests is some(failure) {
+    closing.close_failure(edit state, viewer, failure, fixed_by: number, now)
+  }
 }
 
 type Outcome = passed | failed
@@ -101,10 +177,7 @@ fn report(
       record.run.status = status
       record.ended_at = tx.now
       record.note = sent.note
-      state.runs.put((plan, number), Private(plan, record))
-      if status == :passed and record.run.retests is some(failure) {
-        close_failure(edit state, viewer, failure, fixed_by: number, tx.now)
-      }
+      save_result(edit state, viewer, number, record, tx.now)
     } else if record.run.status != status or record.note != sent.note {
       fail run_ended()
     }
@@ -128,32 +201,6 @@ fn withdraw(caller: SignedIn<Text>, request: Request, plan: Str, number: Int) ->
   })
 }
 
-fn mark_resolved(edit state: State, viewer: Viewer, number: Int, fixed_by: Int?) {
-  spec key = (viewer.plan_id(), number)
-  claim state.differs_only_in_runs(old state)
-  claim state.runs.differs_only_at((old state).runs, key)
-  claim if succeeds {
-    (old state).runs.row(key)?.owner == key.0
-      and state.runs.row(key)?.owner == key.0
-      and inside((old state).runs.row(key)) is some(was)
-      and inside(state.runs.row(key))
-        == RunRecord { ..was, run: Run { ..was.run, is_resolved: true, fixed_by } }
-  }
-
-  var record = viewer.record(state, number)
-  record.run.is_resolved = true
-  record.run.fixed_by = fixed_by
-  state.runs.put((viewer.plan_id(), number), Private(viewer.plan_id(), record))
-}
-
-// `fixed_by` is the retest that passed, or none if it's the lead who closes the failure.
-fn close_failure(edit state: State, viewer: Viewer, number: Int, fixed_by: Int?, now: Moment) {
-  mark_resolved(edit state, viewer, number, fixed_by)
-
-  // If one of these went on to fail, no report would show it.
-  withdrawals.withdraw_where(edit state, viewer, now, other => other.run.subject() == number)
-}
-
 // The lead says that a failure has been fixed, or wasn't real, so its pairs can be tried again.
 fn resolve(caller: SignedIn<Text>, request: Request, plan: Str, number: Int) -> Response {
   database.write(request, caller, (state, tx) => {
@@ -168,7 +215,7 @@ fn resolve(caller: SignedIn<Text>, request: Request, plan: Str, number: Int) -> 
     }
 
     if not record.run.is_resolved {
-      close_failure(edit state, viewer, number, fixed_by: none, tx.now)
+      closing.close_failure(edit state, viewer, number, fixed_by: none, tx.now)
     }
 
     http.json_of(200, views.of_run(state, viewer, number, viewer.record(state, number)))

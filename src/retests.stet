@@ -8,14 +8,15 @@ import ./spaces { Space }
 // `impossible`, in place of `waiting`, while the setup has a forbidden pair.
 pub type Progress = waiting | impossible | pending | failed
 
-// Whether a retest of this failure has this status, and was claimed since it was last listed.
+// Whether this is a retest of the failure, and was claimed since that was last listed.
+spec fn is_current(runs: [Run], failure: Int, run: Run) -> Bool {
+  run.retests == failure
+    and runs.get(failure - 1)?.listed_in is some(listing)
+    and run.build >= listing
+}
+
 spec fn has_retest(runs: [Run], failure: Int, status: Status) -> Bool {
-  any run in runs {
-    run.retests == failure
-      and run.status == status
-      and runs.get(failure - 1)?.listed_in is some(listing)
-      and run.build >= listing
-  }
+  any run in runs { is_current(runs, failure, run) and run.status == status }
 }
 
 // This is none unless the run with this number is an open failure that a build has listed.
@@ -36,7 +37,15 @@ fn current_retests(runs: [Run]) -> Set<(Int, Status)> {
   }
 
   var current = Set<(Int, Status)>()
-  for run in runs {
+  for done, run in runs {
+    invariant every failure: Int {
+      every status: Status {
+        current.has((failure, status)) == any earlier in runs[..done] {
+          is_current(runs, failure, earlier) and earlier.status == status
+        }
+      }
+    }
+
     failure = run.retests else continue
     if runs.get(failure - 1)?.listed_in is some(listing) and run.build >= listing {
       current.add((failure, run.status))

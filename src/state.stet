@@ -110,12 +110,15 @@ fn State.lead(self, reader: Reader) -> Text? {
   try @plans.read(reader.owner, stored => copy stored.read(reader)?.lead)
 }
 
+pub spec fn State.is_newest_build(self, plan: Str, build: Int) -> Bool {
+  (build == 0 or (build > 0 and @builds.row((plan, build)) is not none)) and every number: Int {
+    if @builds.row((plan, number)) is not none { number <= build }
+  }
+}
+
 // Returns the number of the plan's newest build, or 0 if it has none.
 pub fn State.newest_build(self, plan: Str) -> Int {
-  claim result == 0 or (result > 0 and @builds.row((plan, result)) is not none)
-  claim every number: Int {
-    if @builds.row((plan, number)) is not none { number <= result }
-  }
+  claim @is_newest_build(plan, result)
 
   @builds.all().under(plan).after((plan, 0)).reversed().limit(1).keys().first()?.1 else 0
 }
@@ -132,7 +135,7 @@ pub fn State.latest_start(self, plan: Str) -> Int {
     if @starts_over_at(plan, number) { number <= result }
   }
 
-  @builds.all_with_key(it => it.start_over, plan).keys().map(key => key.1).max() else 0
+  @builds.all_with_key(it => it.start_over, plan).reversed().limit(1).keys().first()?.1 else 0
 }
 
 pub spec fn State.differs_only_in_runs(self, earlier: State) -> Bool {
@@ -175,15 +178,8 @@ fn State.has_phone_for(self, reader: Reader, record: RunRecord) -> Bool {
   tester.read(reader)?.phones.has(record.run.setup.phone) == true
 }
 
-// `earlier` is none for a new run, and `member` is who makes the change. A run is moot once the
-// failure that it retests or follows up is resolved.
-fn is_next_step(
-  earlier: RunRecord?,
-  record: RunRecord,
-  member: Str,
-  is_lead: Bool,
-  is_moot: Bool,
-) -> Bool {
+// `earlier` is none for a new run, and `member` is who makes the change.
+fn is_next_step(earlier: RunRecord?, record: RunRecord, member: Str, is_lead: Bool) -> Bool {
   is_tester = record.tester == member
   Run { status, is_resolved, listed_in, fixed_by, .. } = record.run
   was = earlier
@@ -199,7 +195,7 @@ fn is_next_step(
 
   record.tester == was.tester
     and record.run == Run { ..was.run, status }
-    and (is_tester or (status == :withdrawn and (is_lead or is_moot)))
+    and (is_tester or status == :withdrawn)
 }
 
 fn changes_only(setting: Setting, a: Setup, b: Setup) -> Bool {
@@ -415,17 +411,30 @@ pub State is saved_state.Stored {
     in_order = runs.all_changes(before.runs, ((id, _), was, row) => {
       reader = private_rows.read_as(id)
       record = row?.read(reader) else return false
-      is_lead = after.lead(reader) == tx.user_id
-      is_moot =
-        record.run.subject() is some(failure) and after.run(reader, failure)?.is_resolved == true
-      is_next_step(was?.read(reader), record, tx.user_id, is_lead, is_moot)
+      is_next_step(was?.read(reader), record, tx.user_id, is_lead: after.lead(reader) == tx.user_id)
     })
 
     kept_in_order =
       tx.keeps_rule("a run ends once, and only its tester gives it a result", in_order)
     proved require kept_in_order
 
-    // The rule above keeps a run's number, setup and link as they were when it was saved.
+    taken_back = runs.all_changes(before.runs, ((id, _), _, row) => {
+      reader = private_rows.read_as(id)
+      record = row?.read(reader) else return false
+      record.run.status != :withdrawn
+        or record.tester == tx.user_id
+        or after.lead(reader) == tx.user_id
+        or (record.run.subject() is some(failure)
+          and after.run(reader, failure)?.is_resolved == true)
+    })
+
+    kept_taken_back = tx.keeps_rule(
+      "only its tester or the lead withdraws a run, unless its failure is resolved",
+      taken_back,
+    )
+    proved require kept_taken_back
+
+    // `in_order` keeps a run's number, setup and link as they were when it was saved.
     numbered = runs.all_changes(before.runs, ((id, number), was, _) => {
       was is not none or number == 1 or (number > 1 and runs.has((id, number - 1)))
     })

@@ -163,7 +163,13 @@ pub fn open_suspicions(space: Space, runs: [Run]) -> List<Suspicion> {
   }
 
   open = failures.open_failures(runs)
-  passed = seen_to_pass(open.map(not_cleared), runs)
+  left = open.map(not_cleared)
+  passed = seen_to_pass(left, runs)
+  prove every at, failure in open {
+    left[at] == not_cleared(failure)
+      and passed.has(left[at], failure.build) == has_passed(runs, left[at], failure.build)
+  }
+
   open.map(failure => Suspicion { failure, combination: suspect(space, failure, passed) })
 }
 

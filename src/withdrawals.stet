@@ -9,7 +9,7 @@ fn withdrawn(record: RunRecord, now: Moment) -> RunRecord {
 }
 
 // Whether `row` is the withdrawn form of `was`.
-spec fn is_withdrawal(was: Private<RunRecord>?, row: Private<RunRecord>?, now: Moment) -> Bool {
+pub spec fn is_withdrawal(was: Private<RunRecord>?, row: Private<RunRecord>?, now: Moment) -> Bool {
   row?.owner == was?.owner and inside(was) is some(record) and inside(row) == withdrawn(record, now)
 }
 
