@@ -90,3 +90,14 @@ pub fn count(space: Space, runs: [Run]) -> Counts {
     forbidden: entries.count(entry => entry.standing == :forbidden),
   }
 }
+
+// A pass from before the plan started over never vouches for a later build.
+pub proof fn earlier_passes_cover_nothing(space: Space, runs: [Run], since: Int) {
+  claim every entry in standings(space, counted(runs, since)) {
+    if entry.standing == :covered {
+      any run in runs {
+        run.status == :passed and run.build >= since and setups.contains(run.setup, entry.pair)
+      }
+    }
+  }
+}

@@ -10,7 +10,7 @@ import ./retests
 import ./runs { Run, Status }
 import ./setups { PerSetting, Setting }
 import ./spaces { Space }
-import ./state { database, State }
+import ./state { database, inside, State }
 import ./suspects
 import ./views { RunView }
 
@@ -30,7 +30,31 @@ pub data CoverageView is Json {
 }
 
 fn counted_runs(state: State, viewer: Viewer) -> List<Run> {
-  coverage.counted(viewer.history(state), state.latest_start(viewer.plan_id()))
+  spec plan = viewer.plan_id()
+
+  // No run counts if a later build than its own has started over.
+  claim every run in result {
+    (any number: Int { inside(state.runs.row((plan, number)))?.run == run }) and every build: Int {
+      if state.starts_over_at(plan, build) { build <= run.build }
+    }
+  }
+
+  // Every other run does.
+  claim every number: Int {
+    if inside(state.runs.row((plan, number)))?.run is some(run)
+        and run.build >= state.latest_start(plan) {
+      result.has(run)
+    }
+  }
+
+  history = viewer.history(state)
+  prove every number: Int {
+    if inside(state.runs.row((plan, number)))?.run is some(run) {
+      history[number - 1] == run and history.has(run)
+    }
+  }
+
+  coverage.counted(history, state.latest_start(viewer.plan_id()))
 }
 
 fn show_coverage(caller: SignedIn<Text>, request: Request, plan: Str) -> CoverageView {

@@ -1,5 +1,5 @@
 // The stored data, and the rules that every change to it follows.
-part membership
+part listings, membership
 
 import error
 import json { Json }
@@ -7,6 +7,7 @@ import sha256
 import server/private_rows { Private, Reader }
 import server/saved_state { Tx }
 import server/store
+import ./failures
 import ./runs { FollowUp, Run }
 import ./search
 import ./setups { Setting, Setup }
@@ -300,6 +301,8 @@ pub proof fn new_state_is_valid() {
   claim State {}.pending_runs_have_phones()
   claim State {}.runs_have_no_gaps()
   claim State {}.follow_ups_are_linked()
+  claim State {}.listings_are_announced()
+  claim State {}.pending_retests_are_current()
   claim State {}.implied_pairs_are_current()
 }
 
@@ -501,9 +504,10 @@ pub State is saved_state.Stored {
       tx.keeps_rule("a retest has the setup of an open failure that was listed", repeated)
     proved require kept_repeated
 
-    fixed = runs.all_changes(before.runs, ((id, number), _, row) => {
+    fixed = runs.all_changes(before.runs, ((id, number), was, row) => {
       reader = private_rows.read_as(id)
       run = row?.read(reader)?.run else return false
+      if run.fixed_by == was?.read(reader)?.run.fixed_by { return true }
       retest = after.run(reader, run.fixed_by else return true) else return false
       run.is_resolved and shows_fix(retest, number, run)
     })
@@ -545,6 +549,15 @@ pub State is saved_state.Stored {
       proved require if before.pending_runs_have_phones() { after.pending_runs_have_phones() }
       proved require if before.runs_have_no_gaps() { after.runs_have_no_gaps() }
       proved require if before.follow_ups_are_linked() { after.follow_ups_are_linked() }
+      proved require if before.listings_are_announced() { after.listings_are_announced() }
+      proved require if before.listings_are_announced() and before.pending_retests_are_current() {
+        after.pending_retests_are_current()
+      }
+
+      proved require if before.pending_retests_are_current() { fixed }
+      proved require if before.pending_retests_are_current() {
+        after.keeps_failures_of(before, tx.user_id)
+      }
 
       // This has no guard, since the search would hold up every other change while it ran.
       proved require if before.implied_pairs_are_current() { after.implied_pairs_are_current() }
