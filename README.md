@@ -3,8 +3,9 @@
 An HTTP service that invents the next test setup for each tester's phone, so that every pair of game
 settings gets tried together. A lead lists the options and the forbidden pairs. Testers register
 their phones, claim setups and report results. After a failure, follow-ups change one option at a
-time, to narrow down the combination to blame. A plan with 40 phones, 12 languages, 4 graphics
-levels, 4 networks and 3 account types has 23,040 mixes, and takes about 490 runs.
+time, to narrow down the combination to blame. When a new build of the game says that it fixes a
+failure, that setup is retested. A plan with 40 phones, 12 languages, 4 graphics levels, 4 networks
+and 3 account types has 23,040 mixes, and takes about 490 runs.
 
 ## Running it
 
@@ -35,6 +36,11 @@ api -X POST $PLAN/claims   # a follow-up: the same setup on another phone
 api -X PUT $PLAN/runs/2/result --json '{"result": "passed"}'
 api $PLAN/coverage
 api $PLAN/suspects
+
+api $PLAN/builds --json '{"name": "1.1", "fixes": [1]}'
+api -X POST $PLAN/claims   # a retest: exactly the setup of run 1
+api -X PUT $PLAN/runs/3/result --json '{"result": "passed"}'
+api $PLAN/runs/1           # it's resolved, and fixed in 1.1
 ```
 
 ## Routes
@@ -52,6 +58,8 @@ lists yours. The rest are under `/plans/:plan`, and give 404 to anyone who isn't
 | `GET /testers` | anyone in it | Lists the testers, with their ids and phones |
 | `DELETE /testers/:id` | that tester or the lead | Removes the tester |
 | `PUT /phones` | anyone in it | Replaces the caller's phones |
+| `POST /builds` | the lead | Announces a build, with its `name`, and optionally its `fixes` and `start_over` |
+| `GET /builds` | anyone in it | Lists the builds, the oldest first |
 | `POST /claims` | anyone in it | Gives a new run (201), the one that the caller already holds (200), or nothing if none fits (204). It may name options, as below |
 | `PUT /runs/:n/result` | its tester | Reports `passed` or `failed`, with an optional `note` |
 | `POST /runs/:n/withdraw` | its tester or the lead | Gives a pending run back |
@@ -59,9 +67,9 @@ lists yours. The rest are under `/plans/:plan`, and give 404 to anyone who isn't
 | `GET /runs`, `GET /runs/:n` | anyone in it | Shows runs. `?status=` is pending, passed, failed or withdrawn |
 | `GET /coverage` | anyone in it | Counts the pairs, and lists the phones that no tester has |
 | `GET /pairs` | anyone in it | Lists the pairs. `?status=` is covered, pending, untried or forbidden |
-| `GET /suspects` | anyone in it | Lists the combinations under suspicion, with their failures and follow-ups |
+| `GET /suspects` | anyone in it | Lists the combinations under suspicion, with their failures, follow-ups and retests |
 
-Plans, runs and pairs come in pages: pass a reply's `next` as `?from=`. An error has an `error`
+Plans, builds, runs and pairs come in pages: pass a reply's `next` as `?from=`. An error has an `error`
 code, a `message`, and a `field` if one is at fault. NOTES.md has the finer rules and the limits.
 
 A claim may name one option for any of `phone`, `language`, `graphics`, `network` and `account`, as in
@@ -70,13 +78,20 @@ tester who can't run a setup withdraws it, and names what they can run. Until th
 claim that covers its phone returns it. Options that are forbidden together get 204. A blank or
 unknown option, a setting that's named twice, or any other name in the query gets 400.
 
+A run's `build` is the newest one when it was claimed. Each open failure in a build's `fixes` waits
+for one retest, a run of exactly its setup that shows the failure's number as `retests`. If that
+passes, the failure is `resolved` and shows the retest's build as `fixed_in`. Until then, the suspects
+show its `retest` as waiting, pending, failed or impossible. After a build with `"start_over": true`,
+only the runs claimed since then make a pair covered or pending, and coverage names it as `since`.
+
 ## Limits to know about
 
 - Claims don't pause when everything fails, and the lead resolves failures one at a time.
 - Two bugs can hold back too much, even a whole phone, until the lead resolves the failure.
 - Withdrawn runs count toward a plan's 100,000, with no quota for each tester, but the lead can
   remove a tester who wastes them.
-- Resolving a failure withdraws its follow-ups, even those that are being played.
+- Resolving a failure, or passing its retest, withdraws its follow-ups, even those that are being
+  played.
 - Other writes wait for a claim's search.
 
 ## What's proved
@@ -88,23 +103,28 @@ nothing. They trust the library's sign-in and store.
 ### Choosing runs and reporting on them
 
 These hold for any plan, any stored runs, any list of phones and any named options. What's around
-them is only tested: that forbidden pairs, phones and results are saved as they were sent, that a
-route passes on the right ones and the names in its query, and that its reply names the right options.
+them is only tested: that forbidden pairs, phones, builds and results are saved as they were sent,
+that a route passes on the right ones and the names in its query, and that its reply names the right
+options and builds.
 
-A failure here is a fresh run that failed. A follow-up that fails only counts as evidence about its
-failure, even if another bug caused it. A setup fits a claim if it's allowed, is on one of the
-tester's phones and has every option that was named.
+A failure here is a fresh run that failed. A follow-up or a retest that fails only counts as evidence
+about its failure, even if another bug caused it. A setup fits a claim if it's allowed, is on one of
+the tester's phones and has every option that was named.
 
-- A setup never contains a forbidden pair, or a phone that the tester lacks (1).
+- A setup never contains a forbidden pair, or a phone that the tester lacks, even in a retest (1).
 - A new run has every option that was named (11).
 - A pair counts as covered exactly when it isn't forbidden or implied, and a passing run contains
-  it (2).
+  it (2) that is on the latest build to start over, or a later one (13).
 - Covered, pending, untried and forbidden pairs add up to the total number of pairs (3).
-- If a follow-up is waiting that can fit the claim, the tester gets one, for the oldest such
-  failure. It differs in exactly one option from the run that failed (4).
+- If a retest is waiting that fits the claim, the tester gets it, for the oldest such failure (12).
+  It has exactly the setup that failed. A listed failure's retest is waiting unless its setup is
+  forbidden, or one that was claimed since its latest listing is pending or has failed.
+- Otherwise, if a follow-up is waiting that can fit the claim, they get one, for the oldest such
+  failure whose retest isn't waiting or pending. It differs in exactly one option from the run that
+  failed (4).
 - Otherwise they get a fresh setup that has an untried pair and isn't being held back. They get
   nothing only if no such setup fits (12).
-- The suspects are all of the failures that the lead hasn't resolved, and no others (6). Each is
+- The suspects are all of the failures that haven't been resolved, and no others (6). Each is
   blamed on one or more of its own options, chosen as NOTES.md describes. A combination is listed
   once, and those with the most failures come first.
 - A setup is held back exactly when it contains a suspected combination, or repeats a failed
@@ -116,16 +136,23 @@ tester's phones and has every option that was named.
 
 ### Stored data
 
-No route can save a change that breaks one of these. All but the last are also checked on every
+No route can save a change that breaks one of these. All but the last two are also checked on every
 change as the server runs. The proofs start from an empty store, and nothing goes back over rows
 that an earlier release saved.
 
 - A pending run has an allowed setup, on a phone that its tester has (1).
 - A follow-up differs in exactly one option from a failure that was open when it was saved (4).
 - Only its tester gives a run a result, and no result is altered or removed (5).
-- Only the lead resolves a failure (6), edits a plan, makes a join code or removes someone else.
+- A failure is closed only by the lead, or by a passing retest of its exact setup, on the build that
+  last listed it or a later one (6).
+- Only the lead edits a plan, adds a build, makes a join code or removes someone else.
+- A build never changes, and a run stays on the build that was newest when it was claimed (14).
+- A new build becomes the latest listing of each failure in its `fixes`, and of no others. All of
+  them are open.
+- Only its tester or the lead withdraws a run, unless it's a follow-up or a retest of a closed failure.
 - Only someone in a plan changes its rows, apart from joining it (7). Leaving ends the join code.
 - A plan's runs are numbered from 1 without gaps (8), and its options keep their names and places.
+- A pending retest has the setup of an open failure, and was claimed since its latest listing.
 - A plan's implied pairs are exactly those that the lead didn't forbid, and that no allowed setup
   contains (9).
 
@@ -141,18 +168,21 @@ that an earlier release saved.
 
 The last two cover the routes that are listed in src/privacy.stet, and trust each handler to pass on
 the real caller. They say nothing of timing. That other replies give nothing away is only tested:
-those to writes, `GET /plans`, and a plan's lists of runs and testers.
+those to writes, `GET /plans`, and a plan's lists of runs, builds and testers.
 
 ## What's only checked at run time
 
-The store refuses a change that goes over the limit on runs, testers or plans, or that gives a
-tester two pending runs on one phone. Each load of a plan's runs checks their numbers, so it gets
-all of them in order, or panics.
+The store refuses a change that goes over the limit on runs, builds, testers or plans, that gives a
+tester two pending runs on one phone, or that repeats a build's name. Each load of a plan's runs
+checks their numbers, so it gets all of them in order, or panics. Closing a failure checks that it's
+open in the same way.
 
 ## What's only tested
 
-- Valid requests are accepted. Generated claims, results, withdrawals, revisions and restarts are
-  compared with a plain model, through the routes.
+- Valid requests are accepted. Generated claims, results, withdrawals, revisions, builds and restarts
+  are compared with a plain model, through the routes.
+- A passing retest does close its failure, and a failure that's in `fixes` twice is refused.
+- Data that was saved before there were builds opens, and gives the same reports.
 - A pair stays forbidden until the lead sends a list without it (10), even when revisions race.
 - A claim's bad names are refused, and a tester who holds a run gets it back whatever else they name.
 - Options that differ only in case or spacing are refused.
@@ -160,7 +190,7 @@ all of them in order, or panics.
 - A campaign ends whatever the bugs are, and with a single bug it covers every pair that can be
   tested without that bug.
 - A failure is listed once under its combination, with the progress of each follow-up.
-- Resolving a failure withdraws its pending follow-ups, and no other runs.
+- Closing a failure withdraws its pending follow-ups and retest, and no other runs.
 - An outsider's replies are the same whether or not a plan exists, whatever its runs are, and
   whether or not it has a join code.
 - Claims at the same time get different setups, and results survive crashes and disk faults.
