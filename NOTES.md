@@ -14,15 +14,18 @@ SPEC.md is a short brief. Where it's silent on something that matters, this is w
   lists their options. A game that doesn't vary one of them lists a single option for it.
 - **Who is the lead?** Anyone may sign up. Whoever creates a plan leads it, and gives its
   testers a code to join with.
-- **What if no tester has the phone for a waiting retest?** It keeps waiting, and so do its
-  failure's follow-ups, until someone registers the phone or the lead resolves the failure. Only a
-  forbidden pair makes a retest impossible.
-- **Does a follow-up count if it's on a later build than its failure?** Yes, as any other does,
-  though the build and not the changed option may be why it passed or failed.
+- **Can a tester report a played setup with a forbidden pair, or on a phone that they haven't
+  registered?** No, since the brief says that a setup never has either. It gets 409, and the run
+  stays pending. They can register the phone, or the lead can lift the pair, and then report again.
+- **What if a follow-up or a retest is played differently?** The work is kept, but rules 4 and 6
+  come first. A follow-up stays one if it still differs from its failure in just its own setting.
+  Any other, and any retest, becomes a fresh run, with no `follows` or `retests`. So it covers its
+  pairs or is a new failure, and the follow-up or retest that it was meant to be waits again.
 
 ## What must always hold
 
-1. I'm never handed a setup that contains a forbidden pair, or a phone that I don't have.
+1. I'm never handed a setup that contains a forbidden pair, or a phone that I don't have, and I
+   can't report one as played.
 2. A pair counts as covered only after a run that contains it has passed.
 3. Covered, pending, untried and forbidden pairs add up to the total number of pairs.
 4. A follow-up differs from the failed setup in exactly one option.
@@ -39,6 +42,9 @@ SPEC.md is a short brief. Where it's silent on something that matters, this is w
     fresh setup fits what I named.
 13. After the lead starts over, a pair is covered only by a passing run claimed since then.
 14. A run's build is the newest one when it was claimed, and never changes.
+15. When my report is accepted, it counts for the options that I played, and never for one that I
+    replaced.
+16. Once I've reported a run, neither its `setup` nor its `handed_out` ever changes.
 
 ## Other rules
 
@@ -54,7 +60,13 @@ SPEC.md is a short brief. Where it's silent on something that matters, this is w
   forbidden, when it's a follow-up or a retest and its failure is closed, or when it's a retest and
   its failure is listed again. It can't be reported after that, and the same setup may be handed out
   again.
-- A result is final. Sending the same result and note again is harmless, and anything else gets 409.
+- A result is final. Sending the same result, note and played setup again is harmless, even if its
+  phone has been dropped or one of its pairs forbidden since. Anything else gets 409.
+- `"played": null` is the same as leaving it out, but a null option inside it gets 400. An option that
+  the plan doesn't list gets 400 even if the run has ended, though anyone but its tester gets 403 or
+  404 first.
+- A played setup may be one that's held back, or on a phone where the tester holds another run. The
+  suspects show a failure's played setup, and its `handed_out` is on the run.
 - Retests go first, then follow-ups, and then fresh setups. Retests and follow-ups go the oldest
   failure first, to any tester whose claim they fit. A follow-up fits if any allowed choice for its
   changed setting does. Those that can't fit keep waiting.
@@ -74,6 +86,9 @@ SPEC.md is a short brief. Where it's silent on something that matters, this is w
   back as a suspect, and waits again if it's withdrawn.
 - While its retest is waiting or pending, a failure hands out no follow-ups, though they still show
   as waiting. They go on if the retest fails, or while it's impossible.
+- Only a forbidden pair makes a retest impossible. While nobody has its phone, it keeps waiting, and
+  so do its failure's follow-ups.
+- A follow-up counts even if it's on a later build than its failure.
 - A passing retest closes its own failure and no other, even if the plan has started over since it
   was claimed. `fixed_in` is the retest's build, which may be later than the one that listed it.
 - A failed retest isn't a new failure, so it can't be resolved or listed in `fixes`.
