@@ -1,6 +1,5 @@
 // The routes that hand out runs and take their results.
 import error
-import json { Json }
 import url
 import server/http { Reply, Request, Response, SignedIn }
 import server/private_rows { Private }
@@ -10,11 +9,12 @@ import ./closing
 import ./failures
 import ./names { Named }
 import ./planner
-import ./runs { Run, Status }
+import ./results { Report }
+import ./runs { Run }
 import ./scopes { Scope }
 import ./setups { Setting }
 import ./spaces
-import ./state { database, inside, Note, RunRecord, State }
+import ./state { database, inside, RunRecord, State }
 import ./views
 import ./withdrawals
 
@@ -98,9 +98,7 @@ fn claim_run(caller: SignedIn<Text>, request: Request, plan: Str, wanted: Wanted
     refuse_unknown_names(request)
     named = names.read_combination(space, wanted.named())
     phones = tester.phones.filter(phone => named.phone is none or named.phone == phone)
-    if phones.is_empty() {
-      fail error.conflict("register the phone first", code: "no_phone")
-    }
+    if phones.is_empty() { fail results.no_phone() }
 
     // So a tester who lost the reply can simply ask again. Only the phone has to match.
     for phone in phones {
@@ -114,10 +112,6 @@ fn claim_run(caller: SignedIn<Text>, request: Request, plan: Str, wanted: Wanted
       else return http.empty(204)
     http.json_of(201, views.of_run(state, viewer, number, viewer.record(state, number)))
   })
-}
-
-fn run_ended() -> error.Error {
-  error.conflict("the run has already ended", code: "run_ended")
 }
 
 // A retest that passes also closes its failure.
@@ -154,9 +148,6 @@ fn save_result(edit state: State, viewer: Viewer, number: Int, record: RunRecord
   }
 }
 
-type Outcome = passed | failed
-data Report is Json { result: Outcome, note: Note? }
-
 fn report(
   caller: SignedIn<Text>,
   request: Request,
@@ -165,23 +156,11 @@ fn report(
   sent: Report,
 ) -> Response {
   database.write(request, caller, (state, tx) => {
-    status: Status = match sent.result {
-      :passed => :passed
-      :failed => :failed
-    }
-
     viewer = access.writer_for(state, tx, plan)
-    var record = viewer.record(state, number)
-    viewer.require_self(record.tester)
-    if record.run.status == :pending {
-      record.run.status = status
-      record.ended_at = tx.now
-      record.note = sent.note
-      save_result(edit state, viewer, number, record, tx.now)
-    } else if record.run.status != status or record.note != sent.note {
-      fail run_ended()
-    }
-
+    was = viewer.record(state, number)
+    viewer.require_self(was.tester)
+    record = results.reported(state, viewer, was, sent, tx.now)
+    if was.run.status == :pending { save_result(edit state, viewer, number, record, tx.now) }
     http.json_of(200, views.of_run(state, viewer, number, record))
   })
 }
@@ -194,7 +173,7 @@ fn withdraw(caller: SignedIn<Text>, request: Request, plan: Str, number: Int) ->
     match record.run.status {
       :pending => withdrawals.withdraw(edit state, viewer, number, tx.now)
       :withdrawn => {}
-      :passed | :failed => fail run_ended()
+      :passed | :failed => fail results.run_ended()
     }
 
     http.json_of(200, views.of_run(state, viewer, number, viewer.record(state, number)))

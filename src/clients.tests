@@ -100,6 +100,17 @@ pub fn Studio.report(self, tester: TestClient, number: Int, outcome: Str) -> Rep
   tester.put("{@path}/runs/{number}/result", json.object().put("result", outcome).finish())
 }
 
+// `played` is JSON.
+pub fn Studio.report_played(
+  self,
+  tester: TestClient,
+  number: Int,
+  outcome: Str,
+  played: Str,
+) -> Reply {
+  tester.put("{@path}/runs/{number}/result", "\{\"result\": \"{outcome}\", \"played\": {played}}")
+}
+
 // Claims a run and reports it. Returns the reply to the claim.
 pub fn Studio.play(self, tester: TestClient, query: Str, outcome: Str) -> Reply {
   claimed = @claim_with(tester, query)

@@ -258,7 +258,8 @@ fn set_up_customer(name: Str) -> Customer {
     "{studio.path}/runs/1/result",
     "\{\"result\": \"failed\", \"note\": \"{name} crash\"}",
   )
-  _ = studio.report(tester, 2, "failed")
+  played = `{"phone":"Galaxy","language":"de","graphics":"low","network":"wifi","account":"paid"}`
+  expect studio.report_played(tester, 2, "failed", played).contains("handed_out")
   _ = studio.claim_run(tester)
   _ = studio.list_fixes("{name} build", [1, 2])
   _ = studio.register(studio.lead, ["Pixel"])

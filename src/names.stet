@@ -105,8 +105,8 @@ pub fn of_combination(space: Space, combination: Combination) -> Named {
 
 pub fn of_pair(space: Space, pair: Pair) -> Named { of_combination(space, pair.as_combination()) }
 
-// A refusal gives the setting as its field.
-pub fn read_combination(space: Space, named: Named) -> Combination {
+// A refusal gives the setting as its field, after `prefix`.
+pub fn read_combination(space: Space, named: Named, prefix: Str = "") -> Combination {
   claim if succeeds {
     every setting: Setting {
       match result.get(setting) {
@@ -117,9 +117,10 @@ pub fn read_combination(space: Space, named: Named) -> Combination {
     }
   }
 
-  setups.per_setting(
-    setting => some(read_choice(space.names, setting, try named.get(setting), setting.name).option)
-  )
+  setups.per_setting(setting => {
+    name = try named.get(setting)
+    some(read_choice(space.names, setting, name, "{prefix}{setting.name}").option)
+  })
 }
 
 fn read_phone(space: Space, name: Str, field: Str) -> u8 {

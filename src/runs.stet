@@ -11,7 +11,7 @@ pub data FollowUp { failure: Int, setting: Setting }
 // A run that neither follows nor retests a failure is called fresh. If one fails, it's a failure,
 // which is open until it's resolved, by the lead or by a retest that passes.
 pub data Run {
-  setup: Setup,
+  setup: Setup,  // Once it has a result, this is what was played.
   status: Status = :pending,
   follows: FollowUp? = none,
   is_resolved: Bool = false,

@@ -28,6 +28,7 @@ pub data RunRecord {
   claimed_at: Moment,
   ended_at: Moment? = none,
   note: Note? = none,
+  handed_out: Setup? = none,  // The setup that was claimed, if another was played.
 }
 
 // The numbers of the failures that a build says it fixes.
@@ -182,20 +183,29 @@ fn State.has_phone_for(self, reader: Reader, record: RunRecord) -> Bool {
 // `earlier` is none for a new run, and `member` is who makes the change.
 fn is_next_step(earlier: RunRecord?, record: RunRecord, member: Str, is_lead: Bool) -> Bool {
   is_tester = record.tester == member
-  Run { status, is_resolved, listed_in, fixed_by, .. } = record.run
+  Run { setup, status, is_resolved, listed_in, fixed_by, .. } = record.run
   was = earlier
     else return is_tester
       and status == :pending
       and not is_resolved
       and listed_in is none
       and fixed_by is none
+      and record.handed_out is none
   if was.run.status != :pending {
     marked = RunRecord { ..was, run: Run { ..was.run, is_resolved, listed_in, fixed_by } }
     return was.run.is_open_failure() and record == marked and (is_lead or fixed_by is not none)
   }
 
-  record.tester == was.tester
-    and record.run == Run { ..was.run, status }
+  if record.tester != was.tester { return false }
+  if setup != was.run.setup {
+    return is_tester
+      and status is :passed | :failed
+      and record.handed_out == was.run.setup
+      and record.run == Run { ..was.run, setup, status, follows: none, retests: none }
+  }
+
+  record.run == Run { ..was.run, status }
+    and record.handed_out == was.handed_out
     and (is_tester or status == :withdrawn)
 }
 
@@ -284,6 +294,7 @@ spec fn State.keeps_results_of(self, earlier: State, member: Str) -> Bool {
       (some(was), some(record)) if was.run.status is :passed | :failed => record.run.status
           == was.run.status
         and record.run.setup == was.run.setup
+        and record.handed_out == was.handed_out
         and record.tester == was.tester
         and record.note == was.note
       (some(was), some(record)) =>
@@ -375,15 +386,16 @@ pub State is saved_state.Stored {
     kept_by_code = tx.keeps_rule("joining needs a join code, and leaving ends it", by_code)
     proved require kept_by_code
 
-    can_be_run = runs.all_changes(before.runs, ((id, _), _, row) => {
+    can_be_run = runs.all_changes(before.runs, ((id, _), was, row) => {
       reader = private_rows.read_as(id)
       record = row?.read(reader) else return false
-      record.run.status != :pending
+      is_replaced = was?.read(reader) is some(earlier) and earlier.run.setup != record.run.setup
+      (record.run.status != :pending and not is_replaced)
         or (after.allows(reader, record) and after.has_phone_for(reader, record))
     })
 
     kept_can_be_run = tx.keeps_rule(
-      "a pending run has an allowed setup, on a phone that its tester has",
+      "a pending or newly played setup is allowed, and on a phone that its tester has",
       can_be_run,
     )
     proved require kept_can_be_run
@@ -437,7 +449,7 @@ pub State is saved_state.Stored {
     )
     proved require kept_taken_back
 
-    // `in_order` keeps a run's number, setup and link as they were when it was saved.
+    // `in_order` keeps a run's setup and link as they were saved, unless it's played differently.
     numbered = runs.all_changes(before.runs, ((id, number), was, _) => {
       was is not none or number == 1 or (number > 1 and runs.has((id, number - 1)))
     })

@@ -175,6 +175,74 @@ test "a run ends once, and only its tester gives it a result" {
   expect not allows(before, "tom", state => state.put_run(1, "tom", passed))
 }
 
+fn State.put_played(edit self, number: Int, run: Run, handed_out: Setup?) {
+  record = RunRecord {
+    run,
+    tester: "tom",
+    tester_name: "tom",
+    claimed_at: Moment.epoch(),
+    handed_out,
+  }
+
+  @runs.put(("p", number), Private("p", record))
+}
+
+fn passed_on(options: [u8; 5]) -> Run { Run { ..pending(options), status: :passed } }
+
+test "a played setup is allowed, and on a phone that its tester has" {
+  claimed = pending([0; 5])
+  var before = small_plan()
+  before.put_run(1, "tom", claimed)
+  expect allows(
+    before,
+    "tom",
+    state => state.put_played(1, passed_on([0, 1, 1, 0, 0]), claimed.setup),
+  )
+  other = passed_on(each([0, 1, 0, 0, 1], [0, 2, 0, 0, 0], [1, 0, 0, 0, 0]))
+  expect not allows(before, "tom", state => state.put_played(1, other, claimed.setup))
+}
+
+test "a setup only changes with its tester's result, which keeps what was handed out" {
+  (claimed, played) = (pending([0; 5]), passed_on([0, 1, 0, 0, 0]))
+  expect not is_allowed("tom", state => state.put_played(1, claimed, played.setup))
+
+  var before = small_plan()
+  before.put_run(1, "tom", claimed)
+  expect allows(before, "tom", state => state.put_played(1, played, claimed.setup))
+  expect not allows(before, "lea", state => state.put_played(1, played, claimed.setup))
+  for run in [
+    Run { ..played, status: :pending },
+    Run { ..played, status: :withdrawn },
+    Run { ..played, build: 1 },
+    Run { ..played, setup: claimed.setup },
+  ] {
+    expect not allows(before, "tom", state => state.put_played(1, run, claimed.setup))
+  }
+
+  for handed_out in [none, some(played.setup)] {
+    expect not allows(before, "tom", state => state.put_played(1, played, handed_out))
+  }
+}
+
+test "a reported run keeps its setup and what was handed out" {
+  (claimed, other) = (samples.setup([0; 5]), samples.setup([0, 0, 1, 0, 0]))
+  failed = Run { ..pending([0, 1, 0, 0, 0]), status: :failed }
+  resolved = Run { ..failed, is_resolved: true }
+  var before = small_plan()
+  before.put_played(1, failed, claimed)
+  expect allows(before, "lea", state => state.put_played(1, resolved, claimed))
+  (member, run) = each(("tom", failed), ("lea", resolved))
+  for handed_out in [none, some(other)] {
+    expect not allows(before, member, state => state.put_played(1, run, handed_out))
+  }
+
+  expect not allows(
+    before,
+    member,
+    state => state.put_played(1, Run { ..run, setup: other }, claimed),
+  )
+}
+
 test "a tester can't keep a pending run without its phone" {
   var before = small_plan()
   before.put_run(1, "tom", pending([0; 5]))

@@ -8,6 +8,7 @@ import ./state { RunRecord, State }
 pub data RunView is Json {
   run: Int,
   setup: Named,
+  handed_out: Named?,
   status: Status,
   build: Text?,
   follows: FollowUp?,
@@ -28,6 +29,7 @@ pub fn of_run(state: State, viewer: Viewer, number: Int, record: RunRecord) -> R
   RunView {
     run: number,
     setup: names.of_setup(viewer.plan.space, record.run.setup),
+    handed_out: record.handed_out.map(setup => names.of_setup(viewer.plan.space, setup)),
     status: record.run.status,
     build: viewer.build_name(state, record.run.build),
     follows: record.run.follows,

@@ -1,0 +1,72 @@
+// Works out what a tester's report makes of their run.
+import error
+import json { Json }
+import ./access { Viewer }
+import ./names { Named }
+import ./runs { Run, Status }
+import ./setups { Setup }
+import ./spaces { Space }
+import ./state { Note, RunRecord, State }
+
+pub type Outcome = passed | failed
+
+// The options that weren't as they were handed out. A null is refused, and doesn't mean unchanged.
+pub data Played { phone: Text?, language: Text?, graphics: Text?, network: Text?, account: Text? }
+pub Played is Json { null_is_none = false }
+
+pub data Report is Json { result: Outcome, note: Note?, played: Played? }
+
+fn Played.named(self) -> Named {
+  Played { phone, language, graphics, network, account } = self
+  Named { phone, language, graphics, network, account }
+}
+
+// A report that's sent again also starts from the setup that was claimed.
+fn played_setup(space: Space, record: RunRecord, played: Played?) -> Setup {
+  claimed = record.handed_out else record.run.setup
+  changed = names.read_combination(space, (played else return claimed).named(), prefix: "played.")
+  setups.per_setting(setting => changed.get(setting) else claimed.get(setting))
+}
+
+fn check_playable(state: State, viewer: Viewer, setup: Setup) {
+  if not viewer.own_row(state).phones.has(setup.phone) { fail no_phone() }
+  if not viewer.plan.space.allows(setup) {
+    fail error.conflict("the played setup has a forbidden pair", code: "forbidden_pair")
+  }
+}
+
+pub fn no_phone() -> error.Error { error.conflict("register the phone first", code: "no_phone") }
+
+pub fn run_ended() -> error.Error {
+  error.conflict("the run has already ended", code: "run_ended")
+}
+
+// Returns the viewer's run as this report leaves it. If it has ended, the report has to be a
+// repeat.
+pub fn reported(
+  state: State,
+  viewer: Viewer,
+  was: RunRecord,
+  sent: Report,
+  now: Moment,
+) -> RunRecord {
+  setup = played_setup(viewer.plan.space, was, sent.played)
+  status: Status = match sent.result {
+    :passed => :passed
+    :failed => :failed
+  }
+
+  if was.run.status != :pending {
+    is_repeat = was.run.status == status and was.note == sent.note and was.run.setup == setup
+    return if is_repeat { was } else { fail run_ended() }
+  }
+
+  var record = RunRecord { ..was, run: Run { ..was.run, status }, ended_at: now, note: sent.note }
+  if setup != was.run.setup {
+    check_playable(state, viewer, setup)
+    record.handed_out = was.run.setup
+    record.run = Run { ..record.run, setup, follows: none, retests: none }
+  }
+
+  record
+}
