@@ -3,7 +3,7 @@ import error
 import json { Json }
 import ./access { Viewer }
 import ./names { Named }
-import ./runs { Run, Status }
+import ./runs { FollowUp, Run, Status }
 import ./setups { Setup }
 import ./spaces { Space }
 import ./state { Note, RunRecord, State }
@@ -33,6 +33,13 @@ fn check_playable(state: State, viewer: Viewer, setup: Setup) {
   if not viewer.plan.space.allows(setup) {
     fail error.conflict("the played setup has a forbidden pair", code: "forbidden_pair")
   }
+}
+
+// A follow-up only says something about its failure if it differs from it in just its own setting.
+fn kept_link(state: State, viewer: Viewer, run: Run, played: Setup) -> FollowUp? {
+  link = try run.follows
+  failed = viewer.record(state, link.failure).run.setup
+  if setups.changes_only(link.setting, failed, played) { link } else { none }
 }
 
 pub fn no_phone() -> error.Error { error.conflict("register the phone first", code: "no_phone") }
@@ -65,7 +72,8 @@ pub fn reported(
   if setup != was.run.setup {
     check_playable(state, viewer, setup)
     record.handed_out = was.run.setup
-    record.run = Run { ..record.run, setup, follows: none, retests: none }
+    follows = kept_link(state, viewer, was.run, setup)
+    record.run = Run { ..record.run, setup, follows, retests: none }
   }
 
   record

@@ -209,3 +209,55 @@ test "of two played setups that are reported at once, one is kept" {
       or (replies == (409, 200) and setup == pixel("de", "5g"))
   })
 }
+
+const three_languages: Text = two_networks.replace(`"de"`, `"de", "ja"`)
+
+// Run 1 has failed on en and 5g, and Tom holds run 2, its follow-up in de.
+fn with_follow_up(scene: fn(Studio, TestClient)) {
+  with_run(three_languages, (studio, tom) => {
+    _ = studio.report(tom, 1, "failed")
+    expect studio.claim_with(tom, "language=de").text_at("follows.setting") == "language"
+    scene(studio, tom)
+  })
+}
+
+test "a follow-up that's played with a third option for its setting is still a follow-up" {
+  with_follow_up((studio, tom) => {
+    outcome = each("passed", "failed")
+    reported = studio.report_played(tom, 2, outcome, `{"language": "ja"}`)
+    expect reported.json_at("follows") == `{"failure":1,"setting":"language"}`
+    expect reported.json_at("setup") == pixel("ja", "5g") and studio.suspected() == ["1 unlisted"]
+    expect shown(studio, "suspects").text_at("suspects.0.failures.0.follow_ups.language") == outcome
+  })
+}
+
+test "a follow-up that's played any other way is a fresh run, and the follow-up waits again" {
+  with_follow_up((studio, tom) => {
+    played = each(on_wifi, `{"language": "en"}`, `{"language": "en", "network": "wifi"}`)
+    (outcome, covered, suspected) = each(("passed", 10, 1), ("failed", 0, 2))
+    reported = studio.report_played(tom, 2, outcome, played)
+    expect reported.status() == 200 and not reported.contains("follows")
+    expect studio.report_played(tom, 2, outcome, played).body == reported.body
+    expect studio.counts()[0] == covered and studio.suspected().size == suspected
+    expect shown(studio, "suspects").json_at("suspects.0.combination") == pixel("en", "5g")
+    expect studio.claim_with(tom, "language=de").json_at("follows")
+      == `{"failure":1,"setting":"language"}`
+  })
+}
+
+test "a retest that's played differently says nothing of its failure, which waits for another" {
+  with_run(two_networks, (studio, tom) => {
+    _ = studio.report(tom, 1, "failed")
+    _ = studio.list_fixes("1.1", [1])
+    expect studio.claim_run(tom).int_at("retests") == 1
+    (outcome, covered, suspected) =
+      each(("passed", 10, "1 waiting"), ("failed", 0, "1 waiting, 2 unlisted"))
+    reported = studio.report_played(tom, 2, outcome, on_wifi)
+    expect reported.text_at("build") == "1.1" and not reported.contains("retests")
+    expect studio.counts()[0] == covered and studio.suspected().join(", ") == suspected
+
+    expect studio.claim_run(tom).int_at("retests") == 1
+    expect studio.report_played(tom, 3, "passed", `{"network": "5g"}`).int_at("retests") == 1
+    expect shown(studio, "runs/1").text_at("fixed_in") == "1.1"
+  })
+}

@@ -73,6 +73,12 @@ pub spec fn differs_only_in(setting: Setting, a: Setup, b: Setup) -> Bool {
   every other: Setting { (a.get(other) != b.get(other)) == (other == setting) }
 }
 
+pub fn changes_only(setting: Setting, a: Setup, b: Setup) -> Bool {
+  claim result == differs_only_in(setting, a, b)
+
+  a != b and a.with_value(setting, b.get(setting)) == b
+}
+
 pub fn choice_in(setup: Setup, setting: Setting) -> Choice {
   Choice { setting, option: setup.get(setting) }
 }

@@ -10,7 +10,7 @@ import server/store
 import ./failures
 import ./runs { FollowUp, Run }
 import ./search
-import ./setups { Setting, Setup }
+import ./setups { Setup }
 import ./spaces { Name, Space }
 
 pub data Plan { name: Name, lead: Text, space: Space }
@@ -183,7 +183,7 @@ fn State.has_phone_for(self, reader: Reader, record: RunRecord) -> Bool {
 // `earlier` is none for a new run, and `member` is who makes the change.
 fn is_next_step(earlier: RunRecord?, record: RunRecord, member: Str, is_lead: Bool) -> Bool {
   is_tester = record.tester == member
-  Run { setup, status, is_resolved, listed_in, fixed_by, .. } = record.run
+  Run { setup, status, follows, is_resolved, listed_in, fixed_by, .. } = record.run
   was = earlier
     else return is_tester
       and status == :pending
@@ -201,7 +201,8 @@ fn is_next_step(earlier: RunRecord?, record: RunRecord, member: Str, is_lead: Bo
     return is_tester
       and status is :passed | :failed
       and record.handed_out == was.run.setup
-      and record.run == Run { ..was.run, setup, status, follows: none, retests: none }
+      and (follows is none or follows == was.run.follows)
+      and record.run == Run { ..was.run, setup, status, follows, retests: none }
   }
 
   record.run == Run { ..was.run, status }
@@ -209,20 +210,15 @@ fn is_next_step(earlier: RunRecord?, record: RunRecord, member: Str, is_lead: Bo
     and (is_tester or status == :withdrawn)
 }
 
-fn changes_only(setting: Setting, a: Setup, b: Setup) -> Bool {
-  claim result == setups.differs_only_in(setting, a, b)
-
-  a != b and a.with_value(setting, b.get(setting)) == b
-}
-
 fn State.run(self, reader: Reader, number: Int) -> Run? {
   stored = try @runs.get((reader.owner, number))
   stored.read(reader)?.run
 }
 
-fn State.follows_a_failure(self, reader: Reader, run: Run, link: FollowUp) -> Bool {
+fn State.follows_a_failure(self, reader: Reader, run: Run, link: FollowUp, is_new: Bool) -> Bool {
   failed = @run(reader, link.failure) else return false
-  failed.is_open_failure() and changes_only(link.setting, failed.setup, run.setup)
+  (failed.is_open_failure() or not is_new)
+    and setups.changes_only(link.setting, failed.setup, run.setup)
 }
 
 fn State.repeats_a_listed_failure(self, reader: Reader, run: Run, failure: Int) -> Bool {
@@ -461,7 +457,8 @@ pub State is saved_state.Stored {
       reader = private_rows.read_as(id)
       run = row?.read(reader)?.run else return false
       link = run.follows else return true
-      was is not none or after.follows_a_failure(reader, run, link)
+      was?.read(reader)?.run.setup == run.setup
+        or after.follows_a_failure(reader, run, link, is_new: was is none)
     })
 
     kept_linked =

@@ -224,6 +224,27 @@ test "a setup only changes with its tester's result, which keeps what was handed
   }
 }
 
+// Whether Tom may end `claimed` as `played`, when run 1 has failed.
+fn may_play(claimed: Run, played: Run) -> Bool {
+  var before = small_plan()
+  before.put_space(samples.space([3; 5], []))
+  before.put_run(1, "lea", Run { ..pending([0; 5]), status: :failed, listed_in: 1 })
+  before.put_run(2, "tom", claimed)
+  allows(before, "tom", state => state.put_played(2, played, claimed.setup))
+}
+
+test "a run that's played differently is a follow-up only if it still fits, and is never a retest" {
+  follows = FollowUp { failure: 1, setting: :language }
+  follow_up = Run { ..pending([0, 1, 0, 0, 0]), follows }
+  fitting = Run { ..passed_on([0, 2, 0, 0, 0]), follows }
+  expect may_play(follow_up, fitting) and not may_play(pending([0, 1, 0, 0, 0]), fitting)
+  other = passed_on(each([0, 0, 0, 0, 0], [0, 0, 1, 0, 0], [0, 1, 1, 0, 0]))
+  expect may_play(follow_up, other) and not may_play(follow_up, Run { ..other, follows })
+
+  (retest, played) = (Run { ..pending([0; 5]), retests: 1 }, passed_on([0, 1, 0, 0, 0]))
+  expect may_play(retest, played) and not may_play(retest, Run { ..played, retests: 1 })
+}
+
 test "a reported run keeps its setup and what was handed out" {
   (claimed, other) = (samples.setup([0; 5]), samples.setup([0, 0, 1, 0, 0]))
   failed = Run { ..pending([0, 1, 0, 0, 0]), status: :failed }
