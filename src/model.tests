@@ -7,7 +7,7 @@ import ./clients { forbidding, open_studio, Studio }
 import ./main
 import ./runs { FollowUp, Run }
 import ./samples { Clash, Picks }
-import ./setups { Choice, Pair, Setting, Setup }
+import ./setups { Choice, Pair, PerSetting, Setting, Setup }
 import ./spaces { Space }
 
 with scenarios
@@ -17,6 +17,7 @@ type Who = Int where 0 <= it < 2
 type Step =
   | claim_run(Who, Picks)
   | play(Who, Picks, passes: Bool)
+  | stray(Who, played: Picks, passes: Bool)
   | withdraw(Who)
   | register(Who, owns: [Bool; 3])
   | resolve(which: u8)
@@ -26,7 +27,7 @@ type Step =
   | lift(which: u8)
   | restart
 
-data Given { tester: Who, run: Run }
+data Given { tester: Who, run: Run, handed_out: Setup? = none }
 
 const first_sizes: List<Int> = [3, 2, 2, 2, 1]
 
@@ -70,6 +71,17 @@ fn setup_in(reply: Reply) -> Setup {
   })
 }
 
+fn names_in(setup: Setup) -> PerSetting<Text> {
+  setups.per_setting(setting => name_of(setups.choice_in(setup, setting)))
+}
+
+fn choices_in(picks: Picks) -> List<Choice> {
+  Setting.all.filter_map(setting => some(Choice {
+    setting,
+    option: try picks.options[Int(setting)],
+  }))
+}
+
 fn changed_settings(a: Setup, b: Setup) -> List<Setting> {
   Setting.all.filter(setting => a.get(setting) != b.get(setting))
 }
@@ -90,7 +102,7 @@ fn Model.standing(self, mixes: [Setup], pair: Pair) -> Int {
 // Returns the run on the first of these phones that has one.
 fn Model.held_by(self, who: Who, phones: [u8]) -> Int? {
   for phone in phones {
-    for at, Given { tester, run } in @runs {
+    for at, Given { tester, run, .. } in @runs {
       if tester == who and run.status == :pending and run.setup.phone == phone { return at + 1 }
     }
   }
@@ -164,11 +176,7 @@ fn Model.announce(edit self, picked: u8, start_over: Bool) {
 
 // Returns the number of the run that the tester is given.
 fn Model.claim_run(edit self, who: Who, picks: Picks) -> Int? {
-  named = Setting.all.filter_map(setting => some(Choice {
-    setting,
-    option: try picks.options[Int(setting)],
-  }))
-
+  named = choices_in(picks)
   query = named.map(choice => "{choice.setting.name}={name_of(choice).percent_encode()}").join("&")
   reply = @studio.claim_with(@testers[who], query)
   if named.first_where(choice => choice.option >= @sizes[Int(choice.setting)]) is some(unknown) {
@@ -221,6 +229,54 @@ fn Model.claim_run(edit self, who: Who, picks: Picks) -> Int? {
   @runs.size
 }
 
+fn Model.end(edit self, number: Int, passes: Bool) {
+  @runs[number - 1].run.status = if passes { :passed } else { :failed }
+  run = @runs[number - 1].run
+  if passes and run.retests is some(failure) {
+    @close(failure)
+    @fixed_in[failure] = run.build
+  }
+}
+
+// The tester claims a run, and reports that they played these options.
+fn Model.stray(edit self, who: Who, played: Picks, passes: Bool) {
+  number = @claim_run(who, samples.no_picks) else return
+  choices = choices_in(played)
+  body = json.encode(Map.of(choices, choice => (copy choice.setting.name, name_of(choice))))
+  outcome = if passes { "passed" } else { "failed" }
+  reply = @studio.report_played(@testers[who], number, outcome, body)
+  if choices.first_where(choice => choice.option >= @sizes[Int(choice.setting)]) is some(unknown) {
+    expect reply.status() == 400 and reply.text_at("field") == "played.{unknown.setting.name}"
+    return
+  }
+
+  claimed = @runs[number - 1].run
+  var setup = claimed.setup
+  for choice in choices { setup = setup.with_value(choice.setting, choice.option) }
+  if not @phones[who].has(setup.phone) or not @mixes().has(setup) {
+    expect reply.status() == 409
+    return
+  }
+
+  expect reply.status() == 200
+  if setup != claimed.setup {
+    still_follows = claimed.follows is some(link)
+      and changed_settings(@runs[link.failure - 1].run.setup, setup) == [link.setting]
+    run = Run {
+      setup,
+      follows: if still_follows { claimed.follows } else { none },
+      build: claimed.build,
+    }
+
+    @runs[number - 1] = Given { tester: who, run, handed_out: claimed.setup }
+  }
+
+  @end(number, passes)
+  expect @studio.report_played(@testers[who], number, outcome, body).body == reply.body
+  expect @studio.report(@testers[who], number, outcome).status()
+    == if setup == claimed.setup { 200 } else { 409 }
+}
+
 // The forbidden pairs are those of the last list that was accepted.
 fn Model.revise(edit self, take sizes: List<Int>, take sent: List<Pair>?) {
   reply = @studio.lead.put(@studio.path, definition(sizes, sent))
@@ -248,13 +304,9 @@ fn Model.apply(edit self, step: Step) {
       expect @studio.report(@testers[who], number, if passes { "passed" } else { "failed" })
           .status()
         == 200
-      @runs[number - 1].run.status = if passes { :passed } else { :failed }
-      run = @runs[number - 1].run
-      if passes and run.retests is some(failure) {
-        @close(failure)
-        @fixed_in[failure] = run.build
-      }
+      @end(number, passes)
     }
+    :stray(who, played, passes) => @stray(who, played, passes)
     :withdraw(who) => {
       number = @held_by(who, @phones[who]) else return
       expect @testers[who].post("{@studio.path}/runs/{number}/withdraw", "").status() == 200
@@ -296,7 +348,16 @@ fn name_of_build(number: Int) -> Text? {
   if number == 0 { none } else { "build {number}" }
 }
 
-data Shown is Json { status: Text, build: Text?, retests: Int?, fixed_in: Text? }
+data Shown is Json {
+  setup: PerSetting<Text>,
+  handed_out: PerSetting<Text>?,
+  status: Text,
+  build: Text?,
+  follows: FollowUp?,
+  retests: Int?,
+  fixed_in: Text?,
+}
+
 data ShownRuns is Json { runs: List<Shown> }
 data ShownCoverage is Json { since: Text? }
 
@@ -313,8 +374,11 @@ fn Model.expect_same_reports(self) {
 
   listed = @studio.lead.get("{@studio.path}/runs?limit=1000")
   expect json.decode<ShownRuns>(listed.body).runs == List.filled_by(@runs.size, at => Shown {
+    setup: names_in(@runs[at].run.setup),
+    handed_out: @runs[at].handed_out.map(names_in),
     status: @runs[at].run.status.name,
     build: name_of_build(@runs[at].run.build),
+    follows: @runs[at].run.follows,
     retests: @runs[at].run.retests,
     fixed_in: name_of_build(@fixed_in.get(at + 1) else 0),
   })
@@ -384,5 +448,15 @@ test "it does so over a long campaign with builds" {
     :announce(u8(rng.below(256)), start_over: rng.below(4) == 0)
   } else {
     likely_step(edit rng, names_options)
+  }))
+}
+
+test "it does so when testers often play something else" {
+  set_time_limit(5m)
+  var rng = random.new(each(21, 22, 23, 24, 25, 26, 27, 28))
+  compare(List.filled_by(100, _ => match rng.below(8) {
+    0 => :announce(u8(rng.below(256)), start_over: rng.below(4) == 0)
+    1..=3 => :stray(Who(rng.below(2)), likely_picks(edit rng), passes: rng.below(2) == 0)
+    else => likely_step(edit rng, names_options: false)
   }))
 }
