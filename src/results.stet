@@ -2,9 +2,10 @@
 import error
 import json { Json }
 import ./access { Viewer }
+import ./coverage
 import ./names { Named }
 import ./runs { FollowUp, Run, Status }
-import ./setups { Setup }
+import ./setups { Choice, Pair, Setting, Setup }
 import ./spaces { Space }
 import ./state { Note, RunRecord, State }
 
@@ -19,6 +20,27 @@ pub data Report is Json { result: Outcome, note: Note?, played: Played? }
 fn Played.named(self) -> Named {
   Played { phone, language, graphics, network, account } = self
   Named { phone, language, graphics, network, account }
+}
+
+// The name that the report gives for this setting, if any.
+spec fn name_for(sent: Report, setting: Setting) -> Text? {
+  played = try sent.played
+  match setting {
+    :phone => played.phone
+    :language => played.language
+    :graphics => played.graphics
+    :network => played.network
+    :account => played.account
+  }
+}
+
+// Whether the report says that the tester played this option, when they had claimed `claimed`.
+spec fn was_played(space: Space, claimed: Setup, sent: Report, choice: Choice) -> Bool {
+  match name_for(sent, choice.setting) {
+    some(name) =>
+      space.names.get(choice.setting).get(choice.option) is some(listed) and listed == name
+    none => choice.option == claimed.get(choice.setting)
+  }
 }
 
 // A report that's sent again also starts from the setup that was claimed.
@@ -38,8 +60,9 @@ fn check_playable(state: State, viewer: Viewer, setup: Setup) {
 // A follow-up only says something about its failure if it differs from it in just its own setting.
 fn kept_link(state: State, viewer: Viewer, run: Run, played: Setup) -> FollowUp? {
   link = try run.follows
-  failed = viewer.record(state, link.failure).run.setup
-  if setups.changes_only(link.setting, failed, played) { link } else { none }
+  failed = viewer.record(state, link.failure).run
+  if not failed.is_open_failure() { panic("closing a failure withdraws its follow-ups") }
+  if setups.changes_only(link.setting, failed.setup, played) { link } else { none }
 }
 
 pub fn no_phone() -> error.Error { error.conflict("register the phone first", code: "no_phone") }
@@ -57,6 +80,33 @@ pub fn reported(
   sent: Report,
   now: Moment,
 ) -> RunRecord {
+  spec space = viewer.plan.space
+  spec claimed = was.handed_out else was.run.setup
+  claim if succeeds {
+    every setting: Setting {
+      was_played(space, claimed, sent, setups.choice_in(result.run.setup, setting))
+    }
+  }
+
+  claim if succeeds {
+    result.run.status == (if sent.result == :passed { Status.passed } else { Status.failed })
+      and result.note == sent.note
+      and result.tester == was.tester
+      and result.run.build == was.run.build
+  }
+
+  claim if succeeds and was.run.status != :pending { result == was }
+
+  // The run never vouches for an option that wasn't played, or keeps it pending.
+  claim if succeeds {
+    every pair: Pair {
+      if coverage.true_standing(space, [result.run], pair) is :covered | :pending {
+        was_played(space, claimed, sent, pair.first)
+          and was_played(space, claimed, sent, pair.second)
+      }
+    }
+  }
+
   setup = played_setup(viewer.plan.space, was, sent.played)
   status: Status = match sent.result {
     :passed => :passed

@@ -215,10 +215,9 @@ fn State.run(self, reader: Reader, number: Int) -> Run? {
   stored.read(reader)?.run
 }
 
-fn State.follows_a_failure(self, reader: Reader, run: Run, link: FollowUp, is_new: Bool) -> Bool {
+fn State.follows_a_failure(self, reader: Reader, run: Run, link: FollowUp) -> Bool {
   failed = @run(reader, link.failure) else return false
-  (failed.is_open_failure() or not is_new)
-    and setups.changes_only(link.setting, failed.setup, run.setup)
+  failed.is_open_failure() and setups.changes_only(link.setting, failed.setup, run.setup)
 }
 
 fn State.repeats_a_listed_failure(self, reader: Reader, run: Run, failure: Int) -> Bool {
@@ -457,8 +456,7 @@ pub State is saved_state.Stored {
       reader = private_rows.read_as(id)
       run = row?.read(reader)?.run else return false
       link = run.follows else return true
-      was?.read(reader)?.run.setup == run.setup
-        or after.follows_a_failure(reader, run, link, is_new: was is none)
+      was?.read(reader)?.run.setup == run.setup or after.follows_a_failure(reader, run, link)
     })
 
     kept_linked =
