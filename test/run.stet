@@ -16,7 +16,7 @@ data Definition is Json {
 }
 
 data Plan is Json { id: Text }
-data Run is Json { run: Int, setup: Map<Text, Text>, retests: Int? }
+data Run is Json { run: Int, setup: Map<Text, Text>, handed_out: Map<Text, Text>?, retests: Int? }
 data Build is Json { name: Text, fixes: List<Int>, start_over: Bool }
 data Builds is Json { builds: List<Build>, next: Text? }
 data Counts is Json { total: Int, covered: Int, pending: Int, untried: Int, forbidden: Int }
@@ -111,6 +111,26 @@ fn name_options(api: web.Client, plan: Str) {
   }
 }
 
+// Reports a run of the largest plan with the longest note, and with all five options named.
+fn play_another_setup(api: web.Client, plan: Str) {
+  claimed = api.post("/plans/{plan}/claims", :empty).parse_json<Run>()
+  var played = Map<Text, Text>()
+  for i, number in [255, 0, 15, 15, 0] { played[setting_names[i]] = option(number) }
+
+  body = json.object()
+    .put("result", "passed")
+    .put("note", "é".repeat(2_000))
+    .put("played", played)
+    .finish()
+  reported = api.request("/plans/{plan}/runs/{claimed.run}/result", web.Request {
+    method: "PUT",
+    body: :json(body),
+  })
+
+  Run { setup, handed_out, .. } = reported.parse_json<Run>()
+  if setup != played or handed_out != claimed.setup { panic("the played setup wasn't kept") }
+}
+
 // A page of large builds ends before its limit.
 fn all_builds(api: web.Client, plan: Str) -> List<Build> {
   var builds = List<Build>(), cursor = ""
@@ -174,6 +194,7 @@ fn main() {
   ship_the_most_builds(api)
   plan = play_the_largest_plan(api)
   name_options(api, plan)
+  play_another_setup(api, plan)
   before = counts(api, plan)
   if before.total != 32_512 or before.covered == 0 { panic("the largest plan made no progress") }
 
