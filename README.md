@@ -61,7 +61,7 @@ lists yours. The rest are under `/plans/:plan`, and give 404 to anyone who isn't
 | `POST /builds` | the lead | Announces a build, with its `name`, and optionally its `fixes` and `start_over` |
 | `GET /builds` | anyone in it | Lists the builds, the oldest first |
 | `POST /claims` | anyone in it | Gives a new run (201), the one that the caller already holds (200), or nothing if none fits (204). It may name options, as below |
-| `PUT /runs/:n/result` | its tester | Reports `passed` or `failed`, with an optional `note` |
+| `PUT /runs/:n/result` | its tester | Reports `passed` or `failed`, with an optional `note` and `played` |
 | `POST /runs/:n/withdraw` | its tester or the lead | Gives a pending run back |
 | `POST /runs/:n/resolve` | the lead | Closes a failure, so that its pairs are tried again |
 | `GET /runs`, `GET /runs/:n` | anyone in it | Shows runs. `?status=` is pending, passed, failed or withdrawn |
@@ -77,6 +77,13 @@ A claim may name one option for any of `phone`, `language`, `graphics`, `network
 tester who can't run a setup withdraws it, and names what they can run. Until they withdraw it, a
 claim that covers its phone returns it. Options that are forbidden together get 204. A blank or
 unknown option, a setting that's named twice, or any other name in the query gets 400.
+
+A tester who played something else reports the options that were different, as in
+`{"result": "passed", "played": {"network": "wifi"}}`. The run's `setup` becomes what was played, which
+is what the reports use, and it shows the setup that was claimed as `handed_out`. An unknown setting or
+option gets 400, and a forbidden pair or a phone that the tester hasn't registered gets 409. A retest
+that's played differently becomes a fresh run, and so does a follow-up, unless it still differs from
+its failure in just its own setting. The retest or follow-up then waits to be claimed again.
 
 A run's `build` is the newest one when it was claimed. Each open failure in a build's `fixes` waits
 for one retest, a run of exactly its setup that shows the failure's number as `retests`. If that
@@ -134,14 +141,27 @@ the tester's phones and has every option that was named.
   five follow-ups is blamed on exactly that combination. This doesn't cover a second bug, one that
   comes and goes, or one that has been fixed.
 
+### Taking a result
+
+These are about the run that an accepted report leaves, whether it's the first report or a repeat. The
+route saves that run and shows it, which is only tested.
+
+- It has each option that `played` names, and the ones that were handed out for the other settings. It
+  makes no pair covered or pending unless both options were played (15).
+- It has the result and the note that were sent, and keeps its tester and its build.
+
 ### Stored data
 
 No route can save a change that breaks one of these. All but the last two are also checked on every
 change as the server runs. The proofs start from an empty store, and nothing goes back over rows
 that an earlier release saved.
 
-- A pending run has an allowed setup, on a phone that its tester has (1).
-- A follow-up differs in exactly one option from a failure that was open when it was saved (4).
+- A pending run has an allowed setup, on a phone that its tester has. So does a run that was played
+  differently, at the time that it's reported (1).
+- A follow-up differs in exactly one option from a failure that was open when it was saved, even if it
+  was played differently (4).
+- A run's setup only changes as its tester gives it a result, and then `handed_out` is the one that it
+  had. After a result, neither changes (16).
 - Only its tester gives a run a result, and no result is altered or removed (5).
 - A failure is closed only by the lead, or by a passing retest of its exact setup, on the build that
   last listed it or a later one (6).
@@ -175,13 +195,15 @@ those to writes, `GET /plans`, and a plan's lists of runs, builds and testers.
 The store refuses a change that goes over the limit on runs, builds, testers or plans, that gives a
 tester two pending runs on one phone, or that repeats a build's name. Each load of a plan's runs
 checks their numbers, so it gets all of them in order, or panics. Closing a failure checks that it's
-open in the same way.
+open in the same way, and so does reporting that its follow-up was played differently.
 
 ## What's only tested
 
-- Valid requests are accepted. Generated claims, results, withdrawals, revisions, builds and restarts
-  are compared with a plain model, through the routes.
+- Valid requests are accepted. Generated claims, results, played setups, withdrawals, revisions,
+  builds and restarts are compared with a plain model, through the routes.
 - A passing retest does close its failure, and a failure that's in `fixes` twice is refused.
+- A follow-up that's played with another option for its own setting stays one, and a follow-up or a
+  retest that became a fresh run is handed out again.
 - Data that was saved before there were builds opens, and gives the same reports.
 - A pair stays forbidden until the lead sends a list without it (10), even when revisions race.
 - A claim's bad names are refused, and a tester who holds a run gets it back whatever else they name.
