@@ -26,3 +26,42 @@ The limits of 1,000 testers and 100,000 runs weren't reached.
 All seven are settled. A revision that leaves out `forbidden` keeps the forbidden pairs (1), and
 a tester gets past a setup that they can't run by naming options in their claim (4). The behavior
 stays for the other five, which README.md lists under "Limits to know about".
+
+## 2027-01-07: review after named options, builds and played setups
+
+Read all of the code and its claims, and then tried the built server over HTTP:
+
+- About 43,000 random steps on 270 small plans, against a model written apart from the project's:
+  claims, played setups, builds, retests, revisions, changes of phones and testers, and 19 kills.
+- Odd option and build names, queries, `played` bodies, run numbers and cursors.
+- A stranger, a removed tester, reused idempotency keys, and two played reports racing a withdrawal.
+- A second server on the same data, which is refused. A journal that's cut short opens at its last
+  whole change, and the log says so.
+- The largest plan up to the limit of 100,000 runs, with 4,012 open failures (at most 0.1 s a claim),
+  and then a restart and a build with 1,000 fixes. The README's plan of 23,040 mixes with every run
+  failing, to its end (72,312 runs, at most about 0.25 s a claim).
+
+The limits of 1,000 testers and 1,000 builds weren't reached.
+
+### Bugs
+
+None found.
+
+### Questions for the owner
+
+The program does what NOTES.md says in each of these, but each could hurt a user. The plan has the
+phones Pixel and Galaxy, languages en and de, graphics low, networks wifi and 5g, and account guest.
+
+1. **Should a failed follow-up outlast its failure?** Run 1 (Pixel, de, wifi) fails, and so does run 2,
+   its follow-up on Galaxy. Build 1.1 lists run 1, but mends only the Pixel. The retest passes, and so
+   do the five fresh runs that are left. The plan ends with all 25 pairs covered and no suspects, though
+   Galaxy, de, wifi failed and was never run again. Only the list of runs shows it, and it can't be
+   listed in `fixes` to get a retest.
+2. **Should a tester be able to report a played setup after the handed-out one is ruled out?** Run 1 is
+   Pixel on 5g. The Pixel has no 5g, so the tester plays on wifi and tells the lead, who forbids that
+   pair. That withdraws the run, and `"played": {"network": "wifi"}` gets 409 `run_ended`, so the work
+   is lost. The same happens to a tester who played on a Galaxy, is told to "register the phone first",
+   and sends `{"phones": ["Galaxy"]}` without the Pixel.
+3. **Should a tester be told that their run no longer counts?** A tester holds run 1, and the lead starts
+   over. Their next claim returns run 1 as usual, and its pass gets 200 but covers nothing. The only
+   sign is that the run's `build` isn't the newest.
