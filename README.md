@@ -111,21 +111,23 @@ nothing. They trust the library's sign-in and store.
 
 These hold for any plan, any stored runs, any list of phones and any named options. What's around
 them is only tested: that forbidden pairs, phones, builds and results are saved as they were sent,
-that a route passes on the right ones and the names in its query, and that its reply names the right
-options and builds.
+that a route passes on the right ones and the names in its query, that it saves the run that was
+chosen, and that its reply names the right options and builds.
 
-A failure here is a fresh run that failed. A follow-up or a retest that fails only counts as evidence
-about its failure, even if another bug caused it. A setup fits a claim if it's allowed, is on one of
-the tester's phones and has every option that was named.
+A run is fresh if it isn't a follow-up or a retest, and a failure is a fresh run that failed. A
+follow-up or a retest that fails only counts as evidence about its failure, even if another bug caused
+it. So it leaves the suspects when that failure does, and a plan with no suspects may still have a setup
+that failed and never passed. A setup fits a claim if it's allowed, is on one of the tester's phones and
+has every option that was named. A tester who already holds a run gets that back, and nothing is chosen.
 
-- A setup never contains a forbidden pair, or a phone that the tester lacks, even in a retest (1).
-- A new run has every option that was named (11).
+- A setup that's handed out never has a forbidden pair, or a phone that the tester lacks, even in a
+  retest (1). It has every option that was named (11).
 - A pair counts as covered exactly when it isn't forbidden or implied, and a passing run contains
-  it (2) that is on the latest build to start over, or a later one (13).
+  it (2). If the plan has started over, that run has to have been claimed since it last did (13).
 - Covered, pending, untried and forbidden pairs add up to the total number of pairs (3).
 - If a retest is waiting that fits the claim, the tester gets it, for the oldest such failure (12).
-  It has exactly the setup that failed. A listed failure's retest is waiting unless its setup is
-  forbidden, or one that was claimed since its latest listing is pending or has failed.
+  It has exactly the setup that failed. An open failure waits for a retest from when a build last
+  listed it, unless its setup is forbidden, or a retest claimed since then is pending or has failed.
 - Otherwise, if a follow-up is waiting that can fit the claim, they get one, for the oldest such
   failure whose retest isn't waiting or pending. It differs in exactly one option from the run that
   failed (4).
@@ -135,19 +137,21 @@ the tester's phones and has every option that was named.
   blamed on one or more of its own options, chosen as NOTES.md describes. A combination is listed
   once, and those with the most failures come first.
 - A setup is held back exactly when it contains a suspected combination, or repeats a failed
-  follow-up of an unresolved failure. So no fresh run repeats an unresolved failure.
+  follow-up of an unresolved failure. So an unresolved failure's setup is never handed out as a fresh
+  run, though a tester may still report it as `played`.
 - Say that every run so far, even a resolved one, failed exactly when it contained one combination
   of options. Then nothing is held back that would have passed, and a failure with results for all
-  five follow-ups is blamed on exactly that combination. This doesn't cover a second bug, one that
-  comes and goes, or one that has been fixed.
+  five follow-ups is blamed on exactly that combination. With fewer, as when a setting has just one
+  option, it may be blamed on more. This doesn't cover a second bug, one that comes and goes, or one
+  that has been fixed.
 
 ### Taking a result
 
 These are about the run that an accepted report leaves, whether it's the first report or a repeat. The
 route saves that run and shows it, which is only tested.
 
-- It has each option that `played` names, and the ones that were handed out for the other settings. It
-  makes no pair covered or pending unless both options were played (15).
+- Its setup has each option that `played` names, and the ones that were handed out for the other
+  settings. It makes no pair covered or pending unless both options were played (15).
 - It has the result and the note that were sent, and keeps its tester and its build.
 
 ### Stored data
@@ -158,8 +162,8 @@ that an earlier release saved.
 
 - A pending run has an allowed setup, on a phone that its tester has. So does a run that was played
   differently, at the time that it's reported (1).
-- A follow-up differs in exactly one option from a failure that was open when it was saved, even if it
-  was played differently (4).
+- A follow-up differs from its failure in exactly one option, even if it was played differently (4).
+  That failure was open when the follow-up was handed out.
 - A run's setup only changes as its tester gives it a result, and then `handed_out` is the one that it
   had. After a result, neither changes (16).
 - Only its tester gives a run a result, and no result is altered or removed (5).
