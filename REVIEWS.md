@@ -65,3 +65,41 @@ phones Pixel and Galaxy, languages en and de, graphics low, networks wifi and 5g
 3. **Should a tester be told that their run no longer counts?** A tester holds run 1, and the lead starts
    over. Their next claim returns run 1 as usual, and its pass gets 200 but covers nothing. The only
    sign is that the run's `build` isn't the newest.
+
+## 2027-01-07: second review, of accounts, limits and upgrades
+
+Read all of the code and its claims, and then tried the built server where the last review hadn't:
+
+- Odd member names and passwords, logging out and restarting, and a stranger guessing the lead's
+  password. Cursors from another plan or member, and a member's 100 plans, page by page.
+- The limits of 1,000 testers (the lead is one) and 1,000 builds, which both hold. On the largest plan,
+  999 claims at once got 999 different setups in 6 s. With 16,000 runs pending, a revision took 0.3 s.
+- Data from the first release, opened and added to by the one with builds and then by this one. Each
+  gave the same reports. Going back a release is refused, and loses nothing.
+- Writes that fail at the disk, which get 507 and lose no accepted result. Eight revisions racing,
+  with idempotency keys.
+- Slow searches: a named option that's a dead end two steps later (at most 0.14 s), and 256 phones by
+  64 languages with every run failing, to its end (47,831 runs). There a claim that got 204 took 0.8 s,
+  close to its limit of 1 s, but none was stopped.
+
+### Bugs
+
+1. **A member's name that isn't in ASCII is refused well short of 64 characters.** `POST /join` with
+   `{"name": "Анастасия Александровна Овчинникова", "password": "a long password"}` should get 200,
+   since the name has 35 characters and NOTES.md allows a member 64. It got 400 `bad_name`, "that isn't
+   a valid name", which doesn't say that it's too long. So did `लक्ष्मीनारायण सुब्रमण्यम` (24) and
+   33 of `é`, while 32 of `é` and 64 of `x` were accepted. It's minor, as a shorter name works.
+
+### Questions for the owner
+
+The last review's three are still open. The plan here has the phone Pixel, languages en and de,
+graphics low, networks wifi and 5g, and account guest.
+
+1. **Should options that are sent in the wrong place be refused?** A claim with the body
+   `{"network": "5g"}` gets 201 and a run on wifi. `PUT /runs/1/result?network=5g` with a pass then gets
+   200, and covers wifi. README.md gives the right forms, but a claim takes its options in the query and
+   a report takes them in the body, so they're easy to mix up. A misspelled name gets 400 in either.
+2. **Should the lead be able to discount a wrong pass?** A tester passes every run without playing it,
+   and the lead removes them. All 19 pairs stay covered, claims get 204, and withdrawing or resolving
+   those runs gets 409. A result is final, as NOTES.md says, so the only way to take back even one
+   mistaken pass is to start over, which discards everyone's coverage.
