@@ -29,6 +29,10 @@ pub const tiny = """
 // It has 14 pairs.
 pub const two_languages: Text = tiny.replace(`"en"`, `"en", "de"`)
 
+// It has two phones, two languages and two networks.
+pub const two_of_each: Text =
+  two_languages.replace(`"Pixel"`, `"Pixel", "Galaxy"`).replace(`"wifi"`, `"wifi", "5g"`)
+
 // Gives a definition a `forbidden` field, with this JSON as its value.
 pub fn forbidding(definition: Str, pairs: Str) -> Text {
   definition.replace(`"options":`, "\"forbidden\": {pairs}, \"options\":")
