@@ -309,6 +309,8 @@ pub proof fn new_state_is_valid() {
   claim State {}.follow_ups_are_linked()
   claim State {}.listings_are_announced()
   claim State {}.pending_retests_are_current()
+  claim State {}.only_failures_are_resolved()
+  claim State {}.pending_runs_have_open_subjects()
   claim State {}.implied_pairs_are_current()
 }
 
@@ -564,6 +566,18 @@ pub State is saved_state.Stored {
       proved require if before.pending_retests_are_current() { fixed }
       proved require if before.pending_retests_are_current() {
         after.keeps_failures_of(before, tx.user_id)
+      }
+
+      proved require if before.only_failures_are_resolved() { after.only_failures_are_resolved() }
+      proved require if before.pending_runs_have_open_subjects() {
+        after.pending_runs_have_open_subjects()
+      }
+
+      proved require if before.only_failures_are_resolved()
+          and before.pending_runs_have_open_subjects()
+          and before.pending_retests_are_current() {
+        after.suspects_runs_failed_since(before)
+          and after.keeps_failed_setups_of(before, tx.user_id)
       }
 
       // This has no guard, since the search would hold up every other change while it ran.
