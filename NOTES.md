@@ -45,6 +45,8 @@ SPEC.md is a short brief. Where it's silent on something that matters, this is w
 15. When my report is accepted, it counts for the options that I played, and never for one that I
     replaced.
 16. Once I've reported a run, neither its `setup` nor its `handed_out` ever changes.
+17. A setup that fails stays in the suspects, as a failure or as one's follow-up, until the lead
+    resolves that failure or that exact setup passes a retest.
 
 ## Other rules
 
@@ -71,7 +73,7 @@ SPEC.md is a short brief. Where it's silent on something that matters, this is w
   failure first, to any tester whose claim they fit. A follow-up fits if any allowed choice for its
   changed setting does. Those that can't fit keep waiting.
 - A failure gets one follow-up for each setting that has another allowed option. A follow-up that
-  fails gets none of its own, and one may repeat a setup that has been run before.
+  fails gets none of its own until it's a failure, and one may repeat a setup that has been run before.
 - An option is cleared when the follow-up that changed it still fails. The options that are left are
   the suspected combination, so it includes any setting that couldn't be changed.
 - The whole setup is suspected instead if every possible follow-up has failed, or if a passing run
@@ -91,6 +93,10 @@ SPEC.md is a short brief. Where it's silent on something that matters, this is w
 - A follow-up counts even if it's on a later build than its failure.
 - A passing retest closes its own failure and no other, even if the plan has started over since it
   was claimed. `fixed_in` is the retest's build, which may be later than the one that listed it.
+- A follow-up that becomes a failure keeps its own build and its place by run number among the
+  failures. It waits for a retest even if its setup has passed in another run since.
+- A failure that a retest closed in an earlier release took its failed follow-ups with it, and they
+  stay out of the suspects.
 - A failed retest isn't a new failure, so it can't be resolved or listed in `fixes`.
 - Starting over withdraws nothing and closes nothing. Earlier runs make no pair covered or pending,
   but one that fails late is still a failure, and follow-ups still prefer the options that they passed.

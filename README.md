@@ -91,14 +91,19 @@ passes, the failure is `resolved` and shows the retest's build as `fixed_in`. Un
 show its `retest` as waiting, pending, failed or impossible. After a build with `"start_over": true`,
 only the runs claimed since then make a pair covered or pending, and coverage names it as `since`.
 
+A passing retest only clears its own setup. Each of its failure's failed follow-ups then becomes a
+failure of its own, which counts as listed by the same build, and so waits for a retest. It still shows
+its `follows`, and the build's `fixes` stay as they were sent. When the lead resolves a failure, its
+follow-ups go with it.
+
 ## Limits to know about
 
 - Claims don't pause when everything fails, and the lead resolves failures one at a time.
 - Two bugs can hold back too much, even a whole phone, until the lead resolves the failure.
 - Withdrawn runs count toward a plan's 100,000, with no quota for each tester, but the lead can
   remove a tester who wastes them.
-- Resolving a failure, or passing its retest, withdraws its follow-ups, even those that are being
-  played.
+- Resolving a failure, or passing its retest, withdraws its pending follow-ups, even those that are
+  being played.
 - Other writes wait for a claim's search.
 
 ## What's proved
@@ -114,11 +119,11 @@ them is only tested: that forbidden pairs, phones, builds and results are saved 
 that a route passes on the right ones and the names in its query, that it saves the run that was
 chosen, and that its reply names the right options and builds.
 
-A run is fresh if it isn't a follow-up or a retest, and a failure is a fresh run that failed. A
-follow-up or a retest that fails only counts as evidence about its failure, even if another bug caused
-it. So it leaves the suspects when that failure does, and a plan with no suspects may still have a setup
-that failed and never passed. A setup fits a claim if it's allowed, is on one of the tester's phones and
-has every option that was named. A tester who already holds a run gets that back, and nothing is chosen.
+A run is fresh if it isn't a follow-up or a retest, and a failure is a fresh run that failed, or a
+failed follow-up whose own failure has passed a retest. Any other run that fails only counts as evidence
+about its failure, even if another bug caused it. A setup fits a claim if it's allowed, is on one of the
+tester's phones and has every option that was named. A tester who already holds a run gets that back,
+and nothing is chosen.
 
 - A setup that's handed out never has a forbidden pair, or a phone that the tester lacks, even in a
   retest (1). It has every option that was named (11).
@@ -156,7 +161,7 @@ route saves that run and shows it, which is only tested.
 
 ### Stored data
 
-No route can save a change that breaks one of these. All but the last two are also checked on every
+No route can save a change that breaks one of these. All but the last three are also checked on every
 change as the server runs. The proofs start from an empty store, and nothing goes back over rows
 that an earlier release saved.
 
@@ -172,10 +177,14 @@ that an earlier release saved.
 - Only the lead edits a plan, adds a build, makes a join code or removes someone else.
 - A build never changes, and a run stays on the build that was newest when it was claimed (14).
 - A new build becomes the latest listing of each failure in its `fixes`, and of no others. All of
-  them are open.
+  them are open. The only other way to be listed is for a failed follow-up to take its failure's
+  listing, as a retest closes that.
 - Only its tester or the lead withdraws a run, unless it's a follow-up or a retest of a closed failure.
 - Only someone in a plan changes its rows, apart from joining it (7). Leaving ends the join code.
 - A plan's runs are numbered from 1 without gaps (8), and its options keep their names and places.
+- A run that fails is an open failure, or follows up or repeats one. It stays so until the lead
+  resolves that failure, or its exact setup passes a retest (17). That the suspects show each failed
+  follow-up beside its failure is only tested.
 - A pending retest has the setup of an open failure, and was claimed since its latest listing.
 - A plan's implied pairs are exactly those that the lead didn't forbid, and that no allowed setup
   contains (9).
@@ -199,7 +208,8 @@ those to writes, `GET /plans`, and a plan's lists of runs, builds and testers.
 The store refuses a change that goes over the limit on runs, builds, testers or plans, that gives a
 tester two pending runs on one phone, or that repeats a build's name. Each load of a plan's runs
 checks their numbers, so it gets all of them in order, or panics. Closing a failure checks that it's
-open in the same way, and so does reporting that its follow-up was played differently.
+open in the same way, and so does reporting that its follow-up was played differently. A passing retest
+also checks that its failure was listed.
 
 ## What's only tested
 

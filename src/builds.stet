@@ -40,13 +40,13 @@ fn check_fixes(state: State, viewer: Viewer, fixes: [Int]) {
 }
 
 // Whether `row` is `was`, once this build has listed it.
-spec fn is_listing(was: Private<RunRecord>?, row: Private<RunRecord>?, build: Int) -> Bool {
+pub spec fn is_listing(was: Private<RunRecord>?, row: Private<RunRecord>?, build: Int) -> Bool {
   row?.owner == was?.owner
     and inside(was) is some(record)
     and inside(row) == RunRecord { ..record, run: Run { ..record.run, listed_in: build } }
 }
 
-fn mark_listed(edit state: State, viewer: Viewer, fixes: [Int], build: Int) {
+pub fn mark_listed(edit state: State, viewer: Viewer, fixes: [Int], build: Int) {
   spec plan = viewer.plan_id()
   claim state.differs_only_in_runs(old state)
   claim if succeeds {
@@ -57,6 +57,10 @@ fn mark_listed(edit state: State, viewer: Viewer, fixes: [Int], build: Int) {
         identical(state.runs.row(key), (old state).runs.row(key))
       }
     }
+  }
+
+  claim if succeeds {
+    every failure in fixes { (old state).runs.row((plan, failure))?.owner == plan }
   }
 
   for done, failure in fixes {

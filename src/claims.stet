@@ -135,6 +135,7 @@ fn save_result(edit state: State, viewer: Viewer, number: Int, record: RunRecord
           key,
           (plan, failure),
           number,
+          inside((old state).runs.row((plan, failure)))?.run.listed_in,
           now,
         )
         none => identical(state.runs.row(key), (old state).runs.row(key))
@@ -188,7 +189,7 @@ fn resolve(caller: SignedIn<Text>, request: Request, plan: Str, number: Int) -> 
     record = viewer.record(state, number)
     if not record.run.is_failure() {
       fail error.conflict(
-        "only a failed run that isn't a follow-up or a retest can be resolved",
+        "only a failure can be resolved, and not a run that's just its follow-up or retest",
         code: "not_a_failure",
       )
     }

@@ -1,6 +1,7 @@
 // What becomes of a failure's failed follow-ups when it's closed.
+import tasks
 import server/scenarios { kill, start, TestClient }
-import ./clients { open_studio, Studio, two_of_each }
+import ./clients { forbidding, open_studio, Studio, two_of_each }
 import ./main
 
 with scenarios
@@ -28,6 +29,10 @@ fn fix(studio: Studio, tester: TestClient, build: Str, failure: Int) -> Int {
   retest.int_at("run")
 }
 
+fn resolve(studio: Studio, number: Int) -> Int {
+  studio.lead.post("{studio.path}/runs/{number}/resolve", "").status()
+}
+
 fn expect_fixed(studio: Studio, failure: Int, build: Str) {
   run = studio.lead.get("{studio.path}/runs/{failure}")
   expect run.json_at("resolved") == "true" and run.text_at("fixed_in") == build
@@ -52,5 +57,90 @@ test "a failed follow-up is suspected until its own setup passes a retest" {
     expect_fixed(studio, 2, "1.1")
     expect tom.get("{studio.path}/runs/2").int_at("follows.failure") == 1
     expect tom.get("{studio.path}/builds").json_at("builds.0.fixes") == "[1]"
+  })
+}
+
+test "once it's a failure, it gets follow-ups if its retest fails, and can be listed again" {
+  with_failed_follow_up((studio, tom) => {
+    _ = fix(studio, tom, "1.1", 1)
+    expect studio.play(tom, "", "failed").int_at("retests") == 2
+    expect studio.suspected() == ["2 failed"]
+
+    follow_up = studio.play(tom, "phone=Pixel", "passed")
+    expect follow_up.int_at("run") == 5
+      and follow_up.json_at("follows") == `{"failure":2,"setting":"phone"}`
+      and follow_up.json_at("setup") == on_galaxy.replace("Galaxy", "Pixel")
+
+    expect fix(studio, tom, "1.2", 2) == 6 and studio.suspected().is_empty()
+    expect_fixed(studio, 2, "1.2")
+  })
+}
+
+test "it gets follow-ups if its retest is impossible, and one that fails outlasts it in turn" {
+  with_failed_follow_up((studio, tom) => {
+    _ = studio.lead.put(
+      studio.path,
+      forbidding(two_of_each, `[{"phone":"Galaxy","language":"de"}]`),
+    )
+    _ = fix(studio, tom, "1.1", 1)
+    expect studio.suspected() == ["2 impossible"]
+    expect studio.play(tom, "language=en", "failed").json_at("follows")
+      == `{"failure":2,"setting":"language"}`
+
+    _ = studio.lead.put(studio.path, forbidding(two_of_each, "[]"))
+    expect studio.play(tom, "", "passed").int_at("retests") == 2
+    expect studio.suspected() == ["4 waiting"]
+  })
+}
+
+test "each follow-up that failed becomes a failure, which the lead can resolve by itself" {
+  with_failed_follow_up((studio, tom) => {
+    failed = studio.play(tom, "phone=Pixel&language=en", "failed")
+    expect failed.text_at("follows.setting") == "language"
+    expect studio.play(tom, "network=5g", "passed").text_at("follows.setting") == "network"
+    expect fix(studio, tom, "1.1", 1) == 5
+    suspects = tom.get("{studio.path}/suspects")
+    expect suspects.int_at("suspects.size") == 2
+      and suspects.json_at("suspects.0.combination") == on_galaxy
+      and suspects.json_at("suspects.1.combination") == failed.json_at("setup")
+
+    expect studio.claim_with(tom, "phone=Pixel").int_at("retests") == 3
+    expect studio.claim_with(tom, "phone=Galaxy").int_at("retests") == 2
+    expect resolve(studio, 2) == 200
+    expect tom.get("{studio.path}/runs/7").text_at("status") == "withdrawn"
+    expect studio.suspected() == ["3 pending"]
+
+    // Its own failure is already closed, so this changes nothing.
+    expect resolve(studio, 1) == 200 and studio.suspected() == ["3 pending"]
+  })
+}
+
+test "when the lead resolves a failure, its follow-ups go with it" {
+  with_failed_follow_up((studio, tom) => {
+    expect resolve(studio, 2) == 409 and studio.list_fixes("1.1", [2]).status() == 400
+    if each(false, true) { expect studio.list_fixes("1.1", [1]).status() == 201 }
+    expect resolve(studio, 1) == 200 and studio.suspected().is_empty()
+
+    fresh = studio.claim_run(tom)
+    expect fresh.status() == 201 and not fresh.contains("follows") and not fresh.contains("retests")
+    expect resolve(studio, 2) == 409
+  })
+}
+
+test "when a follow-up's failure races with the retest's pass, it's either suspected or refused" {
+  with_failed_follow_up((studio, tom) => {
+    una = studio.tester("una", ["Pixel"])
+    expect studio.claim_run(una).int_at("follows.failure") == 1
+    _ = studio.list_fixes("1.1", [1])
+    expect studio.claim_run(tom).int_at("retests") == 1
+    replies = simulate(
+      only: [],
+      () => tasks.all(
+        () => studio.report(una, 3, "failed").status(),
+        () => studio.report(tom, 4, "passed").status(),
+      ),
+    )
+    expect (replies == (200, 200) and studio.suspected() == ["2 waiting", "3 waiting"])
+      or (replies == (409, 200) and studio.suspected() == ["2 waiting"])
   })
 }

@@ -1,6 +1,6 @@
 // A failure is a fresh run that failed. It gets one follow-up for each setting. A follow-up or a
 // retest that fails is evidence about its failure and isn't a new one, or one bug would breed runs
-// without end.
+// without end. A failed follow-up only becomes one when its failure's retest passes.
 import ./runs { FollowUp, Run }
 import ./setups { PerSetting, Setting, Setup }
 
@@ -8,7 +8,10 @@ import ./setups { PerSetting, Setting, Setup }
 pub data Failure { number: Int, setup: Setup, build: Int, follow_ups: PerSetting<Run?> }
 
 pub spec fn is_open_failure(run: Run) -> Bool {
-  run.status == :failed and run.follows is none and run.retests is none and not run.is_resolved
+  run.status == :failed
+    and (run.follows is none or run.listed_in is not none)
+    and run.retests is none
+    and not run.is_resolved
 }
 
 // The follow-up that stands for this link. One that was withdrawn doesn't count.

@@ -68,7 +68,10 @@ spec fn State.pending_runs_have_open_subjects(self) -> Bool {
 spec fn State.suspected_under(self, key: (Text, Int)) -> Int? {
   run = try inside(@runs.row(key))?.run
   if run.status != :failed { return none }
-  if failures.is_open_failure(run) { return key.1 }
+  if run.is_failure() {
+    return if failures.is_open_failure(run) { key.1 } else { none }
+  }
+
   failure = try run.subject()
   failed = try inside(@runs.row((key.0, failure)))?.run
   if failures.is_open_failure(failed) and (run.retests is none or run.setup == failed.setup) {

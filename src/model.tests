@@ -44,6 +44,7 @@ type Model {
   runs_before_start: Int = 0,
   runs_before_listing: Map<Int, Int> = Map(),
   fixed_in: Map<Int, Int> = Map(),
+  promoted: Set<Int> = Set(),  // The follow-ups that have become failures of their own.
 }
 
 fn name_of(choice: Choice) -> Text { "{choice.setting.name} {choice.option}" }
@@ -110,11 +111,15 @@ fn Model.held_by(self, who: Who, phones: [u8]) -> Int? {
   none
 }
 
+fn Model.is_failure(self, number: Int) -> Bool {
+  run = @runs[number - 1].run
+  (run.status == :failed and run.follows is none and run.retests is none) or @promoted.has(number)
+}
+
 fn Model.open_failures(self) -> List<Int> {
-  List.filled_by(@runs.size, at => at + 1).filter(number => {
-    run = @runs[number - 1].run
-    run.status == :failed and run.follows is none and run.retests is none and not run.is_resolved
-  })
+  List
+    .filled_by(@runs.size, at => at + 1)
+    .filter(number => @is_failure(number) and not @runs[number - 1].run.is_resolved)
 }
 
 // Returns what the suspects show as an open failure's `retest`.
@@ -235,6 +240,12 @@ fn Model.end(edit self, number: Int, passes: Bool) {
   if passes and run.retests is some(failure) {
     @close(failure)
     @fixed_in[failure] = run.build
+    for at, given in @runs {
+      if given.run.follows?.failure == failure and given.run.status == :failed {
+        _ = @promoted.add(at + 1)
+        @runs_before_listing[at + 1] = @runs_before_listing[failure]
+      }
+    }
   }
 }
 
@@ -355,6 +366,7 @@ data Shown is Json {
   build: Text?,
   follows: FollowUp?,
   retests: Int?,
+  resolved: Bool?,
   fixed_in: Text?,
 }
 
@@ -380,6 +392,7 @@ fn Model.expect_same_reports(self) {
     build: name_of_build(@runs[at].run.build),
     follows: @runs[at].run.follows,
     retests: @runs[at].run.retests,
+    resolved: if @is_failure(at + 1) { @runs[at].run.is_resolved } else { none },
     fixed_in: name_of_build(@fixed_in.get(at + 1) else 0),
   })
 
@@ -457,6 +470,16 @@ test "it does so when testers often play something else" {
   compare(List.filled_by(100, _ => match rng.below(8) {
     0 => :announce(u8(rng.below(256)), start_over: rng.below(4) == 0)
     1..=3 => :stray(Who(rng.below(2)), likely_picks(edit rng), passes: rng.below(2) == 0)
+    else => likely_step(edit rng, names_options: false)
+  }))
+}
+
+test "it does so when most runs fail, and builds keep saying that they're fixed" {
+  set_time_limit(5m)
+  var rng = random.new(each(31, 32, 33, 34))
+  compare(List.filled_by(100, _ => match rng.below(8) {
+    0 => :announce(u8(rng.below(256)), start_over: false)
+    1..=5 => :play(Who(rng.below(2)), samples.no_picks, passes: rng.below(5) < 2)
     else => likely_step(edit rng, names_options: false)
   }))
 }

@@ -9,7 +9,8 @@ pub type Status = pending | passed | failed | withdrawn
 pub data FollowUp { failure: Int, setting: Setting }
 
 // A run that neither follows nor retests a failure is called fresh. If one fails, it's a failure,
-// which is open until it's resolved, by the lead or by a retest that passes.
+// which is open until it's resolved, by the lead or by a retest that passes. A passing retest hands
+// its failure's listing on to each follow-up that failed, which makes that a failure too.
 pub data Run {
   setup: Setup,  // Once it has a result, this is what was played.
   status: Status = :pending,
@@ -21,9 +22,16 @@ pub data Run {
   fixed_by: Int? = none,  // The number of the passing retest that resolved this failure.
 }
 
-pub fn Run.is_failure(self) -> Bool { @status == :failed and @follows is none and @retests is none }
+pub fn Run.is_failure(self) -> Bool {
+  @status == :failed and @retests is none and (@follows is none or @listed_in is not none)
+}
 
 pub fn Run.is_open_failure(self) -> Bool { @is_failure() and not @is_resolved }
+
+// If this is a failed follow-up that isn't a failure of its own, returns its failure's number.
+pub fn Run.evidence_for(self) -> Int? {
+  if @status == :failed and @listed_in is none { @follows?.failure } else { none }
+}
 
 // Returns the number of the failure that this run retests or follows up.
 pub fn Run.subject(self) -> Int? { @retests else @follows?.failure }

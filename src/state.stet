@@ -52,12 +52,14 @@ pub TesterIndexes is store.Indexes<(Text, Text), Private<Tester>> {
 }
 
 // Pending runs, by plan, tester and phone. A tester holds at most one on each phone.
-pub data RunIndexes { pending: store.Index<(Text, Text, u8)> }
+// `evidence` has the failed follow-ups that aren't failures themselves, by plan and failure.
+pub data RunIndexes { pending: store.Index<(Text, Text, u8)>, evidence: store.Index<(Text, Int)> }
 
 pub RunIndexes is store.Indexes<(Text, Int), Private<RunRecord>> {
   fn add_keys(edit self, key: (Text, Int), stored: Private<RunRecord>) {
     RunRecord { run, tester, .. } = stored.read_for_index(@pending)
     if run.status == :pending { @pending.add_unique((key.0, tester, run.setup.phone)) }
+    if run.evidence_for() is some(failure) { @evidence.add((key.0, failure)) }
   }
 }
 
@@ -157,6 +159,15 @@ pub fn State.pending_runs(self, plan: Str) -> List<(Text, Int)> {
   @runs.all_by(it => it.pending).under(plan).keys()
 }
 
+// Returns the numbers of a failure's failed follow-ups, unless they're failures themselves.
+pub fn State.failed_follow_ups(self, plan: Str, failure: Int) -> List<Int> {
+  claim every number: Int {
+    result.has(number) == (inside(@runs.row((plan, number)))?.run.evidence_for() == failure)
+  }
+
+  @runs.all_with_key(it => it.evidence, (plan, failure)).keys().map(key => key.1)
+}
+
 fn State.all_pending(self, reader: Reader, is_fine: pure fn(RunRecord) -> Bool) -> Bool {
   claim result == every key: (Text, Int) {
     if key.0 == reader.owner and is_pending(@runs.row(key)) {
@@ -191,6 +202,11 @@ fn is_next_step(earlier: RunRecord?, record: RunRecord, member: Str, is_lead: Bo
       and listed_in is none
       and fixed_by is none
       and record.handed_out is none
+  if was.run.evidence_for() is not none {
+    return listed_in is not none
+      and record == RunRecord { ..was, run: Run { ..was.run, listed_in } }
+  }
+
   if was.run.status != :pending {
     marked = RunRecord { ..was, run: Run { ..was.run, is_resolved, listed_in, fixed_by } }
     return was.run.is_open_failure() and record == marked and (is_lead or fixed_by is not none)
@@ -239,6 +255,13 @@ fn shows_fix(retest: Run, failure: Int, failed: Run) -> Bool {
 fn State.lists(self, reader: Reader, build: Int, failure: Int) -> Bool {
   @builds.read((reader.owner, build), stored => stored.read(reader)?.fixes.has(failure) == true)
     == true
+}
+
+// If a retest has closed this failure since `earlier`, returns the build that last listed it.
+fn State.listing_just_fixed(self, earlier: State, reader: Reader, failure: Int) -> Int? {
+  closed = try @run(reader, failure)
+  was_open = earlier.run(reader, failure)?.is_open_failure() == true
+  if was_open and closed.fixed_by is not none { closed.listed_in } else { none }
 }
 
 spec fn State.pending_runs_are_allowed(self) -> Bool {
@@ -495,11 +518,17 @@ pub State is saved_state.Stored {
         listed_in = row?.read(reader)?.run.listed_in
         if listed_in == was?.read(reader)?.run.listed_in { return true }
         build = listed_in else return false
+        if was?.read(reader)?.run.evidence_for() is some(failure) {
+          return after.listing_just_fixed(before, reader, failure) == build
+        }
+
         not before.builds.has((id, build)) and after.lists(reader, build, number)
       })
 
-    kept_listed =
-      tx.keeps_rule("a new build lists the open failures in its fixes, and no others", listed)
+    kept_listed = tx.keeps_rule(
+      "a new build lists just its fixes, and a failed follow-up inherits a fixed failure's listing",
+      listed,
+    )
     proved require kept_listed
 
     repeated = runs.all_changes(before.runs, ((id, _), was, row) => {

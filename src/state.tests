@@ -420,3 +420,51 @@ test "a failure is fixed by a retest that passes since its latest listing" {
     expect not may_fix(other, :passed, 3)
   }
 }
+
+// Run 1 is a failure that build 2 listed, run 2 is its failed follow-up, and run 3 is its retest.
+fn with_failed_follow_up() -> State {
+  follows = FollowUp { failure: 1, setting: :language }
+  var state = small_plan()
+  state.put_run(1, "lea", Run { ..pending([0; 5]), status: :failed, listed_in: 2 })
+  state.put_run(2, "lea", Run { ..pending([0, 1, 0, 0, 0]), status: :failed, follows })
+  state.put_run(3, "tom", Run { ..pending([0; 5]), retests: 1, build: 2 })
+  state
+}
+
+fn State.edit_run(edit self, number: Int, change: fn(edit Run)) {
+  stored = @runs.get(("p", number)) else panic("the run exists")
+  var record = copy (stored.read(private_rows.read_as("p")) else panic("it's the plan's"))
+  change(edit record.run)
+  @runs.put(("p", number), Private("p", record))
+}
+
+fn State.close_first_run(edit self, fixed_by: Int?) {
+  @edit_run(3, run => run.status = if fixed_by is none { :withdrawn } else { :passed })
+  @edit_run(1, run => run = Run { ..run, is_resolved: true, fixed_by })
+}
+
+fn may_inherit(member: Str, fixed_by: Int?, change: fn(edit Run)) -> Bool {
+  allows(with_failed_follow_up(), member, state => {
+    state.close_first_run(fixed_by)
+    state.edit_run(2, change)
+  })
+}
+
+test "a failed follow-up only inherits its failure's listing, as a retest closes that" {
+  expect may_inherit("tom", 3, run => run.listed_in = 2)
+  for other in [1, 3] {
+    expect not may_inherit("tom", 3, run => run.listed_in = other)
+  }
+
+  expect not may_inherit("tom", 3, run => run = Run { ..run, listed_in: 2, is_resolved: true })
+  expect may_inherit("lea", none, _ => {})
+    and not may_inherit("lea", none, run => run.listed_in = 2)
+
+  var before = with_failed_follow_up()
+  if each(false, true) { before.close_first_run(3) }
+  expect not allows(before, "lea", state => state.edit_run(2, run => run.listed_in = 2))
+  expect not allows(before, "lea", state => {
+    state.put_build(1, Build { name: "1.1", fixes: [2] })
+    state.edit_run(2, run => run.listed_in = 1)
+  })
+}
