@@ -218,7 +218,8 @@ also checks that its failure was listed.
 - A passing retest does close its failure, and a failure that's in `fixes` twice is refused.
 - A follow-up that's played with another option for its own setting stays one, and a follow-up or a
   retest that became a fresh run is handed out again.
-- Data that was saved before there were builds opens, and gives the same reports.
+- Data that was saved before there were builds opens, and gives the same reports. In data from
+  before a follow-up could become a failure, those of a closed failure stay out of the suspects.
 - A pair stays forbidden until the lead sends a list without it (10), even when revisions race.
 - A claim's bad names are refused, and a tester who holds a run gets it back whatever else they name.
 - Options that differ only in case or spacing are refused.

@@ -174,6 +174,22 @@ fn ship_the_most_builds(api: web.Client) {
   }
 }
 
+// On a plan with the most options, a run fails and so do all five of its follow-ups.
+fn fix_one_setup_at_a_time(api: web.Client) {
+  plan = create_plan(api, [256, 64, 16, 16, 16], [])
+  play(api, plan, Map(), 6)
+  _ = api.post("/plans/{plan}/builds", :json(`{"name": "1.1", "fixes": [1]}`))
+  for failure in 1..=6 {
+    retest = api.post("/plans/{plan}/claims", :empty).parse_json<Run>()
+    if retest.retests != failure { panic("a setup that failed didn't get its retest") }
+    report(api, plan, retest.run, "passed")
+  }
+
+  if not api.get_json<Suspects>("/plans/{plan}/suspects").suspects.is_empty() {
+    panic("a setup is still suspected after its retest passed")
+  }
+}
+
 // Starts the server, and waits until it says that it's ready.
 fn start() -> exec.Child {
   program = settings.program("PROGRAM") else panic("PROGRAM isn't set")
@@ -192,6 +208,7 @@ fn main() {
 
   play_a_launch_week(api)
   ship_the_most_builds(api)
+  fix_one_setup_at_a_time(api)
   plan = play_the_largest_plan(api)
   name_options(api, plan)
   play_another_setup(api, plan)
