@@ -1,7 +1,9 @@
 // A write to a plan refuses a query or a body that it has no use for.
-import server/scenarios
-import ./clients { open_studio, sign_up, two_of_each }
+import json
+import server/scenarios { Call }
+import ./clients { open_studio, sign_up, Studio, two_of_each }
 import ./main
+import ./setups { Setting }
 
 with scenarios
 
@@ -54,6 +56,121 @@ test "misplaced options don't show an outsider whether a plan exists" {
       real = eve.call(method, "{studio.path}/{rest}", body)
       missing = eve.call(method, "/plans/missing/{rest}", body)
       expect real.status() == missing.status() and real.body == missing.body
+    }
+  })
+}
+
+// Returns a request for each route that writes to a plan. They all work, if they're sent in order.
+fn working_writes(studio: Studio) -> Map<Text, Call> {
+  (lea, una, (tom, tom_id)) = (studio.lead, sign_up("una"), studio.hire("tom"))
+  _ = studio.register(tom, ["Pixel", "Galaxy"])
+  for phone in ["Pixel", "Galaxy"] { _ = studio.claim_with(tom, "phone={phone}") }
+
+  var writes = Map<Text, Call>()
+  for (client, method, pattern, number, body) in [
+    (lea, "POST", "/plans", 0, two_of_each),
+    (lea, "PUT", "/plans/:plan", 0, two_of_each.replace("Tiny", "Revised")),
+    (una, "POST", "/plans/:plan/testers", 0, studio.new_code()),
+    (lea, "POST", "/plans/:plan/code", 0, ""),
+    (lea, "PUT", "/plans/:plan/phones", 0, `{"phones": ["Pixel"]}`),
+    (tom, "PUT", "/plans/:plan/runs/:number/result", 1, `{"result": "failed"}`),
+    (tom, "POST", "/plans/:plan/runs/:number/withdraw", 2, ""),
+    (tom, "POST", "/plans/:plan/claims", 0, ""),
+    (lea, "POST", "/plans/:plan/builds", 0, next_build),
+    (lea, "POST", "/plans/:plan/runs/:number/resolve", 1, ""),
+    (lea, "DELETE", "/plans/:plan/testers/:member", 0, ""),
+  ] {
+    path = pattern
+      .replace("/plans/:plan", studio.path)
+      .replace(":number", "{number}")
+      .replace(":member", tom_id)
+    writes["{method} {pattern}"] = client.new_request(method, path, body)
+  }
+
+  // So a new route fails these tests until it's listed above.
+  for (method, pattern) in scenarios.served_routes() {
+    if method != "GET" and pattern.starts_with("/plans") { expect writes.has("{method} {pattern}") }
+  }
+
+  writes
+}
+
+fn all_that_shows(studio: Studio) -> List<Text> {
+  [studio.lead.get("/plans").body]
+    + ["", "/testers", "/builds", "/runs"].map(rest => studio.lead.get("{studio.path}{rest}").body)
+}
+
+// Sends every write with something added, which has to get 400 and change nothing, and then as it
+// should be. `spoil` returns the request to send and the field at fault, or none to skip the route.
+fn expect_refusals(spoil: fn(Str, Call) -> (Call, Text?)?) {
+  with_server(() => {
+    studio = open_studio("lea", two_of_each)
+    (writes, eve) = (working_writes(studio), sign_up("eve"))
+    before = all_that_shows(studio)
+    for route, write in writes {
+      (spoiled, field) = spoil(route, write) else continue
+      refused = spoiled.send()
+      expect refused.status() == 400 and not refused.text_at("message").is_empty()
+      if field is some(name) { expect refused.text_at("field") == name }
+
+      real = eve.call(spoiled.method, spoiled.path, spoiled.body)
+      missing =
+        eve.call(spoiled.method, spoiled.path.replace(studio.path, "/plans/missing"), spoiled.body)
+      expect real.status() == missing.status() and real.body == missing.body
+    }
+
+    expect all_that_shows(studio) == before
+    for _, write in writes { expect write.send().status() < 300 }
+  })
+}
+
+type Word = Text where 1 <= it.size <= 100
+
+fn expect_query_refused(name: Str, ending: Str) {
+  expect_refusals((route, write) => {
+    if route.ends_with("/claims") and Setting.from_name(name) is not none { return none }
+    (Call { ..write, path: "{write.path}?{name.percent_encode()}{ending}" }, copy name)
+  })
+}
+
+test "no write to a plan ignores a query" (name: Word, value: Word?) {
+  set_time_limit(5m)
+  expect_query_refused(name, if value is some(text) { "={text.percent_encode()}" } else { "" })
+}
+
+test "nor one whose name means something elsewhere" {
+  expect_query_refused(each("network", "name", "result", "plan", "limit"), each("=5g", "=", ""))
+}
+
+test "no write to a plan ignores a field of its body" (name: Word, value: Word) {
+  set_time_limit(5m)
+  field = "{json.quote("extra {name}")}: {json.quote(value)}"
+  expect_refusals((_, write) => {
+    body = if write.body.strip_prefix("\{") is some(rest) {
+      "\{{field}, {rest}"
+    } else {
+      "\{{field}}"
+    }
+
+    (Call { ..write, body }, none)
+  })
+}
+
+test "a write that takes no body refuses any but an empty object" {
+  body = each("network=5g", "null", "[]", `""`, "0", " ", "\{", "\{} \{}", `{"network": null}`)
+  expect_refusals((_, write) => if write.body.is_empty() {
+    (Call { ..write, body }, none)
+  } else {
+    none
+  })
+}
+
+test "an empty query and an empty object say nothing, so they're accepted" {
+  with_server(() => {
+    (query, empty) = each(("?", "\{}"), ("?&", " \{ }\n"))
+    for _, write in working_writes(open_studio("lea", two_of_each)) {
+      body = if write.body.is_empty() { empty } else { write.body }
+      expect Call { ..write, path: "{write.path}{query}", body }.send().status() < 300
     }
   })
 }
