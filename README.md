@@ -72,6 +72,9 @@ lists yours. The rest are under `/plans/:plan`, and give 404 to anyone who isn't
 Plans, builds, runs and pairs come in pages: pass a reply's `next` as `?from=`. An error has an `error`
 code, a `message`, and a `field` if one is at fault. NOTES.md has the finer rules and the limits.
 
+Apart from a claim's five names, no write to `/plans` or under it takes a query, and one gets 400 with
+its name as the `field`. A write that takes no body, such as a claim, accepts only an empty one or `{}`.
+
 A claim may name one option for any of `phone`, `language`, `graphics`, `network` and `account`, as in
 `?phone=Pixel&network=wifi`. A new run has all of them, and they apply to that claim alone. So a
 tester who can't run a setup withdraws it, and names what they can run. Until they withdraw it, a
@@ -222,6 +225,7 @@ also checks that its failure was listed.
   before a follow-up could become a failure, those of a closed failure stay out of the suspects.
 - A pair stays forbidden until the lead sends a list without it (10), even when revisions race.
 - A claim's bad names are refused, and a tester who holds a run gets it back whatever else they name.
+- Every write to a plan refuses a query or a body that it has no use for, and changes nothing (18).
 - Options that differ only in case or spacing are refused.
 - The greedy choice keeps the number of runs low, and a follow-up prefers options that have passed.
 - A campaign ends whatever the bugs are, and with a single bug it covers every pair that can be

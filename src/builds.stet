@@ -7,6 +7,7 @@ import server/verbs { Verbs }
 import ./access { Viewer }
 import ./reports { PageSize }
 import ./failures
+import ./inputs { NoQuery }
 import ./runs { Run }
 import ./state { Build, database, inside, RunRecord, State }
 import ./withdrawals
@@ -78,7 +79,13 @@ pub fn mark_listed(edit state: State, viewer: Viewer, fixes: [Int], build: Int) 
   }
 }
 
-fn announce(caller: SignedIn<Text>, request: Request, plan: Str, build: Build) -> Response {
+fn announce(
+  caller: SignedIn<Text>,
+  request: Request,
+  plan: Str,
+  _: NoQuery,
+  build: Build,
+) -> Response {
   database.write(request, caller, (state, tx) => {
     viewer = access.writer_for(state, tx, plan)
     viewer.require_lead()

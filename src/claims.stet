@@ -1,12 +1,12 @@
 // The routes that hand out runs and take their results.
 import error
-import url
 import server/http { Reply, Request, Response, SignedIn }
 import server/private_rows { Private }
 import server/verbs { Verbs }
 import ./access { Viewer }
 import ./closing
 import ./failures
+import ./inputs { NoBody, NoQuery }
 import ./names { Named }
 import ./planner
 import ./results { Report }
@@ -36,10 +36,9 @@ fn Wanted.named(self) -> Named {
 
 // Reading a `Wanted` skips other names, so a misspelled setting would get a run with any option.
 fn refuse_unknown_names(request: Request) {
-  (_, query) = request.target().cut('?')
-  for param in url.parse_query(query else return) {
-    if Setting.from_name(param.name) is none {
-      fail error.with_field(error.bad_request("isn't one of the five settings"), param.name)
+  for name in inputs.query_names(request) {
+    if Setting.from_name(name) is none {
+      fail error.with_field(error.bad_request("isn't one of the five settings"), name)
     }
   }
 }
@@ -90,7 +89,13 @@ fn hand_out(edit state: State, viewer: Viewer, name: Str, scope: Scope, now: Mom
 }
 
 // The setup is chosen inside the change, so two testers who claim at once get different pairs.
-fn claim_run(caller: SignedIn<Text>, request: Request, plan: Str, wanted: Wanted) -> Response {
+fn claim_run(
+  caller: SignedIn<Text>,
+  request: Request,
+  plan: Str,
+  wanted: Wanted,
+  _: NoBody,
+) -> Response {
   database.write(request, caller, (state, tx) => {
     viewer = access.writer_for(state, tx, plan)
     space = viewer.plan.space
@@ -154,6 +159,7 @@ fn report(
   request: Request,
   plan: Str,
   number: Int,
+  _: NoQuery,
   sent: Report,
 ) -> Response {
   database.write(request, caller, (state, tx) => {
@@ -166,7 +172,14 @@ fn report(
   })
 }
 
-fn withdraw(caller: SignedIn<Text>, request: Request, plan: Str, number: Int) -> Response {
+fn withdraw(
+  caller: SignedIn<Text>,
+  request: Request,
+  plan: Str,
+  number: Int,
+  _: NoQuery,
+  _: NoBody,
+) -> Response {
   database.write(request, caller, (state, tx) => {
     viewer = access.writer_for(state, tx, plan)
     record = viewer.record(state, number)
@@ -182,7 +195,14 @@ fn withdraw(caller: SignedIn<Text>, request: Request, plan: Str, number: Int) ->
 }
 
 // The lead says that a failure has been fixed, or wasn't real, so its pairs can be tried again.
-fn resolve(caller: SignedIn<Text>, request: Request, plan: Str, number: Int) -> Response {
+fn resolve(
+  caller: SignedIn<Text>,
+  request: Request,
+  plan: Str,
+  number: Int,
+  _: NoQuery,
+  _: NoBody,
+) -> Response {
   database.write(request, caller, (state, tx) => {
     viewer = access.writer_for(state, tx, plan)
     viewer.require_lead()

@@ -17,7 +17,8 @@ test "a claim's options are refused in its body, even if the tester holds a run"
   with_server(() => {
     studio = open_studio("lea", two_of_each)
     (tom, path) = (studio.tester("tom", ["Pixel", "Galaxy"]), "{studio.path}/claims")
-    expect tom.post(path, on_5g).status() == 400
+    refused = tom.post(path, on_5g)
+    expect refused.status() == 400 and refused.text_at("message").contains("takes no body")
     expect tom.get("{studio.path}/runs").int_at("runs.size") == 0
     expect tom.post("{path}?phone=Pixel&language=en&network=wifi", "\{}").int_at("run") == 1
     expect tom.post(path, on_5g).status() == 400

@@ -5,6 +5,7 @@ import server/http { Created, Reply, Request, Response, SignedIn }
 import server/private_rows { Private }
 import server/verbs { Verbs }
 import ./access
+import ./inputs { NoQuery }
 import ./names { Named }
 import ./spaces { Name, OptionNames, Space }
 import ./state { database, Plan, State }
@@ -45,7 +46,12 @@ fn view_of(id: Str, plan: Plan) -> PlanView {
   }
 }
 
-fn create(caller: SignedIn<Text>, request: Request, definition: Definition) -> Response {
+fn create(
+  caller: SignedIn<Text>,
+  request: Request,
+  _: NoQuery,
+  definition: Definition,
+) -> Response {
   searched = request.compute(() => names.read_space(definition.options, definition.forbidden))
   database.write(request, caller, (state, tx) => {
     id = tx.new_id()
@@ -57,7 +63,13 @@ fn create(caller: SignedIn<Text>, request: Request, definition: Definition) -> R
 }
 
 // A revision that keeps the forbidden pairs starts again if another changed them while it searched.
-fn revise(caller: SignedIn<Text>, request: Request, plan: Str, definition: Definition) -> Response {
+fn revise(
+  caller: SignedIn<Text>,
+  request: Request,
+  plan: Str,
+  _: NoQuery,
+  definition: Definition,
+) -> Response {
   loop {
     return try_to_revise(caller, request, plan, definition) catch e {
       if e.client_code() == "overtaken" { continue }

@@ -5,6 +5,7 @@ import json { Json }
 import server/http { Reply, Request, Response, SignedIn }
 import server/verbs { Verbs }
 import ./access
+import ./inputs { NoBody, NoQuery }
 import ./names
 import ./spaces { Space }
 import ./state { database, State, Tester }
@@ -41,7 +42,13 @@ pub fn testers_of(state: State, caller: SignedIn<Text>, plan: Str) -> TestersVie
 
 data JoinCode is Json { code: Text }
 
-fn make_code(caller: SignedIn<Text>, request: Request, plan: Str) -> Response {
+fn make_code(
+  caller: SignedIn<Text>,
+  request: Request,
+  plan: Str,
+  _: NoQuery,
+  _: NoBody,
+) -> Response {
   code = codec.hex(Random.bytes(16))
   database.write(request, caller, (state, tx) => {
     access.writer_for(state, tx, plan).require_lead()
@@ -51,7 +58,13 @@ fn make_code(caller: SignedIn<Text>, request: Request, plan: Str) -> Response {
   })
 }
 
-fn join(caller: SignedIn<Text>, request: Request, plan: Str, given: JoinCode) -> Response {
+fn join(
+  caller: SignedIn<Text>,
+  request: Request,
+  plan: Str,
+  _: NoQuery,
+  given: JoinCode,
+) -> Response {
   database.write(request, caller, (state, tx) => {
     member = tx.members.get(tx.user_id) else panic("the caller is a member")
     state.join(plan, given.code, tx.user_id, member.name)
@@ -59,7 +72,14 @@ fn join(caller: SignedIn<Text>, request: Request, plan: Str, given: JoinCode) ->
   })
 }
 
-fn remove(caller: SignedIn<Text>, request: Request, plan: Str, member: Str) -> Response {
+fn remove(
+  caller: SignedIn<Text>,
+  request: Request,
+  plan: Str,
+  member: Str,
+  _: NoQuery,
+  _: NoBody,
+) -> Response {
   database.write(request, caller, (state, tx) => {
     viewer = access.writer_for(state, tx, plan)
     viewer.require_self_or_lead(member)
@@ -76,7 +96,13 @@ fn remove(caller: SignedIn<Text>, request: Request, plan: Str, member: Str) -> R
 data Phones is Json { phones: List<Text> }
 
 // Replaces the caller's list of phones.
-fn register_phones(caller: SignedIn<Text>, request: Request, plan: Str, owned: Phones) -> Response {
+fn register_phones(
+  caller: SignedIn<Text>,
+  request: Request,
+  plan: Str,
+  _: NoQuery,
+  owned: Phones,
+) -> Response {
   database.write(request, caller, (state, tx) => {
     viewer = access.writer_for(state, tx, plan)
     tester = Tester {
