@@ -35,3 +35,61 @@ test "a member whose name isn't in ASCII can sign up, log in and claim a run" {
 test "a name of 65 characters is too long" {
   with_server(() => expect_too_long(each("é", "x").repeat(65)))
 }
+
+// Letters of one to four bytes, an accent that combines, and two that grow when they're compared.
+const letters = ["x", "é", "Ж", "ई", "語", "𠮷", "😀", "\u{301}", "Ⱥ", "\u{958}"]
+
+type Letter = Int where 0 <= it < 10
+type Letters = List<Letter> where not it.is_empty()
+type Length = Int where 1 <= it <= 300
+
+fn text_of(picks: Letters, length: Int) -> Text {
+  List.filled_by(length, at => letters[picks[at % picks.size]]).join("")
+}
+
+test "a member's name is refused exactly when it's too long" (picks: Letters, drawn: Length) {
+  set_time_limit(5m)
+  with_server(
+    () => for length in Set.of([drawn, 63, 64, 65]) {
+      name = text_of(picks, length)
+      if length <= 63 or (length == 64 and name.size <= 254) {
+        expect send_name("/join", name).text_at("name") == name
+        expect send_name("/login", name).text_at("name") == name
+      } else {
+        expect_too_long(name)
+      }
+    }
+  )
+}
+
+test "the 64th character of a name has to fit in 254 bytes" {
+  with_server(() => {
+    expect send_name("/join", "😀".repeat(63) + "é").status() == 200
+    expect_too_long("😀".repeat(63) + each("語", "😀"))
+  })
+}
+
+test "the other limits on text count characters too" (picks: Letters) {
+  set_time_limit(5m)
+  with_server(() => {
+    (name, note) = (text_of(picks, 80), text_of(picks, 2_000))
+    studio = open_studio("lea", two_of_each.replace("Tiny", name).replace("Pixel", name))
+    tom = studio.tester("tom", [name])
+    expect studio.list_fixes(name, []).status() == 201
+    expect studio.claim_with(tom, "phone={name.percent_encode()}").text_at("build") == name
+    report = json.object().put("result", "failed").put("note", note).finish()
+    expect tom.put("{studio.path}/runs/1/result", report).text_at("note") == note
+  })
+}
+
+test "a name of any length has to be visible, have no slash and be unlike the others" {
+  with_server(() => {
+    name = "é".repeat(each(2, 60))
+    for bad in ["", " {name}", "{name}\u{200b}", "{name}\tx", "{name}/x", "a/b@example.com", ".."] {
+      expect send_name("/join", bad).text_at("message") == "that isn't a valid name"
+    }
+
+    expect send_name("/join", name).status() == 200
+    expect send_name("/join", name.replace("é", "É")).status() == 409
+  })
+}
