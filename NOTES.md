@@ -116,4 +116,5 @@ SPEC.md is a short brief. Where it's silent on something that matters, this is w
 - A plan has up to 256 phones, 64 languages and 16 options of each other setting, in up to 4 MiB of
   JSON, and up to 1,000 testers, 100,000 runs and 1,000 builds. A build lists up to 1,000 fixes. A
   member leads up to 100 plans. The name of a plan, an option or a build has up to 80 characters, a
-  member's up to 64, and a note up to 2,000.
+  member's up to 64, and a note up to 2,000. These count Unicode code points, so an accent that's
+  typed separately is one more. A member's name that's too long gets 400 `bad_name`.

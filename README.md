@@ -46,8 +46,10 @@ api $PLAN/runs/1           # it's resolved, and fixed in 1.1
 ## Routes
 
 `POST /join` and `POST /login` take a `name` and a `password`, and return a bearer `token`, which
-`POST /logout` ends. `GET /healthz` is open to all. `POST /plans` creates a plan, and `GET /plans`
-lists yours. The rest are under `/plans/:plan`, and give 404 to anyone who isn't in that plan.
+`POST /logout` ends. A name has up to 64 characters, in up to 254 bytes of UTF-8, so one that's all
+emoji or other four-byte characters has up to 63. `GET /healthz` is open to all. `POST /plans` creates a
+plan, and `GET /plans` lists yours. The rest are under `/plans/:plan`, and give 404 to anyone who isn't
+in that plan, unless the request itself is malformed.
 
 | Route | Who | What it does |
 |-|-|-|
@@ -226,6 +228,7 @@ also checks that its failure was listed.
 - A pair stays forbidden until the lead sends a list without it (10), even when revisions race.
 - A claim's bad names are refused, and a tester who holds a run gets it back whatever else they name.
 - Every write to a plan refuses a query or a body that it has no use for, and changes nothing (18).
+- The limits on names and notes count characters, whatever the script.
 - Options that differ only in case or spacing are refused.
 - The greedy choice keeps the number of runs low, and a follow-up prefers options that have passed.
 - A campaign ends whatever the bugs are, and with a single bug it covers every pair that can be

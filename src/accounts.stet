@@ -1,8 +1,12 @@
 // Signing up, and logging in and out.
+import error
 import server/http { Anyone, NoLimit, Request, Response, SignedIn }
 import server/members
 import server/verbs { Verbs }
 import ./state { database }
+
+// The library's usual rule for names allows 64 bytes, so `join` has its own.
+pub const options = members.Options { names: :custom }
 
 pub fn add_routes(edit router: http.Router<Text>) {
   router.write("POST /logout", log_out)
@@ -14,8 +18,19 @@ pub fn add_routes(edit router: http.Router<Text>) {
   })
 }
 
+// The library keeps up to 254 bytes, which is 63 characters if they all take four.
+fn check_length(name: Str) {
+  if name.char_count() > 64 or name.size > 254 {
+    fail error.bad_request(
+      "that name is too long. It may have up to 64 characters, or 63 if they're emoji or the like",
+      code: "bad_name",
+    )
+  }
+}
+
 // server/members limits the rate of these two itself.
 fn join(_: Anyone<NoLimit>, request: Request) -> Response {
+  check_length(members.login_in(request, "name").name)
   members.sign_up_by_name(request, database)
 }
 

@@ -15,7 +15,12 @@ fn send_name(path: Str, name: Str) -> Reply {
 fn expect_too_long(name: Str) {
   refused = send_name("/join", name)
   expect refused.status() == 400 and refused.text_at("message").contains("too long")
-  expect refused.text_at("error") == "bad_name" and send_name("/login", name).status() == 401
+  expect refused.text_at("error") == "bad_name"
+
+  // A login gets 400 in place of 401 if the name is over 1,024 bytes once it's normalized, which
+  // can triple its size.
+  login = send_name("/login", name)
+  expect if name.size <= 1_024 / 3 { login.status() == 401 } else { not login.contains("token") }
 }
 
 test "a member whose name isn't in ASCII can sign up, log in and claim a run" {

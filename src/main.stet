@@ -55,7 +55,7 @@ fn main() {
 
   // Check the settings first, since opening the data may upgrade it, and that can't be undone.
   http_config.validate(host)
-  with saved_state.Store = database.open() {
+  with saved_state.Store = database.open(saved_state.Options { members: accounts.options }) {
     cores.each(config.core_count(port), _ => {
       http.serve(
         host,
