@@ -14,13 +14,6 @@ SPEC.md is a short brief. Where it's silent on something that matters, this is w
   lists their options. A game that doesn't vary one of them lists a single option for it.
 - **Who is the lead?** Anyone may sign up. Whoever creates a plan leads it, and gives its
   testers a code to join with.
-- **Can a tester report a played setup with a forbidden pair, or on a phone that they haven't
-  registered?** No, since the brief says that a setup never has either. It gets 409, and the run
-  stays pending. They can register the phone, or the lead can lift the pair, and then report again.
-- **What if a follow-up or a retest is played differently?** The work is kept, but rules 4 and 6
-  come first. A follow-up stays one if it still differs from its failure in just its own setting.
-  Any other, and any retest, becomes a fresh run, with no `follows` or `retests`. So it covers its
-  pairs or is a new failure, and the follow-up or retest that it was meant to be waits again.
 
 ## What must always hold
 
@@ -71,6 +64,10 @@ SPEC.md is a short brief. Where it's silent on something that matters, this is w
 - `"played": null` is the same as leaving it out, but a null option inside it gets 400. An option that
   the plan doesn't list gets 400 even if the run has ended, though anyone but its tester gets 403 or
   404 first.
+- A played setup with a forbidden pair or an unregistered phone leaves its run pending. The tester can
+  register the phone, or the lead can lift the pair, and then it can be reported.
+- A follow-up or a retest that became a fresh run has no `follows` or `retests`, and covers its pairs
+  or is a new failure.
 - A played setup may be one that's held back, or on a phone where the tester holds another run. The
   suspects show a failure's played setup, and its `handed_out` is on the run.
 - Retests go first, then follow-ups, and then fresh setups. Retests and follow-ups go the oldest

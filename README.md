@@ -110,6 +110,10 @@ follow-ups go with it.
 - Resolving a failure, or passing its retest, withdraws its pending follow-ups, even those that are
   being played.
 - Other writes wait for a claim's search.
+- A withdrawn run can't be reported. Its tester can report that work as `played` on their next run.
+- A run that's held from before a start over covers nothing, so its tester should withdraw it and
+  claim again.
+- A wrong pass can only be discounted by starting over, with a build that has `"start_over": true`.
 
 ## What's proved
 

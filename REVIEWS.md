@@ -49,22 +49,9 @@ None found.
 
 ### Questions for the owner
 
-The program does what NOTES.md says in each of these, but each could hurt a user. The plan has the
-phones Pixel and Galaxy, languages en and de, graphics low, networks wifi and 5g, and account guest.
-
-1. **Should a failed follow-up outlast its failure?** Run 1 (Pixel, de, wifi) fails, and so does run 2,
-   its follow-up on Galaxy. Build 1.1 lists run 1, but mends only the Pixel. The retest passes, and so
-   do the five fresh runs that are left. The plan ends with all 25 pairs covered and no suspects, though
-   Galaxy, de, wifi failed and was never run again. Only the list of runs shows it, and it can't be
-   listed in `fixes` to get a retest.
-2. **Should a tester be able to report a played setup after the handed-out one is ruled out?** Run 1 is
-   Pixel on 5g. The Pixel has no 5g, so the tester plays on wifi and tells the lead, who forbids that
-   pair. That withdraws the run, and `"played": {"network": "wifi"}` gets 409 `run_ended`, so the work
-   is lost. The same happens to a tester who played on a Galaxy, is told to "register the phone first",
-   and sends `{"phones": ["Galaxy"]}` without the Pixel.
-3. **Should a tester be told that their run no longer counts?** A tester holds run 1, and the lead starts
-   over. Their next claim returns run 1 as usual, and its pass gets 200 but covers nothing. The only
-   sign is that the run's `build` isn't the newest.
+All three are settled. A failed follow-up now outlasts its failure's passing retest (1). The behavior
+stays for a run that's withdrawn before it's reported (2) and one that's held across a start over (3),
+which README.md lists under "Limits to know about".
 
 ## 2027-01-07: second review, of accounts, limits and upgrades
 
@@ -89,17 +76,9 @@ Read all of the code and its claims, and then tried the built server where the l
    since the name has 35 characters and NOTES.md allows a member 64. It got 400 `bad_name`, "that isn't
    a valid name", which doesn't say that it's too long. So did `लक्ष्मीनारायण सुब्रमण्यम` (24) and
    33 of `é`, while 32 of `é` and 64 of `x` were accepted. It's minor, as a shorter name works.
+   Now fixed.
 
 ### Questions for the owner
 
-The last review's three are still open. The plan here has the phone Pixel, languages en and de,
-graphics low, networks wifi and 5g, and account guest.
-
-1. **Should options that are sent in the wrong place be refused?** A claim with the body
-   `{"network": "5g"}` gets 201 and a run on wifi. `PUT /runs/1/result?network=5g` with a pass then gets
-   200, and covers wifi. README.md gives the right forms, but a claim takes its options in the query and
-   a report takes them in the body, so they're easy to mix up. A misspelled name gets 400 in either.
-2. **Should the lead be able to discount a wrong pass?** A tester passes every run without playing it,
-   and the lead removes them. All 19 pairs stay covered, claims get 204, and withdrawing or resolving
-   those runs gets 409. A result is final, as NOTES.md says, so the only way to take back even one
-   mistaken pass is to start over, which discards everyone's coverage.
+Both are settled. Options that are sent in the wrong place now get 400 (1). A wrong pass can still only
+be discounted by starting over (2), which README.md lists under "Limits to know about".
