@@ -49,8 +49,8 @@ SPEC.md is a short brief. Where it's silent on something that matters, this is w
   they hold, and the other four names never keep a held run from being returned.
 - A bad name in a claim gets 400 even if the tester holds a run or lacks the phone. A setting's name
   is in lower case, so `?Network=` is refused.
-- Someone outside a plan gets 404 for a claim, unless it has a body, names a setting twice or has an
-  option that can't be decoded. That gets 400 whether or not the plan exists.
+- Someone outside a plan gets 404 for a claim, unless its body is refused, or it names a setting twice
+  or has an option that can't be decoded. That gets 400 whether or not the plan exists.
 - A query or a body that a write doesn't take gets 400 whoever sends it, ahead of a 403, 404 or 409.
   The `field` is the query's first name, even if the body is bad too. A bare `?` is no query, and `{}`
   may have whitespace, but whitespace alone is refused.

@@ -114,6 +114,8 @@ follow-ups go with it.
 - A run that's held from before a start over covers nothing, so its tester should withdraw it and
   claim again.
 - A wrong pass can only be discounted by starting over, with a build that has `"start_over": true`.
+- The previous release opens this one's data, but doesn't see a follow-up as a failure. So close any
+  such failures before going back to it.
 
 ## What's proved
 
