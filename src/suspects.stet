@@ -35,11 +35,17 @@ pub fn ranked(space: Space, runs: [Run]) -> List<Suspect> {
     }
   }
 
-  suspicions.open_suspicions(space, runs)
-    .group_by(suspicion => suspicion.combination)
-    .map((combination, group) => Suspect {
-      combination,
-      failures: group.map(suspicion => suspicion.failure),
-    })
-    .sorted_by(suspect => -suspect.failures.size)
+  open = suspicions.open_suspicions(space, runs)
+  grouped = open.group_by(suspicion => suspicion.combination).map((combination, group) => Suspect {
+    combination,
+    failures: group.map(suspicion => suspicion.failure),
+  })
+
+  prove every suspicion in open {
+    any suspect in grouped {
+      suspect.combination == suspicion.combination and suspect.failures.has(suspicion.failure)
+    }
+  }
+
+  grouped.sorted_by(suspect => -suspect.failures.size)
 }

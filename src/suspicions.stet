@@ -263,4 +263,13 @@ pub proof fn follow_ups_find_the_bug(space: Space, runs: [Run], bug: Combination
       suspicion.combination == bug
     }
   }
+
+  prove every suspicion in open_suspicions(space, runs) {
+    every setting: Setting {
+      if suspicion.failure.follow_ups.get(setting) is some(run)
+          and run.status is :passed | :failed {
+        (run.status == :failed) == (bug.get(setting) is none)
+      }
+    }
+  }
 }
