@@ -1,11 +1,8 @@
 import json
 import server/scenarios { anonymous, as_user, kill, Reply, start }
-import ./clients { open_studio, two_of_each }
-import ./main
+import ./clients { open_studio, two_of_each, with_server }
 
 with scenarios
-
-fn with_server(scene: fn()) { scenarios.run(main.main, scene) }
 
 fn send_name(path: Str, name: Str) -> Reply {
   anonymous()

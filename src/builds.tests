@@ -1,11 +1,8 @@
 import tasks
 import server/scenarios { kill, start }
-import ./clients { forbidding, open_studio, sign_up, two_languages }
-import ./main
+import ./clients { forbidding, open_studio, sign_up, two_languages, with_server }
 
 with scenarios
-
-fn with_server(scene: fn()) { scenarios.run(main.main, scene) }
 
 test "only the lead announces a build, and anyone in the plan can list them" {
   with_server(() => {
@@ -158,7 +155,7 @@ test "a build can only list open failures, once each, and a refusal changes noth
     expect tom.get("{studio.path}/builds").json_at("builds")
       == `[{"name":"1.1","fixes":[1],"start_over":false}]`
 
-    _ = studio.lead.post("{studio.path}/runs/1/resolve", "")
+    _ = studio.resolve(1)
     expect studio.list_fixes("1.2", [1]).status() == 400
   })
 }
@@ -185,7 +182,7 @@ test "a retest goes first, is impossible while it's forbidden, and ends when it'
     expect studio.suspected() == ["1 unlisted", "2 waiting"]
 
     expect studio.claim_run(tom).int_at("retests") == 2
-    resolved = studio.lead.post("{studio.path}/runs/2/resolve", "")
+    resolved = studio.resolve(2)
     expect resolved.json_at("resolved") == "true" and not resolved.contains("fixed_in")
     expect tom.get("{studio.path}/runs/4").text_at("status") == "withdrawn"
   })
@@ -223,7 +220,7 @@ test "a passing retest closes its failure" {
     expect fixed.text_at("fixed_in") == "1.1" and studio.claim_run(tom).status() == 204
 
     expect studio.report(tom, 3, "passed").status() == 200
-    expect studio.lead.post("{studio.path}/runs/1/resolve", "").body == fixed.body
+    expect studio.resolve(1).body == fixed.body
     expect studio.list_fixes("1.2", [1]).status() == 400
   })
 }
@@ -237,7 +234,7 @@ test "a failed retest leaves its failure open, and a later build can list it aga
     expect studio.play(tom, "", "failed").int_at("retests") == 1
     expect studio.suspected() == ["1 failed"]
       and not tom.get("{studio.path}/runs/2").contains("resolved")
-    expect studio.lead.post("{studio.path}/runs/2/resolve", "").status() == 409
+    expect studio.resolve(2).status() == 409
     expect studio.list_fixes("1.2", [2]).status() == 400
 
     expect studio.claim_run(tom).text_at("follows.setting") == "language"

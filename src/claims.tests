@@ -1,11 +1,10 @@
 import tasks
 import server/scenarios
-import ./clients { Studio, forbidding, launch, open_studio, pixel_on_high, sign_up, tiny }
-import ./main
+import ./clients {
+  Studio, forbidding, launch, open_studio, pixel_on_high, sign_up, tiny, with_server,
+}
 
 with scenarios
-
-fn with_server(scene: fn()) { scenarios.run(main.main, scene) }
 
 fn statuses(studio: Studio) -> List<Text> {
   listed = studio.lead.get("{studio.path}/runs")
@@ -29,12 +28,12 @@ test "a tester holds one run on each phone, and gets it back by claiming again" 
   with_server(() => {
     studio = open_studio("lea", launch)
     tom = studio.tester("tom", ["Pixel", "Galaxy"])
-    first = tom.post("{studio.path}/claims?phone=Galaxy", "")
+    first = studio.claim_with(tom, "phone=Galaxy")
     again = studio.claim_run(tom)
     expect first.text_at("setup.phone") == "Galaxy"
       and again.status() == 200
       and again.body == first.body
-    expect tom.post("{studio.path}/claims?phone=Pixel", "").int_at("run") == 2
+    expect studio.claim_with(tom, "phone=Pixel").int_at("run") == 2
   })
 }
 
@@ -43,9 +42,9 @@ test "a tester can't claim on a phone that they haven't registered" {
     studio = open_studio("lea", launch)
     tom = studio.tester("tom", ["Pixel"])
     expect studio.claim_run(studio.lead).text_at("error") == "no_phone"
-    expect tom.post("{studio.path}/claims?phone=Galaxy", "").text_at("error") == "no_phone"
-    expect tom.post("{studio.path}/claims?phone=Nokia", "").status() == 400
-    expect tom.post("{studio.path}/claims?phone=", "").status() == 400
+    expect studio.claim_with(tom, "phone=Galaxy").text_at("error") == "no_phone"
+    expect studio.claim_with(tom, "phone=Nokia").status() == 400
+    expect studio.claim_with(tom, "phone=").status() == 400
   })
 }
 
@@ -127,14 +126,13 @@ test "its tester or the lead can withdraw a pending run, which frees its pairs" 
     studio = open_studio("lea", launch)
     (tom, una) = (studio.tester("tom", ["Pixel"]), studio.tester("una", ["Pixel"]))
     setup = studio.claim_run(tom).json_at("setup")
-    expect una.post("{studio.path}/runs/1/withdraw", "").status() == 403
-    expect each(tom, studio.lead).post("{studio.path}/runs/1/withdraw", "").text_at("status")
-      == "withdrawn"
+    expect studio.withdraw(una, 1).status() == 403
+    expect studio.withdraw(each(tom, studio.lead), 1).text_at("status") == "withdrawn"
     expect studio.report(tom, 1, "passed").status() == 409 and studio.counts() == [0, 0, 55, 2]
 
     expect studio.claim_run(una).json_at("setup") == setup
     _ = studio.report(una, 2, "failed")
-    expect studio.lead.post("{studio.path}/runs/2/withdraw", "").status() == 409
+    expect studio.withdraw(studio.lead, 2).status() == 409
   })
 }
 
@@ -143,12 +141,12 @@ test "a run is withdrawn when its phone or its tester goes" {
     studio = open_studio("lea", launch)
     (tom, tom_id) = studio.hire("tom")
     _ = studio.register(tom, ["Pixel", "Galaxy"])
-    for phone in ["Pixel", "Galaxy"] { _ = tom.post("{studio.path}/claims?phone={phone}", "") }
+    for phone in ["Pixel", "Galaxy"] { _ = studio.claim_with(tom, "phone={phone}") }
     _ = studio.claim_run(studio.tester("una", ["Pixel"]))
 
     _ = studio.register(tom, ["Galaxy"])
     expect statuses(studio) == ["withdrawn", "pending", "pending"]
-    _ = studio.lead.delete("{studio.path}/testers/{tom_id}")
+    _ = studio.remove(tom_id)
     expect statuses(studio) == ["withdrawn", "withdrawn", "pending"]
   })
 }
@@ -162,7 +160,7 @@ test "when a pass and a withdrawal race, exactly one of them happens" {
       only: [],
       () => tasks.all(
         () => studio.report(tom, 1, "passed").status(),
-        () => studio.lead.post("{studio.path}/runs/1/withdraw", "").status(),
+        () => studio.withdraw(studio.lead, 1).status(),
       ),
     )
     expect (replies == (200, 409) and studio.counts()[0] == 10)
@@ -197,7 +195,7 @@ test "a tester gets past a setup that they can't run, by withdrawing it and nami
     expect summary(studio.claim_with(tom, "network=5g")) == "201: run 1, en on 5g"
     expect summary(studio.claim_with(tom, "network=wifi")) == "200: run 1, en on 5g"
 
-    _ = tom.post("{studio.path}/runs/1/withdraw", "")
+    _ = studio.withdraw(tom, 1)
     expect summary(studio.claim_with(tom, "network=wifi")) == "201: run 2, en on wifi"
     _ = studio.report(tom, 2, "passed")
     expect studio.claim_with(tom, "network=wifi").status() == 204

@@ -1,6 +1,10 @@
-// The people and the plan that the scenes share.
+// What the scenes share: the server, the people who call it, and the requests that they send.
 import json
 import server/scenarios { Reply, TestClient, anonymous, as_user }
+import ./main
+
+// Runs the real server on a simulated network, disk and clock.
+pub fn with_server(scene: fn()) { scenarios.run(main.main, scene) }
 
 pub fn sign_up(name: Str) -> TestClient {
   as_user(name).with_login(anonymous().post("/join", "name={name}&password={name}+password", :form))
@@ -56,6 +60,8 @@ pub fn Studio.hire(self, name: Str) -> (TestClient, Text) {
   tester = sign_up(name)
   (tester, tester.post("{@path}/testers", @new_code()).text_at("id"))
 }
+
+pub fn Studio.remove(self, tester_id: Str) -> Reply { @lead.delete("{@path}/testers/{tester_id}") }
 
 pub fn Studio.register(self, tester: TestClient, phones: [Text]) -> Reply {
   tester.put("{@path}/phones", json.object().put("phones", phones).finish())
@@ -113,6 +119,14 @@ pub fn Studio.report_played(
   played: Str,
 ) -> Reply {
   tester.put("{@path}/runs/{number}/result", "\{\"result\": \"{outcome}\", \"played\": {played}}")
+}
+
+pub fn Studio.withdraw(self, member: TestClient, number: Int) -> Reply {
+  member.post("{@path}/runs/{number}/withdraw", "")
+}
+
+pub fn Studio.resolve(self, number: Int) -> Reply {
+  @lead.post("{@path}/runs/{number}/resolve", "")
 }
 
 // Claims a run and reports it. Returns the reply to the claim.

@@ -1,8 +1,7 @@
 // What becomes of a failure's failed follow-ups when it's closed.
 import tasks
 import server/scenarios { kill, start, TestClient }
-import ./clients { forbidding, open_studio, Studio, two_of_each }
-import ./main
+import ./clients { forbidding, open_studio, Studio, two_of_each, with_server }
 
 with scenarios
 
@@ -11,7 +10,7 @@ const on_galaxy =
 
 // Run 1 has failed on the Pixel, and so has run 2, its follow-up on the Galaxy.
 fn with_failed_follow_up(scene: fn(Studio, TestClient)) {
-  scenarios.run(main.main, () => {
+  with_server(() => {
     studio = open_studio("lea", two_of_each)
     tom = studio.tester("tom", ["Pixel", "Galaxy"])
     _ = studio.play(tom, "phone=Pixel&language=de&network=wifi", "failed")
@@ -27,10 +26,6 @@ fn fix(studio: Studio, tester: TestClient, build: Str, failure: Int) -> Int {
   retest = studio.play(tester, "", "passed")
   expect retest.int_at("retests") == failure
   retest.int_at("run")
-}
-
-fn resolve(studio: Studio, number: Int) -> Int {
-  studio.lead.post("{studio.path}/runs/{number}/resolve", "").status()
 }
 
 fn expect_fixed(studio: Studio, failure: Int, build: Str) {
@@ -106,24 +101,24 @@ test "each follow-up that failed becomes a failure, which the lead can resolve b
 
     expect studio.claim_with(tom, "phone=Pixel").int_at("retests") == 3
     expect studio.claim_with(tom, "phone=Galaxy").int_at("retests") == 2
-    expect resolve(studio, 2) == 200
+    expect studio.resolve(2).status() == 200
     expect tom.get("{studio.path}/runs/7").text_at("status") == "withdrawn"
     expect studio.suspected() == ["3 pending"]
 
     // Its own failure is already closed, so this changes nothing.
-    expect resolve(studio, 1) == 200 and studio.suspected() == ["3 pending"]
+    expect studio.resolve(1).status() == 200 and studio.suspected() == ["3 pending"]
   })
 }
 
 test "when the lead resolves a failure, its follow-ups go with it" {
   with_failed_follow_up((studio, tom) => {
-    expect resolve(studio, 2) == 409 and studio.list_fixes("1.1", [2]).status() == 400
+    expect studio.resolve(2).status() == 409 and studio.list_fixes("1.1", [2]).status() == 400
     if each(false, true) { expect studio.list_fixes("1.1", [1]).status() == 201 }
-    expect resolve(studio, 1) == 200 and studio.suspected().is_empty()
+    expect studio.resolve(1).status() == 200 and studio.suspected().is_empty()
 
     fresh = studio.claim_run(tom)
     expect fresh.status() == 201 and not fresh.contains("follows") and not fresh.contains("retests")
-    expect resolve(studio, 2) == 409
+    expect studio.resolve(2).status() == 409
   })
 }
 

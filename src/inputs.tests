@@ -1,13 +1,10 @@
 // A write to a plan refuses a query or a body that it has no use for.
 import json
 import server/scenarios { Call }
-import ./clients { open_studio, sign_up, Studio, two_of_each }
-import ./main
+import ./clients { open_studio, sign_up, Studio, two_of_each, with_server }
 import ./setups { Setting }
 
 with scenarios
-
-fn with_server(scene: fn()) { scenarios.run(main.main, scene) }
 
 const on_5g = `{"network": "5g"}`
 const passed = `{"result": "passed"}`

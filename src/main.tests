@@ -4,9 +4,7 @@ import tasks
 import server/access_test { Customer }
 import server/request_search
 import server/scenarios { anonymous, kill, start }
-import ./clients { forbidding, launch, open_studio, pixel_on_high, sign_up, tiny }
-
-fn with_server(scenario: fn()) { scenarios.run(main, scenario) }
+import ./clients { forbidding, launch, open_studio, pixel_on_high, sign_up, tiny, with_server }
 
 test "a member creates a plan, and a stranger can't" with scenarios {
   with_server(() => {
@@ -76,7 +74,7 @@ test "a tester sees a plan from when they join until they're removed" with scena
     expect tom.get("/plans").text_at("plans.0.name") == "Launch"
     expect tom.get("{studio.path}/testers").int_at("testers.size") == 2
 
-    expect studio.lead.delete("{studio.path}/testers/{tom_id}").status() == 204
+    expect studio.remove(tom_id).status() == 204
     expect tom.get(studio.path).status() == 404 and tom.get("/plans").int_at("plans.size") == 0
   })
 }
@@ -92,7 +90,7 @@ test "a join code works until it's replaced or someone is removed" with scenario
     tom_id = tom.post(door, code).text_at("id")
     expect tom.post(door, code).status() == 409
 
-    _ = studio.lead.delete("{door}/{tom_id}")
+    _ = studio.remove(tom_id)
     expect tom.post(door, code).status() == 404
   })
 }
@@ -104,7 +102,7 @@ test "a tester may leave but can't invite or remove others, and the lead stays" 
     lead_id = tom.get(studio.path).text_at("lead")
     expect tom.post("{studio.path}/code", "").status() == 403
     expect tom.delete("{studio.path}/testers/{una_id}").status() == 403
-    expect studio.lead.delete("{studio.path}/testers/{lead_id}").status() == 409
+    expect studio.remove(lead_id).status() == 409
     expect tom.delete("{studio.path}/testers/{tom_id}").status() == 204
   })
 }
@@ -253,7 +251,7 @@ fn set_up_customer(name: Str) -> Customer {
   (spare, spare_id) = studio.hire("{name}_spare")
   (tester, _) = studio.hire("{name}_tester")
   _ = studio.register(tester, ["Pixel", "Galaxy"])
-  for phone in ["Pixel", "Galaxy"] { _ = tester.post("{studio.path}/claims?phone={phone}", "") }
+  for phone in ["Pixel", "Galaxy"] { _ = studio.claim_with(tester, "phone={phone}") }
   _ = tester.put(
     "{studio.path}/runs/1/result",
     "\{\"result\": \"failed\", \"note\": \"{name} crash\"}",

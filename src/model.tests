@@ -3,8 +3,7 @@
 import json { Json }
 import random
 import server/scenarios { kill, Reply, start, TestClient }
-import ./clients { forbidding, open_studio, Studio }
-import ./main
+import ./clients { forbidding, open_studio, Studio, with_server }
 import ./runs { FollowUp, Run }
 import ./samples { Clash, Picks }
 import ./setups { Choice, Pair, PerSetting, Setting, Setup }
@@ -320,7 +319,7 @@ fn Model.apply(edit self, step: Step) {
     :stray(who, played, passes) => @stray(who, played, passes)
     :withdraw(who) => {
       number = @held_by(who, @phones[who]) else return
-      expect @testers[who].post("{@studio.path}/runs/{number}/withdraw", "").status() == 200
+      expect @studio.withdraw(@testers[who], number).status() == 200
       @runs[number - 1].run.status = :withdrawn
     }
     :register(who, owns) => {
@@ -333,7 +332,7 @@ fn Model.apply(edit self, step: Step) {
       open = @open_failures()
       if open.is_empty() { return }
       number = open[Int(which) % open.size]
-      expect @studio.lead.post("{@studio.path}/runs/{number}/resolve", "").status() == 200
+      expect @studio.resolve(number).status() == 200
       @close(number)
     }
     :announce(picked, start_over) => @announce(picked, start_over)
@@ -401,7 +400,7 @@ fn Model.expect_same_reports(self) {
 }
 
 fn compare(steps: [Step]) {
-  scenarios.run(main.main, () => {
+  with_server(() => {
     studio = open_studio("lea", definition(first_sizes, none))
     var model = Model { studio, testers: ["tom", "una"].map(name => studio.hire(name).0) }
     model.apply(:register(0, [true, true, false]))

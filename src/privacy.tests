@@ -3,12 +3,9 @@
 import json
 import server/scenarios { anonymous, TestClient }
 import server/two_worlds
-import ./clients { launch, open_studio, sign_up }
-import ./main
+import ./clients { launch, open_studio, sign_up, with_server }
 
 with scenarios
-
-fn with_server(scene: fn()) { scenarios.run(main.main, scene) }
 
 // Sends the requests whose arguments two_worlds can't make up, and guesses at the code.
 fn try_the_doors(outsider: TestClient, path: Str) {
@@ -44,7 +41,7 @@ test "a tester who has moved to a rival's plan can't tell how the first is going
     (studio, rival) = (open_studio("lea", launch), open_studio("eve", launch))
     tom = studio.tester("tom", ["Galaxy"])
     (una, una_id) = studio.hire("una")
-    _ = studio.lead.delete("{studio.path}/testers/{una_id}")
+    _ = studio.remove(una_id)
     _ = una.post("{rival.path}/testers", rival.new_code())
     _ = rival.register(una, ["Galaxy"])
 

@@ -1,10 +1,7 @@
 import server/scenarios { TestClient }
-import ./clients { Studio, launch, open_studio }
-import ./main
+import ./clients { Studio, launch, open_studio, with_server }
 
 with scenarios
-
-fn with_server(scene: fn()) { scenarios.run(main.main, scene) }
 
 // Claims and reports one run of a game that crashes on a Galaxy in English.
 fn play_one(studio: Studio, tester: TestClient) {
@@ -41,8 +38,7 @@ test "a suspected pair is held back until the lead resolves its failure" {
 
     failure = tom.get("{studio.path}/suspects").int_at("suspects.0.failures.0.run")
     expect tom.post("{studio.path}/runs/{failure}/resolve", "").status() == 403
-    expect studio.lead.post("{studio.path}/runs/{failure}/resolve", "").json_at("resolved")
-      == "true"
+    expect studio.resolve(failure).json_at("resolved") == "true"
     expect tom.get("{studio.path}/suspects").int_at("suspects.size") == 0
       and studio.counts() == [54, 0, 1, 2]
 
@@ -60,13 +56,9 @@ test "resolving a failure ends its follow-ups, and nothing else can be resolved"
     }
 
     expect studio.claim_run(tom).int_at("follows.failure") == 1
-    for number in 2..=4 {
-      expect studio.lead.post("{studio.path}/runs/{number}/resolve", "").status() == 409
-    }
+    for number in 2..=4 { expect studio.resolve(number).status() == 409 }
 
-    for _ in 0..2 {
-      expect studio.lead.post("{studio.path}/runs/1/resolve", "").status() == 200
-    }
+    for _ in 0..2 { expect studio.resolve(1).status() == 200 }
 
     expect tom.get("{studio.path}/runs/4").text_at("status") == "withdrawn"
     expect not studio.claim_run(tom).contains("follows")

@@ -1,7 +1,6 @@
 import tasks
 import server/scenarios { kill, start, TestClient }
-import ./clients { forbidding, open_studio, sign_up, Studio, two_languages }
-import ./main
+import ./clients { forbidding, open_studio, sign_up, Studio, two_languages, with_server }
 
 with scenarios
 
@@ -22,7 +21,7 @@ fn pixel(language: Str, network: Str) -> Text {
 
 // Tom has the Pixel, and holds run 1, which has en and 5g.
 fn with_run(definition: Str, scene: fn(Studio, TestClient)) {
-  scenarios.run(main.main, () => {
+  with_server(() => {
     studio = open_studio("lea", definition)
     tom = studio.tester("tom", ["Pixel"])
     expect studio.claim_with(tom, "language=en&network=5g").json_at("setup") == pixel("en", "5g")
@@ -124,7 +123,7 @@ test "a refused report names what's wrong, and leaves the run pending" {
     expect studio.report_played(studio.lead, 1, "passed", on_wifi).status() == 403
     expect shown(studio, "runs/1").body == claimed.body and studio.counts() == [0, 10, 9, 0]
 
-    expect tom.post("{studio.path}/runs/1/withdraw", "").status() == 200
+    expect studio.withdraw(tom, 1).status() == 200
     expect studio.report_played(tom, 1, "passed", on_wifi).status() == 409
     withdrawn = shown(studio, "runs/1")
     expect withdrawn.json_at("setup") == pixel("en", "5g") and not withdrawn.contains("handed_out")
@@ -132,7 +131,7 @@ test "a refused report names what's wrong, and leaves the run pending" {
 }
 
 test "a run can be played on a phone where its tester holds another" {
-  scenarios.run(main.main, () => {
+  with_server(() => {
     studio = open_studio("lea", two_phones)
     tom = studio.tester("tom", ["Pixel", "Galaxy"])
     _ = studio.claim_with(tom, "phone=Pixel&language=en&network=wifi")
