@@ -1,6 +1,7 @@
 import json
 import server/scenarios { anonymous, as_user, kill, Reply, start }
-import ./clients { open_studio, two_of_each, with_server }
+import ./clients { open_studio, with_server }
+import ./sample_plans { SamplePlan, two_of_each }
 
 with scenarios
 
@@ -75,7 +76,7 @@ test "the other limits on text count characters too" (picks: Letters) {
   set_time_limit(5m)
   with_server(() => {
     (name, note) = (text_of(picks, 80), text_of(picks, 2_000))
-    studio = open_studio("lea", two_of_each.replace("Tiny", name).replace("Pixel", name))
+    studio = open_studio("lea", SamplePlan { ..two_of_each, name, phones: [name, "Galaxy"] })
     tom = studio.tester("tom", [name])
     expect studio.list_fixes(name, []).status() == 201
     expect studio.claim_with(tom, "phone={name.percent_encode()}").text_at("build") == name

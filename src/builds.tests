@@ -1,6 +1,7 @@
 import tasks
 import server/scenarios { kill, start }
-import ./clients { forbidding, open_studio, sign_up, two_languages, with_server }
+import ./clients { open_studio, sign_up, with_server }
+import ./sample_plans { SamplePlan, two_languages, two_languages_and_networks }
 
 with scenarios
 
@@ -123,7 +124,7 @@ test "starting over keeps a failure, even one that's reported late" {
 
 test "a regression is narrowed down, though what is left of it passed on an earlier build" {
   with_server(() => {
-    studio = open_studio("lea", two_languages.replace(`"wifi"`, `"wifi", "5g"`))
+    studio = open_studio("lea", two_languages_and_networks)
     tom = studio.tester("tom", ["Pixel"])
     _ = studio.play(tom, "language=de&network=wifi", "passed")
     _ = studio.announce(`{"name": "1.1"}`)
@@ -162,8 +163,8 @@ test "a build can only list open failures, once each, and a refusal changes noth
 
 test "a retest goes first, is impossible while it's forbidden, and ends when it's resolved" {
   with_server(() => {
-    two_phones = two_languages.replace(`"Pixel"`, `"Pixel", "Galaxy"`)
-    studio = open_studio("lea", two_phones)
+    plan = SamplePlan { ..two_languages, phones: ["Pixel", "Galaxy"] }
+    studio = open_studio("lea", plan)
     tom = studio.tester("tom", ["Pixel", "Galaxy"])
     _ = studio.claim_with(tom, "phone=Pixel&language=en")
     setup = studio.claim_with(tom, "phone=Galaxy&language=de").json_at("setup")
@@ -175,10 +176,10 @@ test "a retest goes first, is impossible while it's forbidden, and ends when it'
     expect retest.json_at("setup") == setup and not retest.contains("follows")
     expect studio.suspected() == ["1 unlisted", "2 pending"]
 
-    _ = studio.lead.put(studio.path, forbidding(two_phones, `[{"phone":"Galaxy","language":"de"}]`))
+    _ = studio.revise(SamplePlan { ..plan, forbidden: [`{"phone":"Galaxy","language":"de"}`] })
     expect tom.get("{studio.path}/runs/3").text_at("status") == "withdrawn"
     expect studio.suspected() == ["1 unlisted", "2 impossible"]
-    _ = studio.lead.put(studio.path, forbidding(two_phones, "[]"))
+    _ = studio.revise(SamplePlan { ..plan, forbidden: [] })
     expect studio.suspected() == ["1 unlisted", "2 waiting"]
 
     expect studio.claim_run(tom).int_at("retests") == 2

@@ -1,8 +1,7 @@
 import tasks
 import server/scenarios
-import ./clients {
-  Studio, forbidding, launch, open_studio, pixel_on_high, sign_up, tiny, with_server,
-}
+import ./clients { open_studio, sign_up, Studio, with_server }
+import ./sample_plans { launch, pixel_on_high, SamplePlan, tiny, two_languages }
 
 with scenarios
 
@@ -190,7 +189,7 @@ fn summary(reply: scenarios.Reply) -> Text {
 
 test "a tester gets past a setup that they can't run, by withdrawing it and naming an option" {
   with_server(() => {
-    studio = open_studio("lea", tiny.replace(`"wifi"`, `"5g", "wifi"`))
+    studio = open_studio("lea", SamplePlan { ..tiny, networks: ["5g", "wifi"] })
     tom = studio.tester("tom", ["Pixel"])
     expect summary(studio.claim_with(tom, "network=5g")) == "201: run 1, en on 5g"
     expect summary(studio.claim_with(tom, "network=wifi")) == "200: run 1, en on 5g"
@@ -206,8 +205,7 @@ test "a tester gets past a setup that they can't run, by withdrawing it and nami
 
 test "a follow-up that fits the named options goes first, and one that can't keeps waiting" {
   with_server(() => {
-    studio =
-      open_studio("lea", tiny.replace(`"wifi"`, `"5g", "wifi"`).replace(`"en"`, `"en", "de"`))
+    studio = open_studio("lea", SamplePlan { ..two_languages, networks: ["5g", "wifi"] })
     tom = studio.tester("tom", ["Pixel"])
     expect summary(studio.claim_with(tom, "language=en&network=5g")) == "201: run 1, en on 5g"
     _ = studio.report(tom, 1, "failed")
@@ -232,7 +230,7 @@ test "a follow-up that fits the named options goes first, and one that can't kee
 
 test "a follow-up takes the named option, even if another would tell more" {
   with_server(() => {
-    studio = open_studio("lea", tiny.replace(`"en"`, `"en", "de", "ja"`))
+    studio = open_studio("lea", SamplePlan { ..tiny, languages: ["en", "de", "ja"] })
     tom = studio.tester("tom", ["Pixel"])
     expect summary(studio.claim_with(tom, "language=de")) == "201: run 1, de on wifi"
     _ = studio.report(tom, 1, "passed")
@@ -248,7 +246,7 @@ test "a follow-up takes the named option, even if another would tell more" {
 
 test "a claim can name all five options, escaped as in any query" {
   with_server(() => {
-    studio = open_studio("lea", launch.replace(`"3g"`, `"3g & 4g+"`))
+    studio = open_studio("lea", SamplePlan { ..launch, networks: ["wifi", "3g & 4g+"] })
     tom = studio.tester("tom", ["Pixel", "Galaxy"])
     query = "account=paid&network=3g+%26%204g%2B&graphics=high&l%61nguage=ja&phone=Galaxy&"
     expect studio.claim_with(tom, query).json_at("setup")
@@ -258,7 +256,8 @@ test "a claim can name all five options, escaped as in any query" {
 
 test "naming options that are forbidden together gives no run" {
   with_server(() => {
-    studio = open_studio("lea", forbidding(tiny.replace(`"low"`, `"low", "high"`), pixel_on_high))
+    plan = SamplePlan { ..tiny, graphics: ["low", "high"], forbidden: [pixel_on_high] }
+    studio = open_studio("lea", plan)
     tom = studio.tester("tom", ["Pixel"])
     for query in ["graphics=high", "phone=Pixel&graphics=high"] {
       expect studio.claim_with(tom, query).status() == 204
@@ -319,7 +318,7 @@ test "an outsider can't find out a plan's options by naming them" {
 
 test "claims at the same time that name the last untried option get one run between them" {
   with_server(() => {
-    studio = open_studio("lea", tiny.replace(`"wifi"`, `"5g", "wifi"`))
+    studio = open_studio("lea", SamplePlan { ..tiny, networks: ["5g", "wifi"] })
     testers = [studio.tester("tom", ["Pixel"]), studio.tester("una", ["Pixel"])]
     replies = simulate(
       only: [],

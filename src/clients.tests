@@ -2,6 +2,7 @@
 import json
 import server/scenarios { Reply, TestClient, anonymous, as_user }
 import ./main
+import ./sample_plans { SamplePlan }
 
 // Runs the real server on a simulated network, disk and clock.
 pub fn with_server(scene: fn()) { scenarios.run(main.main, scene) }
@@ -15,42 +16,15 @@ pub fn log_in(name: Str) -> TestClient {
     .with_login(anonymous().post("/login", "name={name}&password={name}+password", :form))
 }
 
-// It has 57 pairs, and two of them are forbidden.
-pub const launch = """
-  \{"name": "Launch",
-   "options": \{"phone": ["Pixel", "Galaxy", "iPhone"], "language": ["en", "de", "ja"],
-     "graphics": ["low", "high"], "network": ["wifi", "3g"], "account": ["guest", "paid"]},
-   "forbidden": [\{"phone": "Pixel", "graphics": "high"}, \{"language": "ja", "account": "guest"}]}
-  """
-
-// It has one setup, and no `forbidden` field. Scenes add the options that they need.
-pub const tiny = """
-  \{"name": "Tiny",
-   "options": \{"phone": ["Pixel"], "language": ["en"], "graphics": ["low"], "network": ["wifi"],
-     "account": ["guest"]}}
-  """
-
-// It has 14 pairs.
-pub const two_languages: Text = tiny.replace(`"en"`, `"en", "de"`)
-
-// It has two phones, two languages and two networks.
-pub const two_of_each: Text =
-  two_languages.replace(`"Pixel"`, `"Pixel", "Galaxy"`).replace(`"wifi"`, `"wifi", "5g"`)
-
-// Gives a definition a `forbidden` field, with this JSON as its value.
-pub fn forbidding(definition: Str, pairs: Str) -> Text {
-  definition.replace(`"options":`, "\"forbidden\": {pairs}, \"options\":")
-}
-
-pub const pixel_on_high = `[{"phone":"Pixel","graphics":"high"}]`
-
 // A plan, and the client of its lead.
 pub data Studio { lead: TestClient, path: Text }
 
-pub fn open_studio(lead_name: Str, definition: Str) -> Studio {
+pub fn open_studio(lead_name: Str, plan: SamplePlan) -> Studio {
   lead = sign_up(lead_name)
-  Studio { lead, path: "/plans/{lead.post("/plans", definition).text_at("id")}" }
+  Studio { lead, path: "/plans/{lead.post("/plans", plan.body()).text_at("id")}" }
 }
+
+pub fn Studio.revise(self, plan: SamplePlan) -> Reply { @lead.put(@path, plan.body()) }
 
 // Returns the body that a tester sends to join.
 pub fn Studio.new_code(self) -> Text { @lead.post("{@path}/code", "").body }

@@ -1,7 +1,8 @@
 // What becomes of a failure's failed follow-ups when it's closed.
 import tasks
 import server/scenarios { kill, start, TestClient }
-import ./clients { forbidding, open_studio, Studio, two_of_each, with_server }
+import ./clients { open_studio, Studio, with_server }
+import ./sample_plans { SamplePlan, two_of_each }
 
 with scenarios
 
@@ -73,16 +74,14 @@ test "once it's a failure, it gets follow-ups if its retest fails, and can be li
 
 test "it gets follow-ups if its retest is impossible, and one that fails outlasts it in turn" {
   with_failed_follow_up((studio, tom) => {
-    _ = studio.lead.put(
-      studio.path,
-      forbidding(two_of_each, `[{"phone":"Galaxy","language":"de"}]`),
-    )
+    german_galaxy = `{"phone":"Galaxy","language":"de"}`
+    _ = studio.revise(SamplePlan { ..two_of_each, forbidden: [german_galaxy] })
     _ = fix(studio, tom, "1.1", 1)
     expect studio.suspected() == ["2 impossible"]
     expect studio.play(tom, "language=en", "failed").json_at("follows")
       == `{"failure":2,"setting":"language"}`
 
-    _ = studio.lead.put(studio.path, forbidding(two_of_each, "[]"))
+    _ = studio.revise(SamplePlan { ..two_of_each, forbidden: [] })
     expect studio.play(tom, "", "passed").int_at("retests") == 2
     expect studio.suspected() == ["4 waiting"]
   })

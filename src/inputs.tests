@@ -1,7 +1,8 @@
 // A write to a plan refuses a query or a body that it has no use for.
 import json
 import server/scenarios { Call }
-import ./clients { open_studio, sign_up, Studio, two_of_each, with_server }
+import ./clients { open_studio, sign_up, Studio, with_server }
+import ./sample_plans { SamplePlan, two_of_each }
 import ./setups { Setting }
 
 with scenarios
@@ -66,8 +67,8 @@ fn working_writes(studio: Studio) -> Map<Text, Call> {
 
   var writes = Map<Text, Call>()
   for (client, method, pattern, number, body) in [
-    (lea, "POST", "/plans", 0, two_of_each),
-    (lea, "PUT", "/plans/:plan", 0, two_of_each.replace("Tiny", "Revised")),
+    (lea, "POST", "/plans", 0, two_of_each.body()),
+    (lea, "PUT", "/plans/:plan", 0, SamplePlan { ..two_of_each, name: "Revised" }.body()),
     (una, "POST", "/plans/:plan/testers", 0, studio.new_code()),
     (lea, "POST", "/plans/:plan/code", 0, ""),
     (lea, "PUT", "/plans/:plan/phones", 0, `{"phones": ["Pixel"]}`),

@@ -4,23 +4,24 @@ import tasks
 import server/access_test { Customer }
 import server/request_search
 import server/scenarios { anonymous, kill, start }
-import ./clients { forbidding, launch, open_studio, pixel_on_high, sign_up, tiny, with_server }
+import ./clients { open_studio, sign_up, with_server }
+import ./sample_plans { japanese_guest, launch, pixel_on_high, SamplePlan, tiny }
 
 test "a member creates a plan, and a stranger can't" with scenarios {
   with_server(() => {
-    created = sign_up("lea").post("/plans", launch)
+    created = sign_up("lea").post("/plans", launch.body())
     expect created.status() == 201 and created.text_at("options.phone.2") == "iPhone"
     expect created.json_at("forbidden.0") == `{"phone":"Pixel","graphics":"high"}`
-    expect anonymous().post("/plans", launch).status() == 401
+    expect anonymous().post("/plans", launch.body()).status() == 401
   })
 }
 
 test "a plan with bad options is refused, and the reply names the field" with scenarios {
   with_server(() => {
     lea = sign_up("lea")
-    too_many = List.filled_by(17, i => "\"level {i}\"").join(",")
-    for levels in ["", `"low", "LOW"`, `" "`, too_many] {
-      refused = lea.post("/plans", launch.replace(`["low", "high"]`, "[{levels}]"))
+    bad_levels: List<List<Text>> = [[], ["low", "LOW"], [" "], List.filled_by(17, i => "level {i}")]
+    for graphics in bad_levels {
+      refused = lea.post("/plans", SamplePlan { ..launch, graphics }.body())
       expect refused.status() == 400 and refused.text_at("field").starts_with("options.graphics")
     }
   })
@@ -28,10 +29,11 @@ test "a plan with bad options is refused, and the reply names the field" with sc
 
 test "an option can't be listed again with other spacing" with scenarios {
   with_server(() => {
-    studio = open_studio("lea", launch.replace(`"iPhone"`, `"iPhone 15"`))
+    plan = SamplePlan { ..launch, phones: ["Pixel", "Galaxy", "iPhone 15"] }
+    studio = open_studio("lea", plan)
     for again in ["iPhone  15", "iPhone15", "iPhone\u{a0}15", "iPhone\t15"] {
-      twice = launch.replace(`"iPhone"`, "\"iPhone 15\", {json.quote(again)}")
-      for refused in [studio.lead.post("/plans", twice), studio.lead.put(studio.path, twice)] {
+      twice = SamplePlan { ..plan, phones: plan.phones + [again] }
+      for refused in [studio.lead.post("/plans", twice.body()), studio.revise(twice)] {
         expect refused.status() == 400 and refused.text_at("field") == "options.phone"
       }
     }
@@ -42,27 +44,33 @@ test "a forbidden pair has to name listed options of two settings" with scenario
   with_server(() => {
     lea = sign_up("lea")
     for pair in [
-      "",
-      `"phone": "Pixel"`,
-      `"phone": "Nokia", "graphics": "high"`,
-      `"phone": "Pixel", "graphics": "high", "network": "3g"`,
+      `{}`,
+      `{"phone": "Pixel"}`,
+      `{"phone": "Nokia", "graphics": "high"}`,
+      `{"phone": "Pixel", "graphics": "high", "network": "3g"}`,
     ] {
-      refused = lea.post("/plans", launch.replace(`"phone": "Pixel", "graphics": "high"`, pair))
+      refused =
+        lea.post("/plans", SamplePlan { ..launch, forbidden: [pair, japanese_guest] }.body())
       expect refused.status() == 400 and refused.text_at("field").starts_with("forbidden[0]")
     }
   })
+}
+
+// The Pixel can only run low graphics, so this rules it out on 3g too.
+const no_low_on_3g = SamplePlan {
+  ..launch,
+  forbidden: [`{"graphics": "low", "network": "3g"}`, pixel_on_high, japanese_guest],
 }
 
 test "a plan shows the pairs that its forbidden ones rule out, and has to allow some setup"
     with scenarios {
   with_server(() => {
     lea = sign_up("lea")
-    low_on_3g = `"forbidden": [{"graphics": "low", "network": "3g"}, `
-    definition = launch.replace(`"forbidden": [`, low_on_3g)
-    expect lea.post("/plans", definition).json_at("implied") == `[{"phone":"Pixel","network":"3g"}]`
+    expect lea.post("/plans", no_low_on_3g.body()).json_at("implied")
+      == `[{"phone":"Pixel","network":"3g"}]`
 
-    only_pixel_on_3g = definition.replace(`, "Galaxy", "iPhone"`, "").replace(`"wifi", `, "")
-    expect lea.post("/plans", only_pixel_on_3g).text_at("field") == "forbidden"
+    only_pixel_on_3g = SamplePlan { ..no_low_on_3g, phones: ["Pixel"], networks: ["3g"] }
+    expect lea.post("/plans", only_pixel_on_3g.body()).text_at("field") == "forbidden"
   })
 }
 
@@ -125,13 +133,13 @@ test "the lead can add options to a plan, and what was covered stays covered" wi
     tom = studio.tester("tom", ["Galaxy"])
     _ = studio.report(tom, studio.claim_run(tom).int_at("run"), "passed")
 
-    with_nokia = launch.replace(`"iPhone"`, `"iPhone", "Nokia"`)
-    expect tom.put(studio.path, with_nokia).status() == 403
-    expect studio.lead.put(studio.path, with_nokia).status() == 200
+    with_nokia = SamplePlan { ..launch, phones: launch.phones + ["Nokia"] }
+    expect tom.put(studio.path, with_nokia.body()).status() == 403
+    expect studio.revise(with_nokia).status() == 200
     expect studio.counts() == [10, 0, 45 + 9, 2]
 
-    for changed in [launch, with_nokia.replace(`"en", "de"`, `"de", "en"`)] {
-      expect studio.lead.put(studio.path, changed).text_at("error") == "options_changed"
+    for changed in [launch, SamplePlan { ..with_nokia, languages: ["de", "en", "ja"] }] {
+      expect studio.revise(changed).text_at("error") == "options_changed"
     }
   })
 }
@@ -144,7 +152,7 @@ test "forbidding a pair withdraws the pending runs that contain it" with scenari
     _ = studio.claim_run(una)
 
     pair = json.object().put("phone", "Galaxy").put("language", language).finish()
-    _ = studio.lead.put(studio.path, launch.replace(`"forbidden": [`, "\"forbidden\": [{pair}, "))
+    _ = studio.revise(SamplePlan { ..launch, forbidden: [pair, pixel_on_high, japanese_guest] })
     expect studio.report(tom, 1, "passed").status() == 409 and studio.counts() == [0, 10, 44, 3]
     expect studio.claim_run(tom).text_at("setup.language") != language
   })
@@ -152,13 +160,12 @@ test "forbidding a pair withdraws the pending runs that contain it" with scenari
 
 test "lifting a forbidden pair frees it, and the pairs that it implied" with scenarios {
   with_server(() => {
-    low_on_3g = `"forbidden": [{"graphics": "low", "network": "3g"}, `
-    studio = open_studio("lea", launch.replace(`"forbidden": [`, low_on_3g))
+    studio = open_studio("lea", no_low_on_3g)
     tom = studio.tester("tom", ["Pixel", "Galaxy", "iPhone"])
     studio.pass_all(tom)
     expect studio.counts() == [53, 0, 0, 4]
 
-    expect studio.lead.put(studio.path, launch).json_at("implied") == "[]"
+    expect studio.revise(launch).json_at("implied") == "[]"
     expect tom.get("{studio.path}/pairs?status=untried").json_at("pairs")
       == `[{"pair":{"phone":"Pixel","network":"3g"},"status":"untried"},`
         + `{"pair":{"graphics":"low","network":"3g"},"status":"untried"}]`
@@ -166,21 +173,21 @@ test "lifting a forbidden pair frees it, and the pairs that it implied" with sce
     expect studio.counts() == [55, 0, 0, 2]
 
     // A pair that has passed is written off if it's ruled out later.
-    _ = studio.lead.put(studio.path, launch.replace(`"forbidden": [`, low_on_3g))
+    _ = studio.revise(no_low_on_3g)
     expect studio.counts() == [53, 0, 0, 4]
   })
 }
 
 test "a revision keeps the forbidden pairs, unless it sends a list" with scenarios {
   with_server(() => {
-    two_levels = tiny.replace(`"low"`, `"low", "high"`)
-    studio = open_studio("lea", forbidding(two_levels, pixel_on_high))
+    two_levels = SamplePlan { ..tiny, graphics: ["low", "high"] }
+    studio = open_studio("lea", SamplePlan { ..two_levels, forbidden: [pixel_on_high] })
     tom = studio.tester("tom", ["Pixel"])
     expect tom.get(studio.path).int_at("implied.size") == 3
 
-    with_galaxy = two_levels.replace(`"Pixel"`, `"Pixel", "Galaxy"`)
-    revised = studio.lead.put(studio.path, with_galaxy)
-    expect revised.status() == 200 and revised.json_at("forbidden") == pixel_on_high
+    with_galaxy = SamplePlan { ..two_levels, phones: ["Pixel", "Galaxy"] }
+    revised = studio.revise(with_galaxy)
+    expect revised.status() == 200 and revised.json_at("forbidden") == "[{pixel_on_high}]"
     expect revised.json_at("implied") == "[]" and studio.counts() == [0, 0, 18, 1]
     expect studio.claim_run(tom).text_at("setup.graphics") == "low"
     _ = studio.report(tom, 1, "passed")
@@ -189,11 +196,12 @@ test "a revision keeps the forbidden pairs, unless it sends a list" with scenari
     start([])
     expect studio.claim_run(tom).status() == 204
 
-    refused = studio.lead.put(studio.path, forbidding(with_galaxy, "null"))
+    with_null = with_galaxy.name_and_options().raw("forbidden", "null").finish()
+    refused = studio.lead.put(studio.path, with_null)
     expect refused.status() == 400 and refused.text_at("field") == "forbidden"
     expect tom.get(studio.path).body == revised.body
 
-    lifted = studio.lead.put(studio.path, forbidding(with_galaxy, "[]"))
+    lifted = studio.revise(SamplePlan { ..with_galaxy, forbidden: [] })
     expect lifted.status() == 200 and lifted.json_at("forbidden") == "[]"
     expect studio.counts() == [10, 0, 9, 0]
     expect studio.claim_run(tom).text_at("setup.graphics") == "high"
@@ -202,9 +210,11 @@ test "a revision keeps the forbidden pairs, unless it sends a list" with scenari
 
 test "a revision without a list can't drop or move an option of a forbidden pair" with scenarios {
   with_server(() => {
-    studio = open_studio("lea", forbidding(tiny.replace(`"low"`, `"high", "low"`), pixel_on_high))
-    for levels in [`"low"`, `"high"`, `"low", "high"`] {
-      refused = studio.lead.put(studio.path, tiny.replace(`"low"`, levels))
+    plan = SamplePlan { ..tiny, graphics: ["high", "low"], forbidden: [pixel_on_high] }
+    studio = open_studio("lea", plan)
+    changed_levels: List<List<Text>> = [["low"], ["high"], ["low", "high"]]
+    for graphics in changed_levels {
+      refused = studio.revise(SamplePlan { ..tiny, graphics })
       expect refused.status() == 409 and refused.text_at("error") == "options_changed"
     }
   })
@@ -215,39 +225,45 @@ test "repeating a revision's key gives its first reply, even after a later revis
   with_server(() => {
     studio = open_studio("lea", tiny)
     with_key = studio.lead.with_header("idempotency-key", "the-first-revision")
-    first = with_key.put(studio.path, tiny)
-    expect studio.lead.put(studio.path, launch).status() == 200
-    expect first.status() == 200 and with_key.put(studio.path, tiny).body == first.body
+    first = with_key.put(studio.path, tiny.body())
+    expect studio.revise(launch).status() == 200
+    expect first.status() == 200 and with_key.put(studio.path, tiny.body()).body == first.body
   })
 }
 
 test "when two revisions race, the one without a list doesn't undo the other's" with scenarios {
   with_server(() => {
-    both = tiny.replace(`"low"`, `"low", "high"`).replace(`"Pixel"`, `"Pixel", "Galaxy"`)
-    (earlier, sent) = each(("[]", pixel_on_high), (pixel_on_high, "[]"))
-    studio = open_studio("lea", forbidding(both, earlier))
+    both = SamplePlan { ..tiny, phones: ["Pixel", "Galaxy"], graphics: ["low", "high"] }
+    (lifted, forbidding) =
+      (SamplePlan { ..both, forbidden: [] }, SamplePlan { ..both, forbidden: [pixel_on_high] })
+    (earlier, later, expected) =
+      each((lifted, forbidding, "[{pixel_on_high}]"), (forbidding, lifted, "[]"))
+    studio = open_studio("lea", earlier)
     statuses = simulate(
       only: [],
       () => tasks.all(
-        () => studio.lead.put(studio.path, forbidding(both, sent)).status(),
+        () => studio.revise(later).status(),
         () => studio.lead.with_header("idempotency-key", "without-a-list")
-          .put(studio.path, both)
+          .put(studio.path, both.body())
           .status(),
       ),
     )
     expect statuses == (200, 200)
-    expect studio.lead.get(studio.path).json_at("forbidden") == sent
+    expect studio.lead.get(studio.path).json_at("forbidden") == expected
   })
 }
 
 // The next two tests find each route by themselves, and copy this set-up's requests.
 fn set_up_customer(name: Str) -> Customer {
-  definition = launch
-    .replace("Launch", "{name} launch")
-    .replace(`"Galaxy"`, "\"Galaxy\", \"{name} phone\"")
-    .replace(`"forbidden": [`, `"forbidden": [{"phone": "iPhone", "network": "3g"}, `)
-  studio = open_studio(name, definition)
-  _ = studio.lead.put(studio.path, definition)
+  plan = SamplePlan {
+    ..launch,
+    name: "{name} launch",
+    phones: ["Pixel", "Galaxy", "{name} phone", "iPhone"],
+    forbidden: [`{"phone": "iPhone", "network": "3g"}`, pixel_on_high, japanese_guest],
+  }
+
+  studio = open_studio(name, plan)
+  _ = studio.revise(plan)
   (spare, spare_id) = studio.hire("{name}_spare")
   (tester, _) = studio.hire("{name}_tester")
   _ = studio.register(tester, ["Pixel", "Galaxy"])

@@ -3,7 +3,8 @@
 import json { Json }
 import random
 import server/scenarios { kill, Reply, start, TestClient }
-import ./clients { forbidding, open_studio, Studio, with_server }
+import ./clients { open_studio, Studio, with_server }
+import ./sample_plans { SamplePlan }
 import ./runs { FollowUp, Run }
 import ./samples { Clash, Picks }
 import ./setups { Choice, Pair, PerSetting, Setting, Setup }
@@ -48,20 +49,29 @@ type Model {
 
 fn name_of(choice: Choice) -> Text { "{choice.setting.name} {choice.option}" }
 
-fn json_of(pairs: [Pair]) -> Text {
-  json.encode(
-    Set.of(pairs).map(
-      pair => Map.of(
-        [pair.first, pair.second],
-        choice => (copy choice.setting.name, name_of(choice)),
-      )
+// Returns the JSON of each pair, once.
+fn json_of(pairs: [Pair]) -> List<Text> {
+  Set.of(pairs).map(pair => {
+    json.encode(
+      Map.of([pair.first, pair.second], choice => (copy choice.setting.name, name_of(choice)))
     )
-  )
+  })
 }
 
-fn definition(sizes: [Int], forbidden: List<Pair>?) -> Text {
-  bare = json.object().put("name", "Launch").put("options", samples.space(sizes, []).names).finish()
-  forbidding(bare, json_of(forbidden else return bare))
+fn plan_of(sizes: [Int], forbidden: List<Pair>?) -> SamplePlan {
+  names = setups.per_setting(setting => {
+    List.filled_by(sizes[Int(setting)], option => name_of(Choice { setting, option: u8(option) }))
+  })
+
+  SamplePlan {
+    name: "Launch",
+    phones: names.phone,
+    languages: names.language,
+    graphics: names.graphics,
+    networks: names.network,
+    accounts: names.account,
+    forbidden: forbidden.map(pairs => json_of(pairs)),
+  }
 }
 
 fn setup_in(reply: Reply) -> Setup {
@@ -289,7 +299,7 @@ fn Model.stray(edit self, who: Who, played: Picks, passes: Bool) {
 
 // The forbidden pairs are those of the last list that was accepted.
 fn Model.revise(edit self, take sizes: List<Int>, take sent: List<Pair>?) {
-  reply = @studio.lead.put(@studio.path, definition(sizes, sent))
+  reply = @studio.revise(plan_of(sizes, sent))
   if sent is some(pairs) {
     if samples.allowed_setups(samples.space(sizes, pairs)).is_empty() {
       expect reply.status() == 400
@@ -373,7 +383,7 @@ data ShownRuns is Json { runs: List<Shown> }
 data ShownCoverage is Json { since: Text? }
 
 fn Model.expect_same_reports(self) {
-  expect @studio.lead.get(@studio.path).json_at("forbidden") == json_of(@forbidden)
+  expect @studio.lead.get(@studio.path).json_at("forbidden") == "[{json_of(@forbidden).join(",")}]"
 
   mixes = @mixes()
   standings = @space().pairs().map(pair => @standing(mixes, pair))
@@ -401,7 +411,7 @@ fn Model.expect_same_reports(self) {
 
 fn compare(steps: [Step]) {
   with_server(() => {
-    studio = open_studio("lea", definition(first_sizes, none))
+    studio = open_studio("lea", plan_of(first_sizes, none))
     var model = Model { studio, testers: ["tom", "una"].map(name => studio.hire(name).0) }
     model.apply(:register(0, [true, true, false]))
     model.apply(:register(1, [false, true, true]))

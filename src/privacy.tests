@@ -3,13 +3,14 @@
 import json
 import server/scenarios { anonymous, TestClient }
 import server/two_worlds
-import ./clients { launch, open_studio, sign_up, with_server }
+import ./clients { open_studio, sign_up, with_server }
+import ./sample_plans { launch, SamplePlan }
 
 with scenarios
 
 // Sends the requests whose arguments two_worlds can't make up, and guesses at the code.
 fn try_the_doors(outsider: TestClient, path: Str) {
-  _ = outsider.put(path, launch)
+  _ = outsider.put(path, launch.body())
   _ = outsider.post("{path}/runs/1/resolve", "")
   _ = outsider.post("{path}/builds", `{"name": "1.1"}`)
   for query in ["network=wifi", "network=6g", "phone=Nokia", "network=wifi&network=wifi"] {
@@ -28,10 +29,10 @@ test "a rival can't tell that a plan exists, even by making one of their own" {
     created = worlds.secretly(
       owner: lea,
       outsiders: [rival.lead, anonymous()],
-      () => lea.post("/plans", launch),
+      () => lea.post("/plans", launch.body()),
     )
     try_the_doors(rival.lead, "/plans/{created.text_at("id")}")
-    _ = rival.lead.post("/plans", launch)
+    _ = rival.lead.post("/plans", launch.body())
   })
 }
 
@@ -51,7 +52,7 @@ test "a tester who has moved to a rival's plan can't tell how the first is going
       }
 
       _ = studio.announce(`{"name": "1.1", "start_over": true}`)
-      _ = studio.lead.put(studio.path, launch.replace(`"iPhone"`, `"iPhone", "Nokia"`))
+      _ = studio.revise(SamplePlan { ..launch, phones: launch.phones + ["Nokia"] })
       _ = studio.register(tom, ["Galaxy", "Nokia"])
       studio.claim_run(tom)
     })

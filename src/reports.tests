@@ -1,5 +1,6 @@
 import server/scenarios { TestClient }
-import ./clients { Studio, launch, open_studio, with_server }
+import ./clients { open_studio, Studio, with_server }
+import ./sample_plans { launch, SamplePlan }
 
 with scenarios
 
@@ -12,7 +13,7 @@ fn play_one(studio: Studio, tester: TestClient) {
 
 test "follow-ups narrow a failure down to the pair that causes it" {
   with_server(() => {
-    studio = open_studio("lea", launch.replace(`"wifi", "3g"`, `"wifi"`))
+    studio = open_studio("lea", SamplePlan { ..launch, networks: ["wifi"] })
     (tom, una) = (studio.tester("tom", ["Galaxy"]), studio.tester("una", ["iPhone"]))
     expect tom.get("{studio.path}/suspects").body == `{"suspects":[]}`
 

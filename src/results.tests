@@ -1,28 +1,27 @@
 import tasks
 import server/scenarios { kill, start, TestClient }
-import ./clients { forbidding, open_studio, sign_up, Studio, two_languages, with_server }
+import ./clients { open_studio, sign_up, Studio, with_server }
+import ./sample_plans { SamplePlan, two_languages_and_networks, two_of_each }
 
 with scenarios
-
-// It has 19 pairs.
-const two_networks: Text = two_languages.replace(`"wifi"`, `"wifi", "5g"`)
-
-// It has 25.
-const two_phones: Text = two_networks.replace(`"Pixel"`, `"Pixel", "Galaxy"`)
 
 const on_wifi = `{"network": "wifi"}`
 const in_german = `{"language": "de"}`
 
 fn pixel(language: Str, network: Str) -> Text {
-  `{"phone":"Pixel","language":"en","graphics":"low","network":"5g","account":"guest"}`
-    .replace(`"en"`, json.quote(language))
-    .replace(`"5g"`, json.quote(network))
+  json.object()
+    .put("phone", "Pixel")
+    .put("language", language)
+    .put("graphics", "low")
+    .put("network", network)
+    .put("account", "guest")
+    .finish()
 }
 
 // Tom has the Pixel, and holds run 1, which has en and 5g.
-fn with_run(definition: Str, scene: fn(Studio, TestClient)) {
+fn with_run(plan: SamplePlan, scene: fn(Studio, TestClient)) {
   with_server(() => {
-    studio = open_studio("lea", definition)
+    studio = open_studio("lea", plan)
     tom = studio.tester("tom", ["Pixel"])
     expect studio.claim_with(tom, "language=en&network=5g").json_at("setup") == pixel("en", "5g")
     scene(studio, tom)
@@ -32,7 +31,7 @@ fn with_run(definition: Str, scene: fn(Studio, TestClient)) {
 fn shown(studio: Studio, path: Str) -> scenarios.Reply { studio.lead.get("{studio.path}/{path}") }
 
 test "a pass covers what was played, and frees the pairs that were handed out" {
-  with_run(two_networks, (studio, tom) => {
+  with_run(two_languages_and_networks, (studio, tom) => {
     reported = studio.report_played(tom, 1, "passed", on_wifi)
     expect reported.status() == 200 and reported.json_at("setup") == pixel("en", "wifi")
     expect reported.json_at("handed_out") == pixel("en", "5g")
@@ -51,7 +50,7 @@ test "a pass covers what was played, and frees the pairs that were handed out" {
 }
 
 test "a failure is narrowed down and retested as it was played" {
-  with_run(two_networks, (studio, tom) => {
+  with_run(two_languages_and_networks, (studio, tom) => {
     expect studio.report_played(tom, 1, "failed", in_german).status() == 200
     expect shown(studio, "suspects").json_at("suspects.0.combination") == pixel("de", "5g")
 
@@ -68,7 +67,7 @@ test "a failure is narrowed down and retested as it was played" {
 }
 
 test "the same played setup can be reported again, and no other" {
-  with_run(two_networks, (studio, tom) => {
+  with_run(two_languages_and_networks, (studio, tom) => {
     first = studio.report_played(tom, 1, "passed", on_wifi)
     for played in [on_wifi, `{"language": "en", "network": "wifi"}`] {
       again = studio.report_played(tom, 1, "passed", played)
@@ -90,7 +89,7 @@ test "the same played setup can be reported again, and no other" {
 }
 
 test "a run that was played as handed out shows no other setup, and a repeat of old work is fine" {
-  with_run(two_networks, (studio, tom) => {
+  with_run(two_languages_and_networks, (studio, tom) => {
     first = studio.report_played(tom, 1, "passed", `{"network": "5g"}`)
     expect first.status() == 200 and not first.contains("handed_out")
     for played in ["\{}", "null"] {
@@ -105,7 +104,7 @@ test "a run that was played as handed out shows no other setup, and a repeat of 
 }
 
 test "a refused report names what's wrong, and leaves the run pending" {
-  with_run(two_networks, (studio, tom) => {
+  with_run(two_languages_and_networks, (studio, tom) => {
     claimed = shown(studio, "runs/1")
     for (played, field) in [
       (`{"network": "6g"}`, "played.network"),
@@ -132,7 +131,7 @@ test "a refused report names what's wrong, and leaves the run pending" {
 
 test "a run can be played on a phone where its tester holds another" {
   with_server(() => {
-    studio = open_studio("lea", two_phones)
+    studio = open_studio("lea", two_of_each)
     tom = studio.tester("tom", ["Pixel", "Galaxy"])
     _ = studio.claim_with(tom, "phone=Pixel&language=en&network=wifi")
     _ = studio.claim_with(tom, "phone=Galaxy&language=de&network=5g")
@@ -146,7 +145,7 @@ test "a run can be played on a phone where its tester holds another" {
 }
 
 test "a played phone has to be registered, but only for the first report" {
-  with_run(two_phones, (studio, tom) => {
+  with_run(two_of_each, (studio, tom) => {
     on_galaxy = `{"phone": "Galaxy"}`
     refused = studio.report_played(tom, 1, each("passed", "failed"), on_galaxy)
     expect refused.status() == 409 and refused.text_at("error") == "no_phone"
@@ -161,23 +160,27 @@ test "a played phone has to be registered, but only for the first report" {
 }
 
 test "a played setup can't have a forbidden pair, unless it's forbidden after the first report" {
-  no_english_wifi = forbidding(two_networks, `[{"language": "en", "network": "wifi"}]`)
+  no_english_wifi = SamplePlan {
+    ..two_languages_and_networks,
+    forbidden: [`{"language": "en", "network": "wifi"}`],
+  }
+
   with_run(no_english_wifi, (studio, tom) => {
     outcome = each("passed", "failed")
     refused = studio.report_played(tom, 1, outcome, on_wifi)
     expect refused.status() == 409 and refused.text_at("error") == "forbidden_pair"
     expect studio.counts() == [0, 10, 8, 1]
 
-    _ = studio.lead.put(studio.path, forbidding(two_networks, "[]"))
+    _ = studio.revise(SamplePlan { ..two_languages_and_networks, forbidden: [] })
     first = studio.report_played(tom, 1, outcome, on_wifi)
-    expect studio.lead.put(studio.path, no_english_wifi).status() == 200
+    expect studio.revise(no_english_wifi).status() == 200
     expect first.status() == 200
       and studio.report_played(tom, 1, outcome, on_wifi).body == first.body
   })
 }
 
 test "a run that's played differently stays on the build that it was claimed on" {
-  with_run(two_networks, (studio, tom) => {
+  with_run(two_languages_and_networks, (studio, tom) => {
     _ = studio.announce(`{"name": "rc1", "start_over": true}`)
     reported = studio.report_played(tom, 1, "passed", on_wifi)
     expect reported.status() == 200 and not reported.contains(`"build"`)
@@ -186,7 +189,7 @@ test "a run that's played differently stays on the build that it was claimed on"
 }
 
 test "an outsider can't find out a plan's options by reporting them" {
-  with_run(two_networks, (studio, _) => {
+  with_run(two_languages_and_networks, (studio, _) => {
     eve = sign_up("eve")
     for played in [on_wifi, `{"network": "6g"}`] {
       expect studio.report_played(eve, 1, "passed", played).status() == 404
@@ -195,7 +198,7 @@ test "an outsider can't find out a plan's options by reporting them" {
 }
 
 test "of two played setups that are reported at once, one is kept" {
-  with_run(two_networks, (studio, tom) => {
+  with_run(two_languages_and_networks, (studio, tom) => {
     replies = simulate(
       only: [],
       () => tasks.all(
@@ -209,10 +212,9 @@ test "of two played setups that are reported at once, one is kept" {
   })
 }
 
-const three_languages: Text = two_networks.replace(`"de"`, `"de", "ja"`)
-
 // Run 1 has failed on en and 5g, and Tom holds run 2, its follow-up in de.
 fn with_follow_up(scene: fn(Studio, TestClient)) {
+  three_languages = SamplePlan { ..two_languages_and_networks, languages: ["en", "de", "ja"] }
   with_run(three_languages, (studio, tom) => {
     _ = studio.report(tom, 1, "failed")
     expect studio.claim_with(tom, "language=de").text_at("follows.setting") == "language"
@@ -245,7 +247,7 @@ test "a follow-up that's played any other way is a fresh run, and the follow-up 
 }
 
 test "a retest that's played differently says nothing of its failure, which waits for another" {
-  with_run(two_networks, (studio, tom) => {
+  with_run(two_languages_and_networks, (studio, tom) => {
     _ = studio.report(tom, 1, "failed")
     _ = studio.list_fixes("1.1", [1])
     expect studio.claim_run(tom).int_at("retests") == 1
