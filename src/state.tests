@@ -38,12 +38,8 @@ fn open_to_join() -> State {
   state
 }
 
-fn is_allowed(user_id: Str, make_edit: fn(edit State)) -> Bool {
-  allows(small_plan(), user_id, make_edit)
-}
-
 // Returns whether the rules let `user_id` make this edit.
-fn allows(before: State, user_id: Str, make_edit: fn(edit State)) -> Bool {
+fn accepts(before: State, user_id: Str, make_edit: fn(edit State)) -> Bool {
   var after = copy before, tx = saved_state.fake_tx(user_id, Moment.epoch())
   make_edit(edit after)
   saved_state.run_rules(before, after, edit tx)
@@ -51,87 +47,95 @@ fn allows(before: State, user_id: Str, make_edit: fn(edit State)) -> Bool {
 }
 
 test "only its lead changes a plan" {
-  expect is_allowed("tom", state => state.put_plan("q", "tom"))
-  expect not is_allowed("tom", state => state.put_plan("q", "lea"))
-  expect not is_allowed("tom", state => state.put_plan("p", "tom"))
-  expect not is_allowed("tom", state => state.plans.remove("p"))
+  expect accepts(small_plan(), "tom", state => state.put_plan("q", "tom"))
+  expect not accepts(small_plan(), "tom", state => state.put_plan("q", "lea"))
+  expect not accepts(small_plan(), "tom", state => state.put_plan("p", "tom"))
+  expect not accepts(small_plan(), "tom", state => state.plans.remove("p"))
 }
 
 test "testers join by themselves, and only the lead changes another" {
-  expect allows(open_to_join(), "eve", state => state.put_tester("eve"))
-  expect is_allowed("lea", state => state.testers.remove(("p", "tom")))
-  expect not allows(open_to_join(), "lea", state => state.put_tester("eve"))
-  expect not is_allowed("tom", state => state.testers.remove(("p", "lea")))
+  expect accepts(open_to_join(), "eve", state => state.put_tester("eve"))
+  expect accepts(small_plan(), "lea", state => state.testers.remove(("p", "tom")))
+  expect not accepts(open_to_join(), "lea", state => state.put_tester("eve"))
+  expect not accepts(small_plan(), "tom", state => state.testers.remove(("p", "lea")))
 }
 
 test "only the lead makes a join code" {
-  expect is_allowed("lea", state => state.join_codes.put("p", [0; 32]))
-  expect not is_allowed("tom", state => state.join_codes.put("p", [0; 32]))
+  expect accepts(small_plan(), "lea", state => state.join_codes.put("p", [0; 32]))
+  expect not accepts(small_plan(), "tom", state => state.join_codes.put("p", [0; 32]))
 }
 
 test "joining needs a join code, and leaving ends it" {
-  expect not is_allowed("eve", state => state.put_tester("eve"))
-  expect allows(open_to_join(), "tom", state => state.remove_tester("p", "tom"))
-  expect not allows(open_to_join(), "tom", state => state.testers.remove(("p", "tom")))
+  expect not accepts(small_plan(), "eve", state => state.put_tester("eve"))
+  expect accepts(open_to_join(), "tom", state => state.remove_tester("p", "tom"))
+  expect not accepts(open_to_join(), "tom", state => state.testers.remove(("p", "tom")))
 }
 
 test "only someone in a plan changes its rows" {
-  expect allows(open_to_join(), "tom", state => state.join_codes.remove("p"))
-  expect not allows(open_to_join(), "eve", state => state.join_codes.remove("p"))
+  expect accepts(open_to_join(), "tom", state => state.join_codes.remove("p"))
+  expect not accepts(open_to_join(), "eve", state => state.join_codes.remove("p"))
 
   // The other rules would let each of these through.
   var before = small_plan()
   before.put_run(1, "eve", pending([0; 5]))
   before.testers.remove(("p", "lea"))
-  expect not allows(before, "eve", state => state.put_run(1, "eve", Run {
+  expect not accepts(before, "eve", state => state.put_run(1, "eve", Run {
     ..pending([0; 5]),
     status: :passed,
   }))
 
   before.runs.remove(("p", 1))
-  expect not allows(before, "lea", state => state.put_space(samples.space([3; 5], [])))
-  expect not allows(before, "lea", state => state.remove_tester("p", "tom"))
+  expect not accepts(before, "lea", state => state.put_space(samples.space([3; 5], [])))
+  expect not accepts(before, "lea", state => state.remove_tester("p", "tom"))
 }
 
 test "a member leads at most 100 plans" {
-  expect is_allowed("lea", state => for i in 1..100 { state.put_plan("{i}", "lea") })
-  expect not is_allowed("lea", state => for i in 1..101 { state.put_plan("{i}", "lea") })
+  expect accepts(small_plan(), "lea", state => for i in 1..100 { state.put_plan("{i}", "lea") })
+  expect not accepts(small_plan(), "lea", state => for i in 1..101 { state.put_plan("{i}", "lea") })
 }
 
 test "a plan has at most 1,000 testers" {
   var before = open_to_join()
   for i in 2..999 { before.put_tester("{i}") }
-  expect allows(before, "eve", state => state.put_tester("eve"))
+  expect accepts(before, "eve", state => state.put_tester("eve"))
 
   before.put_tester("una")
-  expect not allows(before, "eve", state => state.put_tester("eve"))
+  expect not accepts(before, "eve", state => state.put_tester("eve"))
 }
 
 test "a pending run has an allowed setup, on a phone that its tester has" {
-  expect is_allowed("tom", state => state.put_run(1, "tom", pending([0, 1, 0, 0, 0])))
-  expect not is_allowed("tom", state => state.put_run(1, "tom", pending([0, 1, 0, 0, 1])))
-  expect not is_allowed("tom", state => state.put_run(1, "tom", pending([0, 2, 0, 0, 0])))
-  expect not is_allowed("tom", state => state.put_run(1, "tom", pending([1, 0, 0, 0, 0])))
-  expect not is_allowed("eve", state => state.put_run(1, "eve", pending([0, 0, 0, 0, 0])))
+  expect accepts(small_plan(), "tom", state => state.put_run(1, "tom", pending([0, 1, 0, 0, 0])))
+  expect not accepts(small_plan(), "tom", state => state.put_run(1, "tom", pending([
+    0, 1, 0, 0, 1,
+  ])))
+  expect not accepts(small_plan(), "tom", state => state.put_run(1, "tom", pending([
+    0, 2, 0, 0, 0,
+  ])))
+  expect not accepts(small_plan(), "tom", state => state.put_run(1, "tom", pending([
+    1, 0, 0, 0, 0,
+  ])))
+  expect not accepts(small_plan(), "eve", state => state.put_run(1, "eve", pending([
+    0, 0, 0, 0, 0,
+  ])))
 }
 
 test "a plan has at most 100,000 runs" {
   passed = Run { ..pending([0; 5]), status: :passed }
   var before = small_plan()
   before.put_run(99_999, "tom", passed)
-  expect allows(before, "tom", state => state.put_run(100_000, "tom", pending([0; 5])))
+  expect accepts(before, "tom", state => state.put_run(100_000, "tom", pending([0; 5])))
 
   before.put_run(100_000, "tom", passed)
-  expect not allows(before, "tom", state => state.put_run(100_001, "tom", pending([0; 5])))
+  expect not accepts(before, "tom", state => state.put_run(100_001, "tom", pending([0; 5])))
 }
 
 test "a plan's runs are numbered from 1, without gaps" {
   var before = small_plan()
-  expect not allows(before, "tom", state => state.put_run(each(-1, 0, 2), "tom", pending([0; 5])))
+  expect not accepts(before, "tom", state => state.put_run(each(-1, 0, 2), "tom", pending([0; 5])))
 
   before.put_run(1, "lea", pending([0; 5]))
-  expect allows(before, "tom", state => state.put_run(2, "tom", pending([0; 5])))
-  expect not allows(before, "tom", state => state.put_run(3, "tom", pending([0; 5])))
+  expect accepts(before, "tom", state => state.put_run(2, "tom", pending([0; 5])))
+  expect not accepts(before, "tom", state => state.put_run(3, "tom", pending([0; 5])))
 }
 
 // Whether Tom may save a follow-up that changes the language, when run 1 is `first`.
@@ -139,7 +143,7 @@ fn may_follow(first: Run, failure: Int, options: [u8; 5]) -> Bool {
   var before = small_plan()
   before.put_run(1, "lea", first)
   follow_up = Run { ..pending(options), follows: FollowUp { failure, setting: :language } }
-  allows(before, "tom", state => state.put_run(2, "tom", follow_up))
+  accepts(before, "tom", state => state.put_run(2, "tom", follow_up))
 }
 
 test "a follow-up differs in exactly one option from an open failure" {
@@ -161,18 +165,18 @@ test "a follow-up differs in exactly one option from an open failure" {
 test "a run ends once, and only its tester gives it a result" {
   run = pending([0; 5])
   passed = Run { ..run, status: :passed }
-  expect not is_allowed("tom", state => state.put_run(1, "tom", passed))
-  expect not is_allowed("lea", state => state.put_run(1, "tom", run))
+  expect not accepts(small_plan(), "tom", state => state.put_run(1, "tom", passed))
+  expect not accepts(small_plan(), "lea", state => state.put_run(1, "tom", run))
 
   var before = small_plan()
   before.put_run(1, "tom", run)
-  expect allows(before, "tom", state => state.put_run(1, "tom", passed))
-  expect not allows(before, "lea", state => state.put_run(1, each("tom", "lea"), passed))
-  expect not allows(before, "tom", state => state.put_run(1, "tom", pending([0, 0, 1, 1, 1])))
-  expect not allows(before, "tom", state => state.runs.remove(("p", 1)))
+  expect accepts(before, "tom", state => state.put_run(1, "tom", passed))
+  expect not accepts(before, "lea", state => state.put_run(1, each("tom", "lea"), passed))
+  expect not accepts(before, "tom", state => state.put_run(1, "tom", pending([0, 0, 1, 1, 1])))
+  expect not accepts(before, "tom", state => state.runs.remove(("p", 1)))
 
   before.put_run(1, "tom", Run { ..run, status: :failed })
-  expect not allows(before, "tom", state => state.put_run(1, "tom", passed))
+  expect not accepts(before, "tom", state => state.put_run(1, "tom", passed))
 }
 
 fn State.put_played(edit self, number: Int, run: Run, handed_out: Setup?) {
@@ -193,34 +197,34 @@ test "a played setup is allowed, and on a phone that its tester has" {
   claimed = pending([0; 5])
   var before = small_plan()
   before.put_run(1, "tom", claimed)
-  expect allows(
+  expect accepts(
     before,
     "tom",
     state => state.put_played(1, passed_on([0, 1, 1, 0, 0]), claimed.setup),
   )
   other = passed_on(each([0, 1, 0, 0, 1], [0, 2, 0, 0, 0], [1, 0, 0, 0, 0]))
-  expect not allows(before, "tom", state => state.put_played(1, other, claimed.setup))
+  expect not accepts(before, "tom", state => state.put_played(1, other, claimed.setup))
 }
 
 test "a setup only changes with its tester's result, which keeps what was handed out" {
   (claimed, played) = (pending([0; 5]), passed_on([0, 1, 0, 0, 0]))
-  expect not is_allowed("tom", state => state.put_played(1, claimed, played.setup))
+  expect not accepts(small_plan(), "tom", state => state.put_played(1, claimed, played.setup))
 
   var before = small_plan()
   before.put_run(1, "tom", claimed)
-  expect allows(before, "tom", state => state.put_played(1, played, claimed.setup))
-  expect not allows(before, "lea", state => state.put_played(1, played, claimed.setup))
+  expect accepts(before, "tom", state => state.put_played(1, played, claimed.setup))
+  expect not accepts(before, "lea", state => state.put_played(1, played, claimed.setup))
   for run in [
     Run { ..played, status: :pending },
     Run { ..played, status: :withdrawn },
     Run { ..played, build: 1 },
     Run { ..played, setup: claimed.setup },
   ] {
-    expect not allows(before, "tom", state => state.put_played(1, run, claimed.setup))
+    expect not accepts(before, "tom", state => state.put_played(1, run, claimed.setup))
   }
 
   for handed_out in [none, some(played.setup)] {
-    expect not allows(before, "tom", state => state.put_played(1, played, handed_out))
+    expect not accepts(before, "tom", state => state.put_played(1, played, handed_out))
   }
 }
 
@@ -230,7 +234,7 @@ fn may_play(claimed: Run, played: Run) -> Bool {
   before.put_space(samples.space([3; 5], []))
   before.put_run(1, "lea", Run { ..pending([0; 5]), status: :failed, listed_in: 1 })
   before.put_run(2, "tom", claimed)
-  allows(before, "tom", state => state.put_played(2, played, claimed.setup))
+  accepts(before, "tom", state => state.put_played(2, played, claimed.setup))
 }
 
 test "a run that's played differently is a follow-up only if it still fits, and is never a retest" {
@@ -251,13 +255,13 @@ test "a reported run keeps its setup and what was handed out" {
   resolved = Run { ..failed, is_resolved: true }
   var before = small_plan()
   before.put_played(1, failed, claimed)
-  expect allows(before, "lea", state => state.put_played(1, resolved, claimed))
+  expect accepts(before, "lea", state => state.put_played(1, resolved, claimed))
   (member, run) = each(("tom", failed), ("lea", resolved))
   for handed_out in [none, some(other)] {
-    expect not allows(before, member, state => state.put_played(1, run, handed_out))
+    expect not accepts(before, member, state => state.put_played(1, run, handed_out))
   }
 
-  expect not allows(
+  expect not accepts(
     before,
     member,
     state => state.put_played(1, Run { ..run, setup: other }, claimed),
@@ -267,8 +271,8 @@ test "a reported run keeps its setup and what was handed out" {
 test "a tester can't keep a pending run without its phone" {
   var before = small_plan()
   before.put_run(1, "tom", pending([0; 5]))
-  expect not allows(before, "lea", state => state.testers.remove(("p", "tom")))
-  expect not allows(before, "tom", state => state.testers.put(("p", "tom"), Private("p", Tester {
+  expect not accepts(before, "lea", state => state.testers.remove(("p", "tom")))
+  expect not accepts(before, "tom", state => state.testers.put(("p", "tom"), Private("p", Tester {
     name: "tom",
     phones: [1],
   })))
@@ -279,14 +283,14 @@ test "only the lead resolves a failure, or withdraws another's run" {
   var before = small_plan()
   before.put_run(1, "tom", run)
   withdrawn = Run { ..run, status: :withdrawn }
-  expect allows(before, "lea", state => state.put_run(1, "tom", withdrawn))
-  expect not allows(before, "eve", state => state.put_run(1, "tom", withdrawn))
+  expect accepts(before, "lea", state => state.put_run(1, "tom", withdrawn))
+  expect not accepts(before, "eve", state => state.put_run(1, "tom", withdrawn))
 
   before.put_run(1, "tom", Run { ..run, status: :failed })
   resolved = Run { ..run, status: :failed, is_resolved: true }
-  expect allows(before, "lea", state => state.put_run(1, "tom", resolved))
-  expect not allows(before, "tom", state => state.put_run(1, "tom", resolved))
-  expect not allows(before, "lea", state => state.put_run(1, "tom", Run {
+  expect accepts(before, "lea", state => state.put_run(1, "tom", resolved))
+  expect not accepts(before, "tom", state => state.put_run(1, "tom", resolved))
+  expect not accepts(before, "lea", state => state.put_run(1, "tom", Run {
     ..resolved,
     status: :passed,
   }))
@@ -300,9 +304,9 @@ test "a revised plan keeps its options, and still allows its pending runs" {
   var before = small_plan()
   before.put_run(1, "tom", pending([0; 5]))
   clash = samples.pair(:phone, 0, :network, 0)
-  expect allows(before, "lea", state => state.put_space(samples.space([3, 2, 2, 2, 2], [])))
-  expect not allows(before, "lea", state => state.put_space(samples.space([2, 1, 2, 2, 2], [])))
-  expect not allows(before, "lea", state => state.put_space(samples.space([2; 5], [clash])))
+  expect accepts(before, "lea", state => state.put_space(samples.space([3, 2, 2, 2, 2], [])))
+  expect not accepts(before, "lea", state => state.put_space(samples.space([2, 1, 2, 2, 2], [])))
+  expect not accepts(before, "lea", state => state.put_space(samples.space([2; 5], [clash])))
 }
 
 fn State.put_build(edit self, number: Int, build: Build) {
@@ -313,32 +317,32 @@ test "only the lead adds a build, and it never changes" {
   var before = small_plan()
   before.put_build(1, Build { name: "1.1" })
   next = Build { name: "1.2" }
-  expect allows(before, "lea", state => state.put_build(2, next))
-  expect not allows(before, "tom", state => state.put_build(2, next))
-  expect not allows(before, "lea", state => state.put_build(each(0, 1, 3), next))
-  expect not allows(before, "lea", state => state.builds.remove(("p", 1)))
+  expect accepts(before, "lea", state => state.put_build(2, next))
+  expect not accepts(before, "tom", state => state.put_build(2, next))
+  expect not accepts(before, "lea", state => state.put_build(each(0, 1, 3), next))
+  expect not accepts(before, "lea", state => state.builds.remove(("p", 1)))
 }
 
 test "a plan has at most 1,000 builds" {
   var before = small_plan()
   before.put_build(999, Build { name: "999" })
-  expect allows(before, "lea", state => state.put_build(1_000, Build { name: "1000" }))
+  expect accepts(before, "lea", state => state.put_build(1_000, Build { name: "1000" }))
 
   before.put_build(1_000, Build { name: "1000" })
-  expect not allows(before, "lea", state => state.put_build(1_001, Build { name: "1001" }))
+  expect not accepts(before, "lea", state => state.put_build(1_001, Build { name: "1001" }))
 }
 
 test "a new run is on the newest build, and stays on it" {
   var before = small_plan()
   for number in 1..=2 { before.put_build(number, Build { name: "1.{number}" }) }
   run = Run { ..pending([0; 5]), build: 2 }
-  expect allows(before, "tom", state => state.put_run(1, "tom", run))
+  expect accepts(before, "tom", state => state.put_run(1, "tom", run))
   for build in [0, 1, 3] {
-    expect not allows(before, "tom", state => state.put_run(1, "tom", Run { ..run, build }))
+    expect not accepts(before, "tom", state => state.put_run(1, "tom", Run { ..run, build }))
   }
 
   before.put_run(1, "tom", Run { ..run, build: 1 })
-  expect not allows(before, "tom", state => state.put_run(1, "tom", run))
+  expect not accepts(before, "tom", state => state.put_run(1, "tom", run))
 }
 
 // Whether Lea may add build 2 with these fixes, and change run 1 from `was` to be listed in
@@ -347,7 +351,7 @@ fn may_list(was: Run, take fixes: Fixes, listing: Int?) -> Bool {
   var before = small_plan()
   before.put_run(1, "tom", was)
   before.put_build(1, Build { name: "1.1", fixes: [1] })
-  allows(before, "lea", state => {
+  accepts(before, "lea", state => {
     state.put_build(2, Build { name: "1.2", fixes })
     state.put_run(1, "tom", Run { ..was, listed_in: listing })
   })
@@ -369,7 +373,7 @@ fn may_retest(first: Run, retest: Run) -> Bool {
   var before = small_plan()
   before.put_run(1, "lea", first)
   before.put_build(1, Build { name: "1.1", fixes: [1] })
-  allows(before, "tom", state => state.put_run(2, "tom", retest))
+  accepts(before, "tom", state => state.put_run(2, "tom", retest))
 }
 
 test "a retest has the setup of an open failure that was listed" {
@@ -395,12 +399,12 @@ fn may_fix(retest: Run, status: Status, fixed_by: Int?) -> Bool {
   before.put_run(1, "lea", listed)
   before.put_run(2, "lea", follow_up)
   before.put_run(3, "tom", retest)
-  expect not allows(before, "tom", state => state.put_run(2, "lea", Run {
+  expect not accepts(before, "tom", state => state.put_run(2, "lea", Run {
     ..follow_up,
     status: :withdrawn,
   }))
 
-  allows(before, "tom", state => {
+  accepts(before, "tom", state => {
     state.put_run(1, "lea", Run { ..listed, is_resolved: true, fixed_by })
     state.put_run(2, "lea", Run { ..follow_up, status: :withdrawn })
     state.put_run(3, "tom", Run { ..retest, status })
@@ -444,7 +448,7 @@ fn State.close_first_run(edit self, fixed_by: Int?) {
 }
 
 fn may_inherit(member: Str, fixed_by: Int?, change: fn(edit Run)) -> Bool {
-  allows(with_failed_follow_up(), member, state => {
+  accepts(with_failed_follow_up(), member, state => {
     state.close_first_run(fixed_by)
     state.edit_run(2, change)
   })
@@ -462,8 +466,8 @@ test "a failed follow-up only inherits its failure's listing, as a retest closes
 
   var before = with_failed_follow_up()
   if each(false, true) { before.close_first_run(3) }
-  expect not allows(before, "lea", state => state.edit_run(2, run => run.listed_in = 2))
-  expect not allows(before, "lea", state => {
+  expect not accepts(before, "lea", state => state.edit_run(2, run => run.listed_in = 2))
+  expect not accepts(before, "lea", state => {
     state.put_build(1, Build { name: "1.1", fixes: [2] })
     state.edit_run(2, run => run.listed_in = 1)
   })
