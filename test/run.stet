@@ -1,13 +1,9 @@
-// Tries the built server, for what a simulation can't show: real sockets and files, and speed. It
-// runs in an empty folder, with the program's path in PROGRAM and its address in URL.
+// Tries the built server, for what a simulation can't show: real sockets and files, and speed.
 import exec
 import json { Json }
-import settings
 import unix
 import web
-
-data Login is Json { name: Text, password: Text }
-data Joined is Json { token: Text }
+import ./built_server
 
 data Definition is Json {
   name: Text,
@@ -190,22 +186,9 @@ fn fix_one_setup_at_a_time(api: web.Client) {
   }
 }
 
-// Starts the server, and waits until it says that it's ready.
-fn start() -> exec.Child {
-  program = settings.program("PROGRAM") else panic("PROGRAM isn't set")
-  options = exec.Start { output: :pipe, error: :inherit, overrides: exec.any_environment() }
-  :started(server) = exec.start(program, options) else panic("the server didn't start")
-  if Exec.stream(server, :output)?.next() is none { panic("the server didn't start") }
-  server
-}
-
 fn main() {
-  url = settings.url("URL") else panic("URL isn't set")
-  var api = web.Client { site: web.site(url) }, server = start()
-  login = json.encode(Login { name: "lea", password: "a long password" })
-  token = api.post_json<Joined>("/join", login).token
-  api.auth = web.bearer_from_secret(copy token, url)
-
+  var server = built_server.start()
+  api = built_server.sign_in("/join", "a long password")
   play_a_launch_week(api)
   ship_the_most_builds(api)
   fix_one_setup_at_a_time(api)
@@ -216,7 +199,7 @@ fn main() {
   if before.total != 32_512 or before.covered == 0 { panic("the largest plan made no progress") }
 
   _ = exec.stop(server, :kill, 0s)
-  server = start()
+  server = built_server.start()
   if counts(api, plan) != before { panic("results were lost") }
 
   // On Windows, :term is a kill.

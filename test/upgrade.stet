@@ -4,8 +4,8 @@ import error
 import exec
 import io
 import json { Json }
-import settings
 import web
+import ./built_server
 
 // From the last release without builds. Lea's run 1 passed on en, and her run 2 failed on de.
 const before_builds: [(Str, [u8])] = embed "before_builds/"
@@ -17,7 +17,6 @@ const failed_follow_ups: [(Str, [u8])] = embed "failed_follow_ups/"
 const en = `{"phone":"Pixel","language":"en","graphics":"low","network":"wifi","account":"guest"}`
 const de = `{"phone":"Pixel","language":"de","graphics":"low","network":"wifi","account":"guest"}`
 
-data Joined is Json { token: Text }
 data Plan is Json { id: Text, name: Text }
 data Plans is Json { plans: List<Plan> }
 data Retest is Json { run: Int, build: Text, retests: Int, setup: json.RawJson }
@@ -113,16 +112,8 @@ fn with_saved(journal: [(Str, [u8])], check: fn(web.Client) fails error.Error) {
   for name in io.list_names("data") { io.remove("data/{name}") }
   for (name, bytes) in journal { io.save("data/{name.replace("journal", "state")}", bytes) }
 
-  program = settings.program("PROGRAM") else panic("PROGRAM isn't set")
-  options = exec.Start { output: :pipe, error: :inherit, overrides: exec.any_environment() }
-  :started(server) = exec.start(program, options) else panic("the server didn't start")
-  if Exec.stream(server, :output)?.next() is none { panic("the server didn't start") }
-
-  url = settings.url("URL") else panic("URL isn't set")
-  var api = web.Client { site: web.site(url) }
-  token = api.post_json<Joined>("/login", `{"name": "lea", "password": "lea password"}`).token
-  api.auth = web.bearer_from_secret(copy token, url)
-  check(api)
+  server = built_server.start()
+  check(built_server.sign_in("/login", "lea password"))
   _ = exec.stop(server, :term, 10s)
 }
 
