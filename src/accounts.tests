@@ -96,3 +96,16 @@ test "a name of any length has to be visible, have no slash and be unlike the ot
     expect send_name("/join", name.replace("é", "É")).status() == 409
   })
 }
+
+test "logging out ends just that token, even after a restart" {
+  with_server(() => {
+    first = open_studio("lea", two_of_each).tester("tom", ["Pixel", "Galaxy"])
+    second = clients.log_in("tom")
+    expect first.post("/logout", "").status() == 204
+    expect first.get("/plans").status() == 401 and second.get("/plans").status() == 200
+
+    kill()
+    start([])
+    expect first.get("/plans").status() == 401 and second.get("/plans").status() == 200
+  })
+}

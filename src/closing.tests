@@ -109,6 +109,46 @@ test "each follow-up that failed becomes a failure, which the lead can resolve b
   })
 }
 
+test "it becomes a failure even if the plan starts over before its failure's retest passes" {
+  with_failed_follow_up((studio, tom) => {
+    _ = studio.list_fixes("1.1", [1])
+    first = studio.claim_run(tom)
+    expect first.int_at("run") == 3 and first.int_at("retests") == 1
+    _ = studio.announce(`{"name": "2.0", "start_over": true}`)
+    expect studio.report(tom, 3, "passed").status() == 200
+    expect studio.counts() == [0, 0, 25, 0] and studio.suspected() == ["2 waiting"]
+
+    second = studio.play(tom, "", "passed")
+    expect second.int_at("run") == 4 and second.int_at("retests") == 2
+    expect second.text_at("build") == "2.0"
+    expect_fixed(studio, 1, "1.1")
+    expect_fixed(studio, 2, "2.0")
+    expect studio.suspected().is_empty() and studio.counts() == [10, 0, 15, 0]
+  })
+}
+
+test "one that was played differently is retested as it was played, and its report can be repeated" {
+  with_server(() => {
+    studio = open_studio("lea", two_of_each)
+    tom = studio.tester("tom", ["Pixel", "Galaxy"])
+    expect studio.revise(SamplePlan { ..two_of_each, languages: ["en", "de", "ja"] }).status()
+      == 200
+    _ = studio.play(tom, "phone=Pixel&language=de&network=wifi", "failed")
+    follow_up = studio.claim_with(tom, "language=en")
+    expect follow_up.int_at("run") == 2 and follow_up.int_at("follows.failure") == 1
+    in_japanese = `{"language": "ja"}`
+    expect studio.report_played(tom, 2, "failed", in_japanese).status() == 200
+    expect fix(studio, tom, "1.1", 1) == 3
+
+    repeated = studio.report_played(tom, 2, "failed", in_japanese)
+    expect repeated.status() == 200 and repeated.json_at("resolved") == "false"
+    expect studio.report(tom, 2, "failed").status() == 409
+    retest = studio.claim_run(tom)
+    expect retest.int_at("run") == 4 and retest.int_at("retests") == 2
+    expect retest.text_at("setup.language") == "ja"
+  })
+}
+
 test "when the lead resolves a failure, its follow-ups go with it" {
   with_failed_follow_up((studio, tom) => {
     expect studio.resolve(2).status() == 409 and studio.list_fixes("1.1", [2]).status() == 400

@@ -1,7 +1,7 @@
 import tasks
 import server/scenarios { anonymous, kill, start }
 import ./clients { open_studio, sign_up, with_server }
-import ./sample_plans { japanese_guest, launch, pixel_on_high, SamplePlan, tiny }
+import ./sample_plans { japanese_guest, launch, pixel_on_high, SamplePlan, tiny, two_of_each }
 
 with scenarios
 
@@ -11,6 +11,20 @@ test "a member creates a plan, and a stranger can't" {
     expect created.status() == 201 and created.text_at("options.phone.2") == "iPhone"
     expect created.json_at("forbidden.0") == `{"phone":"Pixel","graphics":"high"}`
     expect anonymous().post("/plans", launch.body()).status() == 401
+  })
+}
+
+test "a member's plans are listed 50 at a time, the oldest first" {
+  with_server(() => {
+    una = sign_up("una")
+    ids = List.filled_by(51, _ => una.post("/plans", two_of_each.body()).text_at("id"))
+    first = una.get("/plans")
+    expect first.int_at("plans.size") == 50
+    for at in 0..50 { expect first.text_at("plans.{at}.id") == ids[at] }
+
+    rest = una.get("/plans?from={first.text_at("next")}")
+    expect rest.int_at("plans.size") == 1 and rest.text_at("plans.0.id") == ids[50]
+    expect rest.json_at("next") == "null"
   })
 }
 
@@ -51,6 +65,20 @@ test "a forbidden pair has to name listed options of two settings" {
         lea.post("/plans", SamplePlan { ..launch, forbidden: [pair, japanese_guest] }.body())
       expect refused.status() == 400 and refused.text_at("field").starts_with("forbidden[0]")
     }
+  })
+}
+
+test "a forbidden pair may have null for another setting, but not an unknown name" {
+  with_server(() => {
+    lea = sign_up("lea")
+    with_null = `{"phone": "Pixel", "network": "5g", "language": null}`
+    created = lea.post("/plans", SamplePlan { ..two_of_each, forbidden: [with_null] }.body())
+    expect created.status() == 201
+    expect created.json_at("forbidden") == `[{"phone":"Pixel","network":"5g"}]`
+
+    with_colour = `{"phone": "Pixel", "colour": "red"}`
+    refused = lea.post("/plans", SamplePlan { ..two_of_each, forbidden: [with_colour] }.body())
+    expect refused.status() == 400 and refused.text_at("field") == "forbidden[0].colour"
   })
 }
 

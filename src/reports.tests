@@ -1,6 +1,6 @@
 import server/scenarios { TestClient }
 import ./clients { open_studio, Studio, with_server }
-import ./sample_plans { launch, SamplePlan }
+import ./sample_plans { launch, SamplePlan, two_of_each }
 
 with scenarios
 
@@ -77,5 +77,30 @@ test "pairs are listed in pages, and by status" {
       == `[{"pair":{"phone":"Pixel","graphics":"high"},"status":"forbidden"}]`
     rest = studio.lead.get("{forbidden}&from={first.text_at("next")}")
     expect rest.text_at("pairs.0.pair.language") == "ja" and rest.json_at("next") == "null"
+  })
+}
+
+test "a page has 1 to 1,000 items" {
+  with_server(() => {
+    studio = open_studio("lea", two_of_each)
+    for list in ["runs", "builds", "pairs"] {
+      for limit in [0, 1_001] {
+        refused = studio.lead.get("{studio.path}/{list}?limit={limit}")
+        expect refused.status() == 400 and refused.text_at("field") == "limit"
+      }
+    }
+  })
+}
+
+test "a page of pairs may start at the last one or past it, but not before the first" {
+  with_server(() => {
+    studio = open_studio("lea", two_of_each)
+    expect studio.lead.get("{studio.path}/pairs?from=24&limit=1").body
+      == `{"pairs":[{"pair":{"network":"5g","account":"guest"},"status":"untried"}],"next":null}`
+
+    past_the_end = studio.lead.get("{studio.path}/pairs?from=25")
+    expect past_the_end.status() == 200 and past_the_end.json_at("pairs") == "[]"
+    refused = studio.lead.get("{studio.path}/pairs?from=-1")
+    expect refused.status() == 400 and refused.text_at("field") == "from"
   })
 }

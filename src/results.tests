@@ -129,6 +129,15 @@ test "a refused report names what's wrong, and leaves the run pending" {
   })
 }
 
+test "a note that's too long is refused, and leaves the run pending" {
+  with_run(two_of_each, (studio, tom) => {
+    report = json.object().put("result", "failed").put("note", "x".repeat(2_001)).finish()
+    refused = tom.put("{studio.path}/runs/1/result", report)
+    expect refused.status() == 400 and refused.text_at("field") == "note"
+    expect shown(studio, "runs/1").text_at("status") == "pending"
+  })
+}
+
 test "a run can be played on a phone where its tester holds another" {
   with_server(() => {
     studio = open_studio("lea", two_of_each)

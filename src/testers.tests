@@ -1,6 +1,6 @@
 import server/scenarios
 import ./clients { open_studio, sign_up, with_server }
-import ./sample_plans { launch }
+import ./sample_plans { launch, two_of_each }
 
 with scenarios
 
@@ -54,5 +54,33 @@ test "a tester registers phones that the plan lists" {
     expect studio.register(tom, ["Galaxy", "Nokia"]).text_at("field") == "phones[1]"
     expect studio.lead.get("{studio.path}/testers").json_at("testers.1.phones")
       == `["Pixel","iPhone"]`
+  })
+}
+
+test "a tester who is removed keeps their results, and has no phones if they join again" {
+  with_server(() => {
+    studio = open_studio("lea", two_of_each)
+    (tom, tom_id) = studio.hire("tom")
+    _ = studio.register(tom, ["Pixel", "Galaxy"])
+    expect studio.play(tom, "phone=Pixel&language=en&network=wifi", "passed").int_at("run") == 1
+    on_galaxy = "phone=Galaxy&language=de&network=5g"
+    expect studio.claim_with(tom, on_galaxy).int_at("run") == 2
+    for _ in 0..2 { expect studio.withdraw(tom, 2).status() == 200 }
+    expect studio.claim_with(tom, on_galaxy).int_at("run") == 3
+
+    expect studio.remove(tom_id).status() == 204
+    expect studio.remove(tom_id).status() == 404
+    expect studio.lead.get("{studio.path}/runs/1").text_at("tester") == "tom"
+    expect studio.lead.get("{studio.path}/runs/3").text_at("status") == "withdrawn"
+    expect studio.counts() == [10, 0, 15, 0]
+    expect studio.lead.get("{studio.path}/coverage").json_at("phones_without_tester")
+      == `["Pixel","Galaxy"]`
+
+    expect tom.post("{studio.path}/testers", studio.new_code()).json_at("phones") == "[]"
+    claimed = studio.claim_run(tom)
+    expect claimed.status() == 409 and claimed.text_at("error") == "no_phone"
+    expect studio.report(tom, 1, "passed").status() == 200
+    late = studio.report(tom, 3, "passed")
+    expect late.status() == 409 and late.text_at("error") == "run_ended"
   })
 }
