@@ -7,7 +7,7 @@ import ./access { Viewer }
 import ./closing
 import ./failures
 import ./inputs { NoBody, NoQuery }
-import ./names { Named }
+import ./names { StrictNamed }
 import ./planner
 import ./results { Report }
 import ./runs { Run }
@@ -25,16 +25,7 @@ pub fn add_routes(edit router: http.Router<Text>) {
   router.write("POST /plans/:plan/runs/:number/resolve", resolve)
 }
 
-// A blank, as in `?phone=`, is refused, and doesn't mean any option.
-data Wanted { phone: Text?, language: Text?, graphics: Text?, network: Text?, account: Text? }
-Wanted is http.Query { null_is_none = false }
-
-fn Wanted.named(self) -> Named {
-  Wanted { phone, language, graphics, network, account } = self
-  Named { phone, language, graphics, network, account }
-}
-
-// Reading a `Wanted` skips other names, so a misspelled setting would get a run with any option.
+// Reading the query skips other names, so a misspelled setting would get a run with any option.
 fn refuse_unknown_names(request: Request) {
   for name in inputs.query_names(request) {
     if Setting.from_name(name) is none {
@@ -93,7 +84,7 @@ fn claim_run(
   caller: SignedIn<Text>,
   request: Request,
   plan: Str,
-  wanted: Wanted,
+  wanted: StrictNamed,
   _: NoBody,
 ) -> Response {
   database.write(request, caller, (state, tx) => {

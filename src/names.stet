@@ -1,13 +1,36 @@
 // Requests and replies name options, and the rest of the program numbers them. This module
 // translates, and refuses the names that make no sense.
 import error
+import json { Json }
 import unicode
+import server/http
 import ./search
 import ./setups { Choice, Combination, Pair, PerSetting, Setting, Setup }
 import ./spaces { OptionNames, Space }
 
-// A combination, as in {"phone": "Pixel", "network": "3g"}.
+// A combination, as in {"phone": "Pixel", "network": "3g"}. In a forbidden pair, a null is the same
+// as leaving its setting out.
 pub type Named = PerSetting<Text?>
+
+// The same, as a tester names it in a claim's query or a report's `played`. There a null, or a
+// blank as in `?phone=`, is refused, and doesn't mean any option or an unchanged one. The library
+// only takes that choice on the record that declares the fields, so this can't be made from
+// `Named`.
+pub data StrictNamed {
+  phone: Text?,
+  language: Text?,
+  graphics: Text?,
+  network: Text?,
+  account: Text?,
+}
+
+pub StrictNamed is Json { null_is_none = false }
+pub StrictNamed is http.Query { null_is_none = false }
+
+pub fn StrictNamed.named(self) -> Named {
+  StrictNamed { phone, language, graphics, network, account } = self
+  Named { phone, language, graphics, network, account }
+}
 
 fn invalid(field: Str, take reason: error.Sentence) -> error.Error {
   error.with_field(error.bad_request(reason), field)

@@ -3,7 +3,7 @@ import error
 import json { Json }
 import ./access { Viewer }
 import ./coverage
-import ./names { Named }
+import ./names { StrictNamed }
 import ./runs { FollowUp, Run, Status }
 import ./setups { Choice, Pair, Setting, Setup }
 import ./spaces { Space }
@@ -11,16 +11,8 @@ import ./state { Note, RunRecord, State }
 
 pub type Outcome = passed | failed
 
-// The options that weren't as they were handed out. A null is refused, and doesn't mean unchanged.
-pub data Played { phone: Text?, language: Text?, graphics: Text?, network: Text?, account: Text? }
-pub Played is Json { null_is_none = false }
-
-pub data Report is Json { result: Outcome, note: Note?, played: Played? }
-
-fn Played.named(self) -> Named {
-  Played { phone, language, graphics, network, account } = self
-  Named { phone, language, graphics, network, account }
-}
+// `played` has the options that weren't as they were handed out.
+pub data Report is Json { result: Outcome, note: Note?, played: StrictNamed? }
 
 // The name that the report gives for this setting, if any.
 spec fn name_for(sent: Report, setting: Setting) -> Text? {
@@ -44,7 +36,7 @@ spec fn was_played(space: Space, claimed: Setup, sent: Report, choice: Choice) -
 }
 
 // A report that's sent again also starts from the setup that was claimed.
-fn played_setup(space: Space, record: RunRecord, played: Played?) -> Setup {
+fn played_setup(space: Space, record: RunRecord, played: StrictNamed?) -> Setup {
   claimed = record.handed_out else record.run.setup
   changed = names.read_combination(space, (played else return claimed).named(), prefix: "played.")
   setups.per_setting(setting => changed.get(setting) else claimed.get(setting))
