@@ -1,14 +1,9 @@
 import tasks
 import server/scenarios
-import ./clients { open_studio, sign_up, Studio, with_server }
+import ./clients { open_studio, sign_up, with_server }
 import ./sample_plans { launch, pixel_on_high, SamplePlan, tiny, two_languages }
 
 with scenarios
-
-fn statuses(studio: Studio) -> List<Text> {
-  listed = studio.lead.get("{studio.path}/runs")
-  List.filled_by(listed.int_at("runs.size"), i => listed.text_at("runs.{i}.status"))
-}
 
 test "a claim gives a setup on the tester's phone, and its pairs are pending" {
   with_server(() => {
@@ -57,113 +52,6 @@ test "claims at the same time get different setups, and one each" {
     )
     expect setups[0] == setups[2] and setups[1] == setups[3]
     expect studio.counts() == [0, 20, 35, 2]
-  })
-}
-
-test "a pass covers the run's pairs, and a failure leaves them untried" {
-  with_server(() => {
-    studio = open_studio("lea", launch)
-    tom = studio.tester("tom", ["Pixel"])
-    (outcome, counts) = each(("passed", [10, 0, 45, 2]), ("failed", [0, 0, 55, 2]))
-    _ = studio.claim_run(tom)
-    expect studio.report(tom, 1, outcome).text_at("status") == outcome
-    expect studio.counts() == counts
-  })
-}
-
-test "only its tester reports a run, and the result is final" {
-  with_server(() => {
-    studio = open_studio("lea", launch)
-    tom = studio.tester("tom", ["Pixel"])
-    _ = studio.claim_run(tom)
-    expect studio.report(studio.lead, 1, "passed").status() == 403
-    expect studio.report(tom, 2, "passed").status() == 404
-    expect studio.report(tom, 1, "pending").status() == 400
-
-    crash = `{"result": "failed", "note": "Crashes in the shop"}`
-    for _ in 0..2 {
-      expect tom.put("{studio.path}/runs/1/result", crash).status() == 200
-    }
-
-    expect studio.report(tom, 1, each("passed", "failed")).text_at("error") == "run_ended"
-    expect studio.lead.get("{studio.path}/runs/1").text_at("note") == "Crashes in the shop"
-  })
-}
-
-test "runs are listed in pages, and by status" {
-  with_server(() => {
-    studio = open_studio("lea", launch)
-    tom = studio.tester("tom", ["Galaxy"])
-    for outcome in ["passed", "failed", "passed"] {
-      _ = studio.report(tom, studio.claim_run(tom).int_at("run"), outcome)
-    }
-
-    first = tom.get("{studio.path}/runs?status=passed&limit=1")
-    rest = tom.get("{studio.path}/runs?status=passed&from={first.text_at("next")}")
-    expect first.int_at("runs.0.run") == 1 and first.int_at("runs.size") == 1
-    expect rest.int_at("runs.0.run") == 3 and rest.json_at("next") == "null"
-  })
-}
-
-test "whatever fails, a result that was acknowledged is kept, and a retry makes no second run" {
-  with_server(() => {
-    studio = open_studio("lea", launch)
-    (tom, una) = (studio.tester("tom", ["Galaxy"]), studio.tester("una", ["Galaxy"]))
-    _ = studio.claim_run(tom)
-    (reported, _) =
-      simulate(() => tasks.all(() => studio.report(tom, 1, "passed"), () => studio.claim_run(una)))
-    if reported.end is :status(200) { expect studio.counts()[0] == 10 }
-
-    expect studio.report(tom, 1, "passed").status() == 200
-      and studio.claim_run(una).int_at("run") == 2
-    expect studio.counts() == [10, 10, 35, 2]
-  })
-}
-
-test "its tester or the lead can withdraw a pending run, which frees its pairs" {
-  with_server(() => {
-    studio = open_studio("lea", launch)
-    (tom, una) = (studio.tester("tom", ["Pixel"]), studio.tester("una", ["Pixel"]))
-    setup = studio.claim_run(tom).json_at("setup")
-    expect studio.withdraw(una, 1).status() == 403
-    expect studio.withdraw(each(tom, studio.lead), 1).text_at("status") == "withdrawn"
-    expect studio.report(tom, 1, "passed").status() == 409 and studio.counts() == [0, 0, 55, 2]
-
-    expect studio.claim_run(una).json_at("setup") == setup
-    _ = studio.report(una, 2, "failed")
-    expect studio.withdraw(studio.lead, 2).status() == 409
-  })
-}
-
-test "a run is withdrawn when its phone or its tester goes" {
-  with_server(() => {
-    studio = open_studio("lea", launch)
-    (tom, tom_id) = studio.hire("tom")
-    _ = studio.register(tom, ["Pixel", "Galaxy"])
-    for phone in ["Pixel", "Galaxy"] { _ = studio.claim_with(tom, "phone={phone}") }
-    _ = studio.claim_run(studio.tester("una", ["Pixel"]))
-
-    _ = studio.register(tom, ["Galaxy"])
-    expect statuses(studio) == ["withdrawn", "pending", "pending"]
-    _ = studio.remove(tom_id)
-    expect statuses(studio) == ["withdrawn", "withdrawn", "pending"]
-  })
-}
-
-test "when a pass and a withdrawal race, exactly one of them happens" {
-  with_server(() => {
-    studio = open_studio("lea", launch)
-    tom = studio.tester("tom", ["Pixel"])
-    _ = studio.claim_run(tom)
-    replies = simulate(
-      only: [],
-      () => tasks.all(
-        () => studio.report(tom, 1, "passed").status(),
-        () => studio.withdraw(studio.lead, 1).status(),
-      ),
-    )
-    expect (replies == (200, 409) and studio.counts()[0] == 10)
-      or (replies == (409, 200) and studio.counts()[0] == 0)
   })
 }
 
@@ -279,7 +167,7 @@ fn expect_refusals(cases: [(Text, Text)]) {
     }
   }
 
-  expect statuses(studio) == ["pending"]
+  expect studio.statuses() == ["pending"]
 }
 
 test "a blank, unknown or repeated option is refused, even if the tester holds a run" {

@@ -67,6 +67,12 @@ pub fn Studio.counts(self) -> List<Int> {
   counts
 }
 
+// Returns the status of each run, in order.
+pub fn Studio.statuses(self) -> List<Text> {
+  listed = @lead.get("{@path}/runs")
+  List.filled_by(listed.int_at("runs.size"), i => listed.text_at("runs.{i}.status"))
+}
+
 // Returns each failure in the suspects, by its number, with its `retest` if it has one.
 pub fn Studio.suspected(self) -> List<Text> {
   report = json.parse(@lead.get("{@path}/suspects").body)

@@ -22,6 +22,7 @@ import ./claims
 import ./plans
 import ./privacy
 import ./reports
+import ./run_actions
 import ./state { database }
 import ./testers
 
@@ -38,6 +39,7 @@ fn add_routes(edit router: http.Router<Text>) {
   testers.add_routes(edit router)
   builds.add_routes(edit router)
   claims.add_routes(edit router)
+  run_actions.add_routes(edit router)
   reports.add_routes(edit router)
   router.health("/healthz", () => true)
 }

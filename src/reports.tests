@@ -66,6 +66,21 @@ test "resolving a failure ends its follow-ups, and nothing else can be resolved"
   })
 }
 
+test "runs are listed in pages, and by status" {
+  with_server(() => {
+    studio = open_studio("lea", launch)
+    tom = studio.tester("tom", ["Galaxy"])
+    for outcome in ["passed", "failed", "passed"] {
+      _ = studio.report(tom, studio.claim_run(tom).int_at("run"), outcome)
+    }
+
+    first = tom.get("{studio.path}/runs?status=passed&limit=1")
+    rest = tom.get("{studio.path}/runs?status=passed&from={first.text_at("next")}")
+    expect first.int_at("runs.0.run") == 1 and first.int_at("runs.size") == 1
+    expect rest.int_at("runs.0.run") == 3 and rest.json_at("next") == "null"
+  })
+}
+
 test "pairs are listed in pages, and by status" {
   with_server(() => {
     studio = open_studio("lea", launch)

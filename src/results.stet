@@ -4,6 +4,7 @@ import json { Json }
 import ./access { Viewer }
 import ./coverage
 import ./names { StrictNamed }
+import ./refusals
 import ./runs { FollowUp, Run, Status }
 import ./setups { Choice, Pair, Setting, Setup }
 import ./spaces { Space }
@@ -43,7 +44,7 @@ fn played_setup(space: Space, record: RunRecord, played: StrictNamed?) -> Setup 
 }
 
 fn check_playable(state: State, viewer: Viewer, setup: Setup) {
-  if not viewer.own_row(state).phones.has(setup.phone) { fail no_phone() }
+  if not viewer.own_row(state).phones.has(setup.phone) { fail refusals.no_phone() }
   if not viewer.plan.space.allows(setup) {
     fail error.conflict("the played setup has a forbidden pair", code: "forbidden_pair")
   }
@@ -55,12 +56,6 @@ fn kept_link(state: State, viewer: Viewer, run: Run, played: Setup) -> FollowUp?
   failed = viewer.record(state, link.failure).run
   if not failed.is_open_failure() { panic("closing a failure withdraws its follow-ups") }
   if setups.changes_only(link.setting, failed.setup, played) { link } else { none }
-}
-
-pub fn no_phone() -> error.Error { error.conflict("register the phone first", code: "no_phone") }
-
-pub fn run_ended() -> error.Error {
-  error.conflict("the run has already ended", code: "run_ended")
 }
 
 // Returns the viewer's run as this report leaves it. If it has ended, the report has to be a
@@ -107,7 +102,7 @@ pub fn reported(
 
   if was.run.status != :pending {
     is_repeat = was.run.status == status and was.note == sent.note and was.run.setup == setup
-    return if is_repeat { was } else { fail run_ended() }
+    return if is_repeat { was } else { fail refusals.run_ended() }
   }
 
   var record = RunRecord { ..was, run: Run { ..was.run, status }, ended_at: now, note: sent.note }

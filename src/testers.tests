@@ -57,6 +57,21 @@ test "a tester registers phones that the plan lists" {
   })
 }
 
+test "a run is withdrawn when its phone or its tester goes" {
+  with_server(() => {
+    studio = open_studio("lea", launch)
+    (tom, tom_id) = studio.hire("tom")
+    _ = studio.register(tom, ["Pixel", "Galaxy"])
+    for phone in ["Pixel", "Galaxy"] { _ = studio.claim_with(tom, "phone={phone}") }
+    _ = studio.claim_run(studio.tester("una", ["Pixel"]))
+
+    _ = studio.register(tom, ["Galaxy"])
+    expect studio.statuses() == ["withdrawn", "pending", "pending"]
+    _ = studio.remove(tom_id)
+    expect studio.statuses() == ["withdrawn", "withdrawn", "pending"]
+  })
+}
+
 test "a tester who is removed keeps their results, and has no phones if they join again" {
   with_server(() => {
     studio = open_studio("lea", two_of_each)
