@@ -75,7 +75,7 @@ pub fn mark_listed(edit state: State, viewer: Viewer, fixes: [Int], build: Int) 
 
     var record = viewer.record(state, failure)
     record.run.listed_in = build
-    state.runs.put((viewer.plan_id(), failure), Private(viewer.plan_id(), record))
+    state.save_run(viewer.plan_id(), failure, record)
   }
 }
 

@@ -63,7 +63,7 @@ pub fn close_failure(edit state: State, viewer: Viewer, number: Int, fixed_by: I
   failed_follow_ups = state.failed_follow_ups(viewer.plan_id(), number)
   record.run.is_resolved = true
   record.run.fixed_by = fixed_by
-  state.runs.put((viewer.plan_id(), number), Private(viewer.plan_id(), record))
+  state.save_run(viewer.plan_id(), number, record)
 
   // If one of these went on to fail, no report would show it.
   withdrawals.withdraw_where(edit state, viewer, now, other => other.run.subject() == number)

@@ -1,7 +1,6 @@
 // The routes that act on one run: reporting its result, withdrawing it and resolving it.
 import error
 import server/http { Request, Response, SignedIn }
-import server/private_rows { Private }
 import server/verbs { Verbs }
 import ./access { Viewer }
 import ./closing
@@ -47,7 +46,7 @@ fn save_result(edit state: State, viewer: Viewer, number: Int, record: RunRecord
     }
   }
 
-  state.runs.put((viewer.plan_id(), number), Private(viewer.plan_id(), record))
+  state.save_run(viewer.plan_id(), number, record)
   if record.run.status == :passed and record.run.retests is some(failure) {
     closing.close_failure(edit state, viewer, failure, fixed_by: number, now)
   }

@@ -146,6 +146,10 @@ pub spec fn State.differs_only_in_runs(self, earlier: State) -> Bool {
   identical(self, State { ..earlier, runs: @runs })
 }
 
+pub fn State.save_run(edit self, plan: Str, number: Int, record: RunRecord) {
+  @runs.put((plan, number), Private(plan, record))
+}
+
 pub spec fn is_pending(row: Private<RunRecord>?) -> Bool { inside(row)?.run.status == :pending }
 
 // Returns the keys of a plan's pending runs.

@@ -22,7 +22,7 @@ pub fn withdraw(edit state: State, viewer: Viewer, number: Int, now: Moment) {
   }
 
   record = withdrawn(viewer.record(state, number), now)
-  state.runs.put((viewer.plan_id(), number), Private(viewer.plan_id(), record))
+  state.save_run(viewer.plan_id(), number, record)
 }
 
 fn pending_where(
