@@ -1,5 +1,5 @@
 // The stored data, and the rules that every change to it follows.
-part listings, membership
+part invariants, membership
 
 import error
 import json { Json }
@@ -268,79 +268,6 @@ fn State.listing_just_fixed(self, earlier: State, reader: Reader, failure: Int) 
   if was_open and closed.fixed_by is not none { closed.listed_in } else { none }
 }
 
-spec fn State.pending_runs_are_allowed(self) -> Bool {
-  every key: (Text, Int) {
-    if inside(@runs.row(key)) is some(record) and record.run.status == :pending {
-      inside(@plans.row(key.0)) is some(plan) and spaces.is_allowed(plan.space, record.run.setup)
-    }
-  }
-}
-
-spec fn State.pending_runs_have_phones(self) -> Bool {
-  every key: (Text, Int) {
-    if inside(@runs.row(key)) is some(record) and record.run.status == :pending {
-      inside(@testers.row((key.0, record.tester))) is some(tester)
-        and tester.phones.has(record.run.setup.phone)
-    }
-  }
-}
-
-spec fn State.runs_have_no_gaps(self) -> Bool {
-  every key: (Text, Int) {
-    if @runs.row(key) is not none {
-      key.1 == 1 or (key.1 > 1 and @runs.row((key.0, key.1 - 1)) is not none)
-    }
-  }
-}
-
-pub spec fn State.follow_ups_are_linked(self) -> Bool {
-  every key: (Text, Int) {
-    if inside(@runs.row(key)) is some(record) and record.run.follows is some(link) {
-      inside(@runs.row((key.0, link.failure))) is some(failed)
-        and failed.run.status == :failed
-        and setups.differs_only_in(link.setting, failed.run.setup, record.run.setup)
-    }
-  }
-}
-
-spec fn State.implied_pairs_are_current(self) -> Bool {
-  every id: Text {
-    if inside(@plans.row(id)) is some(plan) { search.is_searched(plan.space) }
-  }
-}
-
-// Whether every result is still there as it was reported, and any new one is `member`'s own.
-spec fn State.keeps_results_of(self, earlier: State, member: Str) -> Bool {
-  every key: (Text, Int) {
-    match (inside(earlier.runs.row(key)), inside(@runs.row(key))) {
-      (some(was), some(record)) if was.run.status is :passed | :failed => record.run.status
-          == was.run.status
-        and record.run.setup == was.run.setup
-        and record.handed_out == was.handed_out
-        and record.tester == was.tester
-        and record.note == was.note
-      (some(was), some(record)) =>
-        record.run.status is :pending | :withdrawn or was.tester == member
-      (some(_), none) => false
-      (none, some(record)) => record.run.status == :pending
-      (none, none) => true
-    }
-  }
-}
-
-// These are true of all the rows at the start, and `State.rules` has every change keep them so.
-pub proof fn new_state_is_valid() {
-  claim State {}.pending_runs_are_allowed()
-  claim State {}.pending_runs_have_phones()
-  claim State {}.runs_have_no_gaps()
-  claim State {}.follow_ups_are_linked()
-  claim State {}.listings_are_announced()
-  claim State {}.pending_retests_are_current()
-  claim State {}.only_failures_are_resolved()
-  claim State {}.pending_runs_have_open_subjects()
-  claim State {}.implied_pairs_are_current()
-}
-
 pub State is saved_state.Stored {
   keeps_members = true
 
@@ -555,6 +482,9 @@ pub State is saved_state.Stored {
     })
 
     tx.guard_rule("a failure is fixed by a retest that passes since its latest listing", fixed)
+    if not tx.skips_proof {
+      proved require if before.pending_retests_are_current() { fixed }
+    }
 
     few_builds = builds.all_changes(before.builds, ((_, number), _, _) => number <= 1_000)
     tx.guard_rule(
@@ -585,36 +515,6 @@ pub State is saved_state.Stored {
       message: "The plan has too many testers.",
     )
 
-    if not tx.skips_proof {
-      proved require after.keeps_results_of(before, tx.user_id)
-      proved require if before.pending_runs_are_allowed() { after.pending_runs_are_allowed() }
-      proved require if before.pending_runs_have_phones() { after.pending_runs_have_phones() }
-      proved require if before.runs_have_no_gaps() { after.runs_have_no_gaps() }
-      proved require if before.follow_ups_are_linked() { after.follow_ups_are_linked() }
-      proved require if before.listings_are_announced() { after.listings_are_announced() }
-      proved require if before.listings_are_announced() and before.pending_retests_are_current() {
-        after.pending_retests_are_current()
-      }
-
-      proved require if before.pending_retests_are_current() { fixed }
-      proved require if before.pending_retests_are_current() {
-        after.keeps_failures_of(before, tx.user_id)
-      }
-
-      proved require if before.only_failures_are_resolved() { after.only_failures_are_resolved() }
-      proved require if before.pending_runs_have_open_subjects() {
-        after.pending_runs_have_open_subjects()
-      }
-
-      proved require if before.only_failures_are_resolved()
-          and before.pending_runs_have_open_subjects()
-          and before.pending_retests_are_current() {
-        after.suspects_runs_failed_since(before)
-          and after.keeps_failed_setups_of(before, tx.user_id)
-      }
-
-      // This has no guard, since the search would hold up every other change while it ran.
-      proved require if before.implied_pairs_are_current() { after.implied_pairs_are_current() }
-    }
+    prove_invariants(before, after, tx)
   }
 }
