@@ -1,5 +1,5 @@
 // The stored data, and the rules that every change to it follows.
-part invariants, membership
+part build_rules, failure_rules, invariants, membership, plan_rules, run_rules, tester_rules
 
 import error
 import json { Json }
@@ -195,326 +195,47 @@ fn State.has_phone_for(self, reader: Reader, record: RunRecord) -> Bool {
   tester.read(reader)?.phones.has(record.run.setup.phone) == true
 }
 
-// `earlier` is none for a new run, and `member` is who makes the change.
-fn is_next_step(earlier: RunRecord?, record: RunRecord, member: Str, is_lead: Bool) -> Bool {
-  is_tester = record.tester == member
-  Run { setup, status, follows, is_resolved, listed_in, fixed_by, .. } = record.run
-  was = earlier
-    else return is_tester
-      and status == :pending
-      and not is_resolved
-      and listed_in is none
-      and fixed_by is none
-      and record.handed_out is none
-  if was.run.evidence_for() is not none {
-    return listed_in is not none
-      and record == RunRecord { ..was, run: Run { ..was.run, listed_in } }
-  }
-
-  if was.run.status != :pending {
-    marked = RunRecord { ..was, run: Run { ..was.run, is_resolved, listed_in, fixed_by } }
-    return was.run.is_open_failure() and record == marked and (is_lead or fixed_by is not none)
-  }
-
-  if record.tester != was.tester { return false }
-  if setup != was.run.setup {
-    return is_tester
-      and status is :passed | :failed
-      and record.handed_out == was.run.setup
-      and (follows is none or follows == was.run.follows)
-      and record.run == Run { ..was.run, setup, status, follows, retests: none }
-  }
-
-  record.run == Run { ..was.run, status }
-    and record.handed_out == was.handed_out
-    and (is_tester or status == :withdrawn)
-}
-
 fn State.run(self, reader: Reader, number: Int) -> Run? {
   stored = try @runs.get((reader.owner, number))
   stored.read(reader)?.run
 }
 
-fn State.follows_a_failure(self, reader: Reader, run: Run, link: FollowUp) -> Bool {
-  failed = @run(reader, link.failure) else return false
-  failed.is_open_failure() and setups.changes_only(link.setting, failed.setup, run.setup)
-}
-
-fn State.repeats_a_listed_failure(self, reader: Reader, run: Run, failure: Int) -> Bool {
-  failed = @run(reader, failure) else return false
-  failed.is_open_failure()
-    and failed.listed_in is not none
-    and failed.setup == run.setup
-    and run.follows is none
-}
-
-fn shows_fix(retest: Run, failure: Int, failed: Run) -> Bool {
-  retest.status == :passed
-    and retest.retests == failure
-    and retest.setup == failed.setup
-    and failed.listed_in is some(listing)
-    and retest.build >= listing
-}
-
-fn State.lists(self, reader: Reader, build: Int, failure: Int) -> Bool {
-  @builds.read((reader.owner, build), stored => stored.read(reader)?.fixes.has(failure) == true)
-    == true
-}
-
-// If a retest has closed this failure since `earlier`, returns the build that last listed it.
-fn State.listing_just_fixed(self, earlier: State, reader: Reader, failure: Int) -> Int? {
-  closed = try @run(reader, failure)
-  was_open = earlier.run(reader, failure)?.is_open_failure() == true
-  if was_open and closed.fixed_by is not none { closed.listed_in } else { none }
-}
-
+// The rules on each subject are in a part of their own. The library has a proved rule written as
+// `keeps_rule` and then `proved require`. The prover only passes such lines up to the routes
+// through direct calls, so these functions can't be put in a list or called from a closure.
 pub State is saved_state.Stored {
   keeps_members = true
 
   fn rules(before: State, after: State, edit tx: Tx) {
-    // A new table won't compile until it's listed here.
-    State { plans, testers, runs, builds, join_codes } = after
-
-    only_lead = plans.all_changes(before.plans, (id, _, row) => {
-      reader = private_rows.read_as(id)
-      lead = after.lead(reader)
-      row?.owner == id and lead == tx.user_id and (before.lead(reader) else tx.user_id) == lead
-    })
-
-    kept_only_lead = tx.keeps_rule("only its lead changes a plan", only_lead)
-    proved require kept_only_lead
-
-    in_place = plans.all_changes(before.plans, (id, was, row) => {
-      reader = private_rows.read_as(id)
-      earlier = was?.read(reader) else return true
-      row?.read(reader) is some(plan) and plan.space.keeps_options_of(earlier.space)
-    })
-
-    kept_in_place = tx.keeps_rule("an option keeps its name and its place", in_place)
-    proved require kept_in_place
-
-    by_self_or_lead = testers.all_changes(before.testers, ((id, member), was, _) => {
-      is_lead = after.lead(private_rows.read_as(id)) == tx.user_id
-      member == tx.user_id or (is_lead and was is not none)
-    })
-
-    kept_by_self_or_lead = tx.keeps_rule(
-      "testers join by themselves, and only the lead changes another",
-      by_self_or_lead,
-    )
-    proved require kept_by_self_or_lead
-
-    codes_by_lead = join_codes.all_changes(before.join_codes, (id, _, code) => {
-      code is none or after.lead(private_rows.read_as(id)) == tx.user_id
-    })
-
-    kept_codes_by_lead = tx.keeps_rule("only the lead makes a join code", codes_by_lead)
-    proved require kept_codes_by_lead
-
-    from_inside = plans.all_changes(
-      before.plans,
-      (id, was, _) => was is none or before.testers.has((id, tx.user_id)),
-    )
-      and runs.all_changes(before.runs, ((id, _), _, _) => before.testers.has((id, tx.user_id)))
-      and builds.all_changes(before.builds, ((id, _), _, _) => before.testers.has((id, tx.user_id)))
-      and join_codes.all_changes(
-        before.join_codes,
-        (id, _, _) => before.testers.has((id, tx.user_id)),
-      )
-      and testers.all_changes(
-        before.testers,
-        ((id, _), was, _) => was is none or before.testers.has((id, tx.user_id)),
-      )
-
-    kept_from_inside = tx.keeps_rule("only someone in a plan changes its rows", from_inside)
-    proved require kept_from_inside
-
-    by_code = testers.all_changes(before.testers, ((id, _), was, row) => {
-      if was is none { return before.join_codes.has(id) or not before.plans.has(id) }
-      row is not none or not join_codes.has(id)
-    })
-
-    kept_by_code = tx.keeps_rule("joining needs a join code, and leaving ends it", by_code)
-    proved require kept_by_code
-
-    can_be_run = runs.all_changes(before.runs, ((id, _), was, row) => {
-      reader = private_rows.read_as(id)
-      record = row?.read(reader) else return false
-      is_replaced = was?.read(reader) is some(earlier) and earlier.run.setup != record.run.setup
-      (record.run.status != :pending and not is_replaced)
-        or (after.allows(reader, record) and after.has_phone_for(reader, record))
-    })
-
-    kept_can_be_run = tx.keeps_rule(
-      "a pending or newly played setup is allowed, and on a phone that its tester has",
-      can_be_run,
-    )
-    proved require kept_can_be_run
-
-    // By the rule above, a new tester or plan has no runs from before.
-    still_owned = testers.all_changes(before.testers, ((id, member), was, _) => {
-      reader = private_rows.read_as(id)
-      was is none
-        or after.all_pending(
-          reader,
-          record => record.tester != member or after.has_phone_for(reader, record),
-        )
-    })
-
-    kept_still_owned =
-      tx.keeps_rule("a pending run goes when its phone or its tester does", still_owned)
-    proved require kept_still_owned
-
-    still_allowed = plans.all_changes(before.plans, (id, was, _) => {
-      reader = private_rows.read_as(id)
-      was is none or after.all_pending(reader, record => after.allows(reader, record))
-    })
-
-    kept_still_allowed =
-      tx.keeps_rule("a pending run goes when one of its pairs is forbidden", still_allowed)
-    proved require kept_still_allowed
-
-    in_order = runs.all_changes(before.runs, ((id, _), was, row) => {
-      reader = private_rows.read_as(id)
-      record = row?.read(reader) else return false
-      is_next_step(was?.read(reader), record, tx.user_id, is_lead: after.lead(reader) == tx.user_id)
-    })
-
-    kept_in_order =
-      tx.keeps_rule("a run ends once, and only its tester gives it a result", in_order)
-    proved require kept_in_order
-
-    taken_back = runs.all_changes(before.runs, ((id, _), _, row) => {
-      reader = private_rows.read_as(id)
-      record = row?.read(reader) else return false
-      record.run.status != :withdrawn
-        or record.tester == tx.user_id
-        or after.lead(reader) == tx.user_id
-        or (record.run.subject() is some(failure)
-          and after.run(reader, failure)?.is_resolved == true)
-    })
-
-    kept_taken_back = tx.keeps_rule(
-      "only its tester or the lead withdraws a run, unless its failure is resolved",
-      taken_back,
-    )
-    proved require kept_taken_back
-
-    // `in_order` keeps a run's setup and link as they were saved, unless it's played differently.
-    numbered = runs.all_changes(before.runs, ((id, number), was, _) => {
-      was is not none or number == 1 or (number > 1 and runs.has((id, number - 1)))
-    })
-
-    kept_numbered = tx.keeps_rule("a plan's runs are numbered from 1, without gaps", numbered)
-    proved require kept_numbered
-
-    linked = runs.all_changes(before.runs, ((id, _), was, row) => {
-      reader = private_rows.read_as(id)
-      run = row?.read(reader)?.run else return false
-      link = run.follows else return true
-      was?.read(reader)?.run.setup == run.setup or after.follows_a_failure(reader, run, link)
-    })
-
-    kept_linked =
-      tx.keeps_rule("a follow-up differs in exactly one option from an open failure", linked)
-    proved require kept_linked
-
-    announced = builds.all_changes(before.builds, ((id, number), _, row) => {
-      row?.owner == id
-        and number == before.newest_build(id) + 1
-        and after.lead(private_rows.read_as(id)) == tx.user_id
-    })
-
-    kept_announced = tx.keeps_rule("only the lead adds a build, and it never changes", announced)
-    proved require kept_announced
-
-    on_newest = runs.all_changes(before.runs, ((id, _), was, row) => {
-      was is not none or row?.read(private_rows.read_as(id))?.run.build == after.newest_build(id)
-    })
-
-    kept_on_newest = tx.keeps_rule("a new run is on the newest build", on_newest)
-    proved require kept_on_newest
-
-    listed = builds.all_changes(before.builds, ((id, number), _, row) => {
-      reader = private_rows.read_as(id)
-      build = row?.read(reader) else return false
-      build.fixes.all(failure => {
-        after.run(reader, failure) is some(run)
-          and run.is_open_failure()
-          and run.listed_in == number
-      })
-    })
-      and runs.all_changes(before.runs, ((id, number), was, row) => {
-        reader = private_rows.read_as(id)
-        listed_in = row?.read(reader)?.run.listed_in
-        if listed_in == was?.read(reader)?.run.listed_in { return true }
-        build = listed_in else return false
-        if was?.read(reader)?.run.evidence_for() is some(failure) {
-          return after.listing_just_fixed(before, reader, failure) == build
-        }
-
-        not before.builds.has((id, build)) and after.lists(reader, build, number)
-      })
-
-    kept_listed = tx.keeps_rule(
-      "a new build lists just its fixes, and a failed follow-up inherits a fixed failure's listing",
-      listed,
-    )
-    proved require kept_listed
-
-    repeated = runs.all_changes(before.runs, ((id, _), was, row) => {
-      reader = private_rows.read_as(id)
-      run = row?.read(reader)?.run else return false
-      failure = run.retests else return true
-      was is not none or after.repeats_a_listed_failure(reader, run, failure)
-    })
-
-    kept_repeated =
-      tx.keeps_rule("a retest has the setup of an open failure that was listed", repeated)
-    proved require kept_repeated
-
-    fixed = runs.all_changes(before.runs, ((id, number), was, row) => {
-      reader = private_rows.read_as(id)
-      run = row?.read(reader)?.run else return false
-      if run.fixed_by == was?.read(reader)?.run.fixed_by { return true }
-      retest = after.run(reader, run.fixed_by else return true) else return false
-      run.is_resolved and shows_fix(retest, number, run)
-    })
-
-    tx.guard_rule("a failure is fixed by a retest that passes since its latest listing", fixed)
-    if not tx.skips_proof {
-      proved require if before.pending_retests_are_current() { fixed }
-    }
-
-    few_builds = builds.all_changes(before.builds, ((_, number), _, _) => number <= 1_000)
-    tx.guard_rule(
-      "a plan has at most 1,000 builds",
-      few_builds,
-      message: "The plan has too many builds.",
-    )
-
-    few_runs = runs.all_changes(before.runs, ((_, number), _, _) => number <= 100_000)
-    tx.guard_rule(
-      "a plan has at most 100,000 runs",
-      few_runs,
-      message: "The plan has too many runs.",
-    )
-
-    few_plans = plans.count_by(it => it.lead, tx.user_id) <= 100
-    tx.guard_rule(
-      "a member leads at most 100 plans",
-      few_plans,
-      message: "You lead too many plans.",
-    )
-
-    few_testers =
-      testers.all_changes(before.testers, ((id, _), _, _) => testers.count_under(id) <= 1_000)
-    tx.guard_rule(
-      "a plan has at most 1,000 testers",
-      few_testers,
-      message: "The plan has too many testers.",
-    )
-
+    check_changed_from_inside(before, after, edit tx)
+    check_plans(before, after, edit tx)
+    check_testers(before, after, edit tx)
+    check_runs(before, after, edit tx)
+    check_failures(before, after, edit tx)
+    check_builds(before, after, edit tx)
     prove_invariants(before, after, tx)
   }
+}
+
+fn check_changed_from_inside(before: State, after: State, edit tx: Tx) {
+  // A new table won't compile until it's listed here.
+  State { plans, testers, runs, builds, join_codes } = after
+
+  from_inside = plans.all_changes(
+    before.plans,
+    (id, was, _) => was is none or before.testers.has((id, tx.user_id)),
+  )
+    and runs.all_changes(before.runs, ((id, _), _, _) => before.testers.has((id, tx.user_id)))
+    and builds.all_changes(before.builds, ((id, _), _, _) => before.testers.has((id, tx.user_id)))
+    and join_codes.all_changes(
+      before.join_codes,
+      (id, _, _) => before.testers.has((id, tx.user_id)),
+    )
+    and testers.all_changes(
+      before.testers,
+      ((id, _), was, _) => was is none or before.testers.has((id, tx.user_id)),
+    )
+
+  kept_from_inside = tx.keeps_rule("only someone in a plan changes its rows", from_inside)
+  proved require kept_from_inside
 }
