@@ -5,11 +5,10 @@ import server/http { Request, Response, SignedIn }
 import server/private_rows { Private }
 import server/verbs { Verbs }
 import ./access { Viewer }
-import ./reports { PageSize }
 import ./failures
-import ./inputs { NoQuery }
-import ./runs { Run }
-import ./state { Build, database, inside, RunRecord, State }
+import ./inputs { NoQuery, PageSize }
+import ./listings
+import ./state { Build, database, inside, State }
 import ./withdrawals
 
 pub fn add_routes(edit router: http.Router<Text>) {
@@ -40,45 +39,6 @@ fn check_fixes(state: State, viewer: Viewer, fixes: [Int]) {
   }
 }
 
-// Whether `row` is `was`, once this build has listed it.
-pub spec fn is_listing(was: Private<RunRecord>?, row: Private<RunRecord>?, build: Int) -> Bool {
-  row?.owner == was?.owner
-    and inside(was) is some(record)
-    and inside(row) == RunRecord { ..record, run: Run { ..record.run, listed_in: build } }
-}
-
-pub fn mark_listed(edit state: State, viewer: Viewer, fixes: [Int], build: Int) {
-  spec plan = viewer.plan_id()
-  claim state.differs_only_in_runs(old state)
-  claim if succeeds {
-    every key: (Text, Int) {
-      if key.0 == plan and fixes.has(key.1) {
-        is_listing((old state).runs.row(key), state.runs.row(key), build)
-      } else {
-        identical(state.runs.row(key), (old state).runs.row(key))
-      }
-    }
-  }
-
-  claim if succeeds {
-    every failure in fixes { (old state).runs.row((plan, failure))?.owner == plan }
-  }
-
-  for done, failure in fixes {
-    invariant every key: (Text, Int) {
-      if key.0 == plan and fixes[..done].has(key.1) {
-        is_listing((old state).runs.row(key), state.runs.row(key), build)
-      } else {
-        identical(state.runs.row(key), (old state).runs.row(key))
-      }
-    }
-
-    var record = viewer.record(state, failure)
-    record.run.listed_in = build
-    state.save_run(viewer.plan_id(), failure, record)
-  }
-}
-
 fn announce(
   caller: SignedIn<Text>,
   request: Request,
@@ -96,7 +56,7 @@ fn announce(
     check_fixes(state, viewer, build.fixes)
     number = state.newest_build(plan) + 1
     state.builds.insert((plan, number), Private(plan, build))
-    mark_listed(edit state, viewer, build.fixes, number)
+    listings.mark_listed(edit state, viewer, build.fixes, number)
 
     // A retest that's being played on an earlier build says nothing about this one's fix.
     listed = Set.of(build.fixes)

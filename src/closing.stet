@@ -1,8 +1,8 @@
 // Closes a failure, because the lead has resolved it or its retest has passed.
 import server/private_rows { Private }
 import ./access { Viewer }
-import ./builds
 import ./failures
+import ./listings
 import ./runs { Run }
 import ./state { inside, RunRecord, State }
 import ./withdrawals
@@ -33,7 +33,7 @@ pub spec fn is_after_closing(
   } else if key.0 == failure.0
       and fixed_by is not none
       and inside(was)?.run.evidence_for() == failure.1 {
-    was?.owner == key.0 and listing is some(build) and builds.is_listing(was, row, build)
+    was?.owner == key.0 and listing is some(build) and listings.is_listing(was, row, build)
   } else {
     identical(row, was)
   }
@@ -72,6 +72,6 @@ pub fn close_failure(edit state: State, viewer: Viewer, number: Int, fixed_by: I
   // A retest only clears its own setup, so each follow-up that failed waits for one of its own.
   if fixed_by is not none {
     build = record.run.listed_in else panic("only a listed failure is retested")
-    builds.mark_listed(edit state, viewer, failed_follow_ups, build)
+    listings.mark_listed(edit state, viewer, failed_follow_ups, build)
   }
 }

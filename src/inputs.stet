@@ -1,9 +1,13 @@
+// The inputs that several routes read.
+//
 // The library skips a query or a body that a handler doesn't read. So a write to a plan takes one
 // of these for each that it has no use for, and options in the wrong place are refused.
 import error
 import json { Json }
 import url
 import server/http { Request }
+
+pub type PageSize = Int where 1 <= it <= 1_000
 
 // Returns the names in the request's query, decoded and in order.
 pub fn query_names(request: Request) -> List<Text> {

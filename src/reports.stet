@@ -5,6 +5,7 @@ import server/verbs { Verbs }
 import ./access { Viewer }
 import ./coverage { Counts, Standing }
 import ./failures { Failure }
+import ./inputs { PageSize }
 import ./names { Named }
 import ./retests
 import ./runs { Run, Status }
@@ -78,8 +79,6 @@ fn coverage_view(space: Space, runs: [Run], take since: Text?, is_owned: [Bool])
     ),
   }
 }
-
-pub type PageSize = Int where 1 <= it <= 1_000
 
 // `from` is a position among all of the pairs, so a result that comes in doesn't shift the pages.
 pub data WantedPairs is http.Query { status: Standing?, from: Size = 0, limit: PageSize = 100 }
