@@ -126,12 +126,12 @@ pub fn plan_of(state: State, caller: SignedIn<Text>, plan: Str) -> PlanView {
   view_of(plan, access.viewer_for(state, caller, plan).plan)
 }
 
-data Wanted is http.Query { from: Text = "" }
+data WantedPlans is http.Query { from: Text = "" }
 data PlanTitle is Json { id: Text, name: Text }
 data PlansView { plans: List<PlanTitle>, next: Text? }
 PlansView is Json { writes_null = true }
 
-fn list(caller: SignedIn<Text>, request: Request, wanted: Wanted) -> PlansView {
+fn list(caller: SignedIn<Text>, request: Request, wanted: WantedPlans) -> PlansView {
   database.read(request, state => {
     rows = state.testers.all_with_key(it => it.member, caller.id)
     page = rows.page(wanted.from, 50, ((id, _), _) => {

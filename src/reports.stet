@@ -7,7 +7,7 @@ import ./coverage { Counts, Standing }
 import ./failures { Failure }
 import ./inputs { PageSize }
 import ./names { Named }
-import ./retests
+import ./retests { RetestProgress }
 import ./runs { Run, Status }
 import ./setups { PerSetting, Setting }
 import ./spaces { Space }
@@ -113,19 +113,19 @@ fn page_of_pairs(space: Space, runs: [Run], wanted: WantedPairs) -> PairsView {
 }
 
 // A follow-up is `impossible` if the plan allows no other option for that setting.
-pub type Progress = waiting | impossible | pending | passed | failed
+pub type FollowUpProgress = waiting | impossible | pending | passed | failed
 
 pub data FailureView is Json {
   run: Int,
   setup: Named,
-  follow_ups: PerSetting<Progress>,
-  retest: retests.Progress?,
+  follow_ups: PerSetting<FollowUpProgress>,
+  retest: RetestProgress?,
 }
 
 pub data SuspectView is Json { combination: Named, failures: List<FailureView> }
 pub data SuspectsView is Json { suspects: List<SuspectView> }
 
-fn progress(space: Space, failure: Failure, setting: Setting) -> Progress {
+fn follow_up_progress(space: Space, failure: Failure, setting: Setting) -> FollowUpProgress {
   match failure.follow_ups.get(setting)?.status {
     some(:pending) => :pending
     some(:passed) => :passed
@@ -138,11 +138,11 @@ fn progress(space: Space, failure: Failure, setting: Setting) -> Progress {
   }
 }
 
-fn failure_view(space: Space, failure: Failure, retest: retests.Progress?) -> FailureView {
+fn failure_view(space: Space, failure: Failure, retest: RetestProgress?) -> FailureView {
   FailureView {
     run: failure.number,
     setup: names.of_setup(space, failure.setup),
-    follow_ups: setups.per_setting(setting => progress(space, failure, setting)),
+    follow_ups: setups.per_setting(setting => follow_up_progress(space, failure, setting)),
     retest,
   }
 }

@@ -6,7 +6,7 @@ import ./spaces { Space }
 
 // How the retest is going for a failure's latest listing. One that passes closes the failure. It's
 // `impossible`, in place of `waiting`, while the setup has a forbidden pair.
-pub type Progress = waiting | impossible | pending | failed
+pub type RetestProgress = waiting | impossible | pending | failed
 
 // Whether this is a retest of the failure, and was claimed since that was last listed.
 spec fn is_current(runs: [Run], failure: Int, run: Run) -> Bool {
@@ -20,7 +20,7 @@ spec fn has_retest(runs: [Run], failure: Int, status: Status) -> Bool {
 }
 
 // This is none unless the run with this number is an open failure that a build has listed.
-pub spec fn true_progress(space: Space, runs: [Run], failure: Int) -> Progress? {
+pub spec fn true_progress(space: Space, runs: [Run], failure: Int) -> RetestProgress? {
   failed = try runs.get(failure - 1)
   if not failures.is_open_failure(failed) or failed.listed_in is none { return none }
   if has_retest(runs, failure, :pending) { return :pending }
@@ -56,11 +56,11 @@ fn current_retests(runs: [Run]) -> Set<(Int, Status)> {
 }
 
 // The keys are the numbers of the open failures that a build has listed.
-pub fn progress(space: Space, runs: [Run]) -> Map<Int, Progress> {
+pub fn progress(space: Space, runs: [Run]) -> Map<Int, RetestProgress> {
   claim every failure: Int { result.get(failure) == true_progress(space, runs, failure) }
 
   current = current_retests(runs)
-  var listed = Map<Int, Progress>()
+  var listed = Map<Int, RetestProgress>()
   for at, run in runs {
     if run.listed_in is none or not run.is_open_failure() { continue }
     failure = at + 1

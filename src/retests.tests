@@ -13,10 +13,10 @@ fn retest(status: Status, build: Int) -> Run {
 
 test "only a retest that was claimed since the latest listing counts" {
   (status, expected) =
-    each((Status.pending, Progress.pending), (:failed, :failed), (:withdrawn, :waiting))
+    each((Status.pending, RetestProgress.pending), (:failed, :failed), (:withdrawn, :waiting))
   for build in 1..=3 {
     expect progress(small_space(), [listed([0; 5], 2), retest(status, build)])
-      == Map.of_pairs([(1, if build == 1 { Progress.waiting } else { expected })])
+      == Map.of_pairs([(1, if build == 1 { RetestProgress.waiting } else { expected })])
   }
 }
 
