@@ -31,7 +31,7 @@ fn check_builds(before: State, after: State, edit tx: Tx) {
     })
 
   kept_listed = tx.keeps_rule(
-    "a new build lists just its fixes, and a failed follow-up inherits a fixed failure's listing",
+    "a new build lists just its fixes, and a promoted follow-up gets its fixed failure's listing",
     listed,
   )
   proved require kept_listed

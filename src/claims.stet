@@ -54,7 +54,7 @@ fn hand_out(edit state: State, viewer: Viewer, name: Str, scope: Scope, now: Mom
       and inside(state.runs.row((plan, number))) is some(record)
       and record.tester == viewer.member
       and record.run.status == :pending
-      and not record.run.is_resolved
+      and not record.run.is_closed
       and record.run.listed_in is none
       and record.run.fixed_by is none
       and (old state).is_newest_build(plan, record.run.build)

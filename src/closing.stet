@@ -24,7 +24,7 @@ pub spec fn is_after_closing(
       and inside(was) is some(record)
       and failures.is_open_failure(record.run)
       and inside(row)
-        == RunRecord { ..record, run: Run { ..record.run, is_resolved: true, fixed_by } }
+        == RunRecord { ..record, run: Run { ..record.run, is_closed: true, fixed_by } }
   } else if key.0 == failure.0
       and inside(was) is some(record)
       and record.run.status == :pending
@@ -39,7 +39,7 @@ pub spec fn is_after_closing(
   }
 }
 
-// `fixed_by` is the retest that passed, or none if it's the lead who closes the failure.
+// `fixed_by` is the retest that passed, or none if the lead has resolved the failure.
 pub fn close_failure(edit state: State, viewer: Viewer, number: Int, fixed_by: Int?, now: Moment) {
   spec failure = (viewer.plan_id(), number)
   spec listing = inside((old state).runs.row(failure))?.run.listed_in
@@ -60,8 +60,8 @@ pub fn close_failure(edit state: State, viewer: Viewer, number: Int, fixed_by: I
 
   var record = viewer.record(state, number)
   if not record.run.is_open_failure() { panic("only an open failure is closed") }
-  failed_follow_ups = state.failed_follow_ups(viewer.plan_id(), number)
-  record.run.is_resolved = true
+  evidence = state.evidence(viewer.plan_id(), number)
+  record.run.is_closed = true
   record.run.fixed_by = fixed_by
   state.save_run(viewer.plan_id(), number, record)
 
@@ -69,9 +69,9 @@ pub fn close_failure(edit state: State, viewer: Viewer, number: Int, fixed_by: I
   withdrawals.withdraw_where(edit state, viewer, now, other => other.run.subject() == number)
   prove state.runs.row(failure)?.owner == failure.0 and inside(state.runs.row(failure)) == record
 
-  // A retest only clears its own setup, so each follow-up that failed waits for one of its own.
+  // A fixed failure's evidence is promoted, by giving it the same listing.
   if fixed_by is not none {
     build = record.run.listed_in else panic("only a listed failure is retested")
-    listings.mark_listed(edit state, viewer, failed_follow_ups, build)
+    listings.mark_listed(edit state, viewer, evidence, build)
   }
 }

@@ -1,4 +1,4 @@
-// What becomes of a failure's failed follow-ups when it's closed.
+// What becomes of a failure's evidence when it's closed.
 import tasks
 import server/scenarios { kill, start, TestClient }
 import ./clients { open_studio, Studio, with_server }
@@ -56,7 +56,7 @@ test "a failed follow-up is suspected until its own setup passes a retest" {
   })
 }
 
-test "once it's a failure, it gets follow-ups if its retest fails, and can be listed again" {
+test "once it's promoted, it gets follow-ups if its retest fails, and can be listed again" {
   with_failed_follow_up((studio, tom) => {
     _ = fix(studio, tom, "1.1", 1)
     expect studio.play(tom, "", "failed").int_at("retests") == 2
@@ -87,7 +87,7 @@ test "it gets follow-ups if its retest is impossible, and one that fails outlast
   })
 }
 
-test "each follow-up that failed becomes a failure, which the lead can resolve by itself" {
+test "each follow-up that failed is promoted, and the lead can resolve it by itself" {
   with_failed_follow_up((studio, tom) => {
     failed = studio.play(tom, "phone=Pixel&language=en", "failed")
     expect failed.text_at("follows.setting") == "language"
@@ -109,7 +109,7 @@ test "each follow-up that failed becomes a failure, which the lead can resolve b
   })
 }
 
-test "it becomes a failure even if the plan starts over before its failure's retest passes" {
+test "it's promoted even if the plan starts over before its failure's retest passes" {
   with_failed_follow_up((studio, tom) => {
     _ = studio.list_fixes("1.1", [1])
     first = studio.claim_run(tom)

@@ -31,7 +31,7 @@ fn check_failures(before: State, after: State, edit tx: Tx) {
     run = row?.read(reader)?.run else return false
     if run.fixed_by == was?.read(reader)?.run.fixed_by { return true }
     retest = after.run(reader, run.fixed_by else return true) else return false
-    run.is_resolved and shows_fix(retest, number, run)
+    run.is_closed and shows_fix(retest, number, run)
   })
 
   tx.guard_rule("a failure is fixed by a retest that passes since its latest listing", fixed)

@@ -1,17 +1,17 @@
-// A failure is a fresh run that failed. It gets one follow-up for each setting. A follow-up or a
-// retest that fails is evidence about its failure and isn't a new one, or one bug would breed runs
-// without end. A failed follow-up only becomes one when its failure's retest passes.
+// Finds the open failures among a plan's runs, each with its one follow-up for each setting. The
+// top of runs.stet says what a failure is.
 import ./runs { FollowUp, Run }
 import ./setups { PerSetting, Setting, Setup }
 
 // `follow_ups` has none for a setting that is still waiting for its follow-up.
 pub data Failure { number: Int, setup: Setup, build: Int, follow_ups: PerSetting<Run?> }
 
+// The claims' own version of `Run.is_open_failure`, so that one slip can't change both.
 pub spec fn is_open_failure(run: Run) -> Bool {
   run.status == :failed
     and (run.follows is none or run.listed_in is not none)
     and run.retests is none
-    and not run.is_resolved
+    and not run.is_closed
 }
 
 // The follow-up that stands for this link. One that was withdrawn doesn't count.
@@ -59,7 +59,7 @@ pub spec fn is_failure_in(runs: [Run], failure: Failure) -> Bool {
     }
 }
 
-// Returns those that haven't been resolved, the oldest first.
+// Returns them with the oldest first.
 pub fn open_failures(runs: [Run]) -> List<Failure> {
   claim every failure in result { is_failure_in(runs, failure) }
   claim every later, failure in result {

@@ -9,7 +9,7 @@ pub proof fn new_state_is_valid() {
   claim State {}.follow_ups_are_linked()
   claim State {}.listings_are_announced()
   claim State {}.pending_retests_are_current()
-  claim State {}.only_failures_are_resolved()
+  claim State {}.only_failures_are_closed()
   claim State {}.pending_runs_have_open_subjects()
   claim State {}.implied_pairs_are_current()
 }
@@ -31,12 +31,12 @@ fn prove_invariants(before: State, after: State, tx: Tx) {
       after.keeps_failures_of(before, tx.user_id)
     }
 
-    proved require if before.only_failures_are_resolved() { after.only_failures_are_resolved() }
+    proved require if before.only_failures_are_closed() { after.only_failures_are_closed() }
     proved require if before.pending_runs_have_open_subjects() {
       after.pending_runs_have_open_subjects()
     }
 
-    proved require if before.only_failures_are_resolved()
+    proved require if before.only_failures_are_closed()
         and before.pending_runs_have_open_subjects()
         and before.pending_retests_are_current() {
       after.suspects_runs_failed_since(before) and after.keeps_failed_setups_of(before, tx.user_id)
@@ -152,9 +152,9 @@ spec fn State.keeps_failures_of(self, earlier: State, member: Str) -> Bool {
   }
 }
 
-spec fn State.only_failures_are_resolved(self) -> Bool {
+spec fn State.only_failures_are_closed(self) -> Bool {
   every key: (Text, Int) {
-    if inside(@runs.row(key))?.run is some(run) and run.is_resolved { run.is_failure() }
+    if inside(@runs.row(key))?.run is some(run) and run.is_closed { run.is_failure() }
   }
 }
 
@@ -202,7 +202,7 @@ spec fn State.keeps_failed_setups_of(self, earlier: State, member: Str) -> Bool 
   every key: (Text, Int) {
     if earlier.suspected_under(key) is some(failure) and @suspected_under(key) is none {
       inside(@runs.row((key.0, failure)))?.run is some(closed)
-        and closed.is_resolved
+        and closed.is_closed
         and ((closed.fixed_by is none and inside(@plans.row(key.0))?.lead == member)
           or (@has_passed_retest((key.0, failure), closed)
             and inside(earlier.runs.row(key))?.run.setup == closed.setup))

@@ -1,4 +1,5 @@
-// Marks runs as listed by a build, so that each waits for a retest.
+// Marks runs as listed by a build, so that each waits for a retest. They're either the build's own
+// fixes, or follow-ups that are being promoted.
 import server/private_rows { Private }
 import ./access { Viewer }
 import ./runs { Run }

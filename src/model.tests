@@ -128,7 +128,7 @@ fn Model.is_failure(self, number: Int) -> Bool {
 fn Model.open_failures(self) -> List<Int> {
   List
     .filled_by(@runs.size, at => at + 1)
-    .filter(number => @is_failure(number) and not @runs[number - 1].run.is_resolved)
+    .filter(number => @is_failure(number) and not @runs[number - 1].run.is_closed)
 }
 
 // Returns what the suspects show as an open failure's `retest`.
@@ -161,7 +161,7 @@ fn Model.withdraw_where(edit self, is_unwanted: fn(Given) -> Bool) {
 }
 
 fn Model.close(edit self, failure: Int) {
-  @runs[failure - 1].run.is_resolved = true
+  @runs[failure - 1].run.is_closed = true
   @withdraw_where(given => given.run.follows?.failure == failure or given.run.retests == failure)
 }
 
@@ -401,7 +401,7 @@ fn Model.expect_same_reports(self) {
     build: name_of_build(@runs[at].run.build),
     follows: @runs[at].run.follows,
     retests: @runs[at].run.retests,
-    resolved: if @is_failure(at + 1) { @runs[at].run.is_resolved } else { none },
+    resolved: if @is_failure(at + 1) { @runs[at].run.is_closed } else { none },
     fixed_in: name_of_build(@fixed_in.get(at + 1) else 0),
   })
 

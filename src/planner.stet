@@ -24,7 +24,7 @@ pub fn next_run(space: Space, runs: [Run], since: Int, scope: Scope) -> Run? {
   // Every run starts out pending, with options that the plan lists.
   claim if result is some(run) {
     run.status == :pending
-      and not run.is_resolved
+      and not run.is_closed
       and run.listed_in is none
       and run.fixed_by is none
       and spaces.is_allowed(space, run.setup)

@@ -22,7 +22,7 @@ test "only a retest that was claimed since the latest listing counts" {
 
 test "a failure that is closed, or was never listed, has no retest" {
   failed = listed([0; 5], 1)
-  history = [Run { ..failed, is_resolved: true }, Run { ..failed, listed_in: none }]
+  history = [Run { ..failed, is_closed: true }, Run { ..failed, listed_in: none }]
   expect progress(small_space(), history).is_empty()
   expect next_retest(small_space(), history, Scope { phones: [0, 1] }) is none
 }

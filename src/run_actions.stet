@@ -112,7 +112,7 @@ fn resolve(
       )
     }
 
-    if not record.run.is_resolved {
+    if not record.run.is_closed {
       closing.close_failure(edit state, viewer, number, fixed_by: none, tx.now)
     }
 

@@ -45,11 +45,11 @@ fn check_runs(before: State, after: State, edit tx: Tx) {
     record.run.status != :withdrawn
       or record.tester == tx.user_id
       or after.lead(reader) == tx.user_id
-      or (record.run.subject() is some(failure) and after.run(reader, failure)?.is_resolved == true)
+      or (record.run.subject() is some(failure) and after.run(reader, failure)?.is_closed == true)
   })
 
   kept_taken_back = tx.keeps_rule(
-    "only its tester or the lead withdraws a run, unless its failure is resolved",
+    "only its tester or the lead withdraws a run, unless its failure is closed",
     taken_back,
   )
   proved require kept_taken_back
@@ -61,11 +61,11 @@ fn check_runs(before: State, after: State, edit tx: Tx) {
 // `earlier` is none for a new run, and `member` is who makes the change.
 fn is_next_step(earlier: RunRecord?, record: RunRecord, member: Str, is_lead: Bool) -> Bool {
   is_tester = record.tester == member
-  Run { setup, status, follows, is_resolved, listed_in, fixed_by, .. } = record.run
+  Run { setup, status, follows, is_closed, listed_in, fixed_by, .. } = record.run
   was = earlier
     else return is_tester
       and status == :pending
-      and not is_resolved
+      and not is_closed
       and listed_in is none
       and fixed_by is none
       and record.handed_out is none
@@ -75,7 +75,7 @@ fn is_next_step(earlier: RunRecord?, record: RunRecord, member: Str, is_lead: Bo
   }
 
   if was.run.status != :pending {
-    marked = RunRecord { ..was, run: Run { ..was.run, is_resolved, listed_in, fixed_by } }
+    marked = RunRecord { ..was, run: Run { ..was.run, is_closed, listed_in, fixed_by } }
     return was.run.is_open_failure() and record == marked and (is_lead or fixed_by is not none)
   }
 

@@ -52,7 +52,7 @@ pub TesterIndexes is store.Indexes<(Text, Text), Private<Tester>> {
 }
 
 // Pending runs, by plan, tester and phone. A tester holds at most one on each phone.
-// `evidence` has the failed follow-ups that aren't failures themselves, by plan and failure.
+// `evidence` has the runs that are evidence for a failure, by plan and failure.
 pub data RunIndexes { pending: store.Index<(Text, Text, u8)>, evidence: store.Index<(Text, Int)> }
 
 pub RunIndexes is store.Indexes<(Text, Int), Private<RunRecord>> {
@@ -163,8 +163,8 @@ pub fn State.pending_runs(self, plan: Str) -> List<(Text, Int)> {
   @runs.all_by(it => it.pending).under(plan).keys()
 }
 
-// Returns the numbers of a failure's failed follow-ups, unless they're failures themselves.
-pub fn State.failed_follow_ups(self, plan: Str, failure: Int) -> List<Int> {
+// Returns the numbers of the runs that are evidence for this failure.
+pub fn State.evidence(self, plan: Str, failure: Int) -> List<Int> {
   claim every number: Int {
     result.has(number) == (inside(@runs.row((plan, number)))?.run.evidence_for() == failure)
   }

@@ -154,7 +154,7 @@ test "a follow-up differs in exactly one option from an open failure" {
   for first in [
     Run { ..failed, status: :pending },
     Run { ..failed, status: :passed },
-    Run { ..failed, is_resolved: true },
+    Run { ..failed, is_closed: true },
     Run { ..failed, retests: 1 },
     Run { ..failed, follows: FollowUp { failure: 1, setting: :phone } },
   ] {
@@ -252,7 +252,7 @@ test "a run that's played differently is a follow-up only if it still fits, and 
 test "a reported run keeps its setup and what was handed out" {
   (claimed, other) = (samples.setup([0; 5]), samples.setup([0, 0, 1, 0, 0]))
   failed = Run { ..pending([0, 1, 0, 0, 0]), status: :failed }
-  resolved = Run { ..failed, is_resolved: true }
+  resolved = Run { ..failed, is_closed: true }
   var before = small_plan()
   before.put_played(1, failed, claimed)
   expect accepts(before, "lea", state => state.put_played(1, resolved, claimed))
@@ -287,7 +287,7 @@ test "only the lead resolves a failure, or withdraws another's run" {
   expect not accepts(before, "eve", state => state.put_run(1, "tom", withdrawn))
 
   before.put_run(1, "tom", Run { ..run, status: :failed })
-  resolved = Run { ..run, status: :failed, is_resolved: true }
+  resolved = Run { ..run, status: :failed, is_closed: true }
   expect accepts(before, "lea", state => state.put_run(1, "tom", resolved))
   expect not accepts(before, "tom", state => state.put_run(1, "tom", resolved))
   expect not accepts(before, "lea", state => state.put_run(1, "tom", Run {
@@ -363,7 +363,7 @@ test "a new build lists the open failures in its fixes, and no others" {
   expect may_list(each(failed, listed), [1], 2) and may_list(listed, [], 1)
   expect not may_list(listed, [1], 1) and not may_list(failed, [1, 2], 2)
   expect not may_list(failed, [], each(1, 2)) and not may_list(listed, [], none)
-  for was in [pending([0; 5]), Run { ..failed, is_resolved: true }, Run { ..failed, retests: 1 }] {
+  for was in [pending([0; 5]), Run { ..failed, is_closed: true }, Run { ..failed, retests: 1 }] {
     expect not may_list(was, [1], 2)
   }
 }
@@ -383,7 +383,7 @@ test "a retest has the setup of an open failure that was listed" {
   expect not may_retest(listed, Run { ..retest, setup: samples.setup([0, 1, 0, 0, 0]) })
   expect not may_retest(listed, Run { ..retest, retests: each(0, 2, 3) })
   expect not may_retest(Run { ..listed, listed_in: none }, retest)
-  expect not may_retest(Run { ..listed, is_resolved: true }, retest)
+  expect not may_retest(Run { ..listed, is_closed: true }, retest)
 }
 
 // Whether Tom may close run 1, which build 2 listed, as he gives `retest` this status. That also
@@ -405,7 +405,7 @@ fn may_fix(retest: Run, status: Status, fixed_by: Int?) -> Bool {
   }))
 
   accepts(before, "tom", state => {
-    state.put_run(1, "lea", Run { ..listed, is_resolved: true, fixed_by })
+    state.put_run(1, "lea", Run { ..listed, is_closed: true, fixed_by })
     state.put_run(2, "lea", Run { ..follow_up, status: :withdrawn })
     state.put_run(3, "tom", Run { ..retest, status })
   })
@@ -444,25 +444,25 @@ fn State.edit_run(edit self, number: Int, change: fn(edit Run)) {
 
 fn State.close_first_run(edit self, fixed_by: Int?) {
   @edit_run(3, run => run.status = if fixed_by is none { :withdrawn } else { :passed })
-  @edit_run(1, run => run = Run { ..run, is_resolved: true, fixed_by })
+  @edit_run(1, run => run = Run { ..run, is_closed: true, fixed_by })
 }
 
-fn may_inherit(member: Str, fixed_by: Int?, change: fn(edit Run)) -> Bool {
+fn may_promote(member: Str, fixed_by: Int?, change: fn(edit Run)) -> Bool {
   accepts(with_failed_follow_up(), member, state => {
     state.close_first_run(fixed_by)
     state.edit_run(2, change)
   })
 }
 
-test "a failed follow-up only inherits its failure's listing, as a retest closes that" {
-  expect may_inherit("tom", 3, run => run.listed_in = 2)
+test "a follow-up is only promoted as its failure is fixed, and gets that failure's listing" {
+  expect may_promote("tom", 3, run => run.listed_in = 2)
   for other in [1, 3] {
-    expect not may_inherit("tom", 3, run => run.listed_in = other)
+    expect not may_promote("tom", 3, run => run.listed_in = other)
   }
 
-  expect not may_inherit("tom", 3, run => run = Run { ..run, listed_in: 2, is_resolved: true })
-  expect may_inherit("lea", none, _ => {})
-    and not may_inherit("lea", none, run => run.listed_in = 2)
+  expect not may_promote("tom", 3, run => run = Run { ..run, listed_in: 2, is_closed: true })
+  expect may_promote("lea", none, _ => {})
+    and not may_promote("lea", none, run => run.listed_in = 2)
 
   var before = with_failed_follow_up()
   if each(false, true) { before.close_first_run(3) }

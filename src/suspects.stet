@@ -9,7 +9,7 @@ pub data Suspect { combination: Combination, failures: List<Failure> }
 
 // Lists first the combinations that account for the most failures.
 pub fn ranked(space: Space, runs: [Run]) -> List<Suspect> {
-  // A failure is in the report until it's resolved, under some of its own options.
+  // A failure is in the report until it's closed, under some of its own options.
   claim every at, run in runs {
     if failures.is_open_failure(run) {
       any suspect in result {

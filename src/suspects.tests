@@ -10,7 +10,7 @@ test "failures that narrow down to the same combination are listed together, and
     failed([0, 0, 0, 0, 1]),
     Run { ..failed([0, 0, 0, 0, 1]), follows: FollowUp { failure: 2, setting: :account } },
     Run { ..failed([0, 0, 0, 0, 0]), follows: FollowUp { failure: 3, setting: :account } },
-    Run { ..failed([1, 0, 1, 0, 1]), is_resolved: true },
+    Run { ..failed([1, 0, 1, 0, 1]), is_closed: true },
   ]
 
   [shared, alone] = ranked(samples.space([2; 5], []), history) else panic("there are two")

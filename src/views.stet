@@ -13,7 +13,7 @@ pub data RunView is Json {
   build: Text?,
   follows: FollowUp?,
   retests: Int?,
-  resolved: Bool?,  // Only a failure has this.
+  resolved: Bool?,  // Only a failure has this. It's true once that's closed, in either way.
   fixed_in: Text?,
   tester: Text,
   claimed_at: Moment,
@@ -34,7 +34,7 @@ pub fn of_run(state: State, viewer: Viewer, number: Int, record: RunRecord) -> R
     build: viewer.build_name(state, record.run.build),
     follows: record.run.follows,
     retests: record.run.retests,
-    resolved: if record.run.is_failure() { record.run.is_resolved } else { none },
+    resolved: if record.run.is_failure() { record.run.is_closed } else { none },
     fixed_in: fixed_in(state, viewer, record.run),
     tester: record.tester_name,
     claimed_at: record.claimed_at,
