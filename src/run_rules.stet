@@ -58,37 +58,72 @@ fn check_runs(before: State, after: State, edit tx: Tx) {
   tx.guard_rule("a plan has at most 100,000 runs", few_runs, message: "The plan has too many runs.")
 }
 
-// `earlier` is none for a new run, and `member` is who makes the change.
+// Whether `member` may take a run from `earlier`, which is none if it's new, to `record`.
 fn is_next_step(earlier: RunRecord?, record: RunRecord, member: Str, is_lead: Bool) -> Bool {
-  is_tester = record.tester == member
-  Run { setup, status, follows, is_closed, listed_in, fixed_by, .. } = record.run
-  was = earlier
-    else return is_tester
-      and status == :pending
-      and not is_closed
-      and listed_in is none
-      and fixed_by is none
-      and record.handed_out is none
-  if was.run.evidence_for() is not none {
-    return listed_in is not none
-      and record == RunRecord { ..was, run: Run { ..was.run, listed_in } }
+  was = earlier else return is_valid_claim(record, member)
+  if was.run.status == :pending {
+    if record.run.setup != was.run.setup { return is_valid_played_result(was, record, member) }
+    if record.run.status == :withdrawn { return is_valid_withdrawal(was, record) }
+    return is_valid_result(was, record, member)
   }
 
-  if was.run.status != :pending {
-    marked = RunRecord { ..was, run: Run { ..was.run, is_closed, listed_in, fixed_by } }
-    return was.run.is_open_failure() and record == marked and (is_lead or fixed_by is not none)
-  }
+  if was.run.evidence_for() is not none { return is_valid_promotion(was, record) }
+  was.run.is_open_failure()
+    and (is_valid_listing(was, record, is_lead) or is_valid_closing(was, record, is_lead))
+}
 
-  if record.tester != was.tester { return false }
-  if setup != was.run.setup {
-    return is_tester
-      and status is :passed | :failed
-      and record.handed_out == was.run.setup
-      and (follows is none or follows == was.run.follows)
-      and record.run == Run { ..was.run, setup, status, follows, retests: none }
-  }
+fn is_valid_claim(record: RunRecord, member: Str) -> Bool {
+  record.tester == member
+    and record.run.status == :pending
+    and not record.run.is_closed
+    and record.run.listed_in is none
+    and record.run.fixed_by is none
+    and record.handed_out is none
+}
 
-  record.run == Run { ..was.run, status }
+// Ending a run also sets its time and its note, so those may differ too.
+fn changes_only_status(was: RunRecord, record: RunRecord) -> Bool {
+  record.tester == was.tester
     and record.handed_out == was.handed_out
-    and (is_tester or status == :withdrawn)
+    and record.run == Run { ..was.run, status: record.run.status }
+}
+
+fn is_valid_result(was: RunRecord, record: RunRecord, member: Str) -> Bool {
+  was.tester == member and changes_only_status(was, record)
+}
+
+// A run that's played differently is no longer a retest, and may no longer be a follow-up.
+fn is_valid_played_result(was: RunRecord, record: RunRecord, member: Str) -> Bool {
+  Run { setup, status, follows, .. } = record.run
+  was.tester == member
+    and record.tester == member
+    and status is :passed | :failed
+    and record.handed_out == was.run.setup
+    and (follows is none or follows == was.run.follows)
+    and record.run == Run { ..was.run, setup, status, follows, retests: none }
+}
+
+// `taken_back` in `check_runs` says who may do this.
+fn is_valid_withdrawal(was: RunRecord, record: RunRecord) -> Bool {
+  record.run.status == :withdrawn and changes_only_status(was, record)
+}
+
+// `listed` in `check_builds` says which build a listing or a promotion may name.
+fn changes_only_listing(was: RunRecord, record: RunRecord) -> Bool {
+  record == RunRecord { ..was, run: Run { ..was.run, listed_in: record.run.listed_in } }
+}
+
+fn is_valid_listing(was: RunRecord, record: RunRecord, is_lead: Bool) -> Bool {
+  is_lead and changes_only_listing(was, record)
+}
+
+fn is_valid_promotion(was: RunRecord, record: RunRecord) -> Bool {
+  record.run.is_promoted() and changes_only_listing(was, record)
+}
+
+// `fixed` in `check_failures` says which retest may be `fixed_by`.
+fn is_valid_closing(was: RunRecord, record: RunRecord, is_lead: Bool) -> Bool {
+  fixed_by = record.run.fixed_by
+  (is_lead or fixed_by is not none)
+    and record == RunRecord { ..was, run: Run { ..was.run, is_closed: true, fixed_by } }
 }
