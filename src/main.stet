@@ -1,10 +1,27 @@
 // A service that invents test setups for testers' phones, until every pair of game settings has
 // been tried together. NOTES.md lists what must always hold, and README.md says what checks it.
 //
-// The core is pure: planner.stet picks a run, coverage.stet counts pairs, and suspicions.stet
-// explains failures, each from a plan's space and its list of runs. The routes are in plans.stet,
-// testers.stet, builds.stet, claims.stet and reports.stet, and state.stet has the rules on every
-// change. privacy.stet proves that replies keep plans apart.
+// The terms are defined in setups.stet, spaces.stet, scopes.stet and runs.stet.
+//
+// The core is pure, and works from a plan's space and its list of runs:
+// - planner.stet picks a run. It tries retests.stet, then follow_ups.stet, and then greedy.stet,
+//   which builds a fresh setup with search.stet.
+// - coverage.stet counts the pairs.
+// - failures.stet finds the open failures, suspicions.stet works out what to blame for each, and
+//   suspects.stet groups them for the report.
+//
+// The stored data is in state.stet and its parts. membership.stet has the ways in and out of a
+// plan, the *_rules.stet files judge every change, and invariants.stet says what's always true.
+//
+// The routes are in accounts.stet, plans.stet, testers.stet, builds.stet, claims.stet,
+// run_actions.stet and reports.stet. None of those imports another, and they share these:
+// - access.stet says who may do what.
+// - inputs.stet and names.stet read requests, and views.stet and refusals.stet word replies.
+// - results.stet works out what a report makes of a run.
+// - withdrawals.stet takes runs back, listings.stet lists failures as fixed, and closing.stet
+//   closes a failure.
+//
+// privacy.stet proves that replies keep plans apart.
 
 import cores
 import settings
