@@ -57,6 +57,7 @@ fn hand_out(edit state: State, viewer: Viewer, name: Str, scope: Scope, now: Mom
       and not record.run.is_closed
       and record.run.listed_in is none
       and record.run.fixed_by is none
+      and record.handed_out is none
       and (old state).is_newest_build(plan, record.run.build)
       and spaces.is_allowed(viewer.plan.space, record.run.setup)
       and scope.phones.has(record.run.setup.phone)

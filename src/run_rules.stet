@@ -42,10 +42,7 @@ fn check_runs(before: State, after: State, edit tx: Tx) {
   taken_back = after.runs.all_changes(before.runs, ((id, _), _, row) => {
     reader = private_rows.read_as(id)
     record = row?.read(reader) else return false
-    record.run.status != :withdrawn
-      or record.tester == tx.user_id
-      or after.lead(reader) == tx.user_id
-      or (record.run.subject() is some(failure) and after.run(reader, failure)?.is_closed == true)
+    record.run.status != :withdrawn or after.may_withdraw(reader, record, tx.user_id)
   })
 
   kept_taken_back = tx.keeps_rule(
@@ -56,6 +53,13 @@ fn check_runs(before: State, after: State, edit tx: Tx) {
 
   few_runs = after.runs.all_changes(before.runs, ((_, number), _, _) => number <= 100_000)
   tx.guard_rule("a plan has at most 100,000 runs", few_runs, message: "The plan has too many runs.")
+}
+
+// Written inside its rule, this makes a goal that's too large to prove of a plan's revision.
+fn State.may_withdraw(self, reader: Reader, record: RunRecord, member: Str) -> Bool {
+  record.tester == member
+    or @lead(reader) == member
+    or (record.run.subject() is some(failure) and @run(reader, failure)?.is_closed == true)
 }
 
 // Whether `member` may take a run from `earlier`, which is none if it's new, to `record`.
@@ -103,7 +107,7 @@ fn is_valid_played_result(was: RunRecord, record: RunRecord, member: Str) -> Boo
     and record.run == Run { ..was.run, setup, status, follows, retests: none }
 }
 
-// `taken_back` in `check_runs` says who may do this.
+// `State.may_withdraw` says who may do this.
 fn is_valid_withdrawal(was: RunRecord, record: RunRecord) -> Bool {
   record.run.status == :withdrawn and changes_only_status(was, record)
 }

@@ -207,7 +207,29 @@ pub State is saved_state.Stored {
   keeps_members = true
 
   fn rules(before: State, after: State, edit tx: Tx) {
-    check_changed_from_inside(before, after, edit tx)
+    // A new table won't compile until it's listed here.
+    State { plans, testers, runs, builds, join_codes } = after
+
+    // This rule covers every table. It also has to stay here: unless this function has a
+    // `proved require` of its own, the prover doesn't pass the others on to the routes.
+    from_inside = plans.all_changes(
+      before.plans,
+      (id, was, _) => was is none or before.testers.has((id, tx.user_id)),
+    )
+      and runs.all_changes(before.runs, ((id, _), _, _) => before.testers.has((id, tx.user_id)))
+      and builds.all_changes(before.builds, ((id, _), _, _) => before.testers.has((id, tx.user_id)))
+      and join_codes.all_changes(
+        before.join_codes,
+        (id, _, _) => before.testers.has((id, tx.user_id)),
+      )
+      and testers.all_changes(
+        before.testers,
+        ((id, _), was, _) => was is none or before.testers.has((id, tx.user_id)),
+      )
+
+    kept_from_inside = tx.keeps_rule("only someone in a plan changes its rows", from_inside)
+    proved require kept_from_inside
+
     check_plans(before, after, edit tx)
     check_testers(before, after, edit tx)
     check_runs(before, after, edit tx)
@@ -215,27 +237,4 @@ pub State is saved_state.Stored {
     check_builds(before, after, edit tx)
     prove_invariants(before, after, tx)
   }
-}
-
-fn check_changed_from_inside(before: State, after: State, edit tx: Tx) {
-  // A new table won't compile until it's listed here.
-  State { plans, testers, runs, builds, join_codes } = after
-
-  from_inside = plans.all_changes(
-    before.plans,
-    (id, was, _) => was is none or before.testers.has((id, tx.user_id)),
-  )
-    and runs.all_changes(before.runs, ((id, _), _, _) => before.testers.has((id, tx.user_id)))
-    and builds.all_changes(before.builds, ((id, _), _, _) => before.testers.has((id, tx.user_id)))
-    and join_codes.all_changes(
-      before.join_codes,
-      (id, _, _) => before.testers.has((id, tx.user_id)),
-    )
-    and testers.all_changes(
-      before.testers,
-      ((id, _), was, _) => was is none or before.testers.has((id, tx.user_id)),
-    )
-
-  kept_from_inside = tx.keeps_rule("only someone in a plan changes its rows", from_inside)
-  proved require kept_from_inside
 }
